@@ -1,0 +1,3 @@
+# carton
+
+Reads an invented barcode from a blurry line of brightness samples.
