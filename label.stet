@@ -1,0 +1,50 @@
+// How a number is printed.
+//
+// A label is a row of equally wide modules, each dark (#) or light (.):
+//
+//   quiet zone   10 modules   light
+//   start guard  13
+//   12 digits    10 each
+//   stop guard   13
+//   quiet zone   10           light
+//
+// Seen from outside, both guards begin with the same mark: a bar of 5, a space of 3 and a bar of at
+// least 2. No digit has so wide a bar. The rest of each guard tells the two ends apart.
+
+import ./number { Number, digit_count }
+
+pub const quiet_modules = 10
+pub const guard_modules = 13
+pub const digit_modules = 10
+
+// From the first bar to the last.
+pub const label_modules = 2 * guard_modules + digit_count * digit_modules
+
+pub const start_guard: Str = "#####...##..."
+pub const stop_guard: Str = "#####...#####"
+
+// Each digit begins dark and ends light, so its template can allow for the blur from its neighbors
+// without knowing them. Among such patterns with no run longer than 4, a search chose these ten as
+// the least alike when they're blurred and a little out of place.
+pub const digit_patterns: [Str; 10] = [
+  "#.##..#...",
+  "#.##..###.",
+  "#.##....#.",
+  "#..##.##..",
+  "#..###..#.",
+  "#...#..##.",
+  "#....##.#.",
+  "###.##..#.",
+  "###.####..",
+  "###..#.##.",
+]
+
+// Returns the modules to print, quiet zones included. A dark one is true.
+pub fn modules_of(number: Number) -> List<Bool> {
+  quiet_zone = ".".repeat(quiet_modules)
+  var pattern = quiet_zone + start_guard
+  for digit in number.digits { pattern.add(digit_patterns[digit]) }
+  pattern.add(stop_guard)
+  pattern.add(quiet_zone)
+  pattern.bytes.map(module => module == '#')
+}
