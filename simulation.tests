@@ -1,0 +1,43 @@
+import random
+
+// Ten light modules, a bar of one, and ten more light ones.
+fn one_bar() -> List<Bool> { List.filled_by(21, at => at == 10) }
+
+fn scan_of(scene: Scene) -> List<u8> {
+  var rng = random.new(1)
+  scan(one_bar(), scene, edit rng)
+}
+
+test "a sharp scan shows ink where the bar is, and paper elsewhere" {
+  samples = scan_of(Scene {})
+  expect samples.size == 85
+  expect samples[42] == 30
+  expect samples[..38].all(sample => sample == 210) and samples[47..].all(sample => sample == 210)
+}
+
+test "blur spreads a bar's ink, and loses none" {
+  samples = scan_of(Scene { blur: 1.0 })
+
+  // A band of one standard deviation holds 38% of a Gaussian.
+  expect samples.min() is some(darkest) and 140 <= darkest <= 143
+  expect (samples.sum(sample => 210 - Int(sample)) - 4 * 180).abs() <= 8
+}
+
+test "glare washes a bar out" {
+  samples = scan_of(Scene { glares: [Glare { start: 5.0, width: 11.0 }] })
+  expect samples[40..45].all(sample => sample == 255)
+}
+
+test "slant moves the middle, and leaves the ends" {
+  samples = scan_of(Scene { slant: 0.2 })
+  expect samples.size == 85
+  expect samples[38] == 30 and samples[42] == 210
+}
+
+test "the label lies on darker cardboard" {
+  samples = scan_of(Scene { before: 100, after: 50 })
+  expect samples.size == 235
+  expect samples[5..95].all(sample => sample <= 120)
+    and samples[190..230].all(sample => sample <= 120)
+  expect samples[142] == 30
+}
