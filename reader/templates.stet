@@ -1,0 +1,75 @@
+// What each digit and guard looks like through a blurry scanner, at each width. They're all worked
+// out when the package is built.
+
+import arrays
+import math
+
+import ../label { digit_modules, digit_patterns, start_guard, stop_guard }
+import ./line { digit_points }
+import ./trellis { Width, max_drift, width_count }
+
+// A stretch of a line is compared at this many of its points, whatever its width.
+pub const tap_count = 15
+
+// The standard deviations of the blurs that have templates, in modules.
+const blurs = [0.35, 0.6, 0.85, 1.1]
+
+pub const blur_count = 4
+
+pub type Blur = Int where 0 <= it < blur_count
+
+// The brightness at each tap, with a mean of 0 and a length of 1.
+pub type Template = [F32; tap_count]
+
+// A guard's template covers the ten modules that are next to the digits.
+pub data Templates { digits: [Template; 10], start: Template, stop: Template }
+
+pub const templates: [[Templates; width_count]; blur_count] =
+  arrays.filled_by(blur => arrays.filled_by(width => templates_for(blurs[blur], width)))
+
+pub fn points_in(width: Width) -> Int { digit_points - max_drift + width }
+
+// Where each tap is, in points from the start of its stretch.
+pub const tap_points: [[u8; tap_count]; width_count] = arrays.filled_by(
+  width => arrays.filled_by(
+    tap => u8(((2 * tap + 1) * points_in(width) + tap_count) / (2 * tap_count))
+  )
+)
+
+fn templates_for(blur: F64, width: Width) -> Templates {
+  any_digit = List.filled_by(
+    digit_modules,
+    at => F64(digit_patterns.count(pattern => pattern[at] == '#')) / 10.0,
+  )
+  outer = start_guard.size - digit_modules
+  Templates {
+    digits: arrays.map(
+      digit_patterns,
+      pattern => blurred(any_digit + ink_of(pattern) + any_digit, digit_modules, blur, width),
+    ),
+    start: blurred(ink_of(start_guard) + any_digit, outer, blur, width),
+    stop: blurred(any_digit + ink_of(stop_guard), digit_modules, blur, width),
+  }
+}
+
+fn ink_of(pattern: Str) -> List<F64> {
+  pattern.bytes.map(module => if module == '#' { 1.0 } else { 0.0 })
+}
+
+// Returns the template of the ten modules from `first` on. The others' ink blurs into them.
+fn blurred(ink: [F64], first: Int, blur: F64, width: Width) -> Template {
+  scale = blur * 2.0.sqrt()
+  var levels = [0.0; tap_count]
+  for tap, point in tap_points[width] {
+    position = F64(first) + F64(Int(point) * digit_modules) / F64(points_in(width))
+    for module, amount in ink {
+      distance = position - F64(module)
+      levels[tap] -= amount * ((distance / scale).erf() - ((distance - 1.0) / scale).erf())
+    }
+  }
+
+  mean = math.sum(levels) / F64(tap_count)
+  for edit level in levels { level -= mean }
+  length = math.dot(levels, levels).sqrt()
+  arrays.map(levels, level => F32(level / length))
+}
