@@ -28,15 +28,26 @@ pub fn layer_start(layer: Int) -> Int {
   edge_points + guard_modules * points_per_module + layer * digit_points - band_size / 2
 }
 
+// How many samples a line takes from beyond each end of its span, at most.
+fn overhang(span: Span) -> Int {
+  (span.end - span.start) * (edge_points + 1) / label_points + 1
+}
+
+pub fn has_room(span: Span, sample_count: Size) -> Bool {
+  overhang(span) <= span.start and span.end + overhang(span) <= sample_count
+}
+
 // Each point is the mean of the trace between its two neighbors, so every sample counts, however
-// many there are. The trace has to go on for 4 modules beyond each end of the span.
+// many there are.
 pub fn resample(samples: [u8], span: Span) -> Line {
+  require has_room(span, samples.size)
+
   step = F64(span.end - span.start) / F64(label_points)
   first = F64(span.start) - F64(edge_points + 1) * step
 
   // The area under the trace up to each point, and up to one more at each end.
   var areas = [0.0; line_size + 2]
-  var at = span.start - (span.end - span.start) * 4 / label_modules - 1, area = 0
+  var at = span.start - overhang(span), area = 0
   for point in 0..line_size + 2 {
     position = first + F64(point) * step
     while F64(at + 1) < position {

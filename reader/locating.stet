@@ -1,0 +1,183 @@
+// Finds where in a trace a label may be, among other print, at any size.
+//
+// Both ends of a label look alike from outside: a quiet zone, a wide bar and a space. For each size
+// of module, this scores every place as such a mark, and finds the best pair of marks that are a
+// label's length apart. Larger sizes are tried on the trace at half its resolution, then a quarter,
+// and so on, so all of them together take only twice as long as the first few.
+
+import ../label { label_modules }
+import ./line { Span, has_room }
+
+// The workspace is sized for this.
+pub const max_samples = 8192
+
+// Print beside the label sometimes outscores its own marks, but seldom three times over.
+pub const span_count = 3
+
+// The sizes of module that are tried at each resolution, in quarters of a cell.
+const module_sizes = [8, 10, 12, 14]
+
+// At a lower resolution than this allows, even the longest trace has no room for a label.
+const zooms = [1, 2, 4, 8, 16]
+
+// How far a label's length may be from what the size of its marks suggests.
+const length_slack_percent = 15
+
+// Places are scored this many at a time.
+const block_size = 16
+
+type Scores = [F32; block_size]
+type Total = i32 where it >= 0
+
+// Running totals of the samples and of their squares, up to each cell of `zoom` samples.
+data Cells {
+  count: Size,
+  zoom: Size = 1,
+  sums: [Total; max_samples + 1] = [0; max_samples + 1],
+  squares: [Total; max_samples + 1] = [0; max_samples + 1],
+}
+
+// The parts of a mark, in cells. It takes only six modules of the quiet zone, which leaves room for
+// a size that's a little too large.
+data Mark { quiet: Size, bar: Size, space: Size }
+
+fn Mark.size(self) -> Size { @quiet + @bar + @space }
+
+data Candidate { span: Span, score: F32 }
+
+// Returns the likeliest spans, best first. No two are nearly the same.
+pub fn likely_spans(samples: [u8]) -> [Span?; span_count] {
+  require samples.size <= max_samples
+
+  var cells = Cells { count: samples.size }
+  var sum = 0, squares = 0
+  for at, sample in samples {
+    sum += sample
+    squares += Int(sample) * sample
+    (cells.sums[at + 1], cells.squares[at + 1]) = (i32(sum), i32(squares))
+  }
+
+  var candidates: [Candidate?; 20] = [none; 20]
+  for level, zoom in zooms {
+    if zoom > cells.zoom { cells.halve() }
+    for at, quarters in module_sizes {
+      candidates[level * module_sizes.size + at] = best_pair(cells, quarters)
+    }
+  }
+
+  var spans: [Span?; span_count] = [none; span_count]
+  for edit span in spans { span = take_best(edit candidates) }
+  spans
+}
+
+fn Cells.halve(edit self) {
+  @count /= 2
+  @zoom *= 2
+  for at in 0..=@count {
+    (@sums[at], @squares[at]) = (@sums[2 * at], @squares[2 * at])
+  }
+}
+
+// Removes the best candidate, along with those that found the same place at another size.
+fn take_best(edit candidates: [Candidate?]) -> Span? {
+  at = try candidates.find_max_by(candidate => candidate?.score else 0.0)
+  best = try candidates[at]?.span
+  tolerance = 2 * (best.end - best.start) / label_modules
+  for edit candidate in candidates {
+    span = candidate?.span else continue
+    if max((span.start - best.start).abs(), (span.end - best.end).abs()) <= tolerance {
+      candidate = none
+    }
+  }
+
+  best
+}
+
+simd fn best_pair(cells: Cells, quarters: Int) -> Candidate? {
+  mark = Mark { quiet: 6 * quarters / 4, bar: 5 * quarters / 4, space: 3 * quarters / 4 }
+
+  // How far the closing mark begins after the opening one does.
+  distance = label_modules * quarters / 4 + mark.quiet - mark.bar - mark.space
+  slack = distance * length_slack_percent / 100
+  if cells.count < distance - slack { return none }
+
+  // The last block overlaps the one before it, so that it ends with the trace.
+  last_start = cells.count - mark.size() - (block_size - 1)
+  block_count = last_start.ceil_div(block_size) + 1
+  var openings = [F32(0); max_samples / block_size], closings = [F32(0); max_samples / block_size]
+  for block in 0..block_count {
+    (opening, closing) = score_block(cells, mark, min(block * block_size, last_start))
+    (openings[block], closings[block]) = (highest(opening), highest(closing))
+  }
+
+  nearest = (distance - slack) / block_size
+  furthest = (distance + slack).ceil_div(block_size)
+  var score: F32 = 0.0, pair = (0, 0)
+  for left in 0..block_count {
+    for right in left + nearest..min(left + furthest + 1, block_count) {
+      product = openings[left] * closings[right]
+      if product > score { (score, pair) = (product, (left, right)) }
+    }
+  }
+
+  if score == 0.0 { return none }
+  left = min(pair.0 * block_size, last_start)
+  right = min(pair.1 * block_size, last_start)
+  start = left + place_of_highest(score_block(cells, mark, left).0) + mark.quiet
+  end = right + place_of_highest(score_block(cells, mark, right).1) + mark.space + mark.bar
+  span = Span { start: start * cells.zoom, end: end * cells.zoom }
+  if has_room(span, cells.count * cells.zoom) { Candidate { span, score } } else { none }
+}
+
+// Scores the windows that begin at each cell of a block, as opening marks and as closing ones.
+//
+// The score is the variation that a dark bar explains, which favors strong and large marks, times
+// the square of its share of all the window's variation, which favors those of the right shape.
+inline fn score_block(cells: Cells, mark: Mark, first: Size) -> (Scores, Scores) {
+  sample_count = F32(mark.size() * cells.zoom)
+  bar_share = F32(mark.bar) / F32(mark.size())
+  scale = 1.0 / (sample_count * bar_share * (1.0 - bar_share))
+  mean_scale = 1.0 / sample_count
+
+  sums = window_totals(cells.sums, first, mark.size())
+  squares = window_totals(cells.squares, first, mark.size())
+  opening_bars = window_totals(cells.sums, first + mark.quiet, mark.bar)
+  closing_bars = window_totals(cells.sums, first + mark.space, mark.bar)
+
+  var opening: Scores = [0.0; block_size], closing: Scores = [0.0; block_size]
+  for k in 0..block_size {
+    // One level of noise is added for each sample, so that a flat window doesn't divide by 0.
+    per_variation = 1.0 / (squares[k] - sums[k] * sums[k] * mean_scale + sample_count)
+    opening[k] = mark_score(sums[k] * bar_share - opening_bars[k], scale, per_variation)
+    closing[k] = mark_score(sums[k] * bar_share - closing_bars[k], scale, per_variation)
+  }
+
+  (opening, closing)
+}
+
+inline fn mark_score(darkness: F32, scale: F32, per_variation: F32) -> F32 {
+  explained = if darkness > 0.0 { darkness * darkness * scale } else { 0.0 }
+  share = explained * per_variation
+  explained * share * share
+}
+
+inline fn window_totals(totals: [Total], first: Size, size: Size) -> Scores {
+  starts = totals[first..][..block_size]
+  ends = totals[first + size..][..block_size]
+  var windows: Scores = [0.0; block_size]
+  for k in 0..block_size { windows[k] = F32(ends[k] - starts[k]) }
+  windows
+}
+
+inline fn highest(scores: Scores) -> F32 {
+  var bits: u32 = 0
+
+  // Floats that aren't negative are in the same order as their bits, which can be compared in
+  // vectors.
+  for k in 0..block_size { bits = max(bits, scores[k].bits()) }
+  F32.from_bits(bits)
+}
+
+fn place_of_highest(scores: Scores) -> Int {
+  scores.find_max_by(score => score) else panic("a block isn't empty")
+}
