@@ -1,0 +1,103 @@
+import random { Rng }
+
+import ./simulation { Glare, Scene }
+
+// A carton that's a little turned, under wrinkled wrap, with other print beside its label.
+const wrapped = Scene {
+  blur: 0.6,
+  noise: 0.05,
+  slant: 0.05,
+  wrinkle: 0.05,
+  shadow: 0.3,
+  before: 300,
+  after: 200,
+}
+
+fn scan_of(number: Number, scene: Scene, edit rng: Rng) -> List<u8> {
+  simulation.scan(modules_of(number), scene, edit rng)
+}
+
+fn any_number(edit rng: Rng) -> Number { Number.from_serial(rng.below(100_000_000_000)) }
+
+fn number_in(verdict: Verdict) -> Number? {
+  if verdict is :read(reading) { reading.number } else { none }
+}
+
+// The longest trace has room for 49.3 samples in each module.
+type Tenths = Int where 20 <= it <= 493
+
+test "a clean carton is read at any size, in either direction" (serial: Serial, tenths: Tenths) {
+  var rng = random.new(serial)
+  number = Number.from_serial(serial)
+  samples = scan_of(number, Scene { samples_per_module: F64(tenths) / 10.0 }, edit rng)
+  expect number_in(read_scan(samples)) == number
+  expect number_in(read_scan(samples.reversed())) == number
+}
+
+// Some digits look like others backward, so it's a run of those that could fool the direction.
+test "a black and white label of one repeated digit is read in either direction" {
+  number = Number.from_serial(each(0..10) * 11_111_111_111)
+  samples =
+    modules_of(number).flat_map(is_dark => List.filled(2, if is_dark { u8(0) } else { 255 }))
+  expect number_in(read_scan(samples)) == number
+  expect number_in(read_scan(samples.reversed())) == number
+}
+
+test "a blurred carton under wrinkled wrap is read" {
+  var rng = random.new(each(0..20))
+  number = any_number(edit rng)
+  expect number_in(read_scan(scan_of(number, wrapped, edit rng))) == number
+}
+
+test "a carton is read exactly when its margin is enough" {
+  var rng = random.new(1)
+  samples = scan_of(any_number(edit rng), wrapped, edit rng)
+  :read(reading) = read_scan(samples, 1) else panic("it's readable")
+  expect read_scan(samples, reading.margin) == :read(reading)
+  expect read_scan(samples, reading.margin + 1) == :unread(:too_close(reading.margin))
+}
+
+test "a label that was printed with a wrong digit is unread" {
+  var rng = random.new(2)
+  number = any_number(edit rng)
+  at = each(0..12)
+  wrong_digit = (Int(number.digits[at]) + each(1, 4, 7)) % 10
+  var modules = modules_of(number)
+  for k, module in label.digit_patterns[wrong_digit].bytes {
+    modules[23 + 10 * at + k] = module == '#'
+  }
+
+  expect read_scan(simulation.scan(modules, Scene {}, edit rng)) is :unread(:too_close(_))
+}
+
+test "a label with two digits washed out is unread" {
+  var rng = random.new(3)
+  glares = [Glare { start: 23.0 + 10.0 * F64(each(0..11)), width: 20.0 }]
+  samples = scan_of(any_number(edit rng), Scene { ..wrapped, glares }, edit rng)
+  expect read_scan(samples) is :unread(_)
+}
+
+test "the checksum restores one digit that's missing, given a lower margin" {
+  var rng = random.new(4)
+  number = any_number(edit rng)
+  var modules = modules_of(number)
+  modules[23 + 10 * each(0..12)..][..10].fill(false)
+  expect number_in(read_scan(simulation.scan(modules, Scene { blur: 0.5 }, edit rng), 200))
+    == number
+}
+
+test "noise is unread" (seed: u32, size: u16, run: u8) {
+  var rng = random.new(seed)
+  levels = rng.bytes(max_samples)
+  samples = List.filled_by(size % (max_samples + 1), at => levels[at / (Int(run) + 1)])
+  expect read_scan(samples) is :unread(_)
+}
+
+test "an empty or flat trace has no label" {
+  expect read_scan(List.filled(each(0, 1, 500, max_samples), each(u8(0), 128, 255)))
+    == :unread(:no_label)
+}
+
+test "a trace that doesn't fit the workspace is refused" {
+  expect read_scan(List.filled(8193, u8(0))) fails TraceTooLong { size: 8193 }
+}

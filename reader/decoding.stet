@@ -1,0 +1,55 @@
+// Finds the best number in a trace, whichever way round its label is.
+
+import ./line { Line, resample }
+import ./locating { likely_spans, max_samples }
+import ./matching { fill_costs }
+import ./trellis { Costs, Ranking, search }
+
+// A line that runs from the start guard to the stop guard, and the best numbers on it.
+pub data Decoded { line: Line, ranking: Ranking }
+
+// A path that costs more than this fits no better than the best path through noise or other print.
+const max_label_cost = 5500
+
+// A path that costs less than this is surely on the label, so no other span need be tried.
+const sure_label_cost = 4500
+
+// Returns none if nothing in the trace looks like a label.
+pub fn decode_trace(samples: [u8]) -> Decoded? {
+  require samples.size <= max_samples
+
+  var best: Decoded? = none
+  for candidate in likely_spans(samples) {
+    span = candidate else break
+    decoded = decode_line(resample(samples, span))
+    cost = decoded.ranking.cost
+    if cost < sure_label_cost { return decoded }
+    if cost < (best?.ranking.cost else max_label_cost) { best = decoded }
+  }
+
+  best
+}
+
+// The best number and the runner-up may each come from either direction.
+pub fn decode_line(line: Line) -> Decoded {
+  var costs = Costs {}
+  fill_costs(line, edit costs)
+  forward = search(costs)
+
+  var reversed = line
+  reversed.reverse()
+  fill_costs(reversed, edit costs)
+  backward = search(costs)
+
+  if forward.cost <= backward.cost {
+    Decoded { line, ranking: with_rivals(forward, backward) }
+  } else {
+    Decoded { line: reversed, ranking: with_rivals(backward, forward) }
+  }
+}
+
+// Lets the numbers of a losing direction compete for second place.
+fn with_rivals(winner: Ranking, loser: Ranking) -> Ranking {
+  rival_cost = if loser.best == winner.best { loser.runner_up_cost } else { loser.cost }
+  Ranking { ..winner, runner_up_cost: min(winner.runner_up_cost, rival_cost) }
+}
