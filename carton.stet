@@ -4,7 +4,8 @@ pub module
 
 import ./label
 import ./number { checksum_of }
-import ./reader/decoding { decode_trace }
+import ./reader/blending { Blend, can_blend }
+import ./reader/decoding { decode_line, decode_trace }
 import ./reader/locating
 import ./reader/trellis { Ranking }
 
@@ -26,13 +27,15 @@ TraceTooLong is Shown {
   }
 }
 
-// One digit that's plainly not the runner-up's is worth about 400, and any two valid numbers differ
-// in at least two. A requirement can't be 0, since that would accept either side of a tie.
+// Each clear digit that tells the best number from the runner-up is worth 300 to 500, and two valid
+// numbers differ in at least two. A requirement can't be 0, since that would accept either side of
+// a tie.
 pub type Margin = Int where it >= 1
 
-pub const default_margin: Margin = 400
+pub const default_margin: Margin = 450
 
-pub data Reading { number: Number, margin: Margin }
+// `scan_count` is how many scans were combined to give it.
+pub data Reading { number: Number, margin: Margin, scan_count: Int }
 
 // `too_close` has the margin that fell short. The number is left out, so that nobody acts on it.
 pub type Reason = no_label | too_close(Int)
@@ -49,7 +52,48 @@ pub fn read_scan(samples: [u8], required_margin: Margin = default_margin) -> Ver
 
   if samples.size > max_samples { fail TraceTooLong { size: samples.size } }
   decoded = decode_trace(samples) else return :unread(:no_label)
-  judge(decoded.ranking, required_margin)
+  judge(decoded.ranking, required_margin, scan_count: 1)
+}
+
+// Reads one carton at a time, from as many scans as it takes. Its size is fixed.
+pub type Reader { pub readonly required_margin: Margin, blend: Blend }
+
+pub fn Reader.new(required_margin: Margin = default_margin) -> Reader {
+  claim result.required_margin == required_margin
+
+  Reader { required_margin, blend: Blend.new() }
+}
+
+// Reads the scan alone if it can, and otherwise together with this carton's earlier scans, which
+// may have run in either direction. Once a carton is read, its scans are forgotten.
+pub fn Reader.add_scan(edit self, samples: [u8]) -> Verdict fails TraceTooLong {
+  claim fails == (samples.size > max_samples)
+  claim if fails { identical(self, old self) }
+  claim if succeeds { is_trustworthy(result, @required_margin) }
+  claim @required_margin == old @required_margin
+  claim never allocates
+  claim terminates
+
+  if samples.size > max_samples { fail TraceTooLong { size: samples.size } }
+  decoded = decode_trace(samples) else return :unread(:no_label)
+  var verdict = judge(decoded.ranking, @required_margin, scan_count: 1)
+  if verdict is :unread(_) and can_blend(decoded) {
+    @blend.add(decoded)
+    scan_count = @blend.scan_count
+    if scan_count > 1 {
+      verdict = judge(decode_line(@blend.mean()).ranking, @required_margin, scan_count)
+    }
+  }
+
+  if verdict is :read(_) { @next_carton() }
+  verdict
+}
+
+// Forgets the scans so far. Call this between cartons, or two cartons' scans may be combined.
+pub fn Reader.next_carton(edit self) {
+  claim identical(self, Reader.new(old @required_margin))
+
+  @blend = Blend.new()
 }
 
 spec fn is_trustworthy(verdict: Verdict, required_margin: Margin) -> Bool {
@@ -57,7 +101,7 @@ spec fn is_trustworthy(verdict: Verdict, required_margin: Margin) -> Bool {
   checksum_of(reading.number.digits) == 0 and reading.margin >= required_margin
 }
 
-fn judge(ranking: Ranking, required_margin: Margin) -> Verdict {
+fn judge(ranking: Ranking, required_margin: Margin, scan_count: Int) -> Verdict {
   claim match result {
     :read(reading) =>
       reading.number == ranking.best and ranking.cost + reading.margin == ranking.runner_up_cost
@@ -66,5 +110,5 @@ fn judge(ranking: Ranking, required_margin: Margin) -> Verdict {
 
   margin = ranking.runner_up_cost - ranking.cost
   if margin < required_margin { return :unread(:too_close(margin)) }
-  :read(Reading { number: ranking.best, margin })
+  :read(Reading { number: ranking.best, margin, scan_count })
 }

@@ -101,3 +101,88 @@ test "an empty or flat trace has no label" {
 test "a trace that doesn't fit the workspace is refused" {
   expect read_scan(List.filled(8193, u8(0))) fails TraceTooLong { size: 8193 }
 }
+
+// A scan with a glare over two digits, which is too many for the checksum to restore.
+fn scan_hiding(number: Number, first_digit: Int, edit rng: Rng) -> List<u8> {
+  glares = [Glare { start: 23.0 + 10.0 * F64(first_digit), width: 20.0 }]
+  scan_of(number, Scene { ..wrapped, glares }, edit rng)
+}
+
+test "two scans with glares in different places are read together" {
+  var rng = random.new(each(0..5))
+  number = any_number(edit rng)
+  first = scan_hiding(number, 1, edit rng)
+  var second = scan_hiding(number, 8, edit rng)
+  if each(false, true) { second.reverse() }
+  expect read_scan(second) is :unread(_)
+
+  var reader = Reader.new()
+  expect reader.add_scan(first) is :unread(:too_close(_))
+
+  // A scan that misses the label doesn't lose the first.
+  expect reader.add_scan(List.filled(900, u8(120))) == :unread(:no_label)
+  expect reader.add_scan(second) is :read(reading)
+    and reading.number == number
+    and reading.scan_count == 2
+}
+
+test "scans that are too noisy alone are read together" {
+  var rng = random.new(each(0..5))
+  number = any_number(edit rng)
+  var reader = Reader.new()
+  for _ in 0..10 {
+    samples = scan_of(number, Scene { blur: 0.8, noise: 0.2, wrinkle: 0.05 }, edit rng)
+    if reader.add_scan(samples) is :read(reading) {
+      expect reading.number == number and reading.scan_count > 1
+      return
+    }
+  }
+
+  panic("ten scans weren't enough")
+}
+
+test "repeating a doubtful scan doesn't make it any surer" {
+  var rng = random.new(each(0..3))
+  samples = scan_of(any_number(edit rng), Scene { blur: 0.8, noise: 0.25 }, edit rng)
+  var reader = Reader.new()
+  expect reader.add_scan(samples) is :unread(:too_close(_))
+
+  // Straightening moves the margin a little, so the count starts with the first blend.
+  :unread(:too_close(first)) = reader.add_scan(samples) else panic("a copy made it readable")
+  for _ in 0..20 {
+    // A cost's rounding may differ by 1 in each of two digits.
+    expect reader.add_scan(samples) is :unread(:too_close(margin)) and (margin - first).abs() <= 2
+  }
+}
+
+test "a scan that's clear enough alone isn't mixed with earlier ones" {
+  var rng = random.new(5)
+  var reader = Reader.new()
+  expect reader.add_scan(scan_hiding(any_number(edit rng), 4, edit rng)) is :unread(_)
+  samples = scan_of(any_number(edit rng), wrapped, edit rng)
+  expect reader.add_scan(samples) == read_scan(samples)
+}
+
+test "a carton's scans are forgotten once it's read, or when the next one comes" {
+  var rng = random.new(6)
+  number = any_number(edit rng)
+  var reader = Reader.new()
+  expect reader.add_scan(scan_hiding(number, 1, edit rng)) is :unread(_)
+  if each(false, true) {
+    expect number_in(reader.add_scan(scan_of(number, wrapped, edit rng))) == number
+  } else {
+    reader.next_carton()
+  }
+
+  samples = scan_hiding(number, 8, edit rng)
+  expect reader.add_scan(samples) == read_scan(samples)
+}
+
+test "a trace that's refused doesn't lose the earlier scans" {
+  var rng = random.new(7)
+  number = any_number(edit rng)
+  var reader = Reader.new()
+  expect reader.add_scan(scan_hiding(number, 1, edit rng)) is :unread(_)
+  expect reader.add_scan(List.filled(8193, u8(0))) fails TraceTooLong { size: 8193 }
+  expect number_in(reader.add_scan(scan_hiding(number, 8, edit rng))) == number
+}

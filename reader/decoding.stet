@@ -8,8 +8,9 @@ import ./trellis { Costs, Ranking, search }
 // A line that runs from the start guard to the stop guard, and the best numbers on it.
 pub data Decoded { line: Line, ranking: Ranking }
 
-// A path that costs more than this fits no better than the best path through noise or other print.
-const max_label_cost = 5500
+// Nine in ten traces of bare cardboard and print cost more than this. A lower limit would throw
+// away noisy scans that are still worth combining.
+const max_label_cost = 6400
 
 // A path that costs less than this is surely on the label, so no other span need be tried.
 const sure_label_cost = 4500

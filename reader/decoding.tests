@@ -1,7 +1,13 @@
 import ../number { Number }
 
 fn ranking_of(serial: u8, cost: Int, runner_up_cost: Int) -> Ranking {
-  Ranking { best: Number.from_serial(serial), offsets: [0; 13], cost, runner_up_cost }
+  Ranking {
+    best: Number.from_serial(serial),
+    offsets: [0; 13],
+    step_costs: [0; 14],
+    cost,
+    runner_up_cost,
+  }
 }
 
 test "the other direction's best number can be the runner-up" {

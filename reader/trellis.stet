@@ -39,6 +39,8 @@ pub data Costs {
 pub data Ranking {
   best: Number,
   offsets: [Offset; digit_count + 1],
+  // What the best path pays for the start guard, each digit and the stop guard.
+  step_costs: [Cost; digit_count + 2],
   cost: Int,
   runner_up_cost: Int,
 }
@@ -77,16 +79,21 @@ pub fn search(costs: Costs) -> Ranking {
   }
 
   var digits: [Digit; digit_count] = [0; digit_count]
+  var step_costs: [Cost; digit_count + 2] = [0; digit_count + 2]
   var checksum: Checksum = 0
   for at in 0..digit_count {
     (digit, width) = cheapest_step(costs.digits[at], layers[at + 1], checksum, offsets[at])
     digits[at] = digit
+    step_costs[at + 1] = costs.digits[at][width][digit][offsets[at]]
     offsets[at + 1] = offsets[at] + width - max_drift
     checksum = checksum_after(checksum, digit)
   }
 
+  step_costs[0] = costs.start[offsets[0]]
+  step_costs[digit_count + 1] = costs.stop[offsets[digit_count]]
+
   best = Number.from_digits(digits) else panic("every path ends with a checksum of 0")
-  Ranking { best, offsets, cost, runner_up_cost: runner_up_cost(costs, layers, best) }
+  Ranking { best, offsets, step_costs, cost, runner_up_cost: runner_up_cost(costs, layers, best) }
 }
 
 simd fn fill_layer(steps: Steps, next: Layer, edit layer: Layer) {

@@ -87,6 +87,7 @@ test "the search agrees with a plain version" (seed: u32, a: Cost, b: Cost) {
   ranking = search(costs)
   expect [ranking.cost, ranking.runner_up_cost] == plain_best_two(costs).map(each => each.cost)
   expect cost_of_path(costs, ranking.best, ranking.offsets) == ranking.cost
+  expect ranking.step_costs.sum(cost => Int(cost)) == ranking.cost
 }
 
 // These digits are free at every width and offset, and any other costs 100.
