@@ -8,6 +8,7 @@ import ./reader/blending { Blend, can_blend }
 import ./reader/decoding { decode_line, decode_trace }
 import ./reader/locating
 import ./reader/trellis { Ranking }
+import ./reader/upright { upright }
 
 pub type Digit = number.Digit
 pub type Number = number.Number
@@ -51,7 +52,7 @@ pub fn read_scan(samples: [u8], required_margin: Margin = default_margin) -> Ver
   claim terminates
 
   if samples.size > max_samples { fail TraceTooLong { size: samples.size } }
-  decoded = decode_trace(samples) else return :unread(:no_label)
+  decoded = decode_trace(upright(samples)) else return :unread(:no_label)
   judge(decoded.ranking, required_margin, scan_count: 1)
 }
 
@@ -75,7 +76,7 @@ pub fn Reader.add_scan(edit self, samples: [u8]) -> Verdict fails TraceTooLong {
   claim terminates
 
   if samples.size > max_samples { fail TraceTooLong { size: samples.size } }
-  decoded = decode_trace(samples) else return :unread(:no_label)
+  decoded = decode_trace(upright(samples)) else return :unread(:no_label)
   var verdict = judge(decoded.ranking, @required_margin, scan_count: 1)
   if verdict is :unread(_) and can_blend(decoded) {
     @blend.add(decoded)

@@ -186,3 +186,9 @@ test "a trace that's refused doesn't lose the earlier scans" {
   expect reader.add_scan(List.filled(8193, u8(0))) fails TraceTooLong { size: 8193 }
   expect number_in(reader.add_scan(scan_hiding(number, 8, edit rng))) == number
 }
+
+test "even a poor scan gets the same margin in either direction" (seed: u32) {
+  var rng = random.new(seed)
+  samples = scan_of(any_number(edit rng), Scene { ..wrapped, noise: 0.2 }, edit rng)
+  expect read_scan(samples) == read_scan(samples.reversed())
+}

@@ -1,9 +1,10 @@
 // Finds the best number in a trace, whichever way round its label is.
 
 import ./line { Line, resample }
-import ./locating { likely_spans, max_samples }
+import ./locating { likely_spans }
 import ./matching { fill_costs }
 import ./trellis { Costs, Ranking, search }
+import ./upright { Upright }
 
 // A line that runs from the start guard to the stop guard, and the best numbers on it.
 pub data Decoded { line: Line, ranking: Ranking }
@@ -16,9 +17,8 @@ const max_label_cost = 6400
 const sure_label_cost = 4500
 
 // Returns none if nothing in the trace looks like a label.
-pub fn decode_trace(samples: [u8]) -> Decoded? {
-  require samples.size <= max_samples
-
+pub fn decode_trace(trace: Upright) -> Decoded? {
+  samples = trace.samples[..trace.size]
   var best: Decoded? = none
   for candidate in likely_spans(samples) {
     span = candidate else break
