@@ -105,15 +105,19 @@ simd fn best_pair(cells: Cells, quarters: Int) -> Candidate? {
   last_start = cells.count - mark.size() - (block_size - 1)
   block_count = last_start.ceil_div(block_size) + 1
   var openings = [F32(0); max_samples / block_size], closings = [F32(0); max_samples / block_size]
+  var best_closing: F32 = 0.0
   for block in 0..block_count {
     (opening, closing) = score_block(cells, mark, min(block * block_size, last_start))
     (openings[block], closings[block]) = (highest(opening), highest(closing))
+    if closings[block] > best_closing { best_closing = closings[block] }
   }
 
   nearest = (distance - slack) / block_size
   furthest = (distance + slack).ceil_div(block_size)
   var score: F32 = 0.0, pair = (0, 0)
   for left in 0..block_count {
+    // Most openings are too weak to win with any partner.
+    if openings[left] * best_closing <= score { continue }
     for right in left + nearest..min(left + furthest + 1, block_count) {
       product = openings[left] * closings[right]
       if product > score { (score, pair) = (product, (left, right)) }
