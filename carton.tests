@@ -34,6 +34,14 @@ test "a clean carton is read at any size, in either direction" (serial: Serial, 
   expect number_in(read_scan(samples.reversed())) == number
 }
 
+// A search for the clean scan with the lowest margin ended at this one.
+test "the hardest known clean carton is read" {
+  var rng = random.new(562)
+  number = Number.from_serial(58_135_115_188)
+  expect number_in(read_scan(scan_of(number, Scene { samples_per_module: 2.062 }, edit rng)))
+    == number
+}
+
 // Some digits look like others backward, so it's a run of those that could fool the direction.
 test "a black and white label of one repeated digit is read in either direction" {
   number = Number.from_serial(each(0..10) * 11_111_111_111)

@@ -33,6 +33,9 @@ const cardboard = 120.0
 const paper = 210.0
 const washed_out = 255.0
 
+// A sample gathers light from its whole width, which spreads it by this standard deviation.
+const sample_blur = 0.29
+
 // Returns one scan of the modules, from first to last. A dark module is true.
 pub fn scan(modules: [Bool], scene: Scene, edit rng: Rng) -> List<u8> {
   edges = module_edges(modules.size, scene, edit rng)
@@ -40,7 +43,7 @@ pub fn scan(modules: [Bool], scene: Scene, edit rng: Rng) -> List<u8> {
   size = label_end.ceil().to_int(0) else panic("the scene is too large to draw")
 
   var light = List.filled(size + scene.after, paper)
-  spot = scene.blur * scene.samples_per_module
+  spot = (scene.blur * scene.samples_per_module).hypot(sample_blur)
   for at, is_dark in modules {
     if is_dark {
       add_band(edit light, edges[at], edges[at + 1], ink - paper, spot)
