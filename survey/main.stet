@@ -1,0 +1,135 @@
+// Runs simulated cartons past the built reader, and counts how many are read, unread and misread.
+// It fails if any is misread, or too few are read. An argument sets the cartons in each row.
+
+import random { Rng }
+
+import carton { Number, Reader }
+import carton/simulation { Glare, Scene }
+
+const scans_per_carton = 10
+
+const wrapped = Scene {
+  blur: 0.6,
+  noise: 0.05,
+  slant: 0.05,
+  wrinkle: 0.05,
+  shadow: 0.3,
+  before: 150,
+  after: 150,
+}
+
+type Print = good | one_wrong_digit | random_bars
+
+data Trial {
+  name: Text,
+  scene: Scene = wrapped,
+  print: Print = :good,
+  // Each covers from a half to one and a half digits.
+  glare_count: Size = 0,
+  glares_move: Bool = true,
+  least_read_percent: Int = 0,
+}
+
+const trials: List<Trial> = [
+  Trial { name: "clean", scene: Scene {}, least_read_percent: 100 },
+  Trial { name: "wrapped", least_read_percent: 100 },
+  Trial {
+    name: "8,192 samples",
+    scene: Scene { ..wrapped, before: 5000, after: 3000 },
+    least_read_percent: 99,
+  },
+  Trial { name: "blur of 1 module", scene: Scene { ..wrapped, blur: 1.0 }, least_read_percent: 95 },
+  Trial { name: "noise of 15%", scene: Scene { ..wrapped, noise: 0.15 }, least_read_percent: 99 },
+  Trial { name: "noise of 25%", scene: Scene { ..wrapped, noise: 0.25 }, least_read_percent: 85 },
+  Trial {
+    name: "width drifts by 20%",
+    scene: Scene { ..wrapped, slant: 0.1, wrinkle: 0.1 },
+    least_read_percent: 99,
+  },
+  Trial { name: "1 moving glare", glare_count: 1, least_read_percent: 99 },
+  Trial { name: "3 moving glares", glare_count: 3, least_read_percent: 95 },
+  Trial { name: "1 fixed glare", glare_count: 1, glares_move: false },
+  Trial { name: "a misprinted digit", print: :one_wrong_digit },
+  Trial { name: "random bars", print: :random_bars },
+]
+
+// The digits begin after the quiet zone and the start guard.
+const first_digit_module = 23
+
+fn printed(number: Number, print: Print, edit rng: Rng) -> List<Bool> {
+  var modules = carton.modules_of(number)
+  match print {
+    :good => {}
+    :one_wrong_digit => {
+      at = rng.below(11)
+      digit = (Int(number.digits[at]) + rng.between(1, 9)) % 10
+      donor = carton.modules_of(Number.from_serial(digit * 11_111_111_111))
+      start = first_digit_module + 10 * at
+      modules[start..start + 10].copy_from(donor[start..start + 10])
+    }
+    :random_bars => {
+      for edit is_dark in modules[first_digit_module..][..120] { is_dark = rng.chance(0.5) }
+    }
+  }
+
+  modules
+}
+
+fn any_glare(edit rng: Rng) -> Glare {
+  Glare { start: F64(first_digit_module) + 110.0 * rng.float(), width: 5.0 + 10.0 * rng.float() }
+}
+
+type Outcome = read(Int) | unread | misread
+
+fn pass_carton(trial: Trial, edit rng: Rng) -> Outcome {
+  number = Number.from_serial(rng.below(100_000_000_000))
+  modules = printed(number, trial.print, edit rng)
+  var scene = Scene { ..trial.scene, samples_per_module: 2.0 + 4.0 * rng.float() }
+  var reader = Reader.new()
+  for scan_count in 1..=scans_per_carton {
+    if scan_count == 1 or trial.glares_move {
+      scene.glares = List.filled_by(trial.glare_count, _ => any_glare(edit rng))
+    }
+
+    var samples = simulation.scan(modules, scene, edit rng)
+    samples.truncate(carton.max_samples)
+    if rng.chance(0.5) { samples.reverse() }
+    if reader.add_scan(samples) is :read(reading) {
+      return if reading.number == number { :read(scan_count) } else { :misread }
+    }
+  }
+
+  :unread
+}
+
+// Prints the trial's row, and returns whether it was good enough.
+fn run_trial(trial: Trial, carton_count: Int) -> Bool {
+  var rng = random.new(1)
+  var read = 0, misread = 0, scans = 0
+  for _ in 0..carton_count {
+    match pass_carton(trial, edit rng) {
+      :read(scan_count) => (read, scans) = (read + 1, scans + scan_count)
+      :misread => misread += 1
+      :unread => {}
+    }
+  }
+
+  percent = (100.0 * F64(read) / F64(carton_count)).to_fixed(2)
+  effort = if read == 0 { "" } else { ", in {(F64(scans) / F64(read)).to_fixed(1)} scans each" }
+  Console.print("{trial.name.pad_end(20)} {misread} misread, {percent}% read{effort}")
+  misread == 0 and 100 * read >= trial.least_read_percent * carton_count
+}
+
+fn main() -> u8 {
+  carton_count = match Env.args() {
+    [] => 500
+    [arg] if arg.to_int() is some(count) and count > 0 => count
+    else => {
+      Log.line("usage: survey [CARTONS]")
+      return 2
+    }
+  }
+
+  failures = trials.count(trial => not run_trial(trial, carton_count))
+  if failures == 0 { 0 } else { 1 }
+}
