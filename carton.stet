@@ -33,7 +33,7 @@ TraceTooLong is Shown {
 // a tie.
 pub type Margin = Int where it >= 1
 
-pub const default_margin: Margin = 450
+pub const default_margin: Margin = 500
 
 // `scan_count` is how many scans were combined to give it.
 pub data Reading { number: Number, margin: Margin, scan_count: Int }

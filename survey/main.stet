@@ -1,5 +1,5 @@
 // Runs simulated cartons past the built reader, and counts how many are read, unread and misread.
-// It fails if any is misread, or too few are read. An argument sets the cartons in each row.
+// It fails if too many are misread, or too few are read. An argument sets the cartons in each row.
 
 import random { Rng }
 
@@ -28,6 +28,7 @@ data Trial {
   glare_count: Size = 0,
   glares_move: Bool = true,
   least_read_percent: Int = 0,
+  most_misread_percent: Int = 0,
 }
 
 const trials: List<Trial> = [
@@ -50,6 +51,13 @@ const trials: List<Trial> = [
   Trial { name: "3 moving glares", glare_count: 3, least_read_percent: 95 },
   Trial { name: "1 fixed glare", glare_count: 1, glares_move: false },
   Trial { name: "a misprinted digit", print: :one_wrong_digit },
+  // One check digit can't both restore a hidden digit and catch a wrong one.
+  Trial {
+    name: "a misprint and a glare",
+    print: :one_wrong_digit,
+    glare_count: 1,
+    most_misread_percent: 2,
+  },
   Trial { name: "random bars", print: :random_bars },
 ]
 
@@ -116,8 +124,9 @@ fn run_trial(trial: Trial, carton_count: Int) -> Bool {
 
   percent = (100.0 * F64(read) / F64(carton_count)).to_fixed(2)
   effort = if read == 0 { "" } else { ", in {(F64(scans) / F64(read)).to_fixed(1)} scans each" }
-  Console.print("{trial.name.pad_end(20)} {misread} misread, {percent}% read{effort}")
-  misread == 0 and 100 * read >= trial.least_read_percent * carton_count
+  Console.print("{trial.name.pad_end(22)} {misread} misread, {percent}% read{effort}")
+  100 * misread <= trial.most_misread_percent * carton_count
+    and 100 * read >= trial.least_read_percent * carton_count
 }
 
 fn main() -> u8 {
