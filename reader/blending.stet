@@ -5,8 +5,6 @@
 // but then enough copies of one doubtful scan would reach any margin. In an average, only the
 // errors that differ from scan to scan fade away.
 
-import arrays
-
 import ../number { digit_count }
 import ./decoding { Decoded }
 import ./line { Line, digit_points, layer_start, line_size }
@@ -28,7 +26,9 @@ pub fn can_blend(scan: Decoded) -> Bool {
 
 pub fn Blend.add(edit self, scan: Decoded) {
   offsets = scan.ranking.offsets
-  weights = arrays.map(scan.ranking.step_costs, weight_of)
+  var weights = [F32(0); digit_count + 2]
+  for step, cost in scan.ranking.step_costs { weights[step] = weight_of(cost) }
+
   for point in 0..line_size {
     // Along a digit, the offset changes evenly. A guard and what lies beyond it just move as a
     // whole.
@@ -48,7 +48,9 @@ pub fn Blend.add(edit self, scan: Decoded) {
 pub fn Blend.mean(self) -> Line {
   require @scan_count > 0
 
-  arrays.filled_by(point => @totals[point] / @weights[point])
+  var line: Line = [0.0; line_size]
+  for point in 0..line_size { line[point] = @totals[point] / @weights[point] }
+  line
 }
 
 // A stretch counts for more the better it fits, so a scan that shows a digit well outweighs several

@@ -18,7 +18,9 @@ test "straightening moves each boundary to its even place" {
   var blend = Blend.new()
 
   // Each point of this line says where it came from.
-  blend.add(scan_with(arrays.filled_by(point => F32(point)), offsets, 100))
+  var ramp: Line = [0.0; line_size]
+  for point in 0..line_size { ramp[point] = F32(point) }
+  blend.add(scan_with(ramp, offsets, 100))
   line = blend.mean()
   for layer, offset in offsets {
     expect line[layer_start(layer) + 16].is_near(F32(layer_start(layer) + offset), 0.001)

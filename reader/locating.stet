@@ -57,7 +57,8 @@ pub fn likely_spans(samples: [u8]) -> [Span?; span_count] {
     (cells.sums[at + 1], cells.squares[at + 1]) = (i32(sum), i32(squares))
   }
 
-  var candidates: [Candidate?; 20] = [none; 20]
+  var candidates: [Candidate?; zooms.size * module_sizes.size] =
+    [none; zooms.size * module_sizes.size]
   for level, zoom in zooms {
     if zoom > cells.zoom { cells.halve() }
     for at, quarters in module_sizes {

@@ -1,10 +1,9 @@
 // What each digit and guard looks like through a blurry scanner, at each width. They're all worked
 // out when the package is built.
 
-import arrays
 import math
 
-import ../label { digit_modules, digit_patterns, start_guard, stop_guard }
+import ../label { digit_modules, digit_patterns, guard_modules, start_guard, stop_guard }
 import ./line { digit_points }
 import ./trellis { Width, max_drift, width_count }
 
@@ -22,34 +21,55 @@ pub type Blur = Int where 0 <= it < blur_count
 pub type Template = [F32; tap_count]
 
 // A guard's template covers the ten modules that are next to the digits.
-pub data Templates { digits: [Template; 10], start: Template, stop: Template }
+pub data Templates {
+  digits: [Template; 10] = [[0.0; tap_count]; 10],
+  start: Template = [0.0; tap_count],
+  stop: Template = [0.0; tap_count],
+}
 
-pub const templates: [[Templates; width_count]; blur_count] =
-  arrays.filled_by(blur => arrays.filled_by(width => templates_for(blurs[blur], width)))
+pub const templates = all_templates()
+
+// Where each width's taps are, in points from the start of its stretch.
+pub const tap_points = all_tap_points()
 
 pub fn points_in(width: Width) -> Int { digit_points - max_drift + width }
 
-// Where each tap is, in points from the start of its stretch.
-pub const tap_points: [[u8; tap_count]; width_count] = arrays.filled_by(
-  width => arrays.filled_by(
-    tap => u8(((2 * tap + 1) * points_in(width) + tap_count) / (2 * tap_count))
-  )
-)
+// Each tap is the point that's nearest to the middle of its share of the stretch.
+fn all_tap_points() -> [[u8; tap_count]; width_count] {
+  var points = [[u8(0); tap_count]; width_count]
+  for width in 0..width_count {
+    for tap in 0..tap_count {
+      points[width][tap] = u8(((2 * tap + 1) * points_in(width) + tap_count) / (2 * tap_count))
+    }
+  }
 
-fn templates_for(blur: F64, width: Width) -> Templates {
-  any_digit = List.filled_by(
+  points
+}
+
+fn all_templates() -> [[Templates; width_count]; blur_count] {
+  // A neighbor could be any digit, so it's drawn as the average of the ten.
+  neighbor = List.filled_by(
     digit_modules,
     at => F64(digit_patterns.count(pattern => pattern[at] == '#')) / 10.0,
   )
-  outer = start_guard.size - digit_modules
-  Templates {
-    digits: arrays.map(
-      digit_patterns,
-      pattern => blurred(any_digit + ink_of(pattern) + any_digit, digit_modules, blur, width),
-    ),
-    start: blurred(ink_of(start_guard) + any_digit, outer, blur, width),
-    stop: blurred(any_digit + ink_of(stop_guard), digit_modules, blur, width),
+
+  start = ink_of(start_guard) + neighbor
+  stop = neighbor + ink_of(stop_guard)
+  digits = digit_patterns.map(pattern => copy neighbor + ink_of(pattern) + copy neighbor)
+
+  var all = [[Templates {}; width_count]; blur_count]
+  for at, blur in blurs {
+    for width in 0..width_count {
+      edit each = all[at][width]
+      each.start = blurred(start, guard_modules - digit_modules, blur, width)
+      each.stop = blurred(stop, digit_modules, blur, width)
+      for digit, ink in digits {
+        each.digits[digit] = blurred(ink, digit_modules, blur, width)
+      }
+    }
   }
+
+  all
 }
 
 fn ink_of(pattern: Str) -> List<F64> {
@@ -71,5 +91,7 @@ fn blurred(ink: [F64], first: Int, blur: F64, width: Width) -> Template {
   mean = math.sum(levels) / F64(tap_count)
   for edit level in levels { level -= mean }
   length = math.dot(levels, levels).sqrt()
-  arrays.map(levels, level => F32(level / length))
+  var template: Template = [0.0; tap_count]
+  for tap, level in levels { template[tap] = F32(level / length) }
+  template
 }
