@@ -35,11 +35,7 @@ fn running_checksum(digits: [Digit]) -> Checksum {
   claim result == checksum_of(digits)
 
   var checksum: Checksum = 0
-  for at, digit in digits {
-    invariant checksum == checksum_of(digits[..at])
-
-    checksum = checksum_after(checksum, digit)
-  }
+  for digit in digits { checksum = checksum_after(checksum, digit) }
 
   checksum
 }

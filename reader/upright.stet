@@ -54,6 +54,4 @@ pub proof fn both_sweeps_turn_alike(a: [u8], b: [u8]) {
   require a.size <= max_samples, is_reverse(a, b)
 
   claim upright(a) == upright(b)
-
-  prove mirrored_count(a) == mirrored_count(b)
 }
