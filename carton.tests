@@ -200,3 +200,47 @@ test "even a poor scan gets the same margin in either direction" (seed: u32) {
   samples = scan_of(any_number(edit rng), Scene { ..wrapped, noise: 0.2 }, edit rng)
   expect read_scan(samples) == read_scan(samples.reversed())
 }
+
+// These traces are drawn exactly, with 4 samples to a module.
+fn drawn(pattern: Str, dark: u8 = 30, light: u8 = 210) -> List<u8> {
+  pattern.bytes.flat_map(module => List.filled(4, if module == '#' { dark } else { light }))
+}
+
+const pi_number = Number.from_serial(31_415_926_535)
+
+fn drawn_label(dark: u8 = 30, light: u8 = 210) -> List<u8> {
+  modules_of(pi_number).flat_map(is_dark => List.filled(4, if is_dark { dark } else { light }))
+}
+
+fn drawn_label_with_glare(first_module: Int) -> List<u8> {
+  var samples = drawn_label()
+  samples[4 * first_module..][..80].fill(255)
+  samples
+}
+
+fn drawn_rules() -> List<u8> { drawn("..........#####".repeat(30) + "..........") }
+
+fn swept(samples: [u8], is_backward: Bool) -> List<u8> {
+  if is_backward { samples.reversed() } else { copy samples }
+}
+
+test "a row of rules has no label" {
+  expect drawn_rules().size == 1840
+  expect read_scan(swept(drawn_rules(), each(false, true))) == :unread(:no_label)
+}
+
+test "a sweep over rules between two glared scans changes nothing" {
+  is_backward = each(false, true)
+  first = swept(drawn_label_with_glare(33), is_backward)
+  last = swept(drawn_label_with_glare(103), is_backward)
+  var reader = Reader.new()
+  expect reader.add_scan(first) is :unread(:too_close(_))
+
+  var undisturbed = copy reader
+  expect reader.add_scan(swept(drawn_rules(), is_backward)) == :unread(:no_label)
+  verdict = reader.add_scan(last)
+  expect verdict is :read(reading)
+    and "{reading.number}" == "314159265352"
+    and reading.scan_count == 2
+  expect verdict == undisturbed.add_scan(last)
+}
