@@ -70,6 +70,7 @@ pub fn Reader.new(required_margin: Margin = default_margin) -> Reader {
 pub fn Reader.add_scan(edit self, samples: [u8]) -> Verdict fails TraceTooLong {
   claim fails == (samples.size > max_samples)
   claim if fails { identical(self, old self) }
+  claim if succeeds and result is :unread(:no_label) { identical(self, old self) }
   claim if succeeds { is_trustworthy(result, @required_margin) }
   claim @required_margin == old @required_margin
   claim never allocates

@@ -1,6 +1,6 @@
 import random { Rng }
 
-import ./simulation { Glare, Scene }
+import ./simulation { Glare, Lettering, Scene }
 
 // A carton that's a little turned, under wrinkled wrap, with other print beside its label.
 const wrapped = Scene {
@@ -243,4 +243,78 @@ test "a sweep over rules between two glared scans changes nothing" {
     and "{reading.number}" == "314159265352"
     and reading.scan_count == 2
   expect verdict == undisturbed.add_scan(last)
+}
+
+const letterings = [
+  Lettering {},
+  Lettering { strokes: (6, 20), gaps: (6, 20) },
+  Lettering { strokes: (1, 3), gaps: (1, 4) },
+  Lettering { strokes: (1, 6), gaps: (1, 10) },
+]
+
+// Which of five bars, or of five spaces, are wide in each digit of an ITF-14 code.
+const case_code_digits = [
+  "..ww.", "w...w", ".w..w", "ww...", "..w.w", "w.w..", ".ww..", "...ww", "w..w.", ".w.w.",
+]
+
+// An ITF-14 code with its quiet zones, in halves of its narrow bar.
+fn case_code(edit rng: Rng) -> List<Bool> {
+  var pattern = ".".repeat(20) + "##..##.."
+  for _ in 0..7 {
+    (bars, spaces) = (case_code_digits[rng.below(10)], case_code_digits[rng.below(10)])
+    for at in 0..5 {
+      pattern.add(if bars[at] == 'w' { "#####" } else { "##" })
+      pattern.add(if spaces[at] == 'w' { "....." } else { ".." })
+    }
+  }
+
+  pattern.add("#####..##" + ".".repeat(20))
+  pattern.bytes.map(module => module == '#')
+}
+
+type Print = lettering | case_code | cardboard
+
+// A sweep of any size over ordinary print, either sharp or blurred.
+fn sweep_over(print: Print, edit rng: Rng) -> List<u8> {
+  var scene = if rng.chance(0.5) { Scene {} } else { Scene { blur: 0.6, noise: 0.05 } }
+  scene.samples_per_module = 2.0 + 4.0 * rng.float()
+  modules = match print {
+    :lettering => simulation.letter(600, letterings[rng.below(letterings.size)], edit rng)
+    :case_code => case_code(edit rng)
+    :cardboard => {
+      scene.after = 2400
+      List.filled(1, false)
+    }
+  }
+
+  simulation.scan(modules, scene, edit rng)
+}
+
+// The seeds are fixed, because a few sweeps in a thousand do pass for a label. The survey counts
+// them.
+test "sweeps over ordinary print have no label, and don't disturb a carton's scans" {
+  var rng = random.new(each(0..4))
+  print = each(Print.all)
+  number = any_number(edit rng)
+  var reader = Reader.new(), undisturbed = Reader.new()
+  for first_hidden in [1, 8] {
+    for _ in 0..3 {
+      expect reader.add_scan(sweep_over(print, edit rng)) == :unread(:no_label)
+    }
+
+    samples = scan_hiding(number, first_hidden, edit rng)
+    verdict = reader.add_scan(samples)
+    expect verdict == undisturbed.add_scan(samples)
+    expect number_in(verdict) == if first_hidden == 8 { number } else { none }
+  }
+}
+
+test "other print never gives a number, however often it's swept" (seed: u32, print: Print) {
+  var rng = random.new(seed)
+  var reader = Reader.new()
+  samples = sweep_over(print, edit rng)
+  for _ in 0..2 {
+    expect reader.add_scan(samples) is :unread(_)
+    expect reader.add_scan(sweep_over(print, edit rng)) is :unread(_)
+  }
 }

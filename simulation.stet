@@ -28,6 +28,22 @@ pub data Scene {
 // These are measured in modules, from the start of the first quiet zone.
 pub data Glare { start: F64, width: F64 }
 
+// The least and greatest widths of its strokes, and of the gaps between them, in modules.
+pub data Lettering { strokes: (Size, Size) = (3, 6), gaps: (Size, Size) = (3, 12) }
+  where 1 <= strokes.0 <= strokes.1 and gaps.0 <= gaps.1
+
+// Returns this many modules of lettering, to scan alone or beside a label's.
+pub fn letter(module_count: Size, lettering: Lettering, edit rng: Rng) -> List<Bool> {
+  var modules = List<Bool>()
+  while modules.size < module_count {
+    modules.grow_by(rng.between(lettering.gaps.0, lettering.gaps.1), false)
+    modules.grow_by(rng.between(lettering.strokes.0, lettering.strokes.1), true)
+  }
+
+  modules.truncate(module_count)
+  modules
+}
+
 const ink = 30.0
 const cardboard = 120.0
 const paper = 210.0

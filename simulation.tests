@@ -41,3 +41,9 @@ test "the label lies on darker cardboard" {
     and samples[190..230].all(sample => sample <= 120)
   expect samples[142] == 30
 }
+
+test "lettering has strokes and gaps of the widths that were asked for" {
+  var rng = random.new(1)
+  modules = letter(10, Lettering { strokes: (2, 2), gaps: (1, 1) }, edit rng)
+  expect modules.map(is_dark => if is_dark { "#" } else { "." }).join("") == ".##.##.##."
+}

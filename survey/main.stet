@@ -1,10 +1,11 @@
 // Runs simulated cartons past the built reader, and counts how many are read, unread and misread.
+// It also counts the sweeps over other print that are taken for a label.
 // It fails if too many are misread, or too few are read. An argument sets the cartons in each row.
 
 import random { Rng }
 
 import carton { Number, Reader }
-import carton/simulation { Glare, Scene }
+import carton/simulation { Glare, Lettering, Scene }
 
 const scans_per_carton = 10
 
@@ -27,6 +28,8 @@ data Trial {
   // Each covers from a half to one and a half digits.
   glare_count: Size = 0,
   glares_move: Bool = true,
+  // How many sweeps over lettering alone come before each scan.
+  stray_sweeps: Size = 0,
   least_read_percent: Int = 0,
   most_misread_percent: Int = 0,
 }
@@ -49,6 +52,7 @@ const trials: List<Trial> = [
   },
   Trial { name: "1 moving glare", glare_count: 1, least_read_percent: 99 },
   Trial { name: "3 moving glares", glare_count: 3, least_read_percent: 95 },
+  Trial { name: "1 glare, stray sweeps", glare_count: 1, stray_sweeps: 3, least_read_percent: 99 },
   Trial { name: "1 fixed glare", glare_count: 1, glares_move: false },
   Trial { name: "a misprinted digit", print: :one_wrong_digit },
   // One check digit can't both restore a hidden digit and catch a wrong one.
@@ -87,6 +91,11 @@ fn any_glare(edit rng: Rng) -> Glare {
   Glare { start: F64(first_digit_module) + 110.0 * rng.float(), width: 5.0 + 10.0 * rng.float() }
 }
 
+fn sweep_over(lettering: Lettering, scene: Scene, edit rng: Rng) -> List<u8> {
+  modules = simulation.letter(600, lettering, edit rng)
+  simulation.scan(modules, Scene { ..scene, samples_per_module: 2.0 + 4.0 * rng.float() }, edit rng)
+}
+
 type Outcome = read(Int) | unread | misread
 
 fn pass_carton(trial: Trial, edit rng: Rng) -> Outcome {
@@ -97,6 +106,11 @@ fn pass_carton(trial: Trial, edit rng: Rng) -> Outcome {
   for scan_count in 1..=scans_per_carton {
     if scan_count == 1 or trial.glares_move {
       scene.glares = List.filled_by(trial.glare_count, _ => any_glare(edit rng))
+    }
+
+    for _ in 0..trial.stray_sweeps {
+      sweep = sweep_over(Lettering {}, trial.scene, edit rng)
+      if reader.add_scan(sweep) is :read(_) { return :misread }
     }
 
     var samples = simulation.scan(modules, scene, edit rng)
@@ -129,6 +143,44 @@ fn run_trial(trial: Trial, carton_count: Int) -> Bool {
     and 100 * read >= trial.least_read_percent * carton_count
 }
 
+// Sweeps that show no label at all.
+data PrintTrial {
+  name: Text,
+  lettering: Lettering = Lettering {},
+  scene: Scene = wrapped,
+  most_mistaken_percent: Int = 1,
+}
+
+const fine = Lettering { strokes: (1, 3), gaps: (1, 4) }
+
+const print_trials: List<PrintTrial> = [
+  PrintTrial { name: "sharp lettering", scene: Scene {} },
+  PrintTrial { name: "wrapped lettering" },
+  PrintTrial { name: "bold lettering", lettering: Lettering { strokes: (6, 20), gaps: (6, 20) } },
+  PrintTrial { name: "fine lettering", lettering: fine },
+  PrintTrial {
+    name: "fine, noise of 15%",
+    lettering: fine,
+    scene: Scene { ..wrapped, noise: 0.15 },
+    most_mistaken_percent: 8,
+  },
+]
+
+// Prints the trial's row, and returns whether it was good enough.
+fn run_print_trial(trial: PrintTrial, sweep_count: Int) -> Bool {
+  var rng = random.new(1)
+  var mistaken = 0, misread = 0
+  for _ in 0..sweep_count {
+    verdict = carton.read_scan(sweep_over(trial.lettering, trial.scene, edit rng))
+    if verdict is not :unread(:no_label) { mistaken += 1 }
+    if verdict is :read(_) { misread += 1 }
+  }
+
+  percent = (100.0 * F64(mistaken) / F64(sweep_count)).to_fixed(2)
+  Console.print("{trial.name.pad_end(22)} {misread} misread, {percent}% taken for a label")
+  misread == 0 and 100 * mistaken <= trial.most_mistaken_percent * sweep_count
+}
+
 fn main() -> u8 {
   carton_count = match Env.args() {
     [] => 500
@@ -140,5 +192,6 @@ fn main() -> u8 {
   }
 
   failures = trials.count(trial => not run_trial(trial, carton_count))
+    + print_trials.count(trial => not run_print_trial(trial, carton_count))
   if failures == 0 { 0 } else { 1 }
 }
