@@ -39,12 +39,25 @@ pub const digit_patterns: [Str; 10] = [
   "###..#.##.",
 ]
 
+// The label with its quiet zones.
+pub const printed_modules = label_modules + 2 * quiet_modules
+
 // Returns the modules to print, quiet zones included. A dark one is true.
-pub fn modules_of(number: Number) -> List<Bool> {
-  quiet_zone = ".".repeat(quiet_modules)
-  var pattern = quiet_zone + start_guard
-  for digit in number.digits { pattern.add(digit_patterns[digit]) }
-  pattern.add(stop_guard)
-  pattern.add(quiet_zone)
-  pattern.bytes.map(module => module == '#')
+pub fn modules_of(number: Number) -> List<Bool> { copy fixed_modules_of(number)[..] }
+
+// The same, without allocating.
+pub fn fixed_modules_of(number: Number) -> [Bool; printed_modules] {
+  first_digit = quiet_modules + guard_modules
+  var modules = [false; printed_modules]
+  draw(start_guard, edit modules[quiet_modules..])
+  for at, digit in number.digits {
+    draw(digit_patterns[digit], edit modules[first_digit + at * digit_modules..])
+  }
+
+  draw(stop_guard, edit modules[first_digit + digit_count * digit_modules..])
+  modules
+}
+
+fn draw(pattern: Str, edit modules: [Bool]) {
+  for at, module in pattern.bytes { modules[at] = module == '#' }
 }

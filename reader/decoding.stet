@@ -6,8 +6,9 @@ import ./matching { fill_costs }
 import ./trellis { Costs, Ranking, search }
 import ./upright { Upright }
 
-// A line that runs from the start guard to the stop guard, and the best numbers on it.
-pub data Decoded { line: Line, ranking: Ranking }
+// A line that runs from the start guard to the stop guard, and the best numbers on it. The line
+// is reversed if the stop guard came first.
+pub data Decoded { line: Line, ranking: Ranking, is_reversed: Bool = false }
 
 // Nine in ten traces of bare cardboard and print cost more than this. A lower limit would throw
 // away noisy scans that are still worth combining.
@@ -45,7 +46,7 @@ pub fn decode_line(line: Line) -> Decoded {
   if forward.cost <= backward.cost {
     Decoded { line, ranking: with_rivals(forward, backward) }
   } else {
-    Decoded { line: reversed, ranking: with_rivals(backward, forward) }
+    Decoded { line: reversed, ranking: with_rivals(backward, forward), is_reversed: true }
   }
 }
 

@@ -5,7 +5,7 @@ import math
 import ../label { digit_modules, guard_modules, label_modules }
 import ./trellis { band_size, max_drift }
 
-const points_per_module = 3
+pub const points_per_module = 3
 
 // The width of a digit that hasn't drifted.
 pub const digit_points = digit_modules * points_per_module

@@ -11,7 +11,7 @@ import ./trellis { Width, max_drift, width_count }
 pub const tap_count = 15
 
 // The standard deviations of the blurs that have templates, in modules.
-const blurs = [0.35, 0.6, 0.85, 1.1]
+pub const blurs = [0.35, 0.6, 0.85, 1.1]
 
 pub const blur_count = 4
 
