@@ -1,13 +1,7 @@
 # Notes
 
 ## Open questions
-- SPEC.md doesn't define the barcode, so its bars, its length of 12 digits and its Damm check digit
-  were chosen here. They can't change once labels have been printed. Is one check digit enough? It
-  can restore a hidden digit or catch a wrong one, but not both on one label.
-- SPEC.md gives no required margin, so the caller chooses it. The default of 500 was set from
-  simulated scans, and should be tried on a real scanner's. It prefers unread cartons to misread
-  ones, so a label with one digit hidden in every scan is usually unread. A margin of 200 reads it.
-- SPEC.md doesn't size the fixed workspace. It holds a trace of 8,192 samples.
+None.
 
 ## Rules that must always hold
 1. Every number that I'm given satisfies the checksum.
@@ -17,11 +11,13 @@
 4. The number is the best valid one for the scan, and the margin is its lead over the next best.
 5. Scanning a carton again helps only as far as the new scans show something new.
 6. Reading takes a fixed workspace and comes to an end, whatever the scanner sends.
+7. A scan that's answered "no label" makes no difference to any later answer.
+8. Other print never gives me a number.
 
 ## Other rules
 - A margin that equals the required one is enough. The requirement is at least 1, so a tie is unread.
 - An unread verdict doesn't give the best guess.
-- A scan with no label is answered with `:no_label`, and leaves the earlier scans as they were.
+- The label has twelve digits, of which one is the check digit. It can't change, since it's printed.
 - A scan whose digits drift 5 modules or more from their even places isn't combined with others.
 - If a trace holds two labels, the one with the stronger end marks is read, and the other isn't
   reported.

@@ -1,8 +1,9 @@
 // Finds the best number in a trace, whichever way round its label is.
 
-import ./line { Line, resample }
+import ./line { Line, Span, resample }
 import ./locating { likely_spans }
 import ./matching { fill_costs }
+import ./recognizing { stray_ink }
 import ./trellis { Costs, Ranking, search }
 import ./upright { Upright }
 
@@ -10,26 +11,54 @@ import ./upright { Upright }
 // is reversed if the stop guard came first.
 pub data Decoded { line: Line, ranking: Ranking, is_reversed: Bool = false }
 
-// Nine in ten traces of bare cardboard and print cost more than this. A lower limit would throw
-// away noisy scans that are still worth combining.
+// A span whose best number leads by this much is a label. Other print hasn't been seen to
+// reach 300.
+const readable_margin = 500
+
+// Any other span is a label if it's within both of these. The cost limits how much of a label can
+// be lost to noise and glare, and stray ink judges the rest.
 const max_label_cost = 6400
+const max_stray_ink: F32 = 0.12
 
-// A path that costs less than this is surely on the label, so no other span need be tried.
-const sure_label_cost = 4500
+// A span that shows a label.
+data Sighting { decoded: Decoded, is_sure: Bool }
 
-// Returns none if nothing in the trace looks like a label.
+// Returns none if the trace doesn't show a label.
 pub fn decode_trace(trace: Upright) -> Decoded? {
   samples = trace.samples[..trace.size]
   var best: Decoded? = none
   for candidate in likely_spans(samples) {
     span = candidate else break
-    decoded = decode_line(resample(samples, span))
-    cost = decoded.ranking.cost
-    if cost < sure_label_cost { return decoded }
-    if cost < (best?.ranking.cost else max_label_cost) { best = decoded }
+    sighting = examine(samples, span) else continue
+    if sighting.is_sure { return sighting.decoded }
+    if sighting.decoded.ranking.cost < (best?.ranking.cost else max_label_cost) {
+      best = sighting.decoded
+    }
   }
 
   best
+}
+
+// Returns none if the span doesn't show a label.
+fn examine(samples: [u8], span: Span) -> Sighting? {
+  decoded = decode_line(resample(samples, span))
+  if is_readable(decoded) { return Sighting { decoded, is_sure: true } }
+
+  cost = decoded.ranking.cost
+  if cost >= max_label_cost { return none }
+  stray = stray_ink(samples, span, decoded.ranking, decoded.is_reversed)
+  if stray > max_stray_ink { return none }
+  Sighting { decoded, is_sure: is_sure_label(cost, stray) }
+}
+
+fn is_readable(decoded: Decoded) -> Bool {
+  decoded.ranking.runner_up_cost - decoded.ranking.cost >= readable_margin
+}
+
+// Other print sometimes has a low cost or little stray ink, but it takes a label to have both. The
+// ink that's allowed falls from all of max_stray_ink at a cost of 3,500 to a third of it at 4,500.
+fn is_sure_label(cost: Int, stray: F32) -> Bool {
+  cost < 4500 and stray <= F32(5000 - cost) / 12_500.0
 }
 
 // The best number and the runner-up may each come from either direction.
