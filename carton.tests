@@ -318,3 +318,53 @@ test "other print never gives a number, however often it's swept" (seed: u32, pr
     expect reader.add_scan(sweep_over(print, edit rng)) is :unread(_)
   }
 }
+
+fn between_rules(label: [u8]) -> List<u8> {
+  concat([drawn("..........#####".repeat(10)), label, drawn("#####..........".repeat(10))])
+}
+
+test "a clean label is read between rules" {
+  samples = between_rules(drawn_label())
+  expect samples.size == 1864
+  expect number_in(read_scan(swept(samples, each(false, true)))) == pi_number
+}
+
+test "a clean label is read beside bold print on one side" {
+  samples = drawn_label() + drawn("#####........###....".repeat(10))
+  expect samples.size == 1464
+  expect number_in(read_scan(swept(samples, each(false, true)))) == pi_number
+}
+
+test "a pale label is read between dark rules" {
+  samples = between_rules(drawn_label(dark: 70, light: 180))
+  expect number_in(read_scan(swept(samples, each(false, true)))) == pi_number
+}
+
+fn among_lettering(number: Number, edit rng: Rng) -> List<Bool> {
+  before = simulation.letter(400, Lettering {}, edit rng)
+  before + modules_of(number) + simulation.letter(400, Lettering {}, edit rng)
+}
+
+test "any clean label is read among lettering" (seed: u32, is_backward: Bool) {
+  var rng = random.new(seed)
+  number = any_number(edit rng)
+  samples = simulation.scan(among_lettering(number, edit rng), Scene {}, edit rng)
+  expect number_in(read_scan(swept(samples, is_backward))) == number
+}
+
+test "a blurred label among lettering is read within eight scans" {
+  var rng = random.new(each(0..10))
+  is_backward = each(false, true)
+  number = any_number(edit rng)
+  modules = among_lettering(number, edit rng)
+  var reader = Reader.new()
+  for _ in 0..8 {
+    samples = simulation.scan(modules, Scene { blur: 0.6, noise: 0.05 }, edit rng)
+    if reader.add_scan(swept(samples, is_backward)) is :read(reading) {
+      expect reading.number == number
+      return
+    }
+  }
+
+  panic("eight scans weren't enough")
+}
