@@ -368,3 +368,77 @@ test "a blurred label among lettering is read within eight scans" {
 
   panic("eight scans weren't enough")
 }
+
+// Some of these are chosen to look as much like a label's ends as they can.
+type Neighbor = lettering | case_codes | marks | guards | guards_around_other_bars
+
+fn modules_beside(neighbor: Neighbor, edit rng: Rng) -> List<Bool> {
+  var modules = modules_of(any_number(edit rng))
+  match neighbor {
+    :lettering => {
+      (stroke, gap) = (rng.between(1, 8), rng.between(1, 10))
+      lettering = Lettering {
+        strokes: (stroke, stroke + rng.below(14)),
+        gaps: (gap, gap + rng.below(14)),
+      }
+
+      modules = simulation.letter(400, lettering, edit rng)
+    }
+    :case_codes => modules = case_code(edit rng)
+    :marks => modules.truncate(18)
+    :guards => modules.remove_range(23, 143)
+    :guards_around_other_bars => {
+      for edit is_dark in modules[23..143] { is_dark = rng.chance(0.5) }
+    }
+  }
+
+  modules
+}
+
+// A sharp scan, in an ink and on a paper of any two levels that are at least 20 apart.
+fn scan_in_any_ink(modules: [Bool], samples_per_module: F64, edit rng: Rng) -> List<u8> {
+  dark = rng.between(0, 235)
+  light = rng.between(dark + 20, 255)
+  simulation.scan(modules, Scene { samples_per_module }, edit rng)
+    .map(sample => u8(dark + (Int(sample) - 30) * (light - dark) / 180))
+}
+
+// The print may be from a third of the label's size to three times it.
+fn print_beside(neighbor: Neighbor, size: Size, label_size: F64, edit rng: Rng) -> List<u8> {
+  scale = if rng.chance(0.5) { 1.0 } else { 3.0.pow(2.0 * rng.float() - 1.0) }
+  var modules = List<Bool>()
+  while F64(modules.size) * label_size * scale <= F64(size) {
+    modules.append(modules_beside(neighbor, edit rng))
+  }
+
+  var samples = scan_in_any_ink(modules, label_size * scale, edit rng)
+  samples.truncate(size)
+  swept(samples, rng.chance(0.5))
+}
+
+test "a clean label is read whatever is printed beside it" (
+  seed: u32,
+  left: Neighbor,
+  right: Neighbor,
+) {
+  var rng = random.new(seed)
+  number = any_number(edit rng)
+  label_size = 2.0 * 24.6.pow(rng.float())
+  label = scan_in_any_ink(modules_of(number), label_size, edit rng)
+
+  // Each side has up to 400 modules of print, as far as the longest trace has room for it.
+  most = min(label.size * 400 / 166, max_samples - label.size)
+  before = print_beside(left, rng.between(0, most), label_size, edit rng)
+  after_size = min(rng.between(0, most), max_samples - label.size - before.size)
+  samples = concat([before, label, print_beside(right, after_size, label_size, edit rng)])
+  expect number_in(read_scan(swept(samples, rng.chance(0.5)))) == number
+}
+
+test "of two labels, only the one with the stronger marks is read, even if it has a glare" {
+  module_size = each(3, 4)
+  paler = modules_of(Number.from_serial(27_182_818_284))
+    .flat_map(is_dark => List.filled(module_size, if is_dark { u8(100) } else { 210 }))
+  is_backward = each(false, true)
+  expect number_in(read_scan(swept(drawn_label() + paler, is_backward))) == pi_number
+  expect read_scan(swept(drawn_label_with_glare(33) + paler, is_backward)) is :unread(:too_close(_))
+}

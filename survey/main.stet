@@ -28,6 +28,8 @@ data Trial {
   // Each covers from a half to one and a half digits.
   glare_count: Size = 0,
   glares_move: Bool = true,
+  // How many modules of lettering are on each side of the label.
+  lettering_size: Size = 0,
   // How many sweeps over lettering alone come before each scan.
   stray_sweeps: Size = 0,
   least_read_percent: Int = 0,
@@ -53,6 +55,21 @@ const trials: List<Trial> = [
   Trial { name: "1 moving glare", glare_count: 1, least_read_percent: 99 },
   Trial { name: "3 moving glares", glare_count: 3, least_read_percent: 95 },
   Trial { name: "1 glare, stray sweeps", glare_count: 1, stray_sweeps: 3, least_read_percent: 99 },
+  Trial { name: "lettered, clean", scene: Scene {}, lettering_size: 400, least_read_percent: 100 },
+  Trial { name: "lettered, wrapped", lettering_size: 400, least_read_percent: 99 },
+  Trial {
+    name: "lettered, blur of 1",
+    scene: Scene { ..wrapped, blur: 1.0 },
+    lettering_size: 400,
+    least_read_percent: 95,
+  },
+  Trial {
+    name: "lettered, noise of 25%",
+    scene: Scene { ..wrapped, noise: 0.25 },
+    lettering_size: 400,
+    least_read_percent: 85,
+  },
+  Trial { name: "lettered, 3 glares", glare_count: 3, lettering_size: 400, least_read_percent: 90 },
   Trial { name: "1 fixed glare", glare_count: 1, glares_move: false },
   Trial { name: "a misprinted digit", print: :one_wrong_digit },
   // One check digit can't both restore a hidden digit and catch a wrong one.
@@ -91,6 +108,23 @@ fn any_glare(edit rng: Rng) -> Glare {
   Glare { start: F64(first_digit_module) + 110.0 * rng.float(), width: 5.0 + 10.0 * rng.float() }
 }
 
+// Each part is scanned by itself, so that the label has the same slant, shadow and glares as it
+// would on plain paper.
+fn scan_lettered(
+  before: [Bool],
+  label: [Bool],
+  after: [Bool],
+  scene: Scene,
+  edit rng: Rng,
+) -> List<u8> {
+  bare = Scene { ..scene, before: 0, after: 0 }
+  beside = Scene { ..bare, glares: [] }
+  var samples = simulation.scan(before, beside, edit rng)
+  samples.append(simulation.scan(label, bare, edit rng))
+  samples.append(simulation.scan(after, beside, edit rng))
+  samples
+}
+
 fn sweep_over(lettering: Lettering, scene: Scene, edit rng: Rng) -> List<u8> {
   modules = simulation.letter(600, lettering, edit rng)
   simulation.scan(modules, Scene { ..scene, samples_per_module: 2.0 + 4.0 * rng.float() }, edit rng)
@@ -102,6 +136,8 @@ fn pass_carton(trial: Trial, edit rng: Rng) -> Outcome {
   number = Number.from_serial(rng.below(100_000_000_000))
   modules = printed(number, trial.print, edit rng)
   var scene = Scene { ..trial.scene, samples_per_module: 2.0 + 4.0 * rng.float() }
+  before = simulation.letter(trial.lettering_size, Lettering {}, edit rng)
+  after = simulation.letter(trial.lettering_size, Lettering {}, edit rng)
   var reader = Reader.new()
   for scan_count in 1..=scans_per_carton {
     if scan_count == 1 or trial.glares_move {
@@ -113,7 +149,12 @@ fn pass_carton(trial: Trial, edit rng: Rng) -> Outcome {
       if reader.add_scan(sweep) is :read(_) { return :misread }
     }
 
-    var samples = simulation.scan(modules, scene, edit rng)
+    var samples = if trial.lettering_size == 0 {
+      simulation.scan(modules, scene, edit rng)
+    } else {
+      scan_lettered(before, modules, after, scene, edit rng)
+    }
+
     samples.truncate(carton.max_samples)
     if rng.chance(0.5) { samples.reverse() }
     if reader.add_scan(samples) is :read(reading) {
