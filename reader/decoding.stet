@@ -1,7 +1,7 @@
 // Finds the best number in a trace, whichever way round its label is.
 
 import ./line { Line, Span, resample }
-import ./locating { likely_spans }
+import ./locating { strongest_candidates }
 import ./matching { fill_costs }
 import ./recognizing { stray_ink }
 import ./trellis { Costs, Ranking, search }
@@ -27,8 +27,8 @@ data Sighting { decoded: Decoded, is_sure: Bool }
 pub fn decode_trace(trace: Upright) -> Decoded? {
   samples = trace.samples[..trace.size]
   var best: Decoded? = none
-  for candidate in likely_spans(samples) {
-    span = candidate else break
+  for candidate in strongest_candidates(samples) {
+    span = candidate?.span else break
     sighting = examine(samples, span) else continue
     if sighting.is_sure { return sighting.decoded }
     if sighting.decoded.ranking.cost < (best?.ranking.cost else max_label_cost) {

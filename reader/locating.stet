@@ -11,8 +11,8 @@ import ./line { Span, has_room }
 // The workspace is sized for this.
 pub const max_samples = 8192
 
-// Print beside the label sometimes outscores its own marks, but seldom three times over.
-pub const span_count = 3
+// How many of the strongest pairs are given. These can find a label with a glare on a guard.
+const strongest_count = 3
 
 // The sizes of module that are tried at each resolution, in quarters of a cell.
 const module_sizes = [8, 10, 12, 14]
@@ -41,12 +41,35 @@ data Cells {
 // a size that's a little too large.
 data Mark { quiet: Size, bar: Size, space: Size }
 
+fn Mark.new(quarters: Int) -> Mark {
+  Mark { quiet: 6 * quarters / 4, bar: 5 * quarters / 4, space: 3 * quarters / 4 }
+}
+
 fn Mark.size(self) -> Size { @quiet + @bar + @space }
 
-data Candidate { span: Span, score: F32 }
+// Where a label may be. The strength is the product of its two marks' strengths.
+pub data Candidate { span: Span, strength: F32 }
 
-// Returns the likeliest spans, best first. No two are nearly the same.
-pub fn likely_spans(samples: [u8]) -> [Span?; span_count] {
+// Returns the strongest first. No two are nearly the same.
+pub fn strongest_candidates(samples: [u8]) -> [Candidate?; strongest_count] {
+  require samples.size <= max_samples
+
+  var cells = Cells.of(samples)
+  var candidates: [Candidate?; zooms.size * module_sizes.size] =
+    [none; zooms.size * module_sizes.size]
+  for level, zoom in zooms {
+    if zoom > cells.zoom { cells.halve() }
+    for at, quarters in module_sizes {
+      candidates[level * module_sizes.size + at] = best_pair(cells, quarters)
+    }
+  }
+
+  var strongest: [Candidate?; strongest_count] = [none; strongest_count]
+  for edit candidate in strongest { candidate = take_best(edit candidates) }
+  strongest
+}
+
+fn Cells.of(samples: [u8]) -> Cells {
   require samples.size <= max_samples
 
   var cells = Cells { count: samples.size }
@@ -57,18 +80,7 @@ pub fn likely_spans(samples: [u8]) -> [Span?; span_count] {
     (cells.sums[at + 1], cells.squares[at + 1]) = (i32(sum), i32(squares))
   }
 
-  var candidates: [Candidate?; zooms.size * module_sizes.size] =
-    [none; zooms.size * module_sizes.size]
-  for level, zoom in zooms {
-    if zoom > cells.zoom { cells.halve() }
-    for at, quarters in module_sizes {
-      candidates[level * module_sizes.size + at] = best_pair(cells, quarters)
-    }
-  }
-
-  var spans: [Span?; span_count] = [none; span_count]
-  for edit span in spans { span = take_best(edit candidates) }
-  spans
+  cells
 }
 
 fn Cells.halve(edit self) {
@@ -80,22 +92,24 @@ fn Cells.halve(edit self) {
 }
 
 // Removes the best candidate, along with those that found the same place at another size.
-fn take_best(edit candidates: [Candidate?]) -> Span? {
-  at = try candidates.find_max_by(candidate => candidate?.score else 0.0)
-  best = try candidates[at]?.span
-  tolerance = 2 * (best.end - best.start) / label_modules
+fn take_best(edit candidates: [Candidate?]) -> Candidate? {
+  at = try candidates.find_max_by(candidate => candidate?.strength else 0.0)
+  best = try candidates[at]
   for edit candidate in candidates {
     span = candidate?.span else continue
-    if max((span.start - best.start).abs(), (span.end - best.end).abs()) <= tolerance {
-      candidate = none
-    }
+    if is_near(best.span, span) { candidate = none }
   }
 
   best
 }
 
+// Whether each end of b is within two modules of a's.
+pub fn is_near(a: Span, b: Span) -> Bool {
+  max((a.start - b.start).abs(), (a.end - b.end).abs()) <= 2 * (a.end - a.start) / label_modules
+}
+
 simd fn best_pair(cells: Cells, quarters: Int) -> Candidate? {
-  mark = Mark { quiet: 6 * quarters / 4, bar: 5 * quarters / 4, space: 3 * quarters / 4 }
+  mark = Mark.new(quarters)
 
   // How far the closing mark begins after the opening one does.
   distance = label_modules * quarters / 4 + mark.quiet - mark.bar - mark.space
@@ -108,7 +122,7 @@ simd fn best_pair(cells: Cells, quarters: Int) -> Candidate? {
   var openings = [F32(0); max_samples / block_size], closings = [F32(0); max_samples / block_size]
   var best_closing: F32 = 0.0
   for block in 0..block_count {
-    (opening, closing) = score_block(cells, mark, min(block * block_size, last_start))
+    (opening, closing) = score_block(cells, mark, min(block * block_size, last_start), :strength)
     (openings[block], closings[block]) = (highest(opening), highest(closing))
     if closings[block] > best_closing { best_closing = closings[block] }
   }
@@ -128,17 +142,22 @@ simd fn best_pair(cells: Cells, quarters: Int) -> Candidate? {
   if score == 0.0 { return none }
   left = min(pair.0 * block_size, last_start)
   right = min(pair.1 * block_size, last_start)
-  start = left + place_of_highest(score_block(cells, mark, left).0) + mark.quiet
-  end = right + place_of_highest(score_block(cells, mark, right).1) + mark.space + mark.bar
+  start = left + place_of_highest(score_block(cells, mark, left, :strength).0) + mark.quiet
+  end = right
+    + place_of_highest(score_block(cells, mark, right, :strength).1)
+    + mark.space
+    + mark.bar
   span = Span { start: start * cells.zoom, end: end * cells.zoom }
-  if has_room(span, cells.count * cells.zoom) { Candidate { span, score } } else { none }
+  if has_room(span, cells.count * cells.zoom) { Candidate { span, strength: score } } else { none }
 }
 
+// A mark's shape is the share of its window's variation that a dark bar explains, whatever its size
+// and contrast. Its strength is that explained variation, which favors dark and large marks, times
+// the square of its shape.
+type Measure = shape | strength
+
 // Scores the windows that begin at each cell of a block, as opening marks and as closing ones.
-//
-// The score is the variation that a dark bar explains, which favors strong and large marks, times
-// the square of its share of all the window's variation, which favors those of the right shape.
-inline fn score_block(cells: Cells, mark: Mark, first: Size) -> (Scores, Scores) {
+inline fn score_block(cells: Cells, mark: Mark, first: Size, measure: Measure) -> (Scores, Scores) {
   sample_count = F32(mark.size() * cells.zoom)
   bar_share = F32(mark.bar) / F32(mark.size())
   scale = 1.0 / (sample_count * bar_share * (1.0 - bar_share))
@@ -153,17 +172,20 @@ inline fn score_block(cells: Cells, mark: Mark, first: Size) -> (Scores, Scores)
   for k in 0..block_size {
     // One level of noise is added for each sample, so that a flat window doesn't divide by 0.
     per_variation = 1.0 / (squares[k] - sums[k] * sums[k] * mean_scale + sample_count)
-    opening[k] = mark_score(sums[k] * bar_share - opening_bars[k], scale, per_variation)
-    closing[k] = mark_score(sums[k] * bar_share - closing_bars[k], scale, per_variation)
+    opening[k] = mark_score(sums[k] * bar_share - opening_bars[k], scale, per_variation, measure)
+    closing[k] = mark_score(sums[k] * bar_share - closing_bars[k], scale, per_variation, measure)
   }
 
   (opening, closing)
 }
 
-inline fn mark_score(darkness: F32, scale: F32, per_variation: F32) -> F32 {
+inline fn mark_score(darkness: F32, scale: F32, per_variation: F32, measure: Measure) -> F32 {
   explained = if darkness > 0.0 { darkness * darkness * scale } else { 0.0 }
   share = explained * per_variation
-  explained * share * share
+  match measure {
+    :shape => share
+    :strength => explained * share * share
+  }
 }
 
 inline fn window_totals(totals: [Total], first: Size, size: Size) -> Scores {

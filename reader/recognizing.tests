@@ -4,13 +4,13 @@ import ../number { Serial }
 import ../simulation { Glare, Scene }
 import ./decoding { decode_line }
 import ./line { resample }
-import ./locating { likely_spans }
+import ./locating { strongest_candidates }
 
 fn stray_ink_of(modules: [Bool], scene: Scene, is_reversed: Bool = false) -> F32 {
   var rng = random.new(1)
   var samples = simulation.scan(modules, scene, edit rng)
   if is_reversed { samples.reverse() }
-  span = likely_spans(samples)[0] else panic("it has a label's marks")
+  span = strongest_candidates(samples)[0]?.span else panic("it has a label's marks")
   decoded = decode_line(resample(samples, span))
   stray_ink(samples, span, decoded.ranking, decoded.is_reversed)
 }
