@@ -5,6 +5,8 @@
 // label's length apart. Larger sizes are tried on the trace at half its resolution, then a quarter,
 // and so on, so all of them together take only twice as long as the first few.
 
+part guards
+
 import ../label { label_modules }
 import ./line { Span, has_room }
 

@@ -2,7 +2,7 @@ import random
 
 import ../label
 import ../number { Number, Serial }
-import ../simulation { Glare, Scene }
+import ../simulation { Glare, Lettering, Scene }
 
 fn scan_of(serial: Serial, scene: Scene) -> List<u8> {
   var rng = random.new(serial)
@@ -45,6 +45,7 @@ test "a blurred label is found among other print, with a glare across it" {
 test "a flat or short trace has no spans" {
   samples = List.filled(each(0, 1, 100, 246, 247, 1000, max_samples), each(u8(0), 255))
   expect strongest_candidates(samples).all(candidate => candidate is none)
+  expect guarded_candidates(samples).is_empty()
 }
 
 test "every span leaves room for its line" (seed: u32, size: u16, run: u8) {
@@ -54,4 +55,37 @@ test "every span leaves room for its line" (seed: u32, size: u16, run: u8) {
   for candidate in strongest_candidates(samples) {
     if candidate is some(found) { expect has_room(found.span, samples.size) }
   }
+
+  expect guarded_candidates(samples).all(found => has_room(found.span, samples.size))
+}
+
+fn guarded_candidates(samples: [u8]) -> List<Candidate> {
+  var candidates = List<Candidate>()
+  each_guarded_candidate(samples, candidate => candidates.push(candidate))
+  candidates
+}
+
+test "a clean label is found by its guards, at any size" (serial: Serial, tenths: Tenths) {
+  scene = Scene { samples_per_module: F64(tenths) / 10.0 }
+  var samples = scan_of(serial, scene)
+  if each(false, true) { samples.reverse() }
+  expect guarded_candidates(samples).any(candidate => is_label(candidate, scene))
+}
+
+test "a blurred label is found by its guards, beside print with stronger marks" {
+  var rng = random.new(each(0..10))
+  bold = simulation.letter(500, Lettering { strokes: (5, 12), gaps: (5, 15) }, edit rng)
+  print = simulation.scan(bold, Scene {}, edit rng)
+  label = scan_of(rng.below(100_000_000_000), Scene { blur: 0.9, noise: 0.05, wrinkle: 0.05 })
+  samples = print + label.map(sample => 100 + sample / 3)
+  scene = Scene { before: print.size }
+  expect not strongest_candidates(samples).any(candidate => is_label(candidate, scene))
+  expect guarded_candidates(samples).any(candidate => is_label(candidate, scene))
+}
+
+test "marks without the rest of a guard aren't candidates" {
+  samples = "..........#####".repeat(30).bytes
+    .flat_map(module => List.filled(4, if module == '#' { u8(30) } else { 210 }))
+  expect strongest_candidates(samples)[0] is not none
+  expect guarded_candidates(samples).is_empty()
 }
