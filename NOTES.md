@@ -5,7 +5,8 @@ None.
 
 ## Rules that must always hold
 1. Every number that I'm given satisfies the checksum.
-2. A clean carton is read, and reads the same in either direction.
+2. A clean label with its quiet zones is read, and reads the same in either direction, whatever else
+   is printed beside it.
 3. If the best number doesn't beat the runner-up by the margin that I asked for, the carton is
    reported as unread.
 4. The number is the best valid one for the scan, and the margin is its lead over the next best.

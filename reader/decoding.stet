@@ -1,7 +1,7 @@
 // Finds the best number in a trace, whichever way round its label is.
 
 import ./line { Line, Span, resample }
-import ./locating { strongest_candidates }
+import ./locating { Candidate, each_guarded_candidate, is_near, strongest_candidates }
 import ./matching { fill_costs }
 import ./recognizing { stray_ink }
 import ./trellis { Costs, Ranking, search }
@@ -20,39 +20,48 @@ const readable_margin = 500
 const max_label_cost = 6400
 const max_stray_ink: F32 = 0.12
 
-// A span that shows a label.
-data Sighting { decoded: Decoded, is_sure: Bool }
+// A candidate that shows a label.
+data Sighting { candidate: Candidate, decoded: Decoded, is_sure: Bool }
 
 // Returns none if the trace doesn't show a label.
 pub fn decode_trace(trace: Upright) -> Decoded? {
   samples = trace.samples[..trace.size]
-  var best: Decoded? = none
-  for candidate in strongest_candidates(samples) {
-    span = candidate?.span else break
-    sighting = examine(samples, span) else continue
-    if sighting.is_sure { return sighting.decoded }
-    if sighting.decoded.ranking.cost < (best?.ranking.cost else max_label_cost) {
-      best = sighting.decoded
-    }
+  strongest = strongest_candidates(samples)
+  var best: Sighting? = none
+  var tried_count = 0
+  for each in strongest {
+    candidate = each else break
+    tried_count += 1
+    best = examine(samples, candidate)
+    if best is not none { break }
   }
 
-  best
+  if best is some(sighting) and is_readable(sighting.decoded) { return sighting.decoded }
+
+  // Other print can have any number of marks that are stronger than the label's. Even a sure
+  // sighting may be a part of the label, with one end in the print beside it.
+  each_guarded_candidate(samples, candidate => {
+    tried = strongest[..tried_count]
+    if tried.any(each => each is some(other) and is_near(other.span, candidate.span)) { return }
+    if best is some(rival) and rival.outranks(candidate) { return }
+    sighting = examine(samples, candidate) else return
+    if best is some(rival) and not sighting.is_better_than(rival) { return }
+    best = sighting
+  })
+
+  best?.decoded
 }
 
-// Returns none if the span doesn't show a label.
-fn examine(samples: [u8], span: Span) -> Sighting? {
-  decoded = decode_line(resample(samples, span))
-  if is_readable(decoded) { return Sighting { decoded, is_sure: true } }
+// Returns none if the candidate doesn't show a label.
+fn examine(samples: [u8], candidate: Candidate) -> Sighting? {
+  decoded = decode_line(resample(samples, candidate.span))
+  if is_readable(decoded) { return Sighting { candidate, decoded, is_sure: true } }
 
   cost = decoded.ranking.cost
   if cost >= max_label_cost { return none }
-  stray = stray_ink(samples, span, decoded.ranking, decoded.is_reversed)
+  stray = stray_ink(samples, candidate.span, decoded.ranking, decoded.is_reversed)
   if stray > max_stray_ink { return none }
-  Sighting { decoded, is_sure: is_sure_label(cost, stray) }
-}
-
-fn is_readable(decoded: Decoded) -> Bool {
-  decoded.ranking.runner_up_cost - decoded.ranking.cost >= readable_margin
+  Sighting { candidate, decoded, is_sure: is_sure_label(cost, stray) }
 }
 
 // Other print sometimes has a low cost or little stray ink, but it takes a label to have both. The
@@ -60,6 +69,26 @@ fn is_readable(decoded: Decoded) -> Bool {
 fn is_sure_label(cost: Int, stray: F32) -> Bool {
   cost < 4500 and stray <= F32(5000 - cost) / 12_500.0
 }
+
+fn is_readable(decoded: Decoded) -> Bool {
+  decoded.ranking.runner_up_cost - decoded.ranking.cost >= readable_margin
+}
+
+// Of two labels, the one with the stronger marks is chosen, even if only the other can be read.
+fn Sighting.outranks(self, other: Candidate) -> Bool {
+  @is_sure and are_apart(@candidate.span, other.span) and @candidate.strength >= other.strength
+}
+
+// A sure label beats whatever else doesn't outrank it, except for a cheaper view of the same place.
+fn Sighting.is_better_than(self, rival: Sighting) -> Bool {
+  if are_apart(@candidate.span, rival.candidate.span) and (@is_sure or rival.is_sure) {
+    return @is_sure
+  }
+
+  @decoded.ranking.cost < rival.decoded.ranking.cost
+}
+
+fn are_apart(a: Span, b: Span) -> Bool { a.end <= b.start or b.end <= a.start }
 
 // The best number and the runner-up may each come from either direction.
 pub fn decode_line(line: Line) -> Decoded {
