@@ -442,3 +442,15 @@ test "of two labels, only the one with the stronger marks is read, even if it ha
   expect number_in(read_scan(swept(drawn_label() + paler, is_backward))) == pi_number
   expect read_scan(swept(drawn_label_with_glare(33) + paler, is_backward)) is :unread(:too_close(_))
 }
+
+// This is the benchmark's slowest trace, in which well over a thousand spans have both guards.
+test "the longest trace, packed with guards, gives no number and doesn't hide a label" {
+  set_time_limit(120s)
+  runs: [(Size, u8); 7] = [(15, 203), (5, 139), (2, 123), (9, 52), (1, 180), (7, 181), (9, 129)]
+  period = runs.flat_map(((count, level)) => List.filled(count, level))
+  var samples = List.filled_by(max_samples, at => period[at % period.size])
+  expect read_scan(samples) == :unread(:no_label)
+
+  samples[7000..][..664].copy_from(drawn_label(dark: 170, light: 200))
+  expect number_in(read_scan(samples)) == pi_number
+}

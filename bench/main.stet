@@ -4,7 +4,7 @@ import random { Rng }
 import extra/timing
 
 import carton { Number, Reader, max_samples }
-import carton/simulation { Scene }
+import carton/simulation { Lettering, Scene }
 
 // Returns scans of `size` samples, with a label in the middle or else only cardboard.
 fn scans(size: Size, has_label: Bool, edit rng: Rng) -> timing.Inputs<List<u8>> {
@@ -25,6 +25,27 @@ fn scans(size: Size, has_label: Bool, edit rng: Rng) -> timing.Inputs<List<u8>> 
   }))
 }
 
+// Returns scans of `size` samples at 4 to a module, which are all lettering but for any label.
+fn lettered_scans(size: Size, has_label: Bool, edit rng: Rng) -> timing.Inputs<List<u8>> {
+  timing.inputs(List.filled_by(64, _ => {
+    var modules = simulation.letter(size / 4, Lettering {}, edit rng)
+    if has_label {
+      label = carton.modules_of(Number.from_serial(rng.below(100_000_000_000)))
+      modules[size / 16..][..label.size].copy_from(label)
+    }
+
+    copy simulation.scan(modules, Scene { blur: 0.6, noise: 0.05 }, edit rng)[..size]
+  }))
+}
+
+// A search for the slowest trace ended at this one, which repeats these counts of these levels. It
+// passes for both guards, at several sizes, every 48 samples.
+fn slowest_trace() -> List<u8> {
+  runs: [(Size, u8); 7] = [(15, 203), (5, 139), (2, 123), (9, 52), (1, 180), (7, 181), (9, 129)]
+  period = runs.flat_map(((count, level)) => List.filled(count, level))
+  List.filled_by(max_samples, at => period[at % period.size])
+}
+
 // No margin is this large, so the reader searches each scan alone and then with the earlier ones.
 fn reader_that_has_seen(samples: [u8]) -> Reader {
   var reader = Reader.new(10_000)
@@ -37,10 +58,16 @@ fn main() {
   short = scans(1024, has_label: true, edit rng)
   long = scans(max_samples, has_label: true, edit rng)
   bare = scans(max_samples, has_label: false, edit rng)
+  lettered = lettered_scans(4096, has_label: true, edit rng)
+  lettering = lettered_scans(max_samples, has_label: false, edit rng)
+  slowest = timing.inputs([slowest_trace()])
   report = timing.run((edit bench) => {
     bench.time("1,024 samples", short, samples => carton.read_scan(samples))
     bench.time("8,192 samples", long, samples => carton.read_scan(samples))
     bench.time("8,192 samples, no label", bare, samples => carton.read_scan(samples))
+    bench.time("4,096 samples, lettered", lettered, samples => carton.read_scan(samples))
+    bench.time("8,192 samples of lettering", lettering, samples => carton.read_scan(samples))
+    bench.time("the slowest known trace", slowest, samples => carton.read_scan(samples))
     bench.time_with_setup(
       "8,192 samples, combined",
       long,
