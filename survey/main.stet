@@ -146,7 +146,10 @@ fn pass_carton(trial: Trial, edit rng: Rng) -> Outcome {
 
     for _ in 0..trial.stray_sweeps {
       sweep = sweep_over(Lettering {}, trial.scene, edit rng)
-      if reader.add_scan(sweep) is :read(_) { return :misread }
+      if reader.add_scan(sweep) is :read(reading) {
+        // A sweep that passes for a label can tip the real scans before it over the margin.
+        return if reading.number == number { :read(scan_count - 1) } else { :misread }
+      }
     }
 
     var samples = if trial.lettering_size == 0 {
