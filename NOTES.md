@@ -1,7 +1,9 @@
 # Notes
 
 ## Open questions
-None.
+- The ticket says that other print never gives a number. A few sweeps in a thousand pass for a noisy
+  label (README.md), so that holds at the default margin, and may not below about 300. Should a
+  lower margin be refused? It's still allowed, since 200 restores a hidden digit.
 
 ## Rules that must always hold
 1. Every number that I'm given satisfies the checksum.
@@ -13,7 +15,7 @@ None.
 5. Scanning a carton again helps only as far as the new scans show something new.
 6. Reading takes a fixed workspace and comes to an end, whatever the scanner sends.
 7. A scan that's answered "no label" makes no difference to any later answer.
-8. Other print never gives me a number.
+8. Other print never gives me a number, at the default margin.
 
 ## Other rules
 - A margin that equals the required one is enough. The requirement is at least 1, so a tie is unread.
@@ -21,5 +23,7 @@ None.
 - The label has twelve digits, of which one is the check digit. It can't change, since it's printed.
 - A scan whose digits drift 5 modules or more from their even places isn't combined with others.
 - If a trace holds two labels, the one with the stronger end marks is read, and the other isn't
-  reported.
+  reported. If the stronger is too noisy or glared to be sure of, the other may be read instead.
+- Print that has both guards, with bars between them that are nearly all digits, counts as a second
+  label.
 - Bars have to be darker than their background.

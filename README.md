@@ -44,26 +44,59 @@ fn main() {
 | `modules_of(number)` | Gives the label to print: 166 equally wide modules, dark or light. label.stet has the layout |
 
 A trace needs the whole label with its quiet zones, at 2 or more samples to a module, and may have
-other print around it. It can have up to 8,192 samples, and a longer one fails with `TraceTooLong`.
+any other print around it: finer or bolder, darker or paler. It can have up to 8,192 samples, and a
+longer one fails with `TraceTooLong`.
 The bars' width may drift by about 13% from its average over a digit, and by more within one.
 
 The demo draws each scan beside its verdict:
 
     stet build demo/main.stet -o tmp/demo && tmp/demo
 
+## When a scan shows a label
+
+A scan shows a label if it can be read alone at the default margin, or if **at most 12% of its
+variation is stray ink**. That's darkness where the best number's label has none, from one quiet zone
+to the other, with noise and glare left out. Any other scan is answered `:no_label`,
+and changes nothing in the reader. So is one with too little left to judge: about eight digits
+hidden, or noise of about 35% of the contrast at 4 samples to a module.
+
+The rule has a limit, since a noisy label and some print look alike.
+
+| A sweep over 600 modules of | Taken for a label |
+|-|-:|
+| Sharp lettering | 0.2% |
+| Lettering under wrinkled wrap, from fine to bold | 0.4 to 0.6% |
+| Lettering as fine as the label's bars, with noise of 15% | 2.9% |
+
+Such a sweep is answered `:too_close`, and is combined with the carton's scans, so the carton may take
+more or fewer of them. Print alone hasn't been seen to reach a margin of 300, but a required margin
+below that could get a number from it. The other way round, about 6% of scans with noise of 25% are
+answered `:no_label`, and so are some with many small glares, or in a very deep shadow.
+
 ## How it works
 
 The steps are in reader/.
 
-1. **locating** finds the marks at the label's ends, and **line** redraws it at a fixed size.
+1. **locating** finds the strongest marks that could be a label's ends. If those can't be read,
+   **guards** finds every place with both guards, at any contrast. **line** redraws each at a fixed size.
 2. **matching** compares each stretch with the blurred **templates** of each digit, at nine widths.
 3. **trellis** finds the cheapest path through positions and running checksums together, and the
    cheapest that spells another number. The margin is the difference. **decoding** tries both directions.
-4. **blending** straightens scans that fell short and averages them, and the average is searched again.
+4. **recognizing** measures the stray ink, which tells a label from other print.
+5. **blending** straightens scans that fell short and averages them, and the average is searched again.
 
-A scan of 1,024 samples takes about 80 µs on one core of a 2.1 GHz Xeon, and one of 8,192 about 160 µs.
-Combining adds 60 µs, and a long scan with no label takes 300 µs (bench/main.stet). A Reader is under
-4 KB, and a call uses about 160 KB of stack.
+These are the times on one core of an AMD EPYC (bench/main.stet). Combining adds 40 µs.
+
+| Trace | Time |
+|-|-:|
+| A label in 1,024 samples | 50 µs |
+| A label in 8,192 samples | 90 µs |
+| 8,192 samples of cardboard | 0.4 ms |
+| A label in 4,096 samples of lettering | 0.9 ms |
+| 8,192 samples of lettering | 2 ms, or 4 ms at the finest size |
+| The slowest that a search could find, which is 8,192 samples packed with imitation guards | 91 ms |
+
+A Reader is under 4 KB, and a call uses about 230 KB of stack, whatever the trace holds.
 
 ## How well it reads
 
@@ -71,22 +104,30 @@ A margin makes a misread unlikely, and not impossible. Raise it for fewer misrea
 cartons. A clean scan has a margin of about 750, and the lowest that a search could find was 577.
 
 These are 20,000 simulated cartons to a row, with up to 10 scans of each and the default margin
-(survey/main.stet). All but the first row are blurred, noisy, wrinkled and in uneven light. No real
-scanner has been tried.
+(survey/main.stet). All but the clean ones are blurred, noisy, wrinkled and in uneven light. Lettered
+ones have 400 modules of lettering on each side. No real scanner has been tried.
 
 | Carton | Read | Scans needed | Misread |
 |-|-:|-:|-:|
 | Clean | 100% | 1.0 | 0 |
 | Under wrinkled wrap | 100% | 1.0 | 0 |
 | Blurred by a whole module | 100% | 1.3 | 0 |
-| Noise of 25% of the contrast | 97% | 4.0 | 0 |
+| Noise of 25% of the contrast | 98% | 4.0 | 0 |
 | One glare that moves between scans | 100% | 2.3 | 0 |
-| Three glares that move | 98% | 4.7 | 0 |
+| Three glares that move | 98% | 4.6 | 0 |
+| One glare that moves, and three sweeps over lettering before each scan | 100% | 2.4 | 0 |
+| Lettered and clean | 100% | 1.0 | 0 |
+| Lettered, under wrinkled wrap | 100% | 1.0 | 0 |
+| Lettered, blurred by a whole module | 100% | 1.3 | 0 |
+| Lettered, with noise of 25% | 96% | 4.0 | 0 |
+| Lettered, with three glares that move | 98% | 4.7 | 0 |
 | One glare that never moves | 2% | 3.6 | 0 |
 | One digit printed as another | 0% | | 0 |
 | That misprint, and a glare too | 0.1% | 4.2 | 117 |
 
 In the last row, the one check digit is spent on what the glare hides, and can't also catch the misprint.
+These glares fall on the digits. When they can also hide a label's end, up to 1 carton in 5,000 is
+misread.
 
 ## What's proved
 
@@ -98,6 +139,8 @@ These hold for every call that returns.
 - A reading's margin is never below the required one. It's the gap between the costs that the search
   gave its best number and its runner-up. That the search finds the true two is only tested.
 - A trace is refused exactly when it's too long, and the reader is then unchanged.
+- A scan that's answered `:no_label` leaves the reader unchanged, so it makes no difference to any later
+  answer. Which scans get that answer is only tested.
 - Reading always ends. The compiler also checks that it never allocates.
 
 ## What's only tested
@@ -105,6 +148,9 @@ These hold for every call that returns.
 - The search finds the cheapest valid number and the runner-up, as a plain version does on generated
   costs. That its path ends on a valid checksum is also checked on every call.
 - The vector code's costs agree with a plain version.
-- Clean cartons are read, and read correctly, at every size. The table above covers the others.
+- Clean cartons are read, and read correctly, at every size and beside any print, including copies of
+  the label's own guards. The table above covers the others.
+- Ordinary print is answered `:no_label` as often as its table says, and gives no number at the default
+  margin.
 - Repeating one doubtful scan doesn't raise its margin beyond what the first repeat gave.
 - No trace makes the reader panic. Some indexes and sums keep their run-time checks.
