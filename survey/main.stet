@@ -1,6 +1,7 @@
 // Runs simulated cartons past the built reader, and counts how many are read, unread and misread.
 // It also counts the sweeps over other print that are taken for a label.
-// It fails if too many are misread, or too few are read. An argument sets the cartons in each row.
+// It fails if too many are misread, or too few are read. One argument sets the cartons in each row,
+// and a second keeps only the rows that have it in their names.
 
 import random { Rng }
 
@@ -21,6 +22,9 @@ const wrapped = Scene {
 
 type Print = good | one_wrong_digit | random_bars
 
+// What hides one end of the label, or the other, in every scan.
+type EndFault = glare | leaves_for_paper | leaves_for_cardboard
+
 data Trial {
   name: Text,
   scene: Scene = wrapped,
@@ -28,12 +32,13 @@ data Trial {
   // Each covers from a half to one and a half digits.
   glare_count: Size = 0,
   glares_move: Bool = true,
+  end_fault: EndFault? = none,
   // How many modules of lettering are on each side of the label.
   lettering_size: Size = 0,
   // How many sweeps over lettering alone come before each scan.
   stray_sweeps: Size = 0,
   least_read_percent: Int = 0,
-  most_misread_percent: Int = 0,
+  most_misread_in_10_000: Int = 0,
 }
 
 const trials: List<Trial> = [
@@ -70,6 +75,24 @@ const trials: List<Trial> = [
     least_read_percent: 85,
   },
   Trial { name: "lettered, 3 glares", glare_count: 3, lettering_size: 400, least_read_percent: 90 },
+  Trial {
+    name: "end under a glare",
+    end_fault: :glare,
+    least_read_percent: 80,
+    most_misread_in_10_000: 3,
+  },
+  Trial {
+    name: "end missed, paper",
+    end_fault: :leaves_for_paper,
+    least_read_percent: 50,
+    most_misread_in_10_000: 3,
+  },
+  Trial {
+    name: "end missed, cardboard",
+    end_fault: :leaves_for_cardboard,
+    least_read_percent: 80,
+    most_misread_in_10_000: 3,
+  },
   Trial { name: "1 fixed glare", glare_count: 1, glares_move: false },
   Trial { name: "a misprinted digit", print: :one_wrong_digit },
   // One check digit can't both restore a hidden digit and catch a wrong one.
@@ -77,7 +100,7 @@ const trials: List<Trial> = [
     name: "a misprint and a glare",
     print: :one_wrong_digit,
     glare_count: 1,
-    most_misread_percent: 2,
+    most_misread_in_10_000: 200,
   },
   Trial { name: "random bars", print: :random_bars },
 ]
@@ -106,6 +129,21 @@ fn printed(number: Number, print: Print, edit rng: Rng) -> List<Bool> {
 
 fn any_glare(edit rng: Rng) -> Glare {
   Glare { start: F64(first_digit_module) + 110.0 * rng.float(), width: 5.0 + 10.0 * rng.float() }
+}
+
+// A glare covers some or all of a guard, and may reach two digits. A sweep that leaves the label
+// early misses its quiet zone, and up to 40 modules more.
+fn scan_hiding_an_end(label: [Bool], fault: EndFault, scene: Scene, edit rng: Rng) -> List<u8> {
+  var modules = copy label, glares = copy scene.glares
+  if rng.chance(0.5) { modules.reverse() }
+  match fault {
+    :glare =>
+      glares.push(Glare { start: 5.0 + 15.0 * rng.float(), width: 5.0 + 20.0 * rng.float() })
+    :leaves_for_paper => modules[..rng.between(10, 50)].fill(false)
+    :leaves_for_cardboard => modules.remove_range(0, rng.between(10, 50))
+  }
+
+  simulation.scan(modules, Scene { ..scene, glares }, edit rng)
 }
 
 // Each part is scanned by itself, so that the label has the same slant, shadow and glares as it
@@ -152,7 +190,9 @@ fn pass_carton(trial: Trial, edit rng: Rng) -> Outcome {
       }
     }
 
-    var samples = if trial.lettering_size == 0 {
+    var samples = if trial.end_fault is some(fault) {
+      scan_hiding_an_end(modules, fault, scene, edit rng)
+    } else if trial.lettering_size == 0 {
       simulation.scan(modules, scene, edit rng)
     } else {
       scan_lettered(before, modules, after, scene, edit rng)
@@ -183,7 +223,7 @@ fn run_trial(trial: Trial, carton_count: Int) -> Bool {
   percent = (100.0 * F64(read) / F64(carton_count)).to_fixed(2)
   effort = if read == 0 { "" } else { ", in {(F64(scans) / F64(read)).to_fixed(1)} scans each" }
   Console.print("{trial.name.pad_end(22)} {misread} misread, {percent}% read{effort}")
-  100 * misread <= trial.most_misread_percent * carton_count
+  10_000 * misread <= trial.most_misread_in_10_000 * carton_count
     and 100 * read >= trial.least_read_percent * carton_count
 }
 
@@ -226,16 +266,19 @@ fn run_print_trial(trial: PrintTrial, sweep_count: Int) -> Bool {
 }
 
 fn main() -> u8 {
-  carton_count = match Env.args() {
-    [] => 500
-    [arg] if arg.to_int() is some(count) and count > 0 => count
+  (carton_count, word) = match Env.args() {
+    [] => (500, "")
+    [arg] if arg.to_int() is some(count) and count > 0 => (count, "")
+    [arg, name] if arg.to_int() is some(count) and count > 0 => (count, name.utf8_lossy())
     else => {
-      Log.line("usage: survey [CARTONS]")
+      Log.line("usage: survey [CARTONS [WORD]]")
       return 2
     }
   }
 
-  failures = trials.count(trial => not run_trial(trial, carton_count))
-    + print_trials.count(trial => not run_print_trial(trial, carton_count))
+  failures = trials.count(trial => trial.name.contains(word) and not run_trial(trial, carton_count))
+    + print_trials.count(
+      trial => trial.name.contains(word) and not run_print_trial(trial, carton_count)
+    )
   if failures == 0 { 0 } else { 1 }
 }
