@@ -83,7 +83,7 @@ The steps are in reader/.
 3. **trellis** finds the cheapest path through positions and running checksums together, and the
    cheapest that spells another number. The margin is the difference. **decoding** tries both directions.
 4. **recognizing** measures the stray ink, which tells a label from other print.
-5. **blending** straightens scans that fell short and averages them, and the average is searched again.
+5. **blending** lines up scans that fell short with the first of them, and their average is searched.
 
 These are the times on one core of an AMD EPYC (bench/main.stet). Combining adds 40 µs.
 

@@ -83,7 +83,7 @@ pub fn Reader.add_scan(edit self, samples: [u8]) -> Verdict fails TraceTooLong {
     @blend.add(decoded)
     scan_count = @blend.scan_count
     if scan_count > 1 {
-      verdict = judge(decode_line(@blend.mean()).ranking, @required_margin, scan_count)
+      verdict = judge(decode_line(@blend.mean).ranking, @required_margin, scan_count)
     }
   }
 

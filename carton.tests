@@ -149,18 +149,68 @@ test "scans that are too noisy alone are read together" {
   panic("ten scans weren't enough")
 }
 
-test "repeating a doubtful scan doesn't make it any surer" {
+type Doubt = noise | blur | glare | drift
+
+fn doubtful_scan(number: Number, doubt: Doubt, edit rng: Rng) -> List<u8> {
+  scene = match doubt {
+    :noise => Scene { blur: 0.8, noise: 0.25 }
+    :blur => Scene { ..wrapped, blur: 1.0 }
+    :glare => Scene {
+      ..wrapped,
+      glares: [Glare { start: 23.0 + 110.0 * rng.float(), width: 10.0 }],
+    }
+    :drift => Scene { ..wrapped, noise: 0.15, slant: 0.1, wrinkle: 0.1 }
+  }
+
+  scan_of(number, Scene { ..scene, samples_per_module: 2.0 + 4.0 * rng.float() }, edit rng)
+}
+
+// A scan without a label has a margin of 0.
+fn margin_in(verdict: Verdict) -> Int {
+  match verdict {
+    :read(reading) => reading.margin
+    :unread(:too_close(margin)) => margin
+    :unread(:no_label) => 0
+  }
+}
+
+test "repeating a doubtful scan doesn't make it any surer" (seed: u32, doubt: Doubt) {
+  var rng = random.new(seed)
+  samples = doubtful_scan(any_number(edit rng), doubt, edit rng)
+  required_margin = margin_in(read_scan(samples)) + 1
+  alone = read_scan(samples, required_margin)
+  var reader = Reader.new(required_margin)
+  for _ in 0..3 {
+    expect reader.add_scan(swept(samples, rng.chance(0.5))) == alone
+  }
+}
+
+test "twenty copies of a noisy scan keep its own margin" {
   var rng = random.new(each(0..3))
   samples = scan_of(any_number(edit rng), Scene { blur: 0.8, noise: 0.25 }, edit rng)
+  alone = read_scan(samples)
+  expect alone is :unread(:too_close(_))
   var reader = Reader.new()
-  expect reader.add_scan(samples) is :unread(:too_close(_))
+  for _ in 0..22 { expect reader.add_scan(samples) == alone }
+}
 
-  // Straightening moves the margin a little, so the count starts with the first blend.
-  :unread(:too_close(first)) = reader.add_scan(samples) else panic("a copy made it readable")
-  for _ in 0..20 {
-    // A cost's rounding may differ by 1 in each of two digits.
-    expect reader.add_scan(samples) is :unread(:too_close(margin)) and (margin - first).abs() <= 2
+// A scanner that stares at a stopped carton never sends exactly the same trace twice. A flicker can
+// tip a tie between two paths, and lining those up moves the margin, so this counts how often.
+test "a scan that differs only by a flicker seldom adds anything" {
+  var rng = random.new(8)
+  var gain_count = 0
+  for _ in 0..10 {
+    for doubt in Doubt.all {
+      first = doubtful_scan(any_number(edit rng), doubt, edit rng)
+      second = first.map(sample => u8((Int(sample) + rng.between(-1, 1)).clamp(0, 255)))
+      best_alone = max(margin_in(read_scan(first)), margin_in(read_scan(second)))
+      var reader = Reader.new(10_000)
+      _ = reader.add_scan(first)
+      if margin_in(reader.add_scan(second)) > best_alone + 10 { gain_count += 1 }
+    }
   }
+
+  expect gain_count <= 6
 }
 
 test "a scan that's clear enough alone isn't mixed with earlier ones" {

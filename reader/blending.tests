@@ -1,5 +1,5 @@
 import ../number { Number }
-import ./trellis { Offset, Ranking }
+import ./trellis { Ranking }
 
 fn scan_with(line: Line, offsets: [Offset; 13], cost: Cost) -> Decoded {
   ranking = Ranking {
@@ -13,21 +13,33 @@ fn scan_with(line: Line, offsets: [Offset; 13], cost: Cost) -> Decoded {
   Decoded { line, ranking }
 }
 
-test "straightening moves each boundary to its even place" {
-  offsets: [Offset; 13] = [14, 16, 20, 22, 22, 19, 15, 12, 10, 11, 13, 16, 18]
-  var blend = Blend.new()
+// Each point of this line says where it came from.
+fn ramp() -> Line {
+  var line: Line = [0.0; line_size]
+  for point in 0..line_size { line[point] = F32(point) }
+  line
+}
 
-  // Each point of this line says where it came from.
-  var ramp: Line = [0.0; line_size]
-  for point in 0..line_size { ramp[point] = F32(point) }
-  blend.add(scan_with(ramp, offsets, 100))
-  line = blend.mean()
-  for layer, offset in offsets {
-    expect line[layer_start(layer) + 16].is_near(F32(layer_start(layer) + offset), 0.001)
+const drifting: [Offset; 13] = [14, 16, 20, 22, 22, 19, 15, 12, 10, 11, 13, 16, 18]
+
+test "the first scan is kept as it is" {
+  var blend = Blend.new()
+  blend.add(scan_with(ramp(), drifting, 100))
+  expect blend.mean == ramp()
+}
+
+test "each boundary is moved to its place in the first scan" {
+  first: [Offset; 13] = each([16; 13], [16, 15, 15, 12, 9, 9, 13, 17, 20, 20, 21, 19, 16])
+  var blend = Blend.new()
+  blend.add(scan_with([0.0; line_size], first, 100))
+  blend.add(scan_with(ramp(), drifting, 100))
+  line = blend.mean.map(level => 2.0 * level)
+  for layer, offset in drifting {
+    expect line[layer_start(layer) + first[layer]].is_near(F32(layer_start(layer) + offset), 0.001)
   }
 
   // Halfway along the second digit, the offset is halfway from 16 to 20.
-  expect line[layer_start(1) + 16 + 15].is_near(F32(layer_start(1) + 18 + 15), 0.001)
+  expect line[layer_start(1) + first[1] + 15].is_near(F32(layer_start(1) + 18 + 15), 0.001)
   expect line[0] == 0.0 and line[line_size - 1].is_near(F32(line_size - 1), 0.001)
 }
 
@@ -35,7 +47,7 @@ test "a scan that leaves half as much unexplained counts double" {
   var blend = Blend.new()
   blend.add(scan_with([3.0; line_size], [16; 13], 100))
   blend.add(scan_with([0.0; line_size], [16; 13], 228))
-  expect blend.mean().all(level => level.is_near(2.0, 0.001))
+  expect blend.mean.all(level => level.is_near(2.0, 0.001))
 }
 
 test "a scan whose path touches the edge of the band is left out" {
