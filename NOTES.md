@@ -22,6 +22,8 @@
 - An unread verdict doesn't give the best guess.
 - The label has twelve digits, of which one is the check digit. It can't change, since it's printed.
 - A scan whose digits drift 5 modules or more from their even places isn't combined with others.
+- An exact repeat of one of the last 32 scans that were combined isn't combined again, or counted in
+  `scan_count`. It's answered with the margin that the carton has so far.
 - If a trace holds two labels, the one with the stronger end marks is read, and the other isn't
   reported. If the stronger is too noisy or glared to be sure of, the other may be read instead.
 - Print that has both guards, with bars between them that are nearly all digits, counts as a second

@@ -194,6 +194,19 @@ test "twenty copies of a noisy scan keep its own margin" {
   for _ in 0..22 { expect reader.add_scan(samples) == alone }
 }
 
+test "repeating any of a carton's scans changes no answer" (seed: u32, doubt: Doubt) {
+  var rng = random.new(seed)
+  number = any_number(edit rng)
+  var reader = Reader.new(10_000), undisturbed = Reader.new(10_000)
+  var scans = List<List<u8>>()
+  for _ in 0..3 {
+    scans.push(doubtful_scan(number, doubt, edit rng))
+    expect reader.add_scan(scans[scans.size - 1]) == undisturbed.add_scan(scans[scans.size - 1])
+    _ = reader.add_scan(swept(scans[rng.below(scans.size)], rng.chance(0.5)))
+    expect reader == undisturbed
+  }
+}
+
 // A scanner that stares at a stopped carton never sends exactly the same trace twice. A flicker can
 // tip a tie between two paths, and lining those up moves the margin, so this counts how often.
 test "a scan that differs only by a flicker seldom adds anything" {

@@ -13,11 +13,16 @@ import ./decoding { Decoded }
 import ./line { Line, layer_start, line_size }
 import ./trellis { Cost, Offset, band_size }
 
+// A repeat is known if it's of one of this many latest scans.
+const remembered_count = 32
+
 pub type Blend {
   pub readonly mean: Line = [0.0; line_size],
   weights: Line = [0.0; line_size],
   // The first scan's path.
   offsets: [Offset; digit_count + 1] = [0; digit_count + 1],
+  // The newest is first.
+  fingerprints: [u64; remembered_count] = [0; remembered_count],
   pub readonly scan_count: Int = 0,
 }
 
@@ -29,7 +34,14 @@ pub fn can_blend(scan: Decoded) -> Bool {
   scan.ranking.offsets.all(offset => 0 < offset < band_size - 1)
 }
 
+// A repeat is left out. It shows nothing new, and yet it would shift the average, perhaps over the
+// margin.
 pub fn Blend.add(edit self, scan: Decoded) {
+  fingerprint = fingerprint_of(scan.line)
+  if @fingerprints[..min(@scan_count, remembered_count)].has(fingerprint) { return }
+  for at in reverse 1..remembered_count { @fingerprints[at] = @fingerprints[at - 1] }
+  @fingerprints[0] = fingerprint
+
   offsets = scan.ranking.offsets
   if @scan_count == 0 { @offsets = offsets }
 
@@ -51,6 +63,13 @@ pub fn Blend.add(edit self, scan: Decoded) {
   }
 
   @scan_count += 1
+}
+
+// This is the FNV-1a hash, taken a point at a time.
+fn fingerprint_of(line: Line) -> u64 {
+  var hash: u64 = 0xcbf2_9ce4_8422_2325
+  for level in line { hash = (hash ^ level.bits()) *% 0x100_0000_01b3 }
+  hash
 }
 
 // A stretch counts for more the better it fits, so a scan that shows a digit well outweighs several

@@ -54,3 +54,23 @@ test "a scan whose path touches the edge of the band is left out" {
   expect can_blend(scan_with([0.0; line_size], [each(1, 30); 13], 100))
   expect not can_blend(scan_with([0.0; line_size], [each(0, 31); 13], 100))
 }
+
+test "a repeat of any of the last 32 scans is left out" {
+  scans = List.filled_by(33, at => scan_with([F32(at); line_size], [16; 13], 100))
+  var blend = Blend.new()
+  for scan in scans { blend.add(scan) }
+  expect blend.scan_count == 33
+
+  before = blend
+  for scan in scans[1..] { blend.add(scan) }
+  expect blend == before
+}
+
+test "scans that differ at just one point are both counted" {
+  var other = ramp()
+  other[each(0, 1, 230, line_size - 1)] += 0.5
+  var blend = Blend.new()
+  blend.add(scan_with(ramp(), drifting, 100))
+  blend.add(scan_with(other, drifting, 100))
+  expect blend.scan_count == 2
+}
