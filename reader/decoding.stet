@@ -1,10 +1,13 @@
 // Finds the best number in a trace, whichever way round its label is.
 
-import ./line { Line, Span, resample }
+import ./line { Line, Span, line_size, resample }
 import ./locating { Candidate, each_guarded_candidate, is_near, strongest_candidates }
-import ./matching { fill_costs }
+import ./matching { costs_of }
 import ./recognizing { stray_ink }
-import ./trellis { Costs, Ranking, search }
+import ./trellis {
+  Costs, Ranking, best_path, cost_of, is_cost_of_another, is_valid, no_number_is_cheaper,
+  no_other_is_cheaper, search,
+}
 import ./upright { Upright }
 
 // A line that runs from the start guard to the stop guard, and the best numbers on it. The line
@@ -90,22 +93,51 @@ fn Sighting.is_better_than(self, rival: Sighting) -> Bool {
 
 fn are_apart(a: Span, b: Span) -> Bool { a.end <= b.start or b.end <= a.start }
 
-// The best number and the runner-up may each come from either direction.
+// Whether the ranking has the cheapest valid number on the line, and the cost of the next cheapest.
+// Each may come from either direction.
+pub spec fn is_ranking_of(ranking: Ranking, line: Line) -> Bool {
+  is_ranking_among(ranking, costs_of(line), costs_of(reversed(line)))
+}
+
+spec fn is_ranking_among(ranking: Ranking, forward: Costs, backward: Costs) -> Bool {
+  path = best_path(ranking)
+  (best, cost, runner_up_cost) = (ranking.best, ranking.cost, ranking.runner_up_cost)
+  is_valid(path)
+    and (cost_of(path, forward) == cost or cost_of(path, backward) == cost)
+    and no_number_is_cheaper(cost, forward)
+    and no_number_is_cheaper(cost, backward)
+    and (is_cost_of_another(runner_up_cost, best, forward)
+      or is_cost_of_another(runner_up_cost, best, backward))
+    and no_other_is_cheaper(runner_up_cost, best, forward)
+    and no_other_is_cheaper(runner_up_cost, best, backward)
+}
+
 pub fn decode_line(line: Line) -> Decoded {
-  var costs = Costs {}
-  fill_costs(line, edit costs)
-  forward = search(costs)
+  claim is_ranking_of(result.ranking, line)
 
-  var reversed = line
-  reversed.reverse()
-  fill_costs(reversed, edit costs)
-  backward = search(costs)
+  // The path that's returned is on the line that's returned.
+  claim identical(result.line, if result.is_reversed { reversed(line) } else { line })
+  claim cost_of(best_path(result.ranking), costs_of(result.line)) == result.ranking.cost
 
+  forward = search_line(line)
+  backward_line = reversed(line)
+  backward = search_line(backward_line)
   if forward.cost <= backward.cost {
     Decoded { line, ranking: with_rivals(forward, backward) }
   } else {
-    Decoded { line: reversed, ranking: with_rivals(backward, forward), is_reversed: true }
+    Decoded { line: backward_line, ranking: with_rivals(backward, forward), is_reversed: true }
   }
+}
+
+// The costs are large, so only one direction's are kept at a time.
+fn search_line(line: Line) -> Ranking { search(costs_of(line)) }
+
+fn reversed(line: Line) -> Line {
+  claim every at in 0..line_size { identical(result[at], line[line_size - 1 - at]) }
+
+  var turned = line
+  turned.reverse()
+  turned
 }
 
 // Lets the numbers of a losing direction compete for second place.

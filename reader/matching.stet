@@ -29,8 +29,9 @@ data Stretches {
   scales: Lanes,
 }
 
-// Fills in every cost, with the blur that suits the guards best.
-pub fn fill_costs(line: Line, edit costs: Costs) {
+// Works out every cost, with the blur that suits the guards best.
+pub fn costs_of(line: Line) -> Costs {
+  var costs = Costs {}
   var blur: Blur = 0, least = 2 * max_cost + 1
   for each in 0..blur_count {
     (start, stop) = guard_costs(line, each)
@@ -43,6 +44,8 @@ pub fn fill_costs(line: Line, edit costs: Costs) {
   for at in 0..digit_count {
     fill_steps(line, layer_start(at), blur, edit costs.digits[at])
   }
+
+  costs
 }
 
 // A guard has no choice of digit, so each offset keeps only its cheapest width.

@@ -13,12 +13,6 @@ fn line_of(text: Str, scene: Scene) -> Line {
   resample(samples, Span { start: 40, end: 40 + 4 * 146 })
 }
 
-fn costs_of(line: Line) -> Costs {
-  var costs = Costs {}
-  fill_costs(line, edit costs)
-  costs
-}
-
 test "the cheapest path follows the label's digits, however blurred" {
   blur = each(0.1, 0.5, 0.8, 1.1)
   ranking = trellis.search(costs_of(line_of("012345678906", Scene { blur })))

@@ -93,6 +93,12 @@ pub spec fn best_path(ranking: Ranking) -> Path {
   Path { digits: ranking.best.digits, offsets: ranking.offsets }
 }
 
+pub spec fn no_number_is_cheaper(cost: Int, costs: Costs) -> Bool {
+  every path: Path {
+    if is_valid(path) { cost <= cost_of(path, costs) }
+  }
+}
+
 pub spec fn is_cost_of_another(cost: Int, number: Number, costs: Costs) -> Bool {
   any path: Path {
     is_valid(path) and path.digits != number.digits and cost_of(path, costs) == cost
@@ -125,13 +131,10 @@ type Layers = [Layer; digit_count + 1]
 type Totals = [Total; band_size]
 
 pub fn search(costs: Costs) -> Ranking {
-  // The best number has the cost that's given, and no valid number costs less.
   claim is_valid(best_path(result)) and cost_of(best_path(result), costs) == result.cost
-  claim every path: Path {
-    if is_valid(path) { result.cost <= cost_of(path, costs) }
-  }
+  claim no_number_is_cheaper(result.cost, costs)
 
-  // The same goes for the runner-up, among the other numbers.
+  // The runner-up is the cheapest of the other numbers.
   claim is_cost_of_another(result.runner_up_cost, result.best, costs)
   claim no_other_is_cheaper(result.runner_up_cost, result.best, costs)
 
