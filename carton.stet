@@ -2,11 +2,13 @@
 
 pub module
 
+must only panic explicitly
+
 import ./label
 import ./number { checksum_of }
 import ./reader/blending { Blend, can_blend }
 import ./reader/decoding { decode_line, decode_trace }
-import ./reader/locating
+import ./reader/line
 import ./reader/trellis { Ranking }
 import ./reader/upright { upright }
 
@@ -18,7 +20,7 @@ pub type Serial = number.Serial
 pub fn modules_of(number: Number) -> List<Bool> { label.modules_of(number) }
 
 // The longest trace that fits the workspace.
-pub const max_samples = locating.max_samples
+pub const max_samples = line.max_samples
 
 pub data TraceTooLong { size: Size }
 

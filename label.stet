@@ -59,5 +59,7 @@ pub fn fixed_modules_of(number: Number) -> [Bool; printed_modules] {
 }
 
 fn draw(pattern: Str, edit modules: [Bool]) {
+  require pattern.size <= modules.size
+
   for at, module in pattern.bytes { modules[at] = module == '#' }
 }

@@ -23,7 +23,7 @@ pub type Blend {
   offsets: [Offset; digit_count + 1] = [0; digit_count + 1],
   // The newest is first.
   fingerprints: [u64; remembered_count] = [0; remembered_count],
-  pub readonly scan_count: Int = 0,
+  pub readonly scan_count: Size = 0,
 }
 
 pub fn Blend.new() -> Blend { Blend {} }

@@ -1,6 +1,6 @@
 // Finds the best number in a trace, whichever way round its label is.
 
-import ./line { Line, Span, line_size, resample }
+import ./line { Line, Span, has_room, line_size, resample }
 import ./locating { Candidate, each_guarded_candidate, is_near, strongest_candidates }
 import ./matching { costs_of }
 import ./recognizing { stray_ink }
@@ -57,6 +57,8 @@ pub fn decode_trace(trace: Upright) -> Decoded? {
 
 // Returns none if the candidate doesn't show a label.
 fn examine(samples: [u8], candidate: Candidate) -> Sighting? {
+  require has_room(candidate.span, samples.size)
+
   decoded = decode_line(resample(samples, candidate.span))
   if is_readable(decoded) { return Sighting { candidate, decoded, is_sure: true } }
 
@@ -69,7 +71,7 @@ fn examine(samples: [u8], candidate: Candidate) -> Sighting? {
 
 // Other print sometimes has a low cost or little stray ink, but it takes a label to have both. The
 // ink that's allowed falls from all of max_stray_ink at a cost of 3,500 to a third of it at 4,500.
-fn is_sure_label(cost: Int, stray: F32) -> Bool {
+fn is_sure_label(cost: Size, stray: F32) -> Bool {
   cost < 4500 and stray <= F32(5000 - cost) / 12_500.0
 }
 

@@ -12,7 +12,7 @@ type Side = left | right
 // A mark that's followed by the rest of a guard. The edge is the cell at which the label would
 // begin or end. A blurred guard may pass for both kinds.
 data Guard {
-  edge: Int = 0,
+  edge: Place = 0,
   shape: F32 = 0.0,
   strength: F32 = 0.0,
   can_start: Bool = false,
@@ -24,6 +24,10 @@ data Guard {
 data Guards {
   count: Size = 0,
   items: [Guard; max_samples / block_size] = [Guard {}; max_samples / block_size],
+} where count <= items.size
+
+spec fn Guards.are_within(self, cell_count: Int) -> Bool {
+  every at in 0..@count { @items[at].edge <= cell_count }
 }
 
 // Visits every span that has a quiet zone and a start guard at one end, and a quiet zone and a stop
@@ -61,11 +65,18 @@ pub fn each_guarded_candidate(samples: [u8], visit: fn(Candidate)) {
 // The marks of a label that's almost too noisy to combine have about this shape.
 const least_shape: F32 = 0.3
 
-simd fn find_guards(cells: Cells, quarters: Int, edit lefts: Guards, edit rights: Guards) {
+simd fn find_guards(cells: Cells, quarters: Quarters, edit lefts: Guards, edit rights: Guards) {
+  require Mark.new(quarters).size() + block_size <= cells.count
+
+  claim lefts.are_within(cells.count) and rights.are_within(cells.count)
+
   (lefts.count, rights.count) = (0, 0)
   mark = Mark.new(quarters)
   last_start = cells.count - mark.size() - (block_size - 1)
-  for block in 0..=last_start.ceil_div(block_size) {
+  for block in 0..last_start.ceil_div(block_size) + 1 {
+    invariant lefts.count <= block and rights.count <= block
+    invariant lefts.are_within(cells.count) and rights.are_within(cells.count)
+
     first = min(block * block_size, last_start)
     (openings, closings) = score_block(cells, mark, first, :shape)
     if highest(openings) >= least_shape {
@@ -80,6 +91,8 @@ simd fn find_guards(cells: Cells, quarters: Int, edit lefts: Guards, edit rights
 
 // A mark at the end of one block is also seen from the next, and only its better view is kept.
 fn Guards.offer(edit self, found: Guard?, mark: Mark) {
+  require @count < @items.size
+
   guard = found else return
   if @count > 0 and guard.edge - @items[@count - 1].edge < mark.bar {
     if guard.shape > @items[@count - 1].shape { @items[@count - 1] = guard }
@@ -93,7 +106,11 @@ fn Guards.offer(edit self, found: Guard?, mark: Mark) {
 const stretches: [F32; 5] = [0.8, 0.9, 1.0, 1.1, 1.22]
 
 // Returns the guard that begins with the block's best mark, if there is one.
-fn guard_in(cells: Cells, quarters: Int, first: Size, shapes: Scores, side: Side) -> Guard? {
+fn guard_in(cells: Cells, quarters: Quarters, first: Size, shapes: Scores, side: Side) -> Guard? {
+  require first + Mark.new(quarters).size() + block_size - 1 <= cells.count
+
+  claim if result is some(guard) { guard.edge <= cells.count }
+
   mark = Mark.new(quarters)
   at = place_of_highest(shapes)
   bar = first + at + if side is :left { mark.quiet } else { mark.space }

@@ -3,7 +3,10 @@
 import math
 
 import ../label { digit_modules, guard_modules, label_modules }
-import ./trellis { band_size, max_drift }
+import ./trellis { Boundary, band_size, max_drift }
+
+// The workspace is sized for this.
+pub const max_samples = 8192
 
 pub const points_per_module = 3
 
@@ -21,10 +24,10 @@ pub const line_size = label_points + 2 * edge_points + 1
 pub type Line = [F32; line_size]
 
 // Where a label's first bar begins and its last bar ends, in samples.
-pub data Span { start: Size, end: Size } where start < end
+pub data Span { start: Size, end: Size } where start < end <= max_samples
 
 // The point at which a layer of the trellis has its offset 0.
-pub fn layer_start(layer: Int) -> Int {
+pub fn layer_start(layer: Boundary) -> Int {
   edge_points + guard_modules * points_per_module + layer * digit_points - band_size / 2
 }
 
@@ -49,7 +52,10 @@ pub fn resample(samples: [u8], span: Span) -> Line {
   var areas = [0.0; line_size + 2]
   var at = span.start - overhang(span), area = 0
   for point in 0..line_size + 2 {
+    invariant 0 <= at < span.end + overhang(span)
+
     position = first + F64(point) * step
+    prove position <= F64(span.end + overhang(span))
     while F64(at + 1) < position {
       area += samples[at]
       at += 1

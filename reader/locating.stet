@@ -8,19 +8,20 @@
 part guards
 
 import ../label { label_modules }
-import ./line { Span, has_room }
-
-// The workspace is sized for this.
-pub const max_samples = 8192
+import ./line { Span, has_room, max_samples }
 
 // How many of the strongest pairs are given. These can find a label with a glare on a guard.
 const strongest_count = 3
 
 // The sizes of module that are tried at each resolution, in quarters of a cell.
-const module_sizes = [8, 10, 12, 14]
+type Quarters = Int where 8 <= it <= 14
+
+const module_sizes: [Quarters; 4] = [8, 10, 12, 14]
 
 // At a lower resolution than this allows, even the longest trace has no room for a label.
-const zooms = [1, 2, 4, 8, 16]
+type Zoom = Int where it is 1 | 2 | 4 | 8 | 16
+
+const zooms: [Zoom; 5] = [1, 2, 4, 8, 16]
 
 // How far a label's length may be from what the size of its marks suggests.
 const length_slack_percent = 15
@@ -28,22 +29,25 @@ const length_slack_percent = 15
 // Places are scored this many at a time.
 const block_size = 16
 
+// A number of cells, or a place between two.
+type Place = Int where 0 <= it <= max_samples
+
 type Scores = [F32; block_size]
 type Total = i32 where it >= 0
 
 // Running totals of the samples and of their squares, up to each cell of `zoom` samples.
 data Cells {
-  count: Size,
-  zoom: Size = 1,
+  count: Place,
+  zoom: Zoom = 1,
   sums: [Total; max_samples + 1] = [0; max_samples + 1],
   squares: [Total; max_samples + 1] = [0; max_samples + 1],
-}
+} where count * zoom <= max_samples
 
 // The parts of a mark, in cells. It takes only six modules of the quiet zone, which leaves room for
 // a size that's a little too large.
-data Mark { quiet: Size, bar: Size, space: Size }
+data Mark { quiet: Place, bar: Place, space: Place }
 
-fn Mark.new(quarters: Int) -> Mark {
+fn Mark.new(quarters: Quarters) -> Mark {
   Mark { quiet: 6 * quarters / 4, bar: 5 * quarters / 4, space: 3 * quarters / 4 }
 }
 
@@ -56,19 +60,37 @@ pub data Candidate { span: Span, strength: F32 }
 pub fn strongest_candidates(samples: [u8]) -> [Candidate?; strongest_count] {
   require samples.size <= max_samples
 
+  claim all_have_room(result, samples.size)
+
   var cells = Cells.of(samples)
   var candidates: [Candidate?; zooms.size * module_sizes.size] =
     [none; zooms.size * module_sizes.size]
   for level, zoom in zooms {
+    invariant cells.count * cells.zoom <= samples.size
+    invariant all_have_room(candidates, samples.size)
+
     if zoom > cells.zoom { cells.halve() }
     for at, quarters in module_sizes {
+      invariant all_have_room(candidates, samples.size)
+
       candidates[level * module_sizes.size + at] = best_pair(cells, quarters)
     }
   }
 
   var strongest: [Candidate?; strongest_count] = [none; strongest_count]
-  for edit candidate in strongest { candidate = take_best(edit candidates) }
+  for at in 0..strongest_count {
+    invariant all_have_room(candidates, samples.size) and all_have_room(strongest, samples.size)
+
+    strongest[at] = take_best(edit candidates)
+  }
+
   strongest
+}
+
+spec fn all_have_room(candidates: [Candidate?], sample_count: Size) -> Bool {
+  every each in candidates {
+    if each is some(candidate) { has_room(candidate.span, sample_count) }
+  }
 }
 
 fn Cells.of(samples: [u8]) -> Cells {
@@ -86,6 +108,8 @@ fn Cells.of(samples: [u8]) -> Cells {
 }
 
 fn Cells.halve(edit self) {
+  require @zoom < 16
+
   @count /= 2
   @zoom *= 2
   for at in 0..=@count {
@@ -95,6 +119,12 @@ fn Cells.halve(edit self) {
 
 // Removes the best candidate, along with those that found the same place at another size.
 fn take_best(edit candidates: [Candidate?]) -> Candidate? {
+  claim if result is some(best) {
+    any each in old candidates { identical(each, best) }
+  }
+
+  claim every at, each in candidates { each is none or identical(each, (old candidates)[at]) }
+
   at = try candidates.find_max_by(candidate => candidate?.strength else 0.0)
   best = try candidates[at]
   for edit candidate in candidates {
@@ -110,7 +140,9 @@ pub fn is_near(a: Span, b: Span) -> Bool {
   max((a.start - b.start).abs(), (a.end - b.end).abs()) <= 2 * (a.end - a.start) / label_modules
 }
 
-simd fn best_pair(cells: Cells, quarters: Int) -> Candidate? {
+simd fn best_pair(cells: Cells, quarters: Quarters) -> Candidate? {
+  claim if result is some(best) { has_room(best.span, cells.count * cells.zoom) }
+
   mark = Mark.new(quarters)
 
   // How far the closing mark begins after the opening one does.
@@ -133,9 +165,13 @@ simd fn best_pair(cells: Cells, quarters: Int) -> Candidate? {
   furthest = (distance + slack).ceil_div(block_size)
   var score: F32 = 0.0, pair = (0, 0)
   for left in 0..block_count {
+    invariant score == 0.0 or 0 <= pair.0 and pair.0 + nearest <= pair.1 < block_count
+
     // Most openings are too weak to win with any partner.
     if openings[left] * best_closing <= score { continue }
     for right in left + nearest..min(left + furthest + 1, block_count) {
+      invariant score == 0.0 or 0 <= pair.0 and pair.0 + nearest <= pair.1 < block_count
+
       product = openings[left] * closings[right]
       if product > score { (score, pair) = (product, (left, right)) }
     }
@@ -207,6 +243,8 @@ inline fn highest(scores: Scores) -> F32 {
   F32.from_bits(bits)
 }
 
-fn place_of_highest(scores: Scores) -> Int {
+fn place_of_highest(scores: Scores) -> Size {
+  claim result < block_size
+
   scores.find_max_by(score => score) else panic("a block isn't empty")
 }

@@ -6,7 +6,7 @@
 // or fits nothing well gives all digits about the same cost, instead of backing a wrong one.
 
 import ../number { digit_count }
-import ./line { Line, layer_start }
+import ./line { Line, digit_points, layer_start, line_size }
 import ./templates { Blur, Template, blur_count, points_in, tap_count, tap_points, templates }
 import ./trellis { Cost, Costs, Row, Steps, Width, band_size, max_cost, max_drift, width_count }
 
@@ -21,9 +21,12 @@ const least_variance: F32 = 0.01
 // A value for each offset in the band.
 type Lanes = [F32; band_size]
 
+// Where a band begins. It leaves room for the widest stretch at its last offset.
+type BandStart = Int where 0 <= it <= line_size - band_size - digit_points - max_drift
+
 // The stretches of one width that begin at each offset in a band.
 data Stretches {
-  first: Size,
+  first: BandStart,
   width: Width,
   // What a squared dot product is multiplied by to give the parts that are explained.
   scales: Lanes,
@@ -64,7 +67,7 @@ simd fn guard_costs(line: Line, blur: Blur) -> (Row, Row) {
   (start, stop)
 }
 
-simd fn fill_steps(line: Line, first: Size, blur: Blur, edit steps: Steps) {
+simd fn fill_steps(line: Line, first: BandStart, blur: Blur, edit steps: Steps) {
   for width in 0..width_count {
     stretches = stretches_at(line, first, width)
     for digit in 0..10 {
@@ -73,7 +76,7 @@ simd fn fill_steps(line: Line, first: Size, blur: Blur, edit steps: Steps) {
   }
 }
 
-inline fn stretches_at(line: Line, first: Size, width: Width) -> Stretches {
+inline fn stretches_at(line: Line, first: BandStart, width: Width) -> Stretches {
   var sums: Lanes = [0.0; band_size], squares: Lanes = [0.0; band_size]
   for point in tap_points[width] {
     taps = line[first + point..][..band_size]

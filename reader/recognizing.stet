@@ -9,9 +9,9 @@ import math
 
 import ../label { digit_modules, guard_modules, label_modules, printed_modules, quiet_modules }
 import ../number { Number, digit_count }
-import ./line { Span, has_room, points_per_module }
+import ./line { Span, has_room, max_samples, points_per_module }
 import ./templates { blur_count, blurs }
-import ./trellis { Ranking, band_size }
+import ./trellis { Boundary, Ranking, band_size }
 
 // The rest of each quiet zone is left out, since the print beside it may blur into it.
 const quiet_size = 8
@@ -89,8 +89,12 @@ const counted_noise: F32 = 0.68
 // Estimates the variance that noise gives a module's level, from how far each sample is from the
 // mean of its two neighbors.
 simd fn module_noise(samples: [u8]) -> F32 {
+  require samples.size <= max_samples
+
   var bends: u32 = 0
   for at in 2..samples.size {
+    invariant bends <= 510 * at
+
     bends += (i32(samples[at - 2]) - 2 * i32(samples[at - 1]) + i32(samples[at])).abs()
   }
 
@@ -103,9 +107,13 @@ simd fn module_noise(samples: [u8]) -> F32 {
 
 // Returns each module's mean brightness, at the place where the best path puts it.
 fn module_levels(samples: [u8], span: Span, ranking: Ranking, is_reversed: Bool) -> Modules {
+  require span.end <= samples.size
+
   module_size = F32(span.end - span.start) / F32(label_modules)
   var edges = [F32(0); size + 1]
-  for at in 0..=size {
+  for at in 0..size + 1 {
+    invariant edges.all(edge => edge.abs() <= 1e6)
+
     distance = drifted(at - quiet_size, ranking) * module_size
     edges[at] = if is_reversed { F32(span.end) - distance } else { F32(span.start) + distance }
   }
@@ -124,6 +132,10 @@ const mark_distance: F32 = 10.5
 // Returns where a module begins, in average modules from the first bar. The drift changes evenly
 // along each digit, and fades to nothing at the marks.
 fn drifted(module: Int, ranking: Ranking) -> F32 {
+  require -quiet_size <= module <= label_modules + quiet_size
+
+  claim result.abs() <= 200.0
+
   from_first = module - guard_modules
   from_last = from_first - digit_count * digit_modules
   drift = if from_first < 0 {
@@ -139,12 +151,15 @@ fn drifted(module: Int, ranking: Ranking) -> F32 {
   F32(module) + drift
 }
 
-fn drift_at(ranking: Ranking, layer: Int) -> F32 {
+fn drift_at(ranking: Ranking, layer: Boundary) -> F32 {
   F32(ranking.offsets[layer] - band_size / 2) / F32(points_per_module)
 }
 
 // Beyond its ends, a trace is taken to go on as it ended.
 fn mean_between(samples: [u8], start: F32, end: F32) -> F32 {
+  require samples.size > 0
+  proved require start <= end
+
   first = start.to_int_clamped(0, samples.size - 1)
   last = end.to_int_clamped(0, samples.size - 1)
   whole = samples[first..last].sum(sample => Int(sample))
@@ -153,16 +168,22 @@ fn mean_between(samples: [u8], start: F32, end: F32) -> F32 {
   area / (end - start)
 }
 
-fn mean_at_both_ends(levels: Modules, skipped: Int, count: Int) -> F32 {
+fn mean_at_both_ends(levels: Modules, skipped: Size, count: Size) -> F32 {
+  require skipped + count <= size
+
   total = math.sum(levels[skipped..][..count]) + math.sum(levels[size - skipped - count..][..count])
   total / F32(2 * count)
 }
 
 // Gives no weight to runs of light modules between the quiet zones, and to `edge` more on each
 // side.
-fn leave_out_runs(levels: Modules, above: F32, run_size: Int, edge: Int, edit weights: Modules) {
+fn leave_out_runs(levels: Modules, above: F32, run_size: Size, edge: Int, edit weights: Modules) {
+  require -quiet_size <= edge <= quiet_size, run_size + 2 * edge >= 0
+
   var run = 0
   for at in quiet_size..size - quiet_size {
+    invariant run <= at - quiet_size
+
     run = if levels[at] > above { run + 1 } else { 0 }
     if run >= run_size { weights[at + 1 - run_size - edge..at + 1 + edge].fill(0.0) }
   }

@@ -19,6 +19,9 @@ pub const width_count = 2 * max_drift + 1
 
 pub const max_cost = 1023
 
+// A boundary between digits, or between a digit and a guard.
+pub type Boundary = Int where 0 <= it <= digit_count
+
 pub type Offset = Int where 0 <= it < band_size
 pub type Width = Int where 0 <= it < width_count
 pub type Cost = u16 where it <= max_cost
@@ -43,8 +46,8 @@ pub data Ranking {
   offsets: [Offset; digit_count + 1],
   // What the best path pays for the start guard, each digit and the stop guard.
   step_costs: [Cost; digit_count + 2],
-  cost: Int,
-  runner_up_cost: Int,
+  cost: Size,
+  runner_up_cost: Size,
 }
 
 // A way through the trellis: some digits, and the offsets before, between and after them. One with
@@ -180,7 +183,7 @@ pub fn search(costs: Costs) -> Ranking {
     no_finish_is_cheaper(costs, layers, path, 0)
   }
 
-  best = Number.from_digits(digits) else panic("every path ends with a checksum of 0")
+  best = Number.from_digits(digits) else never
   Ranking { best, offsets, step_costs, cost, runner_up_cost: runner_up_cost(costs, layers, best) }
 }
 
@@ -281,7 +284,7 @@ fn cheapest_step(steps: Steps, next: Layer, checksum: Checksum, offset: Offset) 
 
 // Any other number shares some first digits with the best, and then has a different one. The layers
 // already hold the cheapest way to finish from there, so only the best number has to be followed.
-fn runner_up_cost(costs: Costs, layers: Layers, best: Number) -> Int {
+fn runner_up_cost(costs: Costs, layers: Layers, best: Number) -> Total {
   proved require are_layers_of(costs, layers) and is_within(layers[1], digit_count * max_cost)
 
   claim is_cost_of_another(result, best, costs)

@@ -3,7 +3,7 @@
 // The search tries both directions anyway, but its rounding and its ties depend on which comes
 // first. Starting from one fixed order makes the two sweeps' results equal, and not just close.
 
-import ./locating { max_samples }
+import ./line { max_samples }
 
 // The samples after `size` are 0.
 pub data Upright { samples: [u8; max_samples], size: Size } where size <= max_samples
