@@ -2,6 +2,8 @@
 
 pub module
 
+must only panic explicitly
+
 import math { tau }
 import random { Rng }
 
@@ -52,11 +54,23 @@ const washed_out = 255.0
 // A sample gathers light from its whole width, which spreads it by this standard deviation.
 const sample_blur = 0.29
 
+// The scan would have more samples than a list can hold.
+pub data SceneTooLarge {}
+
+SceneTooLarge is Shown {
+  fn text(self) -> Text { "the scene is too large to draw" }
+}
+
+const max_list_size = 1 << 48
+
 // Returns one scan of the modules, from first to last. A dark module is true.
-pub fn scan(modules: [Bool], scene: Scene, edit rng: Rng) -> List<u8> {
+pub fn scan(modules: [Bool], scene: Scene, edit rng: Rng) -> List<u8> fails SceneTooLarge {
+  claim terminates
+
   edges = module_edges(modules.size, scene, edit rng)
   label_end = edges[modules.size]
-  size = label_end.ceil().to_int(0) else panic("the scene is too large to draw")
+  size = label_end.ceil().to_int(0, max_list_size) else fail SceneTooLarge {}
+  if scene.after > max_list_size - size { fail SceneTooLarge {} }
 
   var light = List.filled(size + scene.after, paper)
   spot = (scene.blur * scene.samples_per_module).hypot(sample_blur)
@@ -112,7 +126,10 @@ fn add_cardboard(edit light: [F64], start: F64, end: F64, spot: F64, scene: Scen
   if end - start < 1.0 { return }
   add_band(edit light, start, end, cardboard - paper, spot)
   var at = start
-  loop {
+
+  // Print that's too fine to advance would never reach the end, so there's at most a stroke a
+  // sample.
+  for _ in 0..=light.size {
     stroke_start = at + scene.samples_per_module * (1.0 + 20.0 * rng.float())
     at = stroke_start + scene.samples_per_module * (1.0 + 6.0 * rng.float())
     if at > end { return }

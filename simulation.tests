@@ -47,3 +47,16 @@ test "lettering has strokes and gaps of the widths that were asked for" {
   modules = letter(10, Lettering { strokes: (2, 2), gaps: (1, 1) }, edit rng)
   expect modules.map(is_dark => if is_dark { "#" } else { "." }).join("") == ".##.##.##."
 }
+
+test "a scene that's too large to draw is refused" {
+  var rng = random.new(1)
+  scene =
+    each(Scene { samples_per_module: 1e300 }, Scene { before: 1 << 56 }, Scene { after: 1 << 56 })
+  expect scan([true], scene, edit rng) fails SceneTooLarge {}
+}
+
+test "a scan ends, however fine its print is" {
+  var rng = random.new(1)
+  expect scan([true], Scene { samples_per_module: 1e-300, before: 20, after: 20 }, edit rng).size
+    == 41
+}
