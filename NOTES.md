@@ -22,6 +22,8 @@
 - An unread verdict doesn't give the best guess.
 - The label has twelve digits, of which one is the check digit. It can't change, since it's printed.
 - A scan whose digits drift 5 modules or more from their even places isn't combined with others.
+- If a guard is hidden, the digits that a second flaw cuts off from the other guard aren't combined
+  with other scans, since they may be a place out.
 - An exact repeat of one of the last 32 scans that were combined isn't combined again, or counted in
   `scan_count`. It's answered with the margin that the carton has so far.
 - If a trace holds two labels, the one with the stronger end marks is read, and the other isn't

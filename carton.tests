@@ -226,6 +226,65 @@ test "a scan that differs only by a flicker seldom adds anything" {
   expect gain_count <= 6
 }
 
+// Passes a carton with a glare over one guard or the other in each scan, and returns whether it was
+// given another carton's number.
+fn is_misread_with_glared_ends(seed: Int) -> Bool {
+  var rng = random.new(seed)
+  number = any_number(edit rng)
+  scene = Scene { ..wrapped, samples_per_module: 2.0 + 4.0 * rng.float(), before: 150, after: 150 }
+  var reader = Reader.new()
+  for _ in 0..10 {
+    var modules = modules_of(number)
+    if rng.chance(0.5) { modules.reverse() }
+    glares = [Glare { start: 5.0 + 15.0 * rng.float(), width: 5.0 + 20.0 * rng.float() }]
+    if reader.add_scan(simulation.scan(modules, Scene { ..scene, glares }, edit rng))
+        is :read(reading) {
+      return reading.number != number
+    }
+  }
+
+  false
+}
+
+// In each of these, one scan takes a digit for its hidden guard, and shows some digits clearly
+// but one place along. Another scan has a glare there, and fills in the rest.
+test "a scan that slipped by a digit doesn't give a wrong number" {
+  expect not is_misread_with_glared_ends(
+    each(8103, 11_456, 36_539, 58_053, 91_420, 122_095, 125_745, 150_697)
+  )
+}
+
+test "scans that lose one end and then the other are read together" {
+  var rng = random.new(each(0..3))
+  is_glare = each(false, true)
+  number = any_number(edit rng)
+  var reader = Reader.new()
+  for start in [18, 128, 18, 128, 18, 128] {
+    var modules = modules_of(number), scene = Scene { blur: 0.6, noise: 0.05 }
+    if is_glare {
+      scene.glares = [Glare { start: F64(start), width: 20.0 }]
+    } else {
+      modules[start..][..20].fill(false)
+    }
+
+    if reader.add_scan(simulation.scan(modules, scene, edit rng)) is :read(reading) {
+      expect reading.number == number and reading.scan_count > 1
+      return
+    }
+  }
+
+  panic("six scans weren't enough")
+}
+
+test "a sweep that leaves the label two or more digits early is unread" {
+  var rng = random.new(9)
+  var modules = modules_of(any_number(edit rng))
+  if each(false, true) { modules.reverse() }
+  end = each(93, 103, 113, 118, 123)
+  if each(false, true) { modules.truncate(end) } else { modules[end..].fill(false) }
+  expect read_scan(simulation.scan(modules, wrapped, edit rng)) is :unread(_)
+}
+
 test "a scan that's clear enough alone isn't mixed with earlier ones" {
   var rng = random.new(5)
   var reader = Reader.new()

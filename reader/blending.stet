@@ -13,6 +13,9 @@ import ./decoding { Decoded }
 import ./line { Line, layer_start, line_size }
 import ./trellis { Cost, Offset, band_size }
 
+// The start guard, a digit or the stop guard.
+type Step = Int where 0 <= it <= digit_count + 1
+
 // A repeat is known if it's of one of this many latest scans.
 const remembered_count = 32
 
@@ -46,6 +49,8 @@ pub fn Blend.add(edit self, scan: Decoded) {
   if @scan_count == 0 { @offsets = offsets }
 
   for step, cost in scan.ranking.step_costs {
+    if may_be_misplaced(step, scan.ranking.step_costs) { continue }
+
     // Along a digit, the shift changes evenly. A guard and what lies beyond it just move as a
     // whole.
     (from, to) = (max(step - 1, 0), min(step, digit_count))
@@ -63,6 +68,19 @@ pub fn Blend.add(edit self, scan: Decoded) {
   }
 
   @scan_count += 1
+}
+
+// A stretch that costs this much more than another leaves four times as much unexplained.
+const much_worse = 256
+
+// If a guard is hidden, a digit may have been taken for it. The path then makes up the distance
+// where it fits badly, and the digits beyond there are clear but in the wrong places. So a stretch
+// needs both guards, or a clear way to one of them.
+fn may_be_misplaced(step: Step, costs: [Cost; digit_count + 2]) -> Bool {
+  limit = costs[step] + much_worse
+  (costs[0] >= limit or costs[digit_count + 1] >= limit)
+    and costs[..step].any(cost => cost >= limit)
+    and costs[step..].any(cost => cost >= limit)
 }
 
 // This is the FNV-1a hash, taken a point at a time.

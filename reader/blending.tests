@@ -74,3 +74,21 @@ test "scans that differ at just one point are both counted" {
   blend.add(scan_with(other, drifting, 100))
   expect blend.scan_count == 2
 }
+
+// A # is a stretch that fits badly, and a ? is one that may be misplaced.
+test "a stretch needs both guards, or a clear way to one of them" {
+  pattern = each(
+    "..............",
+    "..##....##....",
+    "###...........",
+    "...##????????#",
+    "#???#.........",
+    "#????????????#",
+  )
+  var costs: [Cost; 14] = [0; 14]
+  for at, mark in pattern.bytes {
+    costs[at] = if mark == '#' { 406 } else { 150 }
+  }
+
+  for at, mark in pattern.bytes { expect may_be_misplaced(at, costs) == (mark == '?') }
+}

@@ -32,6 +32,7 @@ data Trial {
   // Each covers from a half to one and a half digits.
   glare_count: Size = 0,
   glares_move: Bool = true,
+  glares_reach_ends: Bool = false,
   end_fault: EndFault? = none,
   // How many modules of lettering are on each side of the label.
   lettering_size: Size = 0,
@@ -59,6 +60,13 @@ const trials: List<Trial> = [
   },
   Trial { name: "1 moving glare", glare_count: 1, least_read_percent: 99 },
   Trial { name: "3 moving glares", glare_count: 3, least_read_percent: 95 },
+  Trial {
+    name: "3 glares anywhere",
+    glare_count: 3,
+    glares_reach_ends: true,
+    least_read_percent: 65,
+    most_misread_in_10_000: 1,
+  },
   Trial { name: "1 glare, stray sweeps", glare_count: 1, stray_sweeps: 3, least_read_percent: 99 },
   Trial { name: "lettered, clean", scene: Scene {}, lettering_size: 400, least_read_percent: 100 },
   Trial { name: "lettered, wrapped", lettering_size: 400, least_read_percent: 99 },
@@ -79,19 +87,19 @@ const trials: List<Trial> = [
     name: "end under a glare",
     end_fault: :glare,
     least_read_percent: 80,
-    most_misread_in_10_000: 3,
+    most_misread_in_10_000: 1,
   },
   Trial {
     name: "end missed, paper",
     end_fault: :leaves_for_paper,
     least_read_percent: 50,
-    most_misread_in_10_000: 3,
+    most_misread_in_10_000: 1,
   },
   Trial {
     name: "end missed, cardboard",
     end_fault: :leaves_for_cardboard,
     least_read_percent: 80,
-    most_misread_in_10_000: 3,
+    most_misread_in_10_000: 1,
   },
   Trial { name: "1 fixed glare", glare_count: 1, glares_move: false },
   Trial { name: "a misprinted digit", print: :one_wrong_digit },
@@ -127,8 +135,9 @@ fn printed(number: Number, print: Print, edit rng: Rng) -> List<Bool> {
   modules
 }
 
-fn any_glare(edit rng: Rng) -> Glare {
-  Glare { start: F64(first_digit_module) + 110.0 * rng.float(), width: 5.0 + 10.0 * rng.float() }
+fn any_glare(can_reach_ends: Bool, edit rng: Rng) -> Glare {
+  (first, range) = if can_reach_ends { (0.0, 156.0) } else { (F64(first_digit_module), 110.0) }
+  Glare { start: first + range * rng.float(), width: 5.0 + 10.0 * rng.float() }
 }
 
 // A glare covers some or all of a guard, and may reach two digits. A sweep that leaves the label
@@ -179,7 +188,8 @@ fn pass_carton(trial: Trial, edit rng: Rng) -> Outcome {
   var reader = Reader.new()
   for scan_count in 1..=scans_per_carton {
     if scan_count == 1 or trial.glares_move {
-      scene.glares = List.filled_by(trial.glare_count, _ => any_glare(edit rng))
+      scene.glares =
+        List.filled_by(trial.glare_count, _ => any_glare(trial.glares_reach_ends, edit rng))
     }
 
     for _ in 0..trial.stray_sweeps {

@@ -1,0 +1,6 @@
+#!/bin/sh
+# A hidden end misreads too few cartons for test/survey.sh to notice. Run this from the project's top.
+set -e
+stet build survey/main.stet -o tmp/survey
+tmp/survey 20000 "end "
+tmp/survey 20000 anywhere
