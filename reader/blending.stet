@@ -17,16 +17,21 @@ import ./trellis { Cost, Offset, band_size }
 type Step = Int where 0 <= it <= digit_count + 1
 
 // A repeat is known if it's of one of this many latest scans.
-const remembered_count = 32
+pub const remembered_count = 32
+
+// A sum of F32 weights stops growing about here, so further scans are left out.
+const max_scan_count = 1 << 24
+
+type ScanCount = Int where 0 <= it <= max_scan_count
 
 pub type Blend {
   pub readonly mean: Line = [0.0; line_size],
   weights: Line = [0.0; line_size],
   // The first scan's path.
   offsets: [Offset; digit_count + 1] = [0; digit_count + 1],
-  // The newest is first.
+  // A new one takes the place of the oldest.
   fingerprints: [u64; remembered_count] = [0; remembered_count],
-  pub readonly scan_count: Size = 0,
+  pub readonly scan_count: ScanCount = 0,
 }
 
 pub fn Blend.new() -> Blend { Blend {} }
@@ -37,13 +42,16 @@ pub fn can_blend(scan: Decoded) -> Bool {
   scan.ranking.offsets.all(offset => 0 < offset < band_size - 1)
 }
 
+fn Blend.has(self, fingerprint: u64) -> Bool {
+  @fingerprints[..min(@scan_count, remembered_count)].has(fingerprint)
+}
+
 // A repeat is left out. It shows nothing new, and yet it would shift the average, perhaps over the
 // margin.
 pub fn Blend.add(edit self, scan: Decoded) {
   fingerprint = fingerprint_of(scan.line)
-  if @fingerprints[..min(@scan_count, remembered_count)].has(fingerprint) { return }
-  for at in reverse 1..remembered_count { @fingerprints[at] = @fingerprints[at - 1] }
-  @fingerprints[0] = fingerprint
+  if @has(fingerprint) or @scan_count == max_scan_count { return }
+  @fingerprints[@scan_count % remembered_count] = fingerprint
 
   offsets = scan.ranking.offsets
   if @scan_count == 0 { @offsets = offsets }
