@@ -7,8 +7,8 @@ must not panic
 import ./label
 import ./number { checksum_of }
 import ./reader/blending { Blend, can_blend }
-import ./reader/decoding { decode_line, decode_trace }
-import ./reader/line
+import ./reader/decoding { decode_line, decode_trace, is_ranking_of, strongest_line }
+import ./reader/line { Line, Span, has_room, resample }
 import ./reader/trellis { Ranking }
 import ./reader/upright { upright }
 
@@ -50,6 +50,23 @@ pub fn read_scan(samples: [u8], required_margin: Margin = default_margin) -> Ver
     fails TraceTooLong {
   claim fails == (samples.size > max_samples)
   claim if succeeds { is_trustworthy(result, required_margin) }
+
+  // A verdict is about a stretch of this trace. Which stretch is the label is only tested.
+  claim if succeeds and result is not :unread(:no_label) {
+    any span: Span {
+      has_room(span, samples.size)
+        and is_verdict_on(resample(turned(samples), span), result, required_margin, 1)
+    }
+  }
+
+  // A number with enough of a lead between the strongest marks is always read.
+  claim if succeeds and strongest_line(turned(samples)) is some(marked) {
+    ranking = decode_line(marked).ranking
+    if ranking.runner_up_cost - ranking.cost >= max(required_margin, default_margin) {
+      result is :read(reading) and reading.number == ranking.best
+    }
+  }
+
   claim never allocates
   claim terminates
 
@@ -105,12 +122,45 @@ spec fn is_trustworthy(verdict: Verdict, required_margin: Margin) -> Bool {
   checksum_of(reading.number.digits) == 0 and reading.margin >= required_margin
 }
 
-fn judge(ranking: Ranking, required_margin: Margin, scan_count: Int) -> Verdict {
-  claim match result {
-    :read(reading) =>
-      reading.number == ranking.best and ranking.cost + reading.margin == ranking.runner_up_cost
-    :unread(_) => ranking.cost + required_margin > ranking.runner_up_cost
+// Whether the verdict has the line's best number, or withholds it, as its lead over the runner-up
+// calls for.
+spec fn is_verdict_on(
+  scanned: Line,
+  verdict: Verdict,
+  required_margin: Margin,
+  scan_count: Int,
+) -> Bool {
+  any ranking: Ranking {
+    is_ranking_of(ranking, scanned) and follows_from(ranking, verdict, required_margin, scan_count)
   }
+}
+
+spec fn follows_from(
+  ranking: Ranking,
+  verdict: Verdict,
+  required_margin: Margin,
+  scan_count: Int,
+) -> Bool {
+  lead = ranking.runner_up_cost - ranking.cost
+  match verdict {
+    :read(reading) => lead >= required_margin
+      and reading.number == ranking.best
+      and reading.margin == lead
+      and reading.scan_count == scan_count
+    :unread(:too_close(margin)) => lead < required_margin and margin == lead
+    :unread(:no_label) => false
+  }
+}
+
+// The trace, or its reverse.
+spec fn turned(samples: [u8]) -> [u8] {
+  require samples.size <= max_samples
+
+  upright(samples).samples[..samples.size]
+}
+
+fn judge(ranking: Ranking, required_margin: Margin, scan_count: Int) -> Verdict {
+  claim follows_from(ranking, result, required_margin, scan_count)
 
   margin = ranking.runner_up_cost - ranking.cost
   if margin < required_margin { return :unread(:too_close(margin)) }

@@ -1,6 +1,6 @@
-// Rules that compare two calls.
+// Rules that compare calls, or are about particular ones.
 
-import ./carton { Margin, Reader, max_samples, read_scan }
+import ./carton { Margin, Number, Reader, max_samples, modules_of, read_scan }
 import ./reader/upright { both_sweeps_turn_alike, is_reverse }
 
 // Any scan, clean or not, gets the same verdict and margin in either direction.
@@ -27,4 +27,16 @@ pub fn direction_makes_no_difference_to_a_reader(
   var one = reader, other = reader
   is_same_verdict = one.add_scan(scan) == other.add_scan(reversed)
   proof_only(is_same_verdict and identical(one, other))
+}
+
+// The other claims would allow a reader that never finds a label's marks, so the build reads one.
+pub proof fn a_clean_label_is_read() { claim is_sample_read }
+
+const is_sample_read = is_read(Number.from_serial(12_345_678_900))
+
+fn is_read(number: Number) -> Bool {
+  samples =
+    modules_of(number).flat_map(is_dark => List.filled(2, if is_dark { u8(0) } else { 255 }))
+  verdict = read_scan(samples) catch _ { return false }
+  verdict is :read(reading) and reading.number == number
 }

@@ -1,6 +1,6 @@
 // Finds the best number in a trace, whichever way round its label is.
 
-import ./line { Line, Span, has_room, line_size, resample }
+import ./line { Line, Span, has_room, line_size, max_samples, resample }
 import ./locating { Candidate, each_guarded_candidate, is_near, strongest_candidates }
 import ./matching { costs_of }
 import ./recognizing { stray_ink }
@@ -26,17 +26,47 @@ const max_stray_ink: F32 = 0.12
 // A candidate that shows a label.
 data Sighting { candidate: Candidate, decoded: Decoded, is_sure: Bool }
 
+pub spec fn is_decoded_from(decoded: Decoded, samples: [u8]) -> Bool {
+  any span: Span {
+    has_room(span, samples.size) and identical(decoded, decode_line(resample(samples, span)))
+  }
+}
+
+pub spec fn strongest_line(samples: [u8]) -> Line? {
+  require samples.size <= max_samples
+
+  resample(samples, try strongest_candidates(samples)[0]?.span)
+}
+
 // Returns none if the trace doesn't show a label.
 pub fn decode_trace(trace: Upright) -> Decoded? {
+  claim if result is some(decoded) { is_decoded_from(decoded, trace.samples[..trace.size]) }
+
+  // A label that can be read between the strongest marks is never passed over.
+  claim if strongest_line(trace.samples[..trace.size]) is some(line)
+      and is_readable(decode_line(line)) {
+    identical(result, decode_line(line))
+  }
+
   samples = trace.samples[..trace.size]
   strongest = strongest_candidates(samples)
   var best: Sighting? = none
   var tried_count = 0
-  for each in strongest {
+  spec marked = strongest_line(samples)
+  spec is_clear = marked is some(line) and is_readable(decode_line(line))
+  for at, each in strongest {
+    invariant best is none and (at == 0 or not is_clear)
+
     candidate = each else break
     tried_count += 1
     best = examine(samples, candidate)
     if best is not none { break }
+  }
+
+  prove if is_clear {
+    marked is some(line)
+      and best is some(sighting)
+      and identical(sighting.decoded, decode_line(line))
   }
 
   if best is some(sighting) and is_readable(sighting.decoded) { return sighting.decoded }
@@ -44,6 +74,8 @@ pub fn decode_trace(trace: Upright) -> Decoded? {
   // Other print can have any number of marks that are stronger than the label's. Even a sure
   // sighting may be a part of the label, with one end in the print beside it.
   each_guarded_candidate(samples, candidate => {
+    invariant if best is some(sighting) { is_decoded_from(sighting.decoded, samples) }
+
     tried = strongest[..tried_count]
     if tried.any(each => each is some(other) and is_near(other.span, candidate.span)) { return }
     if best is some(rival) and rival.outranks(candidate) { return }
@@ -58,6 +90,13 @@ pub fn decode_trace(trace: Upright) -> Decoded? {
 // Returns none if the candidate doesn't show a label.
 fn examine(samples: [u8], candidate: Candidate) -> Sighting? {
   require has_room(candidate.span, samples.size)
+
+  spec spanned = decode_line(resample(samples, candidate.span))
+
+  claim if result is some(sighting) { is_decoded_from(sighting.decoded, samples) }
+  claim if is_readable(spanned) {
+    result is some(sighting) and identical(sighting.decoded, spanned)
+  }
 
   decoded = decode_line(resample(samples, candidate.span))
   if is_readable(decoded) { return Sighting { candidate, decoded, is_sure: true } }
