@@ -77,6 +77,11 @@ pub fn read_scan(samples: [u8], required_margin: Margin = default_margin) -> Ver
 
 // Reads one carton at a time, from as many scans as it takes. Its size is fixed.
 pub type Reader { pub readonly required_margin: Margin, blend: Blend }
+  // The scans that it keeps aren't enough for a read.
+  claim if @blend.scan_count > 1 {
+    ranking = decode_line(@blend.mean).ranking
+    ranking.runner_up_cost - ranking.cost < @required_margin
+  }
 
 pub fn Reader.new(required_margin: Margin = default_margin) -> Reader {
   claim result.required_margin == required_margin
@@ -92,6 +97,25 @@ pub fn Reader.add_scan(edit self, samples: [u8]) -> Verdict fails TraceTooLong {
   claim if succeeds and result is :unread(:no_label) { identical(self, old self) }
   claim if succeeds { is_trustworthy(result, @required_margin) }
   claim @required_margin == old @required_margin
+
+  // A read forgets the carton's scans.
+  claim if succeeds and result is :read(_) { identical(self, Reader.new(@required_margin)) }
+
+  // A scan gets its own verdict, unless it falls short and can be combined with another. The
+  // verdict is then about their average.
+  claim if succeeds {
+    if (old self).blend_with(samples) is some(blend) and blend.scan_count > 1 {
+      is_verdict_on(blend.mean, result, @required_margin, blend.scan_count)
+    } else {
+      result == read_scan(samples, @required_margin)
+    }
+  }
+
+  // Until it's read, every scan that can be combined is kept, and no other is.
+  claim if succeeds and result is :unread(_) {
+    identical(@blend, (old self).blend_with(samples) else old @blend)
+  }
+
   claim never allocates
   claim terminates
 
@@ -106,7 +130,7 @@ pub fn Reader.add_scan(edit self, samples: [u8]) -> Verdict fails TraceTooLong {
     }
   }
 
-  if verdict is :read(_) { @next_carton() }
+  if verdict is :read(_) { @blend = Blend.new() }
   verdict
 }
 
@@ -116,6 +140,26 @@ pub fn Reader.next_carton(edit self) {
 
   @blend = Blend.new()
 }
+
+// The carton's scans with this one, or none if it isn't to be combined.
+spec fn Reader.blend_with(self, samples: [u8]) -> Blend? {
+  require samples.size <= max_samples
+
+  decoded = try decode_trace(upright(samples))
+  lead = decoded.ranking.runner_up_cost - decoded.ranking.cost
+  if lead < @required_margin and can_blend(decoded) { @blend.plus(decoded) } else { none }
+}
+
+// Whether the scan is among those that are kept, or can't be combined anyway.
+internal spec fn Reader.has_nothing_to_learn_from(self, samples: [u8]) -> Bool {
+  require samples.size <= max_samples
+
+  decoded = decode_trace(upright(samples)) else return true
+  decoded.ranking.runner_up_cost - decoded.ranking.cost < @required_margin
+    and (not can_blend(decoded) or @blend.remembers(decoded))
+}
+
+internal spec fn Reader.scan_count(self) -> Int { @blend.scan_count }
 
 spec fn is_trustworthy(verdict: Verdict, required_margin: Margin) -> Bool {
   :read(reading) = verdict else return true

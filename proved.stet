@@ -1,6 +1,9 @@
 // Rules that compare calls, or are about particular ones.
 
+must not panic
+
 import ./carton { Margin, Number, Reader, max_samples, modules_of, read_scan }
+import ./reader/blending { remembered_count }
 import ./reader/upright { both_sweeps_turn_alike, is_reverse }
 
 // Any scan, clean or not, gets the same verdict and margin in either direction.
@@ -27,6 +30,63 @@ pub fn direction_makes_no_difference_to_a_reader(
   var one = reader, other = reader
   is_same_verdict = one.add_scan(scan) == other.add_scan(reversed)
   proof_only(is_same_verdict and identical(one, other))
+}
+
+// Whatever a reader has seen, a scan that's read alone or has no label gets the same answer from
+// it.
+pub fn a_reader_only_differs_on_doubtful_scans(reader: Reader, scan: [u8]) -> Bool {
+  proved require scan.size <= max_samples
+
+  claim succeeds and result
+
+  alone = read_scan(scan, reader.required_margin)
+  var used = reader
+  verdict = used.add_scan(scan)
+  if alone is :unread(:too_close(_)) { verdict is not :unread(:no_label) } else { verdict == alone }
+}
+
+// Any number of copies of one scan get just the verdict and margin that it has alone.
+pub fn copies_of_a_scan_add_nothing(scan: [u8], count: Size, required_margin: Margin) -> Bool {
+  proved require scan.size <= max_samples
+
+  claim succeeds and result
+
+  alone = read_scan(scan, required_margin)
+  var reader = Reader.new(required_margin)
+  for _ in 0..count {
+    invariant reader.required_margin == required_margin
+    invariant identical(reader, Reader.new(required_margin))
+      or (reader.scan_count() <= 1 and reader.has_nothing_to_learn_from(scan))
+
+    if reader.add_scan(scan) != alone { return false }
+  }
+
+  true
+}
+
+// If up to 32 scans have left a carton unread, repeating one of them leaves it unread, and changes
+// nothing in the reader.
+pub fn a_repeat_changes_nothing(
+  scans: [List<u8>],
+  repeated: Size,
+  required_margin: Margin,
+) -> ProofOnly<Bool> {
+  proved require repeated < scans.size <= remembered_count
+  proved require every scan in scans { scan.size <= max_samples }
+
+  claim succeeds and result
+
+  var reader = Reader.new(required_margin)
+  for at, scan in scans {
+    invariant reader.scan_count() <= at
+    invariant at <= repeated or reader.has_nothing_to_learn_from(scans[repeated])
+
+    if reader.add_scan(scan) is :read(_) { return proof_only(true) }
+  }
+
+  var again = copy reader
+  verdict = again.add_scan(scans[repeated])
+  proof_only(verdict is :unread(_) and identical(again, reader))
 }
 
 // The other claims would allow a reader that never finds a label's marks, so the build reads one.

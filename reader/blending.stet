@@ -34,13 +34,19 @@ pub type Blend {
   pub readonly scan_count: ScanCount = 0,
 }
 
-pub fn Blend.new() -> Blend { Blend {} }
+pub fn Blend.new() -> Blend {
+  claim result.scan_count == 0
+
+  Blend {}
+}
 
 // A path that touches the edge of the band may have lost a label that drifted further. It then
 // bends some bars into other digits, which would look all the more convincing once they're in line.
 pub fn can_blend(scan: Decoded) -> Bool {
   scan.ranking.offsets.all(offset => 0 < offset < band_size - 1)
 }
+
+pub spec fn Blend.remembers(self, scan: Decoded) -> Bool { @has(fingerprint_of(scan.line)) }
 
 fn Blend.has(self, fingerprint: u64) -> Bool {
   @fingerprints[..min(@scan_count, remembered_count)].has(fingerprint)
@@ -49,6 +55,20 @@ fn Blend.has(self, fingerprint: u64) -> Bool {
 // A repeat is left out. It shows nothing new, and yet it would shift the average, perhaps over the
 // margin.
 pub fn Blend.add(edit self, scan: Decoded) {
+  claim if (old self).remembers(scan) {
+    identical(self, old self)
+  } else if old @scan_count < max_scan_count {
+    @scan_count == old @scan_count + 1 and @remembers(scan)
+  } else {
+    identical(self, old self)
+  }
+
+  claim if old @scan_count < remembered_count {
+    every fingerprint: u64 {
+      if (old self).has(fingerprint) { @has(fingerprint) }
+    }
+  }
+
   fingerprint = fingerprint_of(scan.line)
   if @has(fingerprint) or @scan_count == max_scan_count { return }
   @fingerprints[@scan_count % remembered_count] = fingerprint
@@ -76,6 +96,13 @@ pub fn Blend.add(edit self, scan: Decoded) {
   }
 
   @scan_count += 1
+}
+
+// What `add` makes of a blend, for claims.
+pub fn Blend.plus(self, scan: Decoded) -> Blend {
+  var blend = self
+  blend.add(scan)
+  blend
 }
 
 // A stretch that costs this much more than another leaves four times as much unexplained.
