@@ -47,9 +47,10 @@ fn slowest_trace() -> List<u8> {
 }
 
 // No margin is this large, so the reader searches each scan alone and then with the earlier ones.
+// It's shown a flickering copy, since an exact repeat wouldn't be combined.
 fn reader_that_has_seen(samples: [u8]) -> Reader {
   var reader = Reader.new(10_000)
-  _ = reader.add_scan(samples)
+  _ = reader.add_scan(samples.map(sample => sample ^ 1))
   reader
 }
 

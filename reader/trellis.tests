@@ -88,6 +88,13 @@ test "the search agrees with a plain version" (seed: u32, a: Cost, b: Cost) {
   expect [ranking.cost, ranking.runner_up_cost] == plain_best_two(costs).map(each => each.cost)
   expect cost_of_path(costs, ranking.best, ranking.offsets) == ranking.cost
   expect ranking.step_costs.sum(cost => Int(cost)) == ranking.cost
+
+  offsets = ranking.offsets
+  expect ranking.step_costs[0] == costs.start[offsets[0]]
+  for at, digit in ranking.best.digits {
+    expect ranking.step_costs[at + 1]
+      == costs.digits[at][offsets[at + 1] - offsets[at] + 4][digit][offsets[at]]
+  }
 }
 
 // These digits are free at every width and offset, and any other costs 100.
