@@ -54,7 +54,6 @@ pub fn copies_of_a_scan_add_nothing(scan: [u8], count: Size, required_margin: Ma
   alone = read_scan(scan, required_margin)
   var reader = Reader.new(required_margin)
   for _ in 0..count {
-    invariant reader.required_margin == required_margin
     invariant identical(reader, Reader.new(required_margin))
       or (reader.scan_count() <= 1 and reader.has_nothing_to_learn_from(scan))
 

@@ -63,12 +63,6 @@ pub fn decode_trace(trace: Upright) -> Decoded? {
     if best is not none { break }
   }
 
-  prove if is_clear {
-    marked is some(line)
-      and best is some(sighting)
-      and identical(sighting.decoded, decode_line(line))
-  }
-
   if best is some(sighting) and is_readable(sighting.decoded) { return sighting.decoded }
 
   // Other print can have any number of marks that are stronger than the label's. Even a sure

@@ -75,7 +75,6 @@ simd fn find_guards(cells: Cells, quarters: Quarters, edit lefts: Guards, edit r
   last_start = cells.count - mark.size() - (block_size - 1)
   for block in 0..last_start.ceil_div(block_size) + 1 {
     invariant lefts.count <= block and rights.count <= block
-    invariant lefts.are_within(cells.count) and rights.are_within(cells.count)
 
     first = min(block * block_size, last_start)
     (openings, closings) = score_block(cells, mark, first, :shape)

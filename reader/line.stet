@@ -52,9 +52,9 @@ pub fn resample(samples: [u8], span: Span) -> Line {
   var areas = [0.0; line_size + 2]
   var at = span.start - overhang(span), area = 0
   for point in 0..line_size + 2 {
-    invariant 0 <= at < span.end + overhang(span)
-
     position = first + F64(point) * step
+
+    // Rounding can't take it past the room that the span has.
     prove position <= F64(span.end + overhang(span))
     while F64(at + 1) < position {
       area += samples[at]

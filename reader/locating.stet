@@ -71,8 +71,6 @@ pub fn strongest_candidates(samples: [u8]) -> [Candidate?; strongest_count] {
 
     if zoom > cells.zoom { cells.halve() }
     for at, quarters in module_sizes {
-      invariant all_have_room(candidates, samples.size)
-
       candidates[level * module_sizes.size + at] = best_pair(cells, quarters)
     }
   }

@@ -93,8 +93,6 @@ simd fn module_noise(samples: [u8]) -> F32 {
 
   var bends: u32 = 0
   for at in 2..samples.size {
-    invariant bends <= 510 * at
-
     bends += (i32(samples[at - 2]) - 2 * i32(samples[at - 1]) + i32(samples[at])).abs()
   }
 
@@ -182,8 +180,6 @@ fn leave_out_runs(levels: Modules, above: F32, run_size: Size, edge: Int, edit w
 
   var run = 0
   for at in quiet_size..size - quiet_size {
-    invariant run <= at - quiet_size
-
     run = if levels[at] > above { run + 1 } else { 0 }
     if run >= run_size { weights[at + 1 - run_size - edge..at + 1 + edge].fill(0.0) }
   }

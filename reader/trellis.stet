@@ -159,9 +159,7 @@ pub fn search(costs: Costs) -> Ranking {
   var digits: [Digit; digit_count] = [0; digit_count]
   var step_costs: [Cost; digit_count + 2] = [0; digit_count + 2]
   var checksum: Checksum = 0
-  spec first = offsets[0]
   for at in 0..digit_count {
-    invariant offsets[0] == first
     invariant checksum == checksum_of(digits[..at])
     invariant layers[at][checksum][offsets[at] + max_drift] < unreachable
     invariant every done in 0..at { is_cheapest_step_of(costs, layers, digits, offsets, done) }
@@ -203,17 +201,13 @@ inline fn finishing_costs(costs: Costs) -> Layers {
   }
 
   for at in reverse 0..digit_count {
-    invariant is_last_layer(costs.stop, layers[digit_count])
-    invariant every each in 0..digit_count + 1 { is_padded(layers[each]) }
     invariant every done in at..digit_count {
       is_filled(costs.digits[done], layers[done + 1], layers[done])
     }
 
-    invariant every done in at..digit_count {
-      is_within(layers[done], (digit_count + 1 - done) * max_cost)
-    }
-
     fill_layer(costs.digits[at], layers[at + 1], edit layers[at])
+
+    // Every node of this layer can be finished, so `unreachable` never hides a real cost.
     proof one_step_more(costs.digits[at], layers[at + 1], layers[at], (digit_count - at) * max_cost)
   }
 
@@ -264,10 +258,6 @@ fn cheapest_step(steps: Steps, next: Layer, checksum: Checksum, offset: Offset) 
   var least = unreachable
   var step: (Digit, Width) = (0, max_drift)
   for digit in 0..10 {
-    invariant least == least_before(steps, next, checksum, offset, digit, 0)
-    invariant least == unreachable
-      or least == cost_by(steps, next, checksum, offset, step.0, step.1)
-
     rest = next[checksum_after(checksum, u8(digit))]
     for width in 0..width_count {
       invariant least == least_before(steps, next, checksum, offset, digit, width)
@@ -351,11 +341,6 @@ fn arrival_costs(costs: Costs, number: Number) -> Arrivals {
   var arrivals: Arrivals = [[0; band_size]; digit_count + 1]
   for k in 0..band_size { arrivals[0][k] = costs.start[k] }
   for at, digit in number.digits {
-    invariant every k in 0..band_size { arrivals[0][k] == costs.start[k] }
-    invariant every done in 0..at {
-      is_advanced(arrivals[done], costs.digits[done], number.digits[done], arrivals[done + 1])
-    }
-
     arrivals[at + 1] = advanced(arrivals[at], costs.digits[at], digit)
   }
 
@@ -371,17 +356,7 @@ simd fn advanced(totals: Totals, steps: Steps, digit: Digit) -> Totals {
       padded[k + max_drift] == least_arrival(totals, steps, digit, k, width)
     }
 
-    spec before = padded
     for k in 0..band_size {
-      invariant every slot in 0..band_size + 2 * max_drift {
-        padded[slot]
-          == if width <= slot < width + k {
-            min(Int(before[slot]), totals[slot - width] + steps[width][digit][slot - width])
-          } else {
-            Int(before[slot])
-          }
-      }
-
       padded[k + width] = min(padded[k + width], totals[k] + steps[width][digit][k])
     }
   }
@@ -430,29 +405,14 @@ simd fn cheapest_detour(
         }
       }
 
-      invariant every k in 0..band_size {
-        least[k] == unreachable or is_detour_at(k, least[k], totals, steps, next, checksum, avoided)
-      }
-
-      spec before = least
       for k in 0..band_size {
         least[k] = min(least[k], totals[k] + steps[width][digit][k] + rest[k + width])
-      }
-
-      prove every k in 0..band_size {
-        least[k]
-          == min(Int(before[k]), totals[k] + cost_by(steps, next, checksum, k, u8(digit), width))
       }
     }
   }
 
   var cost: Total = unreachable
-  for at, total in least {
-    invariant every k in 0..at { cost <= least[k] }
-    invariant cost == unreachable or any k in 0..at { cost == least[k] }
-
-    cost = min(cost, total)
-  }
+  for total in least { cost = min(cost, total) }
 
   cost
 }

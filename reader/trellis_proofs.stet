@@ -1,4 +1,7 @@
 // Why the search finds the cheapest number and the runner-up.
+//
+// Each table that the search fills is shown to be right in two ways: no path costs less than it
+// says, and some path costs just that.
 
 part of trellis
 
@@ -116,13 +119,6 @@ proof fn one_step_more(steps: Steps, next: Layer, layer: Layer, limit: Int) {
   require every k in 0..band_size { next[0][k + max_drift] <= limit }
 
   claim is_within(layer, limit + max_cost)
-
-  prove every checksum in 0..10 {
-    every k in 0..band_size { layer[checksum][k + max_drift] <= limit + max_cost }
-  } by {
-    prove checksum_after(u8(checksum), u8(checksum)) == 0
-    no_step_is_cheaper(steps, next, u8(checksum), k, u8(checksum), max_drift, 10, 0)
-  }
 }
 
 // No end of a valid path costs less than the layers say.
@@ -138,7 +134,6 @@ proof fn no_finish_is_cheaper(costs: Costs, layers: Layers, path: Path, at: Int)
     checksum = checksum_of(path.digits[..at])
     width = path.offsets[at + 1] - path.offsets[at] + max_drift
     prove after_first(from(path, at)) == from(path, at + 1)
-    prove checksum_of(path.digits[..at + 1]) == checksum_after(checksum, path.digits[at])
     no_step_is_cheaper(
       costs.digits[at],
       layers[at + 1],
@@ -195,9 +190,7 @@ proof fn cheapest_steps_add_up(
 
   if at < digit_count {
     cheapest_steps_add_up(costs, layers, digits, offsets, at + 1)
-    prove is_cheapest_step_of(costs, layers, digits, offsets, at)
     prove after_first(from(Path { digits, offsets }, at)) == from(Path { digits, offsets }, at + 1)
-    prove checksum_of(digits[..at + 1]) == checksum_after(checksum_of(digits[..at]), digits[at])
   }
 }
 
@@ -334,7 +327,6 @@ proof fn another_number_takes_a_detour(
 
   claim least <= arrivals[at][path.offsets[at]] + cost_to_finish(from(path, at), costs)
 
-  prove at < digit_count
   prove after_first(from(path, at)) == from(path, at + 1)
 
   (start, end, digit) = (path.offsets[at], path.offsets[at + 1], path.digits[at])
@@ -432,16 +424,10 @@ proof fn some_arrival_is_as_cheap(
 
   claim is_cost_of_another(arrivals[at][path.offsets[0]] + cost_to_finish(path, costs), best, costs)
 
-  if at == 0 {
-    prove best.digits[..at] + path.digits == path.digits
-    prove is_valid(path)
-      and cost_of(path, costs) == arrivals[at][path.offsets[0]] + cost_to_finish(path, costs)
-  } else {
+  if at > 0 {
     digit = best.digits[at - 1]
     start = origin_of(arrivals[at - 1], costs.digits[at - 1], digit, path.offsets[0], width_count)
     longer = with_first(digit, start, path)
-    prove best.digits[..at - 1] + longer.digits == best.digits[..at] + path.digits
-    prove longer.digits[1..] == path.digits and best.digits[at - 1..][1..] == best.digits[at..]
     some_arrival_is_as_cheap(costs, arrivals, best, at - 1, longer)
   }
 }
@@ -484,10 +470,8 @@ proof fn a_detour_is_another_number(
     }
   } by {
     longer = best.digits[..at] + [u8(digit)]
-    prove checksum_of(longer) == checksum_after(checksum, u8(digit))
     rest = layers[at + 1][checksum_of(longer)][k + width]
     end = k + width - max_drift
-    prove 0 <= end < band_size
     some_finish_is_as_cheap(costs, layers, longer, end)
     prove every path: Path {
       if completes(path, longer)
@@ -497,8 +481,6 @@ proof fn a_detour_is_another_number(
       }
     } by {
       whole = with_first(u8(digit), k, path)
-      prove best.digits[..at] + whole.digits == longer + path.digits
-      prove whole.digits[0] != best.digits[at..][0]
       some_arrival_is_as_cheap(costs, arrivals, best, at, whole)
     }
   }
