@@ -172,9 +172,14 @@ fn scan_lettered(
   samples
 }
 
-fn sweep_over(lettering: Lettering, scene: Scene, edit rng: Rng) -> List<u8> {
+fn any_print(lettering: Lettering, scene: Scene, edit rng: Rng) -> (List<Bool>, Scene) {
   modules = simulation.letter(600, lettering, edit rng)
-  simulation.scan(modules, Scene { ..scene, samples_per_module: 2.0 + 4.0 * rng.float() }, edit rng)
+  (modules, Scene { ..scene, samples_per_module: 2.0 + 4.0 * rng.float() })
+}
+
+fn sweep_over(lettering: Lettering, scene: Scene, edit rng: Rng) -> List<u8> {
+  (modules, sized) = any_print(lettering, scene, edit rng)
+  simulation.scan(modules, sized, edit rng)
 }
 
 type Outcome = read(Int) | unread | misread
@@ -260,14 +265,27 @@ const print_trials: List<PrintTrial> = [
   },
 ]
 
+// Print that passed for a label once may well do so again, and its sweeps are then combined.
+fn is_read_later(modules: [Bool], scene: Scene, seed: Int, edit reader: Reader) -> Bool {
+  var rng = random.new(seed)
+  for _ in 1..scans_per_carton {
+    if reader.add_scan(simulation.scan(modules, scene, edit rng)) is :read(_) { return true }
+  }
+
+  false
+}
+
 // Prints the trial's row, and returns whether it was good enough.
 fn run_print_trial(trial: PrintTrial, sweep_count: Int) -> Bool {
   var rng = random.new(1)
   var mistaken = 0, misread = 0
   for _ in 0..sweep_count {
-    verdict = carton.read_scan(sweep_over(trial.lettering, trial.scene, edit rng))
-    if verdict is not :unread(:no_label) { mistaken += 1 }
-    if verdict is :read(_) { misread += 1 }
+    (modules, scene) = any_print(trial.lettering, trial.scene, edit rng)
+    var reader = Reader.new()
+    verdict = reader.add_scan(simulation.scan(modules, scene, edit rng))
+    if verdict is :unread(:no_label) { continue }
+    mistaken += 1
+    if verdict is :read(_) or is_read_later(modules, scene, mistaken, edit reader) { misread += 1 }
   }
 
   percent = (100.0 * F64(mistaken) / F64(sweep_count)).to_fixed(2)
