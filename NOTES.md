@@ -4,6 +4,12 @@
 - The ticket says that other print never gives a number. A few sweeps in a thousand pass for a noisy
   label (README.md), so that holds at the default margin, and may not below about 300. Should a
   lower margin be refused? It's still allowed, since 200 restores a hidden digit.
+- Rule 5 is exact for exact repeats. A scan that's only nearly the same, as from a stopped carton, counts
+  as new, and sometimes moves the margin (README.md). How alike must two scans be to count as one? I set
+  no threshold, since that could refuse real scans that do help.
+- Is a misread much worse than an unread carton? I assumed so. Leaving out digits that may have
+  slipped cut the misreads under a glared end from 14 to 1 in 200,000. With three glares anywhere in every
+  scan, 72% are now read in ten scans, where 80% were.
 
 ## Rules that must always hold
 1. Every number that I'm given satisfies the checksum.
@@ -26,6 +32,7 @@
   with other scans, since they may be a place out.
 - An exact repeat of one of the last 32 scans that were combined isn't combined again, or counted in
   `scan_count`. It's answered with the margin that the carton has so far.
+- At most 16,777,216 scans of a carton are combined. Later ones are still read alone if they can be.
 - If a trace holds two labels, the one with the stronger end marks is read, and the other isn't
   reported. If the stronger is too noisy or glared to be sure of, the other may be read instead.
 - Print that has both guards, with bars between them that are nearly all digits, counts as a second

@@ -112,45 +112,64 @@ ones have 400 modules of lettering on each side. No real scanner has been tried.
 | Clean | 100% | 1.0 | 0 |
 | Under wrinkled wrap | 100% | 1.0 | 0 |
 | Blurred by a whole module | 100% | 1.3 | 0 |
-| Noise of 25% of the contrast | 98% | 4.0 | 0 |
-| One glare that moves between scans | 100% | 2.3 | 0 |
-| Three glares that move | 98% | 4.6 | 0 |
+| Noise of 25% of the contrast | 98% | 4.2 | 0 |
+| One glare that moves between scans | 100% | 2.4 | 0 |
+| Three glares that move | 97% | 4.8 | 0 |
+| Three glares that move, and can also hide the ends | 72% | 6.2 | 0 |
+| A glare on one end or the other, in every scan | 89% | 4.5 | 0 |
+| Every sweep leaves the label early, for cardboard | 89% | 4.0 | 1 |
+| Every sweep leaves the label early, for blank paper | 57% | 4.8 | 0 |
 | One glare that moves, and three sweeps over lettering before each scan | 100% | 2.4 | 0 |
 | Lettered and clean | 100% | 1.0 | 0 |
 | Lettered, under wrinkled wrap | 100% | 1.0 | 0 |
 | Lettered, blurred by a whole module | 100% | 1.3 | 0 |
-| Lettered, with noise of 25% | 96% | 4.0 | 0 |
-| Lettered, with three glares that move | 98% | 4.7 | 0 |
-| One glare that never moves | 2% | 3.6 | 0 |
+| Lettered, with noise of 25% | 95% | 4.1 | 0 |
+| Lettered, with three glares that move | 97% | 4.8 | 0 |
+| One glare that never moves | 2% | 3.5 | 0 |
 | One digit printed as another | 0% | | 0 |
-| That misprint, and a glare too | 0.1% | 4.2 | 117 |
+| That misprint, and a glare too | 0.1% | 5.0 | 93 |
 
 In the last row, the one check digit is spent on what the glare hides, and can't also catch the misprint.
-These glares fall on the digits. When they can also hide a label's end, up to 1 carton in 5,000 is
-misread.
+Glares fall on the digits, unless the row says otherwise. With an end hidden, a single scan can still be
+read one place out, since a valid number stays valid if a 0 is added in front and a last 0 is lost, and
+a few other shifts do too. slow/misreads.sh runs the rows with hidden ends at this length.
 
 ## What's proved
 
-These hold for every call that returns.
+These hold for any trace. The claims are in carton.stet, proved.stet, number.stet and reader/.
 
-- Every `Number` satisfies the checksum, since no other can be made. Changing one digit, or swapping two
-  neighbors that differ, always breaks the checksum.
+- **Reading never panics, and always ends.** The compiler also checks that it never allocates. How much
+  stack and time it takes is only measured.
+- **Every `Number` satisfies the checksum,** since no other can be made. Changing one digit, or swapping
+  two neighbors that differ, always breaks the checksum.
+- **A reading has the cheapest valid number, and its margin is the exact lead over the next cheapest,**
+  among all twelve-digit numbers, both directions and every drift that the trellis allows. That's on a
+  stretch of the trace, or for combined scans, on their average. Choosing the stretch, the costs of its
+  digits and the averaging are only tested.
+- **The verdict is a reading exactly when that lead is at least the required margin.** Otherwise
+  `:too_close` gives the lead.
+- If a number between the strongest marks leads by 500, and by the required margin, it's read. One clean
+  label is also read during the proof. Finding the marks of any other is only tested.
 - Any scan gets the same verdict and margin in either direction, alone or combined with others.
-- A reading's margin is never below the required one. It's the gap between the costs that the search
-  gave its best number and its runner-up. That the search finds the true two is only tested.
+- A scan that's read alone, or has no label, gets the same answer from a reader, whatever that has seen.
+- A read forgets the carton's scans, as `next_carton` does.
+- **An exact repeat adds nothing.** Any number of copies of one scan get the verdict and margin that it
+  has alone. If up to 32 scans have left a carton unread, repeating one leaves it unread, and the reader
+  unchanged.
 - A trace is refused exactly when it's too long, and the reader is then unchanged.
 - A scan that's answered `:no_label` leaves the reader unchanged, so it makes no difference to any later
   answer. Which scans get that answer is only tested.
-- Reading always ends. The compiler also checks that it never allocates.
 
 ## What's only tested
 
-- The search finds the cheapest valid number and the runner-up, as a plain version does on generated
-  costs. That its path ends on a valid checksum is also checked on every call.
 - The vector code's costs agree with a plain version.
 - Clean cartons are read, and read correctly, at every size and beside any print, including copies of
-  the label's own guards. The table above covers the others.
+  the label's own guards. The table above covers the others, and how often they're misread.
 - Ordinary print is answered `:no_label` as often as its table says, and gives no number at the default
-  margin.
-- Repeating one doubtful scan doesn't raise its margin beyond what the first repeat gave.
-- No trace makes the reader panic. Some indexes and sums keep their run-time checks.
+  margin, alone or over ten sweeps.
+- Different scans are lined up and averaged, without the digits that may have slipped by a place.
+- After more than 32 scans, a repeat of one of the last 32 is still left out.
+- A second scan that differs from the first only by a flicker seldom adds to the margin. It adds more
+  than 10 in under one pair in ten, and has added up to 176 (NOTES.md).
+- The simulated scanner draws what its scene describes. That it ends, and that its own indexes and
+  sums are safe, is proved. It can still run out of memory.
