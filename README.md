@@ -96,7 +96,7 @@ These are the times on one core of an AMD EPYC (bench/main.stet). Combining adds
 | 8,192 samples of lettering | 2 ms, or 4 ms at the finest size |
 | The slowest that a search could find, which is 8,192 samples packed with imitation guards | 91 ms |
 
-A Reader is under 4 KB, and a call uses about 230 KB of stack, whatever the trace holds.
+A Reader is under 4 KB, and a call uses about 240 KB of stack, whatever the trace holds.
 
 ## How well it reads
 
@@ -146,7 +146,7 @@ These hold for any trace. The claims are in carton.stet, proved.stet, number.ste
   among all twelve-digit numbers, both directions and every drift that the trellis allows. That's on a
   stretch of the trace, or for combined scans, on their average. Choosing the stretch, the costs of its
   digits and the averaging are only tested.
-- **The verdict is a reading exactly when that lead is at least the required margin.** Otherwise
+- **A scan that shows a label is read exactly when that lead is at least the required margin.** Otherwise
   `:too_close` gives the lead.
 - If a number between the strongest marks leads by 500, and by the required margin, it's read. One clean
   label is also read during the proof. Finding the marks of any other is only tested.
@@ -170,6 +170,7 @@ These hold for any trace. The claims are in carton.stet, proved.stet, number.ste
 - Different scans are lined up and averaged, without the digits that may have slipped by a place.
 - After more than 32 scans, a repeat of one of the last 32 is still left out.
 - A second scan that differs from the first only by a flicker seldom adds to the margin. It adds more
-  than 10 in under one pair in ten, and has added up to 176 (NOTES.md).
+  than 10 in about one pair in ten, and has added up to 176 (NOTES.md).
 - The simulated scanner draws what its scene describes. That it ends, and that its own indexes and
-  sums are safe, is proved. It can still run out of memory.
+  sums are safe, is proved. It can still run out of memory, and a scene that no list could hold fails with
+  `SceneTooLarge`.
