@@ -576,3 +576,33 @@ test "the longest trace, packed with guards, gives no number and doesn't hide a 
   samples[7000..][..664].copy_from(drawn_label(dark: 170, light: 200))
   expect number_in(read_scan(samples)) == pi_number
 }
+
+// A strip of one repeated pattern, with blank paper at each end.
+fn strip_of(pattern: Str, count: Size) -> Text {
+  ".".repeat(12) + pattern.repeat(count) + ".".repeat(12)
+}
+
+test "a dashed border gives no number" {
+  expect read_scan(drawn(strip_of("###..#.##.", 18))) == :unread(:no_label)
+
+  (pattern, seed) = each(("###.#..", 11), ("#..####.", 72), ("####..#.....", 62))
+  var rng = random.new(seed)
+  modules = strip_of(pattern, 20).bytes.map(module => module == '#')
+  expect read_scan(simulation.scan(modules, wrapped, edit rng)) == :unread(:no_label)
+}
+
+// A row of 0s is a row of 5s backward, so only the guards tell these two numbers apart.
+test "twelve 0s with a glare on a guard aren't read as twelve 5s" {
+  var rng = random.new(each(11, 300, 551))
+  glares = [Glare { start: 5.0 + 15.0 * rng.float(), width: 5.0 + 20.0 * rng.float() }]
+  expect read_scan(scan_of(Number.from_serial(0), Scene { ..wrapped, glares }, edit rng))
+    is :unread(_)
+}
+
+test "a label in which a wrinkle shows one digit twice isn't read one place out" {
+  var rng = random.new(1)
+  (serial, doubled) = each((314_150, 9), (314_153, 5), (314_155, 0))
+  label = modules_of(Number.from_serial(serial))
+  modules = copy label[..33 + 10 * doubled] + copy label[23 + 10 * doubled..]
+  expect read_scan(simulation.scan(modules, wrapped, edit rng)) is :unread(_)
+}
