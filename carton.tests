@@ -606,3 +606,35 @@ test "a label in which a wrinkle shows one digit twice isn't read one place out"
   modules = copy label[..33 + 10 * doubled] + copy label[23 + 10 * doubled..]
   expect read_scan(simulation.scan(modules, wrapped, edit rng)) is :unread(_)
 }
+
+// What a strip is made of. A label's digits are the likeliest print to pass for one.
+type Strip = dashes | one_digit | any_digits
+
+fn strip_modules(strip: Strip, edit rng: Rng) -> List<Bool> {
+  var unit = ""
+  match strip {
+    :dashes => {
+      for _ in 0..rng.between(1, 4) {
+        unit.add("#".repeat(rng.between(1, 5)) + ".".repeat(rng.between(1, 5)))
+      }
+    }
+    :one_digit => unit.add(label.digit_patterns[rng.below(10)])
+    :any_digits => {
+      for _ in 0..rng.between(13, 18) { unit.add(label.digit_patterns[rng.below(10)]) }
+    }
+  }
+
+  strip_of(unit, max(1, rng.between(130, 200) / unit.size)).bytes.map(module => module == '#')
+}
+
+test "a strip without guards gives no number, and doesn't hide a label" (seed: u32) {
+  var rng = random.new(seed)
+  for strip in Strip.all {
+    samples = scan_in_any_ink(strip_modules(strip, edit rng), 2.0 + 4.0 * rng.float(), edit rng)
+    expect read_scan(samples) is :unread(_)
+
+    number = any_number(edit rng)
+    label = scan_in_any_ink(modules_of(number), 2.0 + 4.0 * rng.float(), edit rng)
+    expect number_in(read_scan(samples + label)) == number
+  }
+}

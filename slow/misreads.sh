@@ -1,6 +1,7 @@
 #!/bin/sh
-# A hidden end misreads too few cartons for test/survey.sh to notice. Run this from the project's top.
+# These faults misread too few cartons for test/survey.sh to notice. Run this from the project's top.
 set -e
 stet build survey/main.stet -o tmp/survey
 tmp/survey 20000 "end "
 tmp/survey 20000 anywhere
+tmp/survey 20000 wrinkle

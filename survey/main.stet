@@ -20,7 +20,9 @@ const wrapped = Scene {
   after: 150,
 }
 
-type Print = good | one_wrong_digit | random_bars
+// A wrinkle can show a part of the label twice. A strip repeats one digit's bars, and has no
+// guards.
+type Print = good | one_wrong_digit | random_bars | part_doubled | strip
 
 // What hides one end of the label, or the other, in every scan.
 type EndFault = glare | leaves_for_paper | leaves_for_cardboard
@@ -111,6 +113,8 @@ const trials: List<Trial> = [
     most_misread_in_10_000: 200,
   },
   Trial { name: "random bars", print: :random_bars },
+  Trial { name: "a strip of dashes", print: :strip },
+  Trial { name: "wrinkle doubles a part", print: :part_doubled, most_misread_in_10_000: 8 },
 ]
 
 // The digits begin after the quiet zone and the start guard.
@@ -129,6 +133,16 @@ fn printed(number: Number, print: Print, edit rng: Rng) -> List<Bool> {
     }
     :random_bars => {
       for edit is_dark in modules[first_digit_module..][..120] { is_dark = rng.chance(0.5) }
+    }
+    :part_doubled => {
+      start = first_digit_module + rng.below(110)
+      modules = copy modules[..start + rng.between(1, 14)] + copy modules[start..]
+    }
+    :strip => {
+      dash = copy modules[first_digit_module..][..10]
+      phase = rng.below(10)
+      bars = List.filled_by(rng.between(125, 175), at => dash[(phase + at) % 10])
+      modules = List.filled(12, false) + bars + List.filled(12, false)
     }
   }
 
