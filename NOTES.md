@@ -30,6 +30,7 @@
 - A scan whose digits drift 5 modules or more from their even places isn't combined with others.
 - If a guard is hidden, the digits that a second flaw cuts off from the other guard aren't combined
   with other scans, since they may be a place out.
+- If the average of a carton's scans has no guard in view, a scan is answered with its own margin.
 - An exact repeat of one of the last 32 scans that were combined isn't combined again, or counted in
   `scan_count`. It's answered with the margin that the carton has so far.
 - At most 16,777,216 scans of a carton are combined. Later ones are still read alone if they can be.

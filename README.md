@@ -54,11 +54,13 @@ The demo draws each scan beside its verdict:
 
 ## When a scan shows a label
 
-A scan shows a label if it can be read alone at the default margin, or if **at most 12% of its
-variation is stray ink**. That's darkness where the best number's label has none, from one quiet zone
-to the other, with noise and glare left out. Any other scan is answered `:no_label`,
-and changes nothing in the reader. So is one with too little left to judge: about eight digits
-hidden, or noise of about 35% of the contrast at 4 samples to a module.
+A scan shows a label if **at least one guard is in view, and at most 12% of its variation is stray
+ink**. The guards are the bars at a label's two ends. Stray ink is darkness where the best number's
+label has none, from one quiet zone to the other, with noise and glare left out. A scan with both
+guards and a margin of 500 shows a label whatever its stray ink.
+
+Any other scan is answered `:no_label`, and changes nothing in the reader. So is one with too little
+left to judge: about eight digits hidden, or noise of about 35% of the contrast at 4 samples to a module.
 
 The rule has a limit, since a noisy label and some print look alike.
 
@@ -82,7 +84,7 @@ The steps are in reader/.
 2. **matching** compares each stretch with the blurred **templates** of each digit, at nine widths.
 3. **trellis** finds the cheapest path through positions and running checksums together, and the
    cheapest that spells another number. The margin is the difference. **decoding** tries both directions.
-4. **recognizing** measures the stray ink, which tells a label from other print.
+4. **recognizing** checks the guards and measures the stray ink, which tell a label from other print.
 5. **blending** lines up scans that fell short with the first of them, and their average is searched.
 
 These are the times on one core of an AMD EPYC (bench/main.stet). Combining adds 40 µs.
@@ -148,8 +150,9 @@ These hold for any trace. The claims are in carton.stet, proved.stet, number.ste
   digits and the averaging are only tested.
 - **A scan that shows a label is read exactly when that lead is at least the required margin.** Otherwise
   `:too_close` gives the lead.
-- If a number between the strongest marks leads by 500, and by the required margin, it's read. One clean
-  label is also read during the proof. Finding the marks of any other is only tested.
+- No number is given unless a guard is in view, in the scan or in the average. Judging that is only tested.
+- If a number between the strongest marks has both guards, and leads by 500 and by the required margin,
+  it's read. One clean label is also read during the proof. Finding the marks of any other is only tested.
 - Any scan gets the same verdict and margin in either direction, alone or combined with others.
 - A scan that's read alone, or has no label, gets the same answer from a reader, whatever that has seen.
 - A read forgets the carton's scans, as `next_carton` does.

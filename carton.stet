@@ -9,6 +9,7 @@ import ./number { checksum_of }
 import ./reader/blending { Blend, can_blend }
 import ./reader/decoding { decode_line, decode_trace, is_ranking_of, strongest_line }
 import ./reader/line { Line, Span, has_room, resample }
+import ./reader/recognizing { guards_in_view }
 import ./reader/trellis { Ranking }
 import ./reader/upright { upright }
 
@@ -59,10 +60,11 @@ pub fn read_scan(samples: [u8], required_margin: Margin = default_margin) -> Ver
     }
   }
 
-  // A number with enough of a lead between the strongest marks is always read.
+  // A number with both guards and enough of a lead between the strongest marks is always read.
   claim if succeeds and strongest_line(turned(samples)) is some(marked) {
     ranking = decode_line(marked).ranking
-    if ranking.runner_up_cost - ranking.cost >= max(required_margin, default_margin) {
+    if ranking.runner_up_cost - ranking.cost >= max(required_margin, default_margin)
+        and guards_in_view(ranking) == 2 {
       result is :read(reading) and reading.number == ranking.best
     }
   }
@@ -80,7 +82,7 @@ pub type Reader { pub readonly required_margin: Margin, blend: Blend }
   // The scans that it keeps aren't enough for a read.
   claim if @blend.scan_count > 1 {
     ranking = decode_line(@blend.mean).ranking
-    ranking.runner_up_cost - ranking.cost < @required_margin
+    ranking.runner_up_cost - ranking.cost < @required_margin or guards_in_view(ranking) == 0
   }
 
 pub fn Reader.new(required_margin: Margin = default_margin) -> Reader {
@@ -102,9 +104,11 @@ pub fn Reader.add_scan(edit self, samples: [u8]) -> Verdict fails TraceTooLong {
   claim if succeeds and result is :read(_) { identical(self, Reader.new(@required_margin)) }
 
   // A scan gets its own verdict, unless it falls short and can be combined with another. The
-  // verdict is then about their average.
+  // verdict is then about their average, if that has a guard in view.
   claim if succeeds {
-    if (old self).blend_with(samples) is some(blend) and blend.scan_count > 1 {
+    if (old self).blend_with(samples) is some(blend)
+        and blend.scan_count > 1
+        and guards_in_view(decode_line(blend.mean).ranking) > 0 {
       is_verdict_on(blend.mean, result, @required_margin, blend.scan_count)
     } else {
       result == read_scan(samples, @required_margin)
@@ -126,7 +130,8 @@ pub fn Reader.add_scan(edit self, samples: [u8]) -> Verdict fails TraceTooLong {
     @blend.add(decoded)
     scan_count = @blend.scan_count
     if scan_count > 1 {
-      verdict = judge(decode_line(@blend.mean).ranking, @required_margin, scan_count)
+      ranking = decode_line(@blend.mean).ranking
+      if guards_in_view(ranking) > 0 { verdict = judge(ranking, @required_margin, scan_count) }
     }
   }
 
@@ -166,15 +171,15 @@ spec fn is_trustworthy(verdict: Verdict, required_margin: Margin) -> Bool {
   checksum_of(reading.number.digits) == 0 and reading.margin >= required_margin
 }
 
-// Whether the verdict has the line's best number, or withholds it, as its lead over the runner-up
-// calls for.
+// Whether the line has a guard in view, and the verdict has its best number, or withholds it, as
+// its lead over the runner-up calls for.
 spec fn is_verdict_on(
   scanned: Line,
   verdict: Verdict,
   required_margin: Margin,
   scan_count: Int,
 ) -> Bool {
-  any ranking: Ranking {
+  guards_in_view(decode_line(scanned).ranking) > 0 and any ranking: Ranking {
     is_ranking_of(ranking, scanned) and follows_from(ranking, verdict, required_margin, scan_count)
   }
 }

@@ -591,6 +591,16 @@ test "a dashed border gives no number" {
   expect read_scan(simulation.scan(modules, wrapped, edit rng)) == :unread(:no_label)
 }
 
+// Two of these sweeps pass for a noisy label, and their average is twelve clear 5s.
+test "sweeps over a dashed border don't add up to a number" {
+  var rng = random.new(each(215, 343, 531))
+  modules = strip_of(".#..##.#..", 15).bytes.map(module => module == '#')
+  var reader = Reader.new()
+  for _ in 0..5 {
+    expect reader.add_scan(simulation.scan(modules, wrapped, edit rng)) is :unread(_)
+  }
+}
+
 // A row of 0s is a row of 5s backward, so only the guards tell these two numbers apart.
 test "twelve 0s with a glare on a guard aren't read as twelve 5s" {
   var rng = random.new(each(11, 300, 551))

@@ -3,7 +3,7 @@
 import ./line { Line, Span, has_room, line_size, max_samples, resample }
 import ./locating { Candidate, each_guarded_candidate, is_near, strongest_candidates }
 import ./matching { costs_of }
-import ./recognizing { stray_ink }
+import ./recognizing { guards_in_view, stray_ink }
 import ./trellis {
   Costs, Ranking, best_path, cost_of, is_cost_of_another, is_valid, no_number_is_cheaper,
   no_other_is_cheaper, search,
@@ -14,12 +14,12 @@ import ./upright { Upright }
 // is reversed if the stop guard came first.
 pub data Decoded { line: Line, ranking: Ranking, is_reversed: Bool = false }
 
-// A span whose best number leads by this much is a label. Other print hasn't been seen to
-// reach 300.
+// A span with both guards in view is a label if its best number leads by this much. The lead isn't
+// enough by itself, since a row of dashes can look like twelve clear digits.
 const readable_margin = 500
 
-// Any other span is a label if it's within both of these. The cost limits how much of a label can
-// be lost to noise and glare, and stray ink judges the rest.
+// Any other span is a label if it has a guard in view, and is within both of these. The cost limits
+// how much of a label can be lost to noise and glare, and stray ink judges the rest.
 const max_label_cost = 6400
 const max_stray_ink: F32 = 0.12
 
@@ -27,7 +27,7 @@ const max_stray_ink: F32 = 0.12
 data Sighting { candidate: Candidate, decoded: Decoded, is_sure: Bool }
 
 pub spec fn is_decoded_from(decoded: Decoded, samples: [u8]) -> Bool {
-  any span: Span {
+  guards_in_view(decoded.ranking) > 0 and any span: Span {
     has_room(span, samples.size) and identical(decoded, decode_line(resample(samples, span)))
   }
 }
@@ -42,9 +42,9 @@ pub spec fn strongest_line(samples: [u8]) -> Line? {
 pub fn decode_trace(trace: Upright) -> Decoded? {
   claim if result is some(decoded) { is_decoded_from(decoded, trace.samples[..trace.size]) }
 
-  // A label that can be read between the strongest marks is never passed over.
+  // A plain label between the strongest marks is never passed over.
   claim if strongest_line(trace.samples[..trace.size]) is some(line)
-      and is_readable(decode_line(line)) {
+      and is_plain_label(decode_line(line)) {
     identical(result, decode_line(line))
   }
 
@@ -53,7 +53,7 @@ pub fn decode_trace(trace: Upright) -> Decoded? {
   var best: Sighting? = none
   var tried_count = 0
   spec marked = strongest_line(samples)
-  spec is_clear = marked is some(line) and is_readable(decode_line(line))
+  spec is_clear = marked is some(line) and is_plain_label(decode_line(line))
   for at, each in strongest {
     invariant best is none and (at == 0 or not is_clear)
 
@@ -88,18 +88,18 @@ fn examine(samples: [u8], candidate: Candidate) -> Sighting? {
   spec spanned = decode_line(resample(samples, candidate.span))
 
   claim if result is some(sighting) { is_decoded_from(sighting.decoded, samples) }
-  claim if is_readable(spanned) {
+  claim if is_plain_label(spanned) {
     result is some(sighting) and identical(sighting.decoded, spanned)
   }
 
   decoded = decode_line(resample(samples, candidate.span))
-  if is_readable(decoded) { return Sighting { candidate, decoded, is_sure: true } }
+  if is_plain_label(decoded) { return Sighting { candidate, decoded, is_sure: true } }
 
   cost = decoded.ranking.cost
-  if cost >= max_label_cost { return none }
+  if cost >= max_label_cost or guards_in_view(decoded.ranking) == 0 { return none }
   stray = stray_ink(samples, candidate.span, decoded.ranking, decoded.is_reversed)
   if stray > max_stray_ink { return none }
-  Sighting { candidate, decoded, is_sure: is_sure_label(cost, stray) }
+  Sighting { candidate, decoded, is_sure: is_readable(decoded) or is_sure_label(cost, stray) }
 }
 
 // Other print sometimes has a low cost or little stray ink, but it takes a label to have both. The
@@ -110,6 +110,10 @@ fn is_sure_label(cost: Size, stray: F32) -> Bool {
 
 fn is_readable(decoded: Decoded) -> Bool {
   decoded.ranking.runner_up_cost - decoded.ranking.cost >= readable_margin
+}
+
+fn is_plain_label(decoded: Decoded) -> Bool {
+  is_readable(decoded) and guards_in_view(decoded.ranking) == 2
 }
 
 // Of two labels, the one with the stronger marks is chosen, even if only the other can be read.

@@ -13,6 +13,19 @@ import ./line { Span, has_room, max_samples, points_per_module }
 import ./templates { blur_count, blurs }
 import ./trellis { Boundary, Ranking, band_size }
 
+// A guard that costs this much more than the digits do leaves twice as much unexplained. A label's
+// own guards usually fit better than its digits.
+const hidden_guard_excess = 128
+
+// How many of the two guards fit about as well as the digits between them. A margin can't tell,
+// since both numbers that it compares pay the same for a guard that isn't there.
+pub fn guards_in_view(ranking: Ranking) -> Size {
+  costs = ranking.step_costs
+  digits_cost = costs[1..=digit_count].sum(cost => Int(cost))
+  limit = digits_cost / digit_count + hidden_guard_excess
+  [costs[0], costs[digit_count + 1]].count(cost => cost < limit)
+}
+
 // The rest of each quiet zone is left out, since the print beside it may blur into it.
 const quiet_size = 8
 

@@ -63,3 +63,14 @@ test "a flat span is nothing like a label" {
   span = Span { start: 40, end: 624 }
   expect stray_ink(samples, span, decode_line(resample(samples, span)).ranking, false) == 1.0
 }
+
+test "a guard is in view unless it's hidden" {
+  var rng = random.new(1)
+  (hides_start, hides_stop) = (each(false, true), each(false, true))
+  var modules = some_label()
+  if hides_start { modules[10..23].fill(false) }
+  if hides_stop { modules[143..156].fill(false) }
+  samples = simulation.scan(modules, Scene { blur: 0.6, noise: each(0.0, 0.1) }, edit rng)
+  ranking = decode_line(resample(samples, Span { start: 40, end: 624 })).ranking
+  expect guards_in_view(ranking) == [hides_start, hides_stop].count(is_hidden => not is_hidden)
+}

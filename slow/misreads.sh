@@ -5,3 +5,4 @@ stet build survey/main.stet -o tmp/survey
 tmp/survey 20000 "end "
 tmp/survey 20000 anywhere
 tmp/survey 20000 wrinkle
+tmp/survey 20000 dashes
