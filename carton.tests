@@ -254,6 +254,19 @@ test "a scan that slipped by a digit doesn't give a wrong number" {
   )
 }
 
+// Eleven digits are left between the guards. One scan counts them from the start guard and another
+// from the stop guard, so that between them they show one digit twice.
+test "a label that lost a digit's width in a crease isn't given another number" {
+  var rng = random.new(each(1227, 2175, 3686, 4071, 6827))
+  var modules = modules_of(any_number(edit rng))
+  crease = rng.between(23, 133)
+  modules.remove_range(crease, crease + 10)
+  var reader = Reader.new()
+  for _ in 0..4 {
+    expect reader.add_scan(simulation.scan(modules, wrapped, edit rng)) is :unread(_)
+  }
+}
+
 test "scans that lose one end and then the other are read together" {
   var rng = random.new(each(0..3))
   is_glare = each(false, true)
