@@ -20,9 +20,9 @@ const wrapped = Scene {
   after: 150,
 }
 
-// A wrinkle can show a part of the label twice. A strip repeats one digit's bars, and has no
-// guards.
-type Print = good | one_wrong_digit | random_bars | part_doubled | strip
+// A wrinkle can hide a part of the label in a crease, or show it twice. A strip repeats one digit's
+// bars, and has no guards.
+type Print = good | one_wrong_digit | random_bars | part_lost | part_doubled | strip
 
 // What hides one end of the label, or the other, in every scan.
 type EndFault = glare | leaves_for_paper | leaves_for_cardboard
@@ -114,7 +114,9 @@ const trials: List<Trial> = [
   },
   Trial { name: "random bars", print: :random_bars },
   Trial { name: "a strip of dashes", print: :strip },
-  Trial { name: "wrinkle doubles a part", print: :part_doubled, most_misread_in_10_000: 8 },
+  // What's left of two digits can look like a misprint and a glare.
+  Trial { name: "wrinkle hides a part", print: :part_lost, most_misread_in_10_000: 6 },
+  Trial { name: "wrinkle doubles a part", print: :part_doubled, most_misread_in_10_000: 4 },
 ]
 
 // The digits begin after the quiet zone and the start guard.
@@ -133,6 +135,10 @@ fn printed(number: Number, print: Print, edit rng: Rng) -> List<Bool> {
     }
     :random_bars => {
       for edit is_dark in modules[first_digit_module..][..120] { is_dark = rng.chance(0.5) }
+    }
+    :part_lost => {
+      start = first_digit_module + rng.below(110)
+      modules.remove_range(start, start + rng.between(1, 14))
     }
     :part_doubled => {
       start = first_digit_module + rng.below(110)
