@@ -28,6 +28,8 @@
 - An unread verdict doesn't give the best guess.
 - The label has twelve digits, of which one is the check digit. It can't change, since it's printed.
 - A scan whose digits drift 5 modules or more from their even places isn't combined with others.
+- Nor is one in which twelve digits as wide as its clear ones would be 4 modules or more too long or too
+  short for its guards, as when a crease hides a part of the label.
 - If a guard is hidden, the digits that a second flaw cuts off from the other guard aren't combined
   with other scans, since they may be a place out.
 - If the average of a carton's scans has no guard in view, a scan is answered with its own margin.

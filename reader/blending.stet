@@ -10,8 +10,8 @@
 
 import ../number { digit_count }
 import ./decoding { Decoded }
-import ./line { Line, layer_start, line_size }
-import ./trellis { Cost, Offset, band_size }
+import ./line { Line, layer_start, line_size, points_per_module }
+import ./trellis { Cost, Offset, Ranking, band_size }
 
 // The start guard, a digit or the stop guard.
 type Step = Int where 0 <= it <= digit_count + 1
@@ -43,7 +43,27 @@ pub fn Blend.new() -> Blend {
 // A path that touches the edge of the band may have lost a label that drifted further. It then
 // bends some bars into other digits, which would look all the more convincing once they're in line.
 pub fn can_blend(scan: Decoded) -> Bool {
-  scan.ranking.offsets.all(offset => 0 < offset < band_size - 1)
+  scan.ranking.offsets.all(offset => 0 < offset < band_size - 1) and twelve_digits_fit(scan.ranking)
+}
+
+// Less than half a digit, in points.
+const max_misfit = 4 * points_per_module
+
+// Whether twelve digits as wide as the clear ones would reach from guard to guard. If a crease has
+// hidden a part of the label, or a wrinkle shows one twice, the path makes up the difference where
+// it fits badly. The digits beside there are then clear, but may be a place out.
+fn twelve_digits_fit(ranking: Ranking) -> Bool {
+  costs = ranking.step_costs[1..=digit_count]
+  var clear_count = 0, clear_drift = 0
+  for at, cost in costs {
+    if costs.all(other => cost < other + much_worse) {
+      clear_count += 1
+      clear_drift += ranking.offsets[at + 1] - ranking.offsets[at]
+    }
+  }
+
+  drift = ranking.offsets[digit_count] - ranking.offsets[0]
+  (digit_count * clear_drift - clear_count * drift).abs() < clear_count * max_misfit
 }
 
 pub spec fn Blend.remembers(self, scan: Decoded) -> Bool { @has(fingerprint_of(scan.line)) }

@@ -1,5 +1,4 @@
 import ../number { Number }
-import ./trellis { Ranking }
 
 fn scan_with(line: Line, offsets: [Offset; 13], cost: Cost) -> Decoded {
   ranking = Ranking {
@@ -53,6 +52,21 @@ test "a scan that leaves half as much unexplained counts double" {
 test "a scan whose path touches the edge of the band is left out" {
   expect can_blend(scan_with([0.0; line_size], [each(1, 30); 13], 100))
   expect not can_blend(scan_with([0.0; line_size], [each(0, 31); 13], 100))
+}
+
+test "a scan is left out if twelve of its clear digits wouldn't reach from guard to guard" {
+  // The last three digits fit badly. The clear ones are all even, or all a point too wide.
+  stretch = each(0, 1)
+  misfit = each(-12, -9, 0, 9, 12)
+  var scan = scan_with([0.0; line_size], [if misfit < 0 { 14 } else { 4 }; 13], 100)
+  scan.ranking.step_costs[10..13].fill(100 + 256)
+  for at in 0..12 {
+    scan.ranking.offsets[at + 1] = scan.ranking.offsets[at]
+      + stretch
+      + if at < 9 { 0 } else { misfit / 3 }
+  }
+
+  expect can_blend(scan) == (misfit.abs() < 12)
 }
 
 test "a repeat of any of the last 32 scans is left out" {
