@@ -578,6 +578,23 @@ test "of two labels, only the one with the stronger marks is read, even if it ha
   expect read_scan(swept(drawn_label_with_glare(33) + paler, is_backward)) is :unread(:too_close(_))
 }
 
+// The first scan shows how one number begins, and the second how the other ends. Together they
+// spell 000003141277, which is a third carton's.
+test "two labels in one trace aren't combined into a third number" {
+  var rng = random.new(each(0..3))
+  (one, other) = (Number.from_serial(314_159), Number.from_serial(315_027))
+  var reader = Reader.new()
+  for (bold, pale, glare) in [
+    (one, other, Glare { start: 113.0, width: 30.0 }),
+    (other, one, Glare { start: 93.0, width: 20.0 }),
+  ] {
+    scene = Scene { ..wrapped, glares: [glare] }
+    samples =
+      scan_of(bold, scene, edit rng) + scan_of(pale, scene, edit rng).map(sample => 70 + sample / 2)
+    expect reader.add_scan(samples) is :unread(:too_close(_))
+  }
+}
+
 // This is the benchmark's slowest trace, in which well over a thousand spans have both guards.
 test "the longest trace, packed with guards, gives no number and doesn't hide a label" {
   set_time_limit(120s)
