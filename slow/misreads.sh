@@ -6,3 +6,4 @@ tmp/survey 20000 "end "
 tmp/survey 20000 anywhere
 tmp/survey 20000 wrinkle
 tmp/survey 20000 dashes
+tmp/survey 20000 "two labels"

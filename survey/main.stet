@@ -38,6 +38,8 @@ data Trial {
   end_fault: EndFault? = none,
   // How many modules of lettering are on each side of the label.
   lettering_size: Size = 0,
+  // Whether a label with a close number, and glares of its own, is beside it. Either may be read.
+  has_neighbor: Bool = false,
   // How many sweeps over lettering alone come before each scan.
   stray_sweeps: Size = 0,
   least_read_percent: Int = 0,
@@ -103,6 +105,7 @@ const trials: List<Trial> = [
     least_read_percent: 80,
     most_misread_in_10_000: 1,
   },
+  Trial { name: "two labels, 3 glares", glare_count: 3, has_neighbor: true },
   Trial { name: "1 fixed glare", glare_count: 1, glares_move: false },
   Trial { name: "a misprinted digit", print: :one_wrong_digit },
   // One check digit can't both restore a hidden digit and catch a wrong one.
@@ -202,6 +205,11 @@ fn sweep_over(lettering: Lettering, scene: Scene, edit rng: Rng) -> List<u8> {
   simulation.scan(modules, sized, edit rng)
 }
 
+// Returns a number that has the same digits, up to the last three of its serial.
+fn close_to(number: Number, edit rng: Rng) -> Number {
+  Number.from_serial(number.serial() / 1000 * 1000 + rng.below(1000))
+}
+
 type Outcome = read(Int) | unread | misread
 
 fn pass_carton(trial: Trial, edit rng: Rng) -> Outcome {
@@ -210,6 +218,7 @@ fn pass_carton(trial: Trial, edit rng: Rng) -> Outcome {
   var scene = Scene { ..trial.scene, samples_per_module: 2.0 + 4.0 * rng.float() }
   before = simulation.letter(trial.lettering_size, Lettering {}, edit rng)
   after = simulation.letter(trial.lettering_size, Lettering {}, edit rng)
+  neighbor = if trial.has_neighbor { close_to(number, edit rng) } else { number }
   var reader = Reader.new()
   for scan_count in 1..=scans_per_carton {
     if scan_count == 1 or trial.glares_move {
@@ -233,10 +242,17 @@ fn pass_carton(trial: Trial, edit rng: Rng) -> Outcome {
       scan_lettered(before, modules, after, scene, edit rng)
     }
 
+    if trial.has_neighbor {
+      glares = List.filled_by(trial.glare_count, _ => any_glare(trial.glares_reach_ends, edit rng))
+      samples.append(
+        simulation.scan(carton.modules_of(neighbor), Scene { ..scene, glares }, edit rng)
+      )
+    }
+
     samples.truncate(carton.max_samples)
     if rng.chance(0.5) { samples.reverse() }
     if reader.add_scan(samples) is :read(reading) {
-      return if reading.number == number { :read(scan_count) } else { :misread }
+      return if [number, neighbor].has(reading.number) { :read(scan_count) } else { :misread }
     }
   }
 
