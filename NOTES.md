@@ -38,6 +38,7 @@
 - At most 16,777,216 scans of a carton are combined. Later ones are still read alone if they can be.
 - If a trace holds two labels, the one with the stronger end marks is read, and the other isn't
   reported. If the stronger is too noisy or glared to be sure of, the other may be read instead.
+- A scan that shows two labels isn't combined with others, so one of them has to be clear in a single scan.
 - Print that has both guards, with bars between them that are nearly all digits, counts as a second
   label.
 - Bars have to be darker than their background.

@@ -7,11 +7,11 @@ must not panic
 import ./label
 import ./number { checksum_of }
 import ./reader/blending { Blend, can_blend }
-import ./reader/decoding { decode_line, decode_trace, is_ranking_of, strongest_line }
+import ./reader/decoding { Sighting, decode_line, decode_trace, is_ranking_of, strongest_line }
 import ./reader/line { Line, Span, has_room, resample }
 import ./reader/recognizing { guards_in_view }
 import ./reader/trellis { Ranking }
-import ./reader/upright { upright }
+import ./reader/upright { Upright, upright }
 
 pub type Digit = number.Digit
 pub type Number = number.Number
@@ -73,8 +73,8 @@ pub fn read_scan(samples: [u8], required_margin: Margin = default_margin) -> Ver
   claim terminates
 
   if samples.size > max_samples { fail TraceTooLong { size: samples.size } }
-  decoded = decode_trace(upright(samples)) else return :unread(:no_label)
-  judge(decoded.ranking, required_margin, scan_count: 1)
+  sighting = decode_trace(upright(samples)) else return :unread(:no_label)
+  judge(sighting.decoded.ranking, required_margin, scan_count: 1)
 }
 
 // Reads one carton at a time, from as many scans as it takes. Its size is fixed.
@@ -124,10 +124,11 @@ pub fn Reader.add_scan(edit self, samples: [u8]) -> Verdict fails TraceTooLong {
   claim terminates
 
   if samples.size > max_samples { fail TraceTooLong { size: samples.size } }
-  decoded = decode_trace(upright(samples)) else return :unread(:no_label)
-  var verdict = judge(decoded.ranking, @required_margin, scan_count: 1)
-  if verdict is :unread(_) and can_blend(decoded) {
-    @blend.add(decoded)
+  trace = upright(samples)
+  sighting = decode_trace(trace) else return :unread(:no_label)
+  var verdict = judge(sighting.decoded.ranking, @required_margin, scan_count: 1)
+  if verdict is :unread(_) and can_combine(sighting, trace) {
+    @blend.add(sighting.decoded)
     scan_count = @blend.scan_count
     if scan_count > 1 {
       ranking = decode_line(@blend.mean).ranking
@@ -146,22 +147,32 @@ pub fn Reader.next_carton(edit self) {
   @blend = Blend.new()
 }
 
+// Of two labels, the next scan may choose the other, and their average could spell a third number.
+fn can_combine(sighting: Sighting, trace: Upright) -> Bool {
+  require sighting.candidate.span.end <= trace.size
+
+  can_blend(sighting.decoded) and sighting.is_alone_in(trace)
+}
+
 // The carton's scans with this one, or none if it isn't to be combined.
 spec fn Reader.blend_with(self, samples: [u8]) -> Blend? {
   require samples.size <= max_samples
 
-  decoded = try decode_trace(upright(samples))
+  sighting = try decode_trace(upright(samples))
+  decoded = sighting.decoded
   lead = decoded.ranking.runner_up_cost - decoded.ranking.cost
-  if lead < @required_margin and can_blend(decoded) { @blend.plus(decoded) } else { none }
+  if lead >= @required_margin or not can_combine(sighting, upright(samples)) { return none }
+  @blend.plus(decoded)
 }
 
 // Whether the scan is among those that are kept, or can't be combined anyway.
 internal spec fn Reader.has_nothing_to_learn_from(self, samples: [u8]) -> Bool {
   require samples.size <= max_samples
 
-  decoded = decode_trace(upright(samples)) else return true
+  sighting = decode_trace(upright(samples)) else return true
+  decoded = sighting.decoded
   decoded.ranking.runner_up_cost - decoded.ranking.cost < @required_margin
-    and (not can_blend(decoded) or @blend.remembers(decoded))
+    and (not can_combine(sighting, upright(samples)) or @blend.remembers(decoded))
 }
 
 internal spec fn Reader.scan_count(self) -> Int { @blend.scan_count }

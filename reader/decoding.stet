@@ -24,12 +24,13 @@ const max_label_cost = 6400
 const max_stray_ink: F32 = 0.12
 
 // A candidate that shows a label.
-data Sighting { candidate: Candidate, decoded: Decoded, is_sure: Bool }
+pub data Sighting { candidate: Candidate, decoded: Decoded, is_sure: Bool }
 
-pub spec fn is_decoded_from(decoded: Decoded, samples: [u8]) -> Bool {
-  guards_in_view(decoded.ranking) > 0 and any span: Span {
-    has_room(span, samples.size) and identical(decoded, decode_line(resample(samples, span)))
-  }
+spec fn is_sighting_in(sighting: Sighting, samples: [u8]) -> Bool {
+  span = sighting.candidate.span
+  has_room(span, samples.size)
+    and identical(sighting.decoded, decode_line(resample(samples, span)))
+    and guards_in_view(sighting.decoded.ranking) > 0
 }
 
 pub spec fn strongest_line(samples: [u8]) -> Line? {
@@ -39,16 +40,27 @@ pub spec fn strongest_line(samples: [u8]) -> Line? {
 }
 
 // Returns none if the trace doesn't show a label.
-pub fn decode_trace(trace: Upright) -> Decoded? {
-  claim if result is some(decoded) { is_decoded_from(decoded, trace.samples[..trace.size]) }
+pub fn decode_trace(trace: Upright) -> Sighting? { find_label(trace.samples[..trace.size]) }
 
-  // A plain label between the strongest marks is never passed over.
-  claim if strongest_line(trace.samples[..trace.size]) is some(line)
-      and is_plain_label(decode_line(line)) {
-    identical(result, decode_line(line))
-  }
+// Whether the trace shows no label on either side of this one.
+pub fn Sighting.is_alone_in(self, trace: Upright) -> Bool {
+  require @candidate.span.end <= trace.size
 
   samples = trace.samples[..trace.size]
+  span = @candidate.span
+  find_label(samples[..span.start]) is none and find_label(samples[span.end..]) is none
+}
+
+fn find_label(samples: [u8]) -> Sighting? {
+  require samples.size <= max_samples
+
+  claim if result is some(sighting) { is_sighting_in(sighting, samples) }
+
+  // A plain label between the strongest marks is never passed over.
+  claim if strongest_line(samples) is some(line) and is_plain_label(decode_line(line)) {
+    result is some(sighting) and identical(sighting.decoded, decode_line(line))
+  }
+
   strongest = strongest_candidates(samples)
   var best: Sighting? = none
   var tried_count = 0
@@ -63,12 +75,12 @@ pub fn decode_trace(trace: Upright) -> Decoded? {
     if best is not none { break }
   }
 
-  if best is some(sighting) and is_readable(sighting.decoded) { return sighting.decoded }
+  if best is some(sighting) and is_readable(sighting.decoded) { return sighting }
 
   // Other print can have any number of marks that are stronger than the label's. Even a sure
   // sighting may be a part of the label, with one end in the print beside it.
   each_guarded_candidate(samples, candidate => {
-    invariant if best is some(sighting) { is_decoded_from(sighting.decoded, samples) }
+    invariant if best is some(sighting) { is_sighting_in(sighting, samples) }
 
     tried = strongest[..tried_count]
     if tried.any(each => each is some(other) and is_near(other.span, candidate.span)) { return }
@@ -78,7 +90,7 @@ pub fn decode_trace(trace: Upright) -> Decoded? {
     best = sighting
   })
 
-  best?.decoded
+  best
 }
 
 // Returns none if the candidate doesn't show a label.
@@ -87,7 +99,7 @@ fn examine(samples: [u8], candidate: Candidate) -> Sighting? {
 
   spec spanned = decode_line(resample(samples, candidate.span))
 
-  claim if result is some(sighting) { is_decoded_from(sighting.decoded, samples) }
+  claim if result is some(sighting) { is_sighting_in(sighting, samples) }
   claim if is_plain_label(spanned) {
     result is some(sighting) and identical(sighting.decoded, spanned)
   }
