@@ -60,3 +60,10 @@ test "a scan ends, however fine its print is" {
   expect scan([true], Scene { samples_per_module: 1e-300, before: 20, after: 20 }, edit rng).size
     == 41
 }
+
+test "a scan of no modules is all cardboard" {
+  var rng = random.new(1)
+  samples =
+    scan([], Scene { before: 10, after: 10, samples_per_module: 20.0, blur: 0.01 }, edit rng)
+  expect samples[2..8].all(sample => sample == 120) and samples[13..19].all(sample => sample == 120)
+}
