@@ -67,3 +67,22 @@ test "a scan of no modules is all cardboard" {
     scan([], Scene { before: 10, after: 10, samples_per_module: 20.0, blur: 0.01 }, edit rng)
   expect samples[2..8].all(sample => sample == 120) and samples[13..19].all(sample => sample == 120)
 }
+
+test "without noise or glare, every sample is between shaded ink and paper" (
+  modules: List<Bool>,
+  before: u8,
+  after: u8,
+  halvings: u8,
+  is_shaded: Bool,
+) {
+  var rng = random.new(1)
+  scene = Scene {
+    samples_per_module: 8.0 * 0.5.powi(halvings),
+    shadow: if is_shaded { 0.5 } else { 0.0 },
+    before,
+    after,
+  }
+
+  darkest = if is_shaded { 15 } else { 30 }
+  expect scan(modules, scene, edit rng).all(sample => darkest <= sample <= 210)
+}
