@@ -90,10 +90,12 @@ pub fn scan(modules: [Bool], scene: Scene, edit rng: Rng) -> List<u8> fails Scen
     add_band(edit glare, start, end, 1.0, scene.samples_per_module)
   }
 
+  // A shadow's wave is as long as the label, which may have no length at all.
+  shadow_size = max(label_end - edges[0], 1.0)
   shadow_phase = tau * rng.float()
   var samples = List<u8>()
   for at, level in light {
-    wave = (tau * F64(at) / (label_end - edges[0]) + shadow_phase).sin()
+    wave = (tau * F64(at) / shadow_size + shadow_phase).sin()
     lit = level * (1.0 - scene.shadow * (1.0 + wave) / 2.0)
     seen = lit + min(glare[at], 1.0) * (washed_out - lit)
     noisy = seen + scene.noise * (paper - ink) * rng.normal()
