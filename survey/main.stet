@@ -1,7 +1,8 @@
 // Runs simulated cartons past the built reader, and counts how many are read, unread and misread.
 // It also counts the sweeps over other print that are taken for a label.
 // It fails if too many are misread, or too few are read. One argument sets the cartons in each row,
-// and a second keeps only the rows that have it in their names.
+// and a second keeps only the rows that have it in their names. A few rows only run if it names
+// them.
 
 import random { Rng }
 
@@ -44,6 +45,12 @@ data Trial {
   stray_sweeps: Size = 0,
   least_read_percent: Int = 0,
   most_misread_in_10_000: Int = 0,
+  // It takes thousands of cartons to judge this row, so it's left to slow/misreads.sh.
+  is_long: Bool = false,
+}
+
+fn Trial.is_chosen_by(self, word: Str) -> Bool {
+  if word.is_empty() { not @is_long } else { @name.contains(word) }
 }
 
 const trials: List<Trial> = [
@@ -105,7 +112,7 @@ const trials: List<Trial> = [
     least_read_percent: 80,
     most_misread_in_10_000: 1,
   },
-  Trial { name: "two labels, 3 glares", glare_count: 3, has_neighbor: true },
+  Trial { name: "two labels, 3 glares", glare_count: 3, has_neighbor: true, is_long: true },
   Trial { name: "1 fixed glare", glare_count: 1, glares_move: false },
   Trial { name: "a misprinted digit", print: :one_wrong_digit },
   // One check digit can't both restore a hidden digit and catch a wrong one.
@@ -118,8 +125,18 @@ const trials: List<Trial> = [
   Trial { name: "random bars", print: :random_bars },
   Trial { name: "a strip of dashes", print: :strip },
   // What's left of two digits can look like a misprint and a glare.
-  Trial { name: "wrinkle hides a part", print: :part_lost, most_misread_in_10_000: 6 },
-  Trial { name: "wrinkle doubles a part", print: :part_doubled, most_misread_in_10_000: 4 },
+  Trial {
+    name: "wrinkle hides a part",
+    print: :part_lost,
+    most_misread_in_10_000: 6,
+    is_long: true,
+  },
+  Trial {
+    name: "wrinkle doubles a part",
+    print: :part_doubled,
+    most_misread_in_10_000: 4,
+    is_long: true,
+  },
 ]
 
 // The digits begin after the quiet zone and the start guard.
@@ -340,7 +357,7 @@ fn main() -> u8 {
     }
   }
 
-  failures = trials.count(trial => trial.name.contains(word) and not run_trial(trial, carton_count))
+  failures = trials.count(trial => trial.is_chosen_by(word) and not run_trial(trial, carton_count))
     + print_trials.count(
       trial => trial.name.contains(word) and not run_print_trial(trial, carton_count)
     )
