@@ -1,15 +1,25 @@
 # Notes
 
 ## Open questions
-- The ticket says that other print never gives a number. A few sweeps in a thousand pass for a noisy
-  label (README.md), so that holds at the default margin, and may not below about 300. Should a
-  lower margin be refused? It's still allowed, since 200 restores a hidden digit.
+- Is a misread much worse than an unread carton? I assumed so, and three rules below cost reads:
+  - Scans that show two labels aren't combined. With three glares on each label none are read, where 40%
+    could be, at about 1 misread in 1,000 cartons. Two labels with the same number lose out as well.
+  - A scan with only one guard has to pass the test of stray ink. If every sweep leaves the label early
+    for cardboard, 82% are read, where 89% could be.
+  - Digits that may have slipped aren't combined. With three glares anywhere, 72% are read, and not 80%.
+- Should one unreadable digit always leave a carton unread? The checksum now restores it if the margin
+  allows, and then can't catch a second fault. A misprint and a glare misread 93 cartons in 20,000, two
+  specks of dirt about 20, and a crease 4. Refusing would lose about 2% of cartons with a fixed glare.
+- Should a number need both guards, as on most barcodes? One is enough now, so a scan can rarely be read
+  one place out. Needing both would lose the 14% that are read with a glare fixed on one end.
+- Does your scanner sample at points, or gather the light over each sample? Rule 2 holds for the second.
+  Sampled at points, a perfectly sharp label is unread in half of its scans at 2.1 samples to a module,
+  in up to 7% from 2.6 on, and in about 1% at 4. None was misread, and ten scans always read it.
 - Rule 5 is exact for exact repeats. A scan that's only nearly the same, as from a stopped carton, counts
-  as new, and sometimes moves the margin (README.md). How alike must two scans be to count as one? I set
-  no threshold, since that could refuse real scans that do help.
-- Is a misread much worse than an unread carton? I assumed so. Leaving out digits that may have
-  slipped cut the misreads under a glared end from 14 to 1 in 200,000. With three glares anywhere in every
-  scan, 72% are now read in ten scans, where 80% were.
+  as new. Twenty such copies got up to 14% of doubtful scans read, though none was misread. How alike must
+  two scans be to count as one? I set no threshold, since that could refuse real scans that do help.
+- Should a margin below the default be refused? Other print can pass for a noisy label (README.md), so
+  rule 8 may not hold there. It's still allowed, since 200 restores a hidden digit.
 
 ## Rules that must always hold
 1. Every number that I'm given satisfies the checksum.
@@ -39,6 +49,5 @@
 - If a trace holds two labels, the one with the stronger end marks is read, and the other isn't
   reported. If the stronger is too noisy or glared to be sure of, the other may be read instead.
 - A scan that shows two labels isn't combined with others, so one of them has to be clear in a single scan.
-- Print that has both guards, with bars between them that are nearly all digits, counts as a second
-  label.
+- Print that has a guard, with bars beside it that are nearly all digits, counts as a second label.
 - Bars have to be darker than their background.

@@ -46,7 +46,9 @@ fn main() {
 A trace needs the whole label with its quiet zones, at 2 or more samples to a module, and may have
 any other print around it: finer or bolder, darker or paler. It can have up to 8,192 samples, and a
 longer one fails with `TraceTooLong`.
-The bars' width may drift by about 13% from its average over a digit, and by more within one.
+The bars' width may drift by about 13% from its average over a digit, and by more within one, as long
+as no digit ends up more than about 5 modules from its even place. Each sample should gather the light
+over its whole width. A sharp label that's sampled at points often takes a second scan (NOTES.md).
 
 The demo draws each scan beside its verdict:
 
@@ -71,9 +73,10 @@ The rule has a limit, since a noisy label and some print look alike.
 | Lettering as fine as the label's bars, with noise of 15% | 2.9% |
 
 Such a sweep is answered `:too_close`, and is combined with the carton's scans, so the carton may take
-more or fewer of them. Print alone hasn't been seen to reach a margin of 300, but a required margin
-below that could get a number from it. The other way round, about 6% of scans with noise of 25% are
-answered `:no_label`, and so are some with many small glares, or in a very deep shadow.
+more or fewer of them. Lettering alone hasn't been seen to reach a margin of 300, but a dashed strip
+that copies a digit's bars has reached 470. So a required margin below the default could get a number
+from print. The other way round, about 6% of scans with noise of 25% are answered `:no_label`, and so
+are some with many small glares, or in a very deep shadow.
 
 ## How it works
 
@@ -87,7 +90,8 @@ The steps are in reader/.
 4. **recognizing** checks the guards and measures the stray ink, which tell a label from other print.
 5. **blending** lines up scans that fell short with the first of them, and their average is searched.
 
-These are the times on one core of an AMD EPYC (bench/main.stet). Combining adds 40 µs.
+These are the times on one core of an AMD EPYC (bench/main.stet). A scan that's combined takes 40 µs
+more, plus the time for the rest of its trace, which is searched again for a second label.
 
 | Trace | Time |
 |-|-:|
@@ -114,27 +118,31 @@ ones have 400 modules of lettering on each side. No real scanner has been tried.
 | Clean | 100% | 1.0 | 0 |
 | Under wrinkled wrap | 100% | 1.0 | 0 |
 | Blurred by a whole module | 100% | 1.3 | 0 |
-| Noise of 25% of the contrast | 98% | 4.2 | 0 |
+| Noise of 25% of the contrast | 97% | 4.2 | 0 |
 | One glare that moves between scans | 100% | 2.4 | 0 |
 | Three glares that move | 97% | 4.8 | 0 |
-| Three glares that move, and can also hide the ends | 72% | 6.2 | 0 |
+| Three glares that move, and can also hide the ends | 72% | 6.3 | 0 |
 | A glare on one end or the other, in every scan | 89% | 4.5 | 0 |
-| Every sweep leaves the label early, for cardboard | 89% | 4.0 | 1 |
-| Every sweep leaves the label early, for blank paper | 57% | 4.8 | 0 |
+| Every sweep leaves the label early, for cardboard | 82% | 4.3 | 0 |
+| Every sweep leaves the label early, for blank paper | 56% | 4.8 | 0 |
 | One glare that moves, and three sweeps over lettering before each scan | 100% | 2.4 | 0 |
 | Lettered and clean | 100% | 1.0 | 0 |
 | Lettered, under wrinkled wrap | 100% | 1.0 | 0 |
 | Lettered, blurred by a whole module | 100% | 1.3 | 0 |
-| Lettered, with noise of 25% | 95% | 4.1 | 0 |
+| Lettered, with noise of 25% | 96% | 4.2 | 0 |
 | Lettered, with three glares that move | 97% | 4.8 | 0 |
+| A crease hides 1 to 14 modules | 10% | 2.7 | 4 |
+| A wrinkle shows 1 to 14 modules twice | 26% | 3.4 | 4 |
+| Two labels in every scan, with three glares on each | 0% | | 0 |
+| No label, but a dashed strip that copies a digit's bars | 0% | | 0 |
 | One glare that never moves | 2% | 3.5 | 0 |
 | One digit printed as another | 0% | | 0 |
 | That misprint, and a glare too | 0.1% | 5.0 | 93 |
 
 In the last row, the one check digit is spent on what the glare hides, and can't also catch the misprint.
-Glares fall on the digits, unless the row says otherwise. With an end hidden, a single scan can still be
-read one place out, since a valid number stays valid if a 0 is added in front and a last 0 is lost, and
-a few other shifts do too. slow/misreads.sh runs the rows with hidden ends at this length.
+A crease, or two specks of dirt, can do the same harm. Glares fall on the digits, unless the row says
+otherwise. A scan with only one guard in view can still be read one place out, since about one number in
+ten stays valid when it's shifted. slow/misreads.sh runs the rows whose misreads are rare at this length.
 
 ## What's proved
 
@@ -146,11 +154,13 @@ These hold for any trace. The claims are in carton.stet, proved.stet, number.ste
   two neighbors that differ, always breaks the checksum.
 - **A reading has the cheapest valid number, and its margin is the exact lead over the next cheapest,**
   among all twelve-digit numbers, both directions and every drift that the trellis allows. That's on a
-  stretch of the trace, or for combined scans, on their average. Choosing the stretch, the costs of its
-  digits and the averaging are only tested.
+  stretch of the trace, or for combined scans, on their average. A number on another stretch, such as a
+  second label's, doesn't compete. Choosing the stretch, the costs of its digits and the averaging are
+  only tested.
 - **A scan that shows a label is read exactly when that lead is at least the required margin.** Otherwise
-  `:too_close` gives the lead.
-- No number is given unless a guard is in view, in the scan or in the average. Judging that is only tested.
+  `:too_close` gives the lead. Which scans are combined is only tested, and the others are judged alone.
+- No number is given unless a guard is in view, in the scan or in the average. Whether a guard is in
+  view is judged by code that's only tested.
 - If a number between the strongest marks has both guards, and leads by 500 and by the required margin,
   it's read. One clean label is also read during the proof. Finding the marks of any other is only tested.
 - Any scan gets the same verdict and margin in either direction, alone or combined with others.
@@ -169,11 +179,13 @@ These hold for any trace. The claims are in carton.stet, proved.stet, number.ste
 - Clean cartons are read, and read correctly, at every size and beside any print, including copies of
   the label's own guards. The table above covers the others, and how often they're misread.
 - Ordinary print is answered `:no_label` as often as its table says, and gives no number at the default
-  margin, alone or over ten sweeps.
-- Different scans are lined up and averaged, without the digits that may have slipped by a place.
+  margin, alone or over ten sweeps. Nor does a dashed strip, or a row of digits without guards.
+- Different scans are lined up and averaged, without the digits that may have slipped by a place, and
+  without the scans that show two labels.
+- `modules_of` draws a number's digits, and `from_serial`, `serial` and `parse` keep them.
 - After more than 32 scans, a repeat of one of the last 32 is still left out.
 - A second scan that differs from the first only by a flicker seldom adds to the margin. It adds more
-  than 10 in about one pair in ten, and has added up to 176 (NOTES.md).
+  than 10 in about one pair in ten, and has added up to 227 (NOTES.md).
 - The simulated scanner draws what its scene describes. That it ends, and that its own indexes and
   sums are safe, is proved. It can still run out of memory, and a scene that no list could hold fails with
   `SceneTooLarge`.
