@@ -11,7 +11,7 @@
   allows, and then can't catch a second fault. A misprint and a glare misread 93 cartons in 20,000, two
   specks of dirt about 20, and a crease 4. Refusing would lose about 2% of cartons with a fixed glare.
 - Should a number need both guards, as on most barcodes? One is enough now, so a scan can rarely be read
-  one place out. Needing both would lose the 14% that are read with a glare fixed on one end.
+  one place out. With a glare fixed on one end, needing both would lose most of the 14% that are read.
 - Does your scanner sample at points, or gather the light over each sample? Rule 2 holds for the second.
   Sampled at points, a perfectly sharp label is unread in half of its scans at 2.1 samples to a module,
   in up to 7% from 2.6 on, and in about 1% at 4. None was misread, and ten scans always read it.

@@ -185,7 +185,7 @@ These hold for any trace. The claims are in carton.stet, proved.stet, number.ste
 - `modules_of` draws a number's digits, and `from_serial`, `serial` and `parse` keep them.
 - After more than 32 scans, a repeat of one of the last 32 is still left out.
 - A second scan that differs from the first only by a flicker seldom adds to the margin. It adds more
-  than 10 in about one pair in ten, and has added up to 227 (NOTES.md).
+  than 10 in about one pair in ten, and twenty such scans have added up to 227 (NOTES.md).
 - The simulated scanner draws what its scene describes. That it ends, and that its own indexes and
   sums are safe, is proved. It can still run out of memory, and a scene that no list could hold fails with
   `SceneTooLarge`.
