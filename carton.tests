@@ -343,8 +343,8 @@ fn drawn(pattern: Str, dark: u8 = 30, light: u8 = 210) -> List<u8> {
 
 const pi_number = Number.from_serial(31_415_926_535)
 
-fn drawn_label(dark: u8 = 30, light: u8 = 210) -> List<u8> {
-  modules_of(pi_number).flat_map(is_dark => List.filled(4, if is_dark { dark } else { light }))
+fn drawn_label(dark: u8 = 30, light: u8 = 210, number: Number = pi_number) -> List<u8> {
+  modules_of(number).flat_map(is_dark => List.filled(4, if is_dark { dark } else { light }))
 }
 
 fn drawn_label_with_glare(first_module: Int) -> List<u8> {
@@ -645,6 +645,18 @@ test "a label in which a wrinkle shows one digit twice isn't read one place out"
   label = modules_of(Number.from_serial(serial))
   modules = copy label[..33 + 10 * doubled] + copy label[23 + 10 * doubled..]
   expect read_scan(simulation.scan(modules, wrapped, edit rng)) is :unread(_)
+}
+
+// With the first digit taken for a guard, these spell 759996383650 and 930177677109.
+test "a sharp label with a digit's width doubled is unread, however often it's scanned" {
+  (text, start) = each(("375996383650", 50), ("393017767109", 103))
+  label = drawn_label(number: Number.parse(text) else panic("it's valid"))
+  samples = swept(concat([label[..4 * (start + 10)], label[4 * start..]]), each(false, true))
+  expect samples.size == 704
+  expect read_scan(samples) is :unread(_)
+
+  var reader = Reader.new()
+  for _ in 0..3 { expect reader.add_scan(samples) is :unread(_) }
 }
 
 // What a strip is made of. A label's digits are the likeliest print to pass for one.
