@@ -183,14 +183,15 @@ spec fn is_trustworthy(verdict: Verdict, required_margin: Margin) -> Bool {
 }
 
 // Whether the line has a guard in view, and the verdict has its best number, or withholds it, as
-// its lead over the runner-up calls for.
+// its lead over the runner-up calls for. A number needs both guards.
 spec fn is_verdict_on(
   scanned: Line,
   verdict: Verdict,
   required_margin: Margin,
   scan_count: Int,
 ) -> Bool {
-  guards_in_view(decode_line(scanned).ranking) > 0 and any ranking: Ranking {
+  guard_count = guards_in_view(decode_line(scanned).ranking)
+  guard_count > 0 and (verdict is not :read(_) or guard_count == 2) and any ranking: Ranking {
     is_ranking_of(ranking, scanned) and follows_from(ranking, verdict, required_margin, scan_count)
   }
 }

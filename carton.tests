@@ -659,6 +659,28 @@ test "a sharp label with a digit's width doubled is unread, however often it's s
   for _ in 0..3 { expect reader.add_scan(samples) is :unread(_) }
 }
 
+// Each guard keeps its outer mark, so the label is still found, and all of its digits are clear.
+fn without_inner_bar(number: Number, of_stop_guard: Bool) -> List<Bool> {
+  var modules = modules_of(number)
+  (start, end) = if of_stop_guard { (143, 148) } else { (18, 20) }
+  modules[start..end].fill(false)
+  modules
+}
+
+test "scans that all lack the same guard give no number, at any margin" (
+  seed: u32,
+  of_stop_guard: Bool,
+) {
+  var rng = random.new(seed)
+  modules = without_inner_bar(any_number(edit rng), of_stop_guard)
+  var reader = Reader.new([1, 200, 500][rng.below(3)])
+  for _ in 0..3 {
+    samples = swept(scan_in_any_ink(modules, 2.0 + 4.0 * rng.float(), edit rng), rng.chance(0.5))
+    expect read_scan(samples, reader.required_margin) is :unread(_)
+    expect reader.add_scan(samples) is :unread(_)
+  }
+}
+
 // What a strip is made of. A label's digits are the likeliest print to pass for one.
 type Strip = dashes | one_digit | any_digits
 

@@ -137,6 +137,7 @@ const trials: List<Trial> = [
     most_misread_in_10_000: 4,
     is_long: true,
   },
+  Trial { name: "sharp wrinkle, doubled", scene: Scene {}, print: :part_doubled, is_long: true },
 ]
 
 // The digits begin after the quiet zone and the start guard.
