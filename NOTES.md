@@ -10,8 +10,6 @@
 - Should one unreadable digit always leave a carton unread? The checksum now restores it if the margin
   allows, and then can't catch a second fault. A misprint and a glare misread 93 cartons in 20,000, two
   specks of dirt about 20, and a crease 4. Refusing would lose about 2% of cartons with a fixed glare.
-- Should a number need both guards, as on most barcodes? One is enough now, so a scan can rarely be read
-  one place out. With a glare fixed on one end, needing both would lose most of the 14% that are read.
 - Does your scanner sample at points, or gather the light over each sample? Rule 2 holds for the second.
   Sampled at points, a perfectly sharp label is unread in half of its scans at 2.1 samples to a module,
   in up to 7% from 2.6 on, and in about 1% at 4. None was misread, and ten scans always read it.
@@ -32,6 +30,9 @@
 6. Reading takes a fixed workspace and comes to an end, whatever the scanner sends.
 7. A scan that's answered "no label" makes no difference to any later answer.
 8. Other print never gives me a number, at the default margin.
+9. I'm never given a number unless both of its label's guards were seen, in its scan or in the scans
+   combined, at any required margin.
+10. A number with both guards in view and enough of a lead is read.
 
 ## Other rules
 - A margin that equals the required one is enough. The requirement is at least 1, so a tie is unread.
@@ -42,9 +43,11 @@
   short for its guards, as when a crease hides a part of the label.
 - If a guard is hidden, the digits that a second flaw cuts off from the other guard aren't combined
   with other scans, since they may be a place out.
-- If the average of a carton's scans has no guard in view, a scan is answered with its own margin.
+- A scan with an end missing is combined on the same terms as one that's too close.
+- The guards of combined scans are judged on their average. If that has none in view, a scan gets the
+  answer that it has alone.
 - An exact repeat of one of the last 32 scans that were combined isn't combined again, or counted in
-  `scan_count`. It's answered with the margin that the carton has so far.
+  `scan_count`. It gets the answer that the carton has so far.
 - At most 16,777,216 scans of a carton are combined. Later ones are still read alone if they can be.
 - If a trace holds two labels, the one with the stronger end marks is read, and the other isn't
   reported. If the stronger is too noisy or glared to be sure of, the other may be read instead.

@@ -2,8 +2,8 @@
 
 Reads an invented barcode from a blurry line of brightness samples, such as a scanner sees through
 wrinkled plastic wrap. It returns the likeliest 12-digit number that satisfies the checksum, with its
-margin over the runner-up. If that margin is too small, the carton is unread, and further scans are
-combined until it isn't. Reading never touches the heap.
+margin over the runner-up. If that margin is too small, or one of the label's ends isn't in view, the
+carton is unread, and further scans are combined until it isn't. Reading never touches the heap.
 
 ## Using it
 
@@ -36,7 +36,7 @@ fn main() {
 
 | Call | What it does |
 |-|-|
-| `read_scan(samples, required_margin)` | Reads one scan. The verdict is `:read(reading)`, `:unread(:too_close(margin))` or `:unread(:no_label)` |
+| `read_scan(samples, required_margin)` | Reads one scan. The verdict is `:read(reading)`, `:unread(:too_close(margin))`, `:unread(:end_missing)` or `:unread(:no_label)` |
 | `Reader.new(required_margin)` | Makes a reader that combines scans. The required margin is 500 unless you give one |
 | `reader.add_scan(samples)` | Reads the scan alone if it can, and otherwise with the carton's earlier scans |
 | `reader.next_carton()` | Forgets the scans so far, which also happens after a read |
@@ -72,11 +72,25 @@ The rule has a limit, since a noisy label and some print look alike.
 | Lettering under wrinkled wrap, from fine to bold | 0.4 to 0.6% |
 | Lettering as fine as the label's bars, with noise of 15% | 2.9% |
 
-Such a sweep is answered `:too_close`, and is combined with the carton's scans, so the carton may take
+Such a sweep is unread, but it's combined with the carton's scans, so the carton may take
 more or fewer of them. Lettering alone hasn't been seen to reach a margin of 300, but a dashed strip
 that copies a digit's bars has reached 470. So a required margin below the default could get a number
 from print. The other way round, about 6% of scans with noise of 25% are answered `:no_label`, and so
 are some with many small glares, or in a very deep shadow.
+
+## When a label gives a number
+
+**A number needs both guards in view, and a lead of the required margin,** in its scan or in the scans
+combined. With only one guard, the digits may be a place out, and about one number in ten stays valid
+when it's shifted.
+
+| The lead | Both guards | One guard |
+|-|-|-|
+| Is enough | `:read` | `:end_missing` |
+| Falls short | `:too_close` | `:too_close` |
+
+`:end_missing` tells an operator to look at the scanner's aim, or at the label's edge. A reader combines
+such a scan like one that's too close, so two scans that each show a different guard can be read together.
 
 ## How it works
 
@@ -141,8 +155,7 @@ ones have 400 modules of lettering on each side. No real scanner has been tried.
 
 In the last row, the one check digit is spent on what the glare hides, and can't also catch the misprint.
 A crease, or two specks of dirt, can do the same harm. Glares fall on the digits, unless the row says
-otherwise. A scan with only one guard in view can still be read one place out, since about one number in
-ten stays valid when it's shifted. slow/misreads.sh runs the rows whose misreads are rare at this length.
+otherwise. slow/misreads.sh runs the rows whose misreads are rare at this length.
 
 ## What's proved
 
@@ -157,10 +170,10 @@ These hold for any trace. The claims are in carton.stet, proved.stet, number.ste
   stretch of the trace, or for combined scans, on their average. A number on another stretch, such as a
   second label's, doesn't compete. Choosing the stretch, the costs of its digits and the averaging are
   only tested.
-- **A scan that shows a label is read exactly when that lead is at least the required margin.** Otherwise
-  `:too_close` gives the lead. Which scans are combined is only tested, and the others are judged alone.
-- No number is given unless a guard is in view, in the scan or in the average. Whether a guard is in
-  view is judged by code that's only tested.
+- **A scan that shows a label is read exactly when that lead is at least the required margin, and both
+  guards are in view,** in the scan or in the average. `:too_close` gives a lead that falls short, and
+  otherwise it's `:end_missing`. Whether a guard is in view is judged by code that's only tested. So is
+  which scans are combined, and the others are judged alone.
 - If a number between the strongest marks has both guards, and leads by 500 and by the required margin,
   it's read. One clean label is also read during the proof. Finding the marks of any other is only tested.
 - Any scan gets the same verdict and margin in either direction, alone or combined with others.

@@ -41,8 +41,10 @@ pub const default_margin: Margin = 500
 // `scan_count` is how many scans were combined to give it.
 pub data Reading { number: Number, margin: Margin, scan_count: Int }
 
-// `too_close` has the margin that fell short. The number is left out, so that nobody acts on it.
-pub type Reason = no_label | too_close(Int)
+// `too_close` has the margin that fell short. With `end_missing` the margin was enough, but only
+// one guard was in view, so the digits may be a place out. The number is left out of both, so that
+// nobody acts on it.
+pub type Reason = no_label | too_close(Int) | end_missing
 
 pub type Verdict = read(Reading) | unread(Reason)
 
@@ -63,8 +65,7 @@ pub fn read_scan(samples: [u8], required_margin: Margin = default_margin) -> Ver
   // A number with both guards and enough of a lead between the strongest marks is always read.
   claim if succeeds and strongest_line(turned(samples)) is some(marked) {
     ranking = decode_line(marked).ranking
-    if ranking.runner_up_cost - ranking.cost >= max(required_margin, default_margin)
-        and guards_in_view(ranking) == 2 {
+    if is_enough(ranking, max(required_margin, default_margin)) {
       result is :read(reading) and reading.number == ranking.best
     }
   }
@@ -81,8 +82,7 @@ pub fn read_scan(samples: [u8], required_margin: Margin = default_margin) -> Ver
 pub type Reader { pub readonly required_margin: Margin, blend: Blend }
   // The scans that it keeps aren't enough for a read.
   claim if @blend.scan_count > 1 {
-    ranking = decode_line(@blend.mean).ranking
-    ranking.runner_up_cost - ranking.cost < @required_margin or guards_in_view(ranking) == 0
+    not is_enough(decode_line(@blend.mean).ranking, @required_margin)
   }
 
 pub fn Reader.new(required_margin: Margin = default_margin) -> Reader {
@@ -103,7 +103,7 @@ pub fn Reader.add_scan(edit self, samples: [u8]) -> Verdict fails TraceTooLong {
   // A read forgets the carton's scans.
   claim if succeeds and result is :read(_) { identical(self, Reader.new(@required_margin)) }
 
-  // A scan gets its own verdict, unless it falls short and can be combined with another. The
+  // A scan gets its own verdict, unless it's unread and can be combined with another. The
   // verdict is then about their average, if that has a guard in view.
   claim if succeeds {
     if (old self).blend_with(samples) is some(blend)
@@ -160,8 +160,10 @@ spec fn Reader.blend_with(self, samples: [u8]) -> Blend? {
 
   sighting = try decode_trace(upright(samples))
   decoded = sighting.decoded
-  lead = decoded.ranking.runner_up_cost - decoded.ranking.cost
-  if lead >= @required_margin or not can_combine(sighting, upright(samples)) { return none }
+  if is_enough(decoded.ranking, @required_margin) or not can_combine(sighting, upright(samples)) {
+    return none
+  }
+
   @blend.plus(decoded)
 }
 
@@ -171,11 +173,16 @@ internal spec fn Reader.has_nothing_to_learn_from(self, samples: [u8]) -> Bool {
 
   sighting = decode_trace(upright(samples)) else return true
   decoded = sighting.decoded
-  decoded.ranking.runner_up_cost - decoded.ranking.cost < @required_margin
+  not is_enough(decoded.ranking, @required_margin)
     and (not can_combine(sighting, upright(samples)) or @blend.remembers(decoded))
 }
 
 internal spec fn Reader.scan_count(self) -> Int { @blend.scan_count }
+
+// What it takes for a number to be given.
+spec fn is_enough(ranking: Ranking, required_margin: Margin) -> Bool {
+  ranking.runner_up_cost - ranking.cost >= required_margin and guards_in_view(ranking) == 2
+}
 
 spec fn is_trustworthy(verdict: Verdict, required_margin: Margin) -> Bool {
   :read(reading) = verdict else return true
@@ -183,7 +190,7 @@ spec fn is_trustworthy(verdict: Verdict, required_margin: Margin) -> Bool {
 }
 
 // Whether the line has a guard in view, and the verdict has its best number, or withholds it, as
-// its lead over the runner-up calls for. A number needs both guards.
+// its guards and its lead over the runner-up call for.
 spec fn is_verdict_on(
   scanned: Line,
   verdict: Verdict,
@@ -191,13 +198,16 @@ spec fn is_verdict_on(
   scan_count: Int,
 ) -> Bool {
   guard_count = guards_in_view(decode_line(scanned).ranking)
-  guard_count > 0 and (verdict is not :read(_) or guard_count == 2) and any ranking: Ranking {
-    is_ranking_of(ranking, scanned) and follows_from(ranking, verdict, required_margin, scan_count)
+  guard_count > 0 and any ranking: Ranking {
+    is_ranking_of(ranking, scanned)
+      and follows_from(ranking, guard_count, verdict, required_margin, scan_count)
   }
 }
 
+// The guards are counted apart from the ranking, since `is_ranking_of` says nothing of its steps.
 spec fn follows_from(
   ranking: Ranking,
+  guard_count: Size,
   verdict: Verdict,
   required_margin: Margin,
   scan_count: Int,
@@ -205,10 +215,12 @@ spec fn follows_from(
   lead = ranking.runner_up_cost - ranking.cost
   match verdict {
     :read(reading) => lead >= required_margin
+      and guard_count == 2
       and reading.number == ranking.best
       and reading.margin == lead
       and reading.scan_count == scan_count
     :unread(:too_close(margin)) => lead < required_margin and margin == lead
+    :unread(:end_missing) => lead >= required_margin and guard_count < 2
     :unread(:no_label) => false
   }
 }
@@ -221,9 +233,10 @@ spec fn turned(samples: [u8]) -> [u8] {
 }
 
 fn judge(ranking: Ranking, required_margin: Margin, scan_count: Int) -> Verdict {
-  claim follows_from(ranking, result, required_margin, scan_count)
+  claim follows_from(ranking, guards_in_view(ranking), result, required_margin, scan_count)
 
   margin = ranking.runner_up_cost - ranking.cost
   if margin < required_margin { return :unread(:too_close(margin)) }
+  if guards_in_view(ranking) < 2 { return :unread(:end_missing) }
   :read(Reading { number: ranking.best, margin, scan_count })
 }

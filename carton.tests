@@ -165,19 +165,19 @@ fn doubtful_scan(number: Number, doubt: Doubt, edit rng: Rng) -> List<u8> {
   scan_of(number, Scene { ..scene, samples_per_module: 2.0 + 4.0 * rng.float() }, edit rng)
 }
 
-// A scan without a label has a margin of 0.
+// For a verdict at a required margin of 10,000. A scan without a label has a margin of 0.
 fn margin_in(verdict: Verdict) -> Int {
   match verdict {
-    :read(reading) => reading.margin
     :unread(:too_close(margin)) => margin
     :unread(:no_label) => 0
+    :read(_) | :unread(:end_missing) => panic("no lead is that large")
   }
 }
 
 test "repeating a doubtful scan doesn't make it any surer" (seed: u32, doubt: Doubt) {
   var rng = random.new(seed)
   samples = doubtful_scan(any_number(edit rng), doubt, edit rng)
-  required_margin = margin_in(read_scan(samples)) + 1
+  required_margin = margin_in(read_scan(samples, 10_000)) + 1
   alone = read_scan(samples, required_margin)
   var reader = Reader.new(required_margin)
   for _ in 0..3 {
@@ -216,7 +216,7 @@ test "a scan that differs only by a flicker seldom adds anything" {
     for doubt in Doubt.all {
       first = doubtful_scan(any_number(edit rng), doubt, edit rng)
       second = first.map(sample => u8((Int(sample) + rng.between(-1, 1)).clamp(0, 255)))
-      best_alone = max(margin_in(read_scan(first)), margin_in(read_scan(second)))
+      best_alone = max(margin_in(read_scan(first, 10_000)), margin_in(read_scan(second, 10_000)))
       var reader = Reader.new(10_000)
       _ = reader.add_scan(first)
       if margin_in(reader.add_scan(second)) > best_alone + 10 { gain_count += 1 }
@@ -347,9 +347,9 @@ fn drawn_label(dark: u8 = 30, light: u8 = 210, number: Number = pi_number) -> Li
   modules_of(number).flat_map(is_dark => List.filled(4, if is_dark { dark } else { light }))
 }
 
-fn drawn_label_with_glare(first_module: Int) -> List<u8> {
+fn drawn_label_with_glare(first_module: Int, module_count: Int = 20) -> List<u8> {
   var samples = drawn_label()
-  samples[4 * first_module..][..80].fill(255)
+  samples[4 * first_module..][..4 * module_count].fill(255)
   samples
 }
 
@@ -679,6 +679,83 @@ test "scans that all lack the same guard give no number, at any margin" (
     expect read_scan(samples, reader.required_margin) is :unread(_)
     expect reader.add_scan(samples) is :unread(_)
   }
+}
+
+test "a scan that shows one guard is read together with one that shows the other" (
+  seed: u32,
+  of_stop_guard: Bool,
+) {
+  var rng = random.new(seed)
+  number = any_number(edit rng)
+  [first, second] = [of_stop_guard, not of_stop_guard].map(which => {
+    modules = without_inner_bar(number, which)
+    swept(scan_in_any_ink(modules, 2.0 + 4.0 * rng.float(), edit rng), rng.chance(0.5))
+  }) else panic("there are two")
+
+  var reader = Reader.new()
+  expect reader.add_scan(first) == :unread(:end_missing)
+  expect reader.add_scan(second) is :read(reading)
+    and reading.number == number
+    and reading.scan_count == 2
+}
+
+fn glared_start() -> List<u8> { drawn_label_with_glare(18, module_count: 2) }
+
+fn glared_stop() -> List<u8> { drawn_label_with_glare(143, module_count: 5) }
+
+test "with one guard in view, an end is missing if the lead is enough, and otherwise it's too close" {
+  (trace, lead) = each((glared_start(), 761), (glared_stop(), 741))
+  samples = swept(trace, each(false, true))
+  for required_margin in [1, default_margin, lead] {
+    expect read_scan(samples, required_margin) == :unread(:end_missing)
+  }
+
+  for required_margin in [lead + 1, 900] {
+    expect read_scan(samples, required_margin) == :unread(:too_close(lead))
+  }
+}
+
+test "repeating a scan with an end missing adds nothing" {
+  is_backward = each(false, true)
+  var reader = Reader.new()
+  for _ in 0..5 {
+    expect reader.add_scan(swept(glared_start(), is_backward)) == :unread(:end_missing)
+  }
+
+  expect reader.add_scan(swept(glared_stop(), is_backward)) is :read(reading)
+    and reading.scan_count == 2
+}
+
+test "one carton's guard doesn't stand in for the next one's" {
+  (first, second) =
+    (swept(glared_start(), each(false, true)), swept(glared_stop(), each(false, true)))
+  var reader = Reader.new()
+  expect reader.add_scan(first) == :unread(:end_missing)
+
+  var changed = copy reader
+  changed.next_carton()
+  expect changed.add_scan(second) == :unread(:end_missing)
+  expect reader.add_scan(second) is :read(reading)
+    and "{reading.number}" == "314159265352"
+    and reading.scan_count == 2
+}
+
+test "a scan with an end missing isn't combined if it shows two labels" {
+  paler = drawn_label(dark: 100, number: Number.from_serial(27_182_818_284))
+  var reader = Reader.new()
+  expect reader.add_scan(glared_start() + paler) == :unread(:end_missing)
+  expect reader.add_scan(glared_stop()) == :unread(:end_missing)
+}
+
+test "a label with both guards in view is read with its own margin" {
+  is_backward = each(false, true)
+  var samples = drawn_label()
+  expect read_scan(swept(samples, is_backward))
+    == :read(Reading { number: pi_number, margin: 761, scan_count: 1 })
+
+  samples[4 * 63..4 * 73].fill(210)
+  expect read_scan(swept(samples, is_backward), 200)
+    == :read(Reading { number: pi_number, margin: 366, scan_count: 1 })
 }
 
 // What a strip is made of. A label's digits are the likeliest print to pass for one.

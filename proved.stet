@@ -42,7 +42,11 @@ pub fn a_reader_only_differs_on_doubtful_scans(reader: Reader, scan: [u8]) -> Bo
   alone = read_scan(scan, reader.required_margin)
   var used = reader
   verdict = used.add_scan(scan)
-  if alone is :unread(:too_close(_)) { verdict is not :unread(:no_label) } else { verdict == alone }
+  if alone is :unread(:too_close(_) | :end_missing) {
+    verdict is not :unread(:no_label)
+  } else {
+    verdict == alone
+  }
 }
 
 // Any number of copies of one scan get just the verdict and margin that it has alone.

@@ -55,6 +55,7 @@ fn describe(verdict: Verdict) -> Text {
   match verdict {
     :read(reading) => "read {reading.number} from {reading.scan_count.with_noun("scan", "scans")}, with a margin of {reading.margin}"
     :unread(:too_close(margin)) => "unread, since the margin is only {margin}"
+    :unread(:end_missing) => "unread, since one of the label's ends is missing"
     :unread(:no_label) => "unread, since there's no label"
   }
 }

@@ -109,7 +109,7 @@ const trials: List<Trial> = [
   Trial {
     name: "end missed, cardboard",
     end_fault: :leaves_for_cardboard,
-    least_read_percent: 80,
+    least_read_percent: 60,
     most_misread_in_10_000: 1,
   },
   Trial { name: "two labels, 3 glares", glare_count: 3, has_neighbor: true, is_long: true },
