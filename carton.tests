@@ -621,6 +621,15 @@ test "a dashed border gives no number" {
   expect read_scan(simulation.scan(modules, wrapped, edit rng)) == :unread(:no_label)
 }
 
+// The twelve in the middle satisfy the checksum, so all depends on refusing the other two as
+// guards.
+test "a row of fourteen digits without guards has no label" {
+  bars = "06963936904904".bytes.map(digit => label.digit_patterns[digit - '0']).join("")
+  samples = drawn(strip_of(bars, 1))
+  expect samples.size == 656
+  expect read_scan(swept(samples, each(false, true))) == :unread(:no_label)
+}
+
 // Two of these sweeps pass for a noisy label, and their average is twelve clear 5s.
 test "sweeps over a dashed border don't add up to a number" {
   var rng = random.new(each(215, 343, 531))

@@ -5,6 +5,7 @@ import ../simulation { Glare, Scene }
 import ./decoding { decode_line }
 import ./line { resample }
 import ./locating { strongest_candidates }
+import ./trellis { Cost }
 
 fn stray_ink_of(modules: [Bool], scene: Scene, is_reversed: Bool = false) -> F32 {
   var rng = random.new(1)
@@ -73,4 +74,15 @@ test "a guard is in view unless it's hidden" {
   samples = simulation.scan(modules, Scene { blur: 0.6, noise: each(0.0, 0.1) }, edit rng)
   ranking = decode_line(resample(samples, Span { start: 40, end: 624 })).ranking
   expect guards_in_view(ranking) == [hides_start, hides_stop].count(is_hidden => not is_hidden)
+}
+
+// A cost rises by 128 each time that what's unexplained doubles.
+test "a guard is in view only if it leaves less than twice as much unexplained as the digits do" {
+  digit_cost = each(u16(0), 170, 500)
+  (start_excess, stop_excess) = (each(u16(0), 127, 128), each(u16(0), 127, 128))
+  var step_costs: [Cost; 14] = [digit_cost; 14]
+  (step_costs[0], step_costs[13]) = (digit_cost + start_excess, digit_cost + stop_excess)
+  best = Number.from_serial(0)
+  ranking = Ranking { best, offsets: [0; 13], step_costs, cost: 0, runner_up_cost: 0 }
+  expect guards_in_view(ranking) == [start_excess, stop_excess].count(excess => excess < 128)
 }

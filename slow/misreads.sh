@@ -6,4 +6,5 @@ tmp/survey 20000 "end "
 tmp/survey 20000 anywhere
 tmp/survey 20000 wrinkle
 tmp/survey 20000 dashes
+tmp/survey 20000 "without guards"
 tmp/survey 20000 "two labels"

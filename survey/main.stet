@@ -22,8 +22,8 @@ const wrapped = Scene {
 }
 
 // A wrinkle can hide a part of the label in a crease, or show it twice. A strip repeats one digit's
-// bars, and has no guards.
-type Print = good | one_wrong_digit | random_bars | part_lost | part_doubled | strip
+// bars, and has no guards. Bare digits are another valid number's, with a digit for each guard.
+type Print = good | one_wrong_digit | random_bars | part_lost | part_doubled | strip | bare_digits
 
 // What hides one end of the label, or the other, in every scan.
 type EndFault = glare | leaves_for_paper | leaves_for_cardboard
@@ -124,6 +124,7 @@ const trials: List<Trial> = [
   },
   Trial { name: "random bars", print: :random_bars },
   Trial { name: "a strip of dashes", print: :strip },
+  Trial { name: "digits without guards", print: :bare_digits },
   // What's left of two digits can look like a misprint and a glare.
   Trial {
     name: "wrinkle hides a part",
@@ -169,6 +170,12 @@ fn printed(number: Number, print: Print, edit rng: Rng) -> List<Bool> {
       dash = copy modules[first_digit_module..][..10]
       phase = rng.below(10)
       bars = List.filled_by(rng.between(125, 175), at => dash[(phase + at) % 10])
+      modules = List.filled(12, false) + bars + List.filled(12, false)
+    }
+    :bare_digits => {
+      other = carton.modules_of(Number.from_serial(rng.below(100_000_000_000)))
+      ends = modules[first_digit_module..][..20]
+      bars = copy ends[..10] + copy other[first_digit_module..][..120] + copy ends[10..]
       modules = List.filled(12, false) + bars + List.filled(12, false)
     }
   }
