@@ -153,9 +153,23 @@ ones have 400 modules of lettering on each side. No real scanner has been tried.
 | One digit printed as another | 0% | | 0 |
 | That misprint, and a glare too | 0.1% | 5.0 | 93 |
 
-In the last row, the one check digit is spent on what the glare hides, and can't also catch the misprint.
-A crease, or two specks of dirt, can do the same harm. Glares fall on the digits, unless the row says
-otherwise. slow/misreads.sh runs the rows whose misreads are rare at this length.
+Glares fall on the digits, unless the row says otherwise. slow/misreads.sh runs the rows whose misreads
+are rare at this length.
+
+The checksum restores an unreadable digit when the margin allows, since one flaw is far commoner than two.
+It then can't catch a second flaw, as in the last row. A crease, or two scratches, can do the same harm.
+A required margin of 650 stops most of those misreads, and it costs reads and scans:
+
+| Carton | Misread at 500 | At 650 | Read at 500 | At 650 | Scans needed at 500 | At 650 |
+|-|-:|-:|-:|-:|-:|-:|
+| A misprint and a glare | 93 (0.5%) | 0 | 0.1% | 0% | | |
+| Two scratches that each whiten 2 modules of the digits | 19 (0.1%) | 3 | 27% | 8% | 2.1 | 2.7 |
+| Clean | 0 | 0 | 100% | 100% | 1.0 | 1.0 |
+| Under wrinkled wrap | 0 | 0 | 100% | 100% | 1.0 | 1.1 |
+| Blurred by a whole module | 0 | 0 | 100% | 98% | 1.3 | 2.7 |
+| Noise of 25% of the contrast | 0 | 0 | 98% | 82% | 4.2 | 6.1 |
+| One glare that moves between scans | 0 | 0 | 100% | 100% | 2.4 | 2.8 |
+| Three glares that move | 0 | 0 | 97% | 83% | 4.8 | 6.2 |
 
 ## What's proved
 

@@ -6,7 +6,7 @@
 
 import random { Rng }
 
-import carton { Number, Reader }
+import carton { Margin, Number, Reader }
 import carton/simulation { Glare, Lettering, Scene }
 
 const scans_per_carton = 10
@@ -23,7 +23,16 @@ const wrapped = Scene {
 
 // A wrinkle can hide a part of the label in a crease, or show it twice. A strip repeats one digit's
 // bars, and has no guards. Bare digits are another valid number's, with a digit for each guard.
-type Print = good | one_wrong_digit | random_bars | part_lost | part_doubled | strip | bare_digits
+// Each of two scratches turns 2 modules among the digits to paper.
+type Print =
+  | good
+  | one_wrong_digit
+  | random_bars
+  | part_lost
+  | part_doubled
+  | strip
+  | bare_digits
+  | scratched
 
 // What hides one end of the label, or the other, in every scan.
 type EndFault = glare | leaves_for_paper | leaves_for_cardboard
@@ -43,6 +52,7 @@ data Trial {
   has_neighbor: Bool = false,
   // How many sweeps over lettering alone come before each scan.
   stray_sweeps: Size = 0,
+  required_margin: Margin = carton.default_margin,
   least_read_percent: Int = 0,
   most_misread_in_10_000: Int = 0,
   // It takes thousands of cartons to judge this row, so it's left to slow/misreads.sh.
@@ -51,6 +61,10 @@ data Trial {
 
 fn Trial.is_chosen_by(self, word: Str) -> Bool {
   if word.is_empty() { not @is_long } else { @name.contains(word) }
+}
+
+fn at_650(trial: Trial) -> Trial {
+  Trial { ..trial, name: "650, {trial.name}", required_margin: 650, is_long: true }
 }
 
 const trials: List<Trial> = [
@@ -139,6 +153,29 @@ const trials: List<Trial> = [
     is_long: true,
   },
   Trial { name: "sharp wrinkle, doubled", scene: Scene {}, print: :part_doubled, is_long: true },
+  Trial { name: "two scratches", print: :scratched, most_misread_in_10_000: 15, is_long: true },
+  // What a higher margin does for two flaws at once, and what it costs the other cartons.
+  at_650(Trial {
+    name: "misprint, glare",
+    print: :one_wrong_digit,
+    glare_count: 1,
+    most_misread_in_10_000: 2,
+  }),
+  at_650(Trial { name: "two scratches", print: :scratched, most_misread_in_10_000: 4 }),
+  at_650(Trial { name: "clean", scene: Scene {}, least_read_percent: 99 }),
+  at_650(Trial { name: "wrapped", least_read_percent: 99 }),
+  at_650(Trial {
+    name: "blur of 1",
+    scene: Scene { ..wrapped, blur: 1.0 },
+    least_read_percent: 95,
+  }),
+  at_650(Trial {
+    name: "noise of 25%",
+    scene: Scene { ..wrapped, noise: 0.25 },
+    least_read_percent: 78,
+  }),
+  at_650(Trial { name: "1 moving glare", glare_count: 1, least_read_percent: 99 }),
+  at_650(Trial { name: "3 moving glares", glare_count: 3, least_read_percent: 80 }),
 ]
 
 // The digits begin after the quiet zone and the start guard.
@@ -165,6 +202,11 @@ fn printed(number: Number, print: Print, edit rng: Rng) -> List<Bool> {
     :part_doubled => {
       start = first_digit_module + rng.below(110)
       modules = copy modules[..start + rng.between(1, 14)] + copy modules[start..]
+    }
+    :scratched => {
+      for _ in 0..2 {
+        modules[first_digit_module + rng.below(119)..][..2].fill(false)
+      }
     }
     :strip => {
       dash = copy modules[first_digit_module..][..10]
@@ -244,7 +286,7 @@ fn pass_carton(trial: Trial, edit rng: Rng) -> Outcome {
   before = simulation.letter(trial.lettering_size, Lettering {}, edit rng)
   after = simulation.letter(trial.lettering_size, Lettering {}, edit rng)
   neighbor = if trial.has_neighbor { close_to(number, edit rng) } else { number }
-  var reader = Reader.new()
+  var reader = Reader.new(trial.required_margin)
   for scan_count in 1..=scans_per_carton {
     if scan_count == 1 or trial.glares_move {
       scene.glares =
