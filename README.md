@@ -92,6 +92,16 @@ when it's shifted.
 `:end_missing` tells an operator to look at the scanner's aim, or at the label's edge. A reader combines
 such a scan like one that's too close, so two scans that each show a different guard can be read together.
 
+The rule has two limits.
+
+- **A guard is in view if it fits about as well as the digits do,** so something else can pass for one.
+  With a guard lost to printed cardboard in all ten scans, 2% of 1,500 cartons were still read, each
+  correctly. With one lost to blank paper none were at the default margin, but at a required margin of 1,
+  15% got a wrong number. The other way round, a whole label whose width drifts by 20% is answered
+  `:end_missing` in 2% of its scans.
+- **Two guards don't vouch for the digits between them.** Where a crease hides a part of the label, or a
+  wrinkle shows one twice, some digits can still slip or be mistaken. The table below says how often.
+
 ## How it works
 
 The steps are in reader/.
@@ -132,23 +142,25 @@ ones have 400 modules of lettering on each side. No real scanner has been tried.
 | Clean | 100% | 1.0 | 0 |
 | Under wrinkled wrap | 100% | 1.0 | 0 |
 | Blurred by a whole module | 100% | 1.3 | 0 |
-| Noise of 25% of the contrast | 97% | 4.2 | 0 |
+| Noise of 25% of the contrast | 98% | 4.2 | 0 |
 | One glare that moves between scans | 100% | 2.4 | 0 |
 | Three glares that move | 97% | 4.8 | 0 |
-| Three glares that move, and can also hide the ends | 72% | 6.3 | 0 |
-| A glare on one end or the other, in every scan | 89% | 4.5 | 0 |
-| Every sweep leaves the label early, for cardboard | 82% | 4.3 | 0 |
-| Every sweep leaves the label early, for blank paper | 56% | 4.8 | 0 |
+| Three glares that move, and can also hide the ends | 71% | 6.2 | 0 |
+| A glare on one end or the other, in every scan | 84% | 5.0 | 0 |
+| Every sweep leaves the label early, for cardboard | 66% | 5.1 | 0 |
+| Every sweep leaves the label early, for blank paper | 55% | 4.9 | 0 |
 | One glare that moves, and three sweeps over lettering before each scan | 100% | 2.4 | 0 |
 | Lettered and clean | 100% | 1.0 | 0 |
 | Lettered, under wrinkled wrap | 100% | 1.0 | 0 |
 | Lettered, blurred by a whole module | 100% | 1.3 | 0 |
 | Lettered, with noise of 25% | 96% | 4.2 | 0 |
 | Lettered, with three glares that move | 97% | 4.8 | 0 |
-| A crease hides 1 to 14 modules | 10% | 2.7 | 4 |
-| A wrinkle shows 1 to 14 modules twice | 26% | 3.4 | 4 |
+| A crease hides 1 to 14 modules | 10% | 2.6 | 7 |
+| A wrinkle shows 1 to 14 modules twice | 25% | 3.4 | 2 |
+| The same, in sharp scans | 12% | 2.6 | 0 |
 | Two labels in every scan, with three glares on each | 0% | | 0 |
 | No label, but a dashed strip that copies a digit's bars | 0% | | 0 |
+| No label, but fourteen digits, of which the middle twelve are valid | 0% | | 0 |
 | One glare that never moves | 2% | 3.5 | 0 |
 | One digit printed as another | 0% | | 0 |
 | That misprint, and a glare too | 0.1% | 5.0 | 93 |
@@ -207,6 +219,8 @@ These hold for any trace. The claims are in carton.stet, proved.stet, number.ste
   the label's own guards. The table above covers the others, and how often they're misread.
 - Ordinary print is answered `:no_label` as often as its table says, and gives no number at the default
   margin, alone or over ten sweeps. Nor does a dashed strip, or a row of digits without guards.
+- A guard that has lost its inner bar isn't in view, and two scans that each lack a different one are read
+  together. A clean label has both in view.
 - Different scans are lined up and averaged, without the digits that may have slipped by a place, and
   without the scans that show two labels.
 - `modules_of` draws a number's digits, and `from_serial`, `serial` and `parse` keep them.
