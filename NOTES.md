@@ -1,10 +1,5 @@
 # Notes
 
-## Open questions
-- Is it enough for rule 9 that a guard fits about as well as the digits? I left that test as it was, since
-  scans that are read with both guards have to stay so. Cardboard can pass it, and so can almost anything
-  beside digits that fit badly, which gives wrong numbers at a very low required margin (README.md).
-
 ## Rules that must always hold
 1. Every number that I'm given satisfies the checksum.
 2. A clean label with its quiet zones is read, and reads the same in either direction, whatever else
@@ -20,6 +15,10 @@
 9. I'm never given a number unless both of its label's guards were seen, in its scan or in the scans
    combined, at any required margin.
 10. A number with both guards in view and enough of a lead is read.
+11. Pieces give me a number only if they show both guards and every digit, overlap, and don't clearly
+    disagree, at any required margin.
+12. Joining pieces is off unless I ask for it, and then changes no answer and costs no time. With it on,
+    all of these rules still hold, and a scan that's read alone keeps its number, margin and speed.
 
 ## Other rules
 - A misread is much worse than an unread carton, so a rule that prevents misreads may cost reads.
@@ -43,3 +42,16 @@
 - A scan that shows two labels isn't combined with others, so one of them has to be clear in a single scan.
 - Print that has a guard, with bars beside it that are nearly all digits, counts as a second label.
 - Bars have to be darker than their background.
+
+## Other rules, for a reader that joins pieces
+- A piece shows one guard with its quiet zone, and at least four whole digits that run on from it. A scan
+  that shows both guards or two labels isn't one.
+- Pieces are joined once two from opposite ends share at least two digits. The checksum never fills a gap.
+- A digit counts once, however many pieces show it. `scan_count` is how many pieces were kept, and an
+  exact repeat isn't kept.
+- Until they can be joined, a piece is "partial". One that's "too close" or "end missing" without the
+  option keeps that answer, and is still combined with whole scans.
+- If two pieces clearly show different digits in one place, that scan is "mixed labels". So is every later
+  one, unless it's read alone or has neither a label nor a piece.
+- A digit that's blurred, glared or cut short is no disagreement.
+- A read, or a change of carton, forgets the pieces and any disagreement.
