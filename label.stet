@@ -20,6 +20,9 @@ pub const digit_modules = 10
 // From the first bar to the last.
 pub const label_modules = 2 * guard_modules + digit_count * digit_modules
 
+// One end of a label, or the guard that's there.
+pub type End = start | stop
+
 pub const start_guard: Str = "#####...##..."
 pub const stop_guard: Str = "#####...#####"
 

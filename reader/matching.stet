@@ -7,7 +7,9 @@
 
 import ../number { digit_count }
 import ./line { Line, digit_points, layer_start, line_size }
-import ./templates { Blur, Template, blur_count, points_in, tap_count, tap_points, templates }
+import ./templates {
+  Blur, Template, TemplateSet, blur_count, points_in, tap_count, tap_points, templates,
+}
 import ./trellis { Cost, Costs, Row, Steps, Width, band_size, max_cost, max_drift, width_count }
 
 // No template is trusted to explain the last 1/32 of a stretch, so an almost perfect fit isn't
@@ -22,7 +24,7 @@ const least_variance: F32 = 0.01
 type Lanes = [F32; band_size]
 
 // Where a band begins. It leaves room for the widest stretch at its last offset.
-type BandStart = Int where 0 <= it <= line_size - band_size - digit_points - max_drift
+pub type BandStart = Int where 0 <= it <= line_size - band_size - digit_points - max_drift
 
 // The stretches of one width that begin at each offset in a band.
 data Stretches {
@@ -45,7 +47,7 @@ pub fn costs_of(line: Line) -> Costs {
   }
 
   for at in 0..digit_count {
-    fill_steps(line, layer_start(at), blur, edit costs.digits[at])
+    fill_steps(line, layer_start(at), templates[blur], edit costs.digits[at])
   }
 
   costs
@@ -67,11 +69,23 @@ simd fn guard_costs(line: Line, blur: Blur) -> (Row, Row) {
   (start, stop)
 }
 
-simd fn fill_steps(line: Line, first: BandStart, blur: Blur, edit steps: Steps) {
+// The same for a line that has only the guard that it begins with.
+pub simd fn first_guard_costs(line: Line, set: TemplateSet) -> Row {
+  var least: Row = [max_cost; band_size]
+  for width in 0..width_count {
+    before = stretches_at(line, layer_start(0) - points_in(width), width)
+    costs = compare(line, before, set[width].start)
+    for k in 0..band_size { least[k] = min(least[k], costs[k]) }
+  }
+
+  least
+}
+
+pub simd fn fill_steps(line: Line, first: BandStart, set: TemplateSet, edit steps: Steps) {
   for width in 0..width_count {
     stretches = stretches_at(line, first, width)
     for digit in 0..10 {
-      steps[width][digit] = compare(line, stretches, templates[blur][width].digits[digit])
+      steps[width][digit] = compare(line, stretches, set[width].digits[digit])
     }
   }
 }

@@ -52,7 +52,7 @@ fn plain_cost(line: Line, first: Int, width: Width, template: Template) -> F64 {
 test "the vector code agrees with a plain version" (samples: [u8; 166], blur: Blur) {
   line = resample(samples, Span { start: 10, end: 156 })
   var costs = Costs {}
-  fill_steps(line, 100, blur, edit costs.digits[0])
+  fill_steps(line, 100, templates[blur], edit costs.digits[0])
   for width, rows in costs.digits[0] {
     for digit, row in rows {
       for offset, cost in row {

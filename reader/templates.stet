@@ -27,7 +27,13 @@ pub data Templates {
   stop: Template = [0.0; tap_count],
 }
 
-pub const templates = all_templates()
+// One blur's templates, at each width.
+pub type TemplateSet = [Templates; width_count]
+
+pub const templates = all_templates(is_backward: false)
+
+// For a line that runs from the stop guard, which here is `start`.
+pub const backward_templates = all_templates(is_backward: true)
 
 // Where each width's taps are, in points from the start of its stretch.
 pub const tap_points = all_tap_points()
@@ -46,16 +52,20 @@ fn all_tap_points() -> [[u8; tap_count]; width_count] {
   points
 }
 
-fn all_templates() -> [[Templates; width_count]; blur_count] {
+fn all_templates(is_backward: Bool) -> [TemplateSet; blur_count] {
   // A neighbor could be any digit, so it's drawn as the average of the ten.
   neighbor = List.filled_by(
     digit_modules,
     at => F64(digit_patterns.count(pattern => pattern[at] == '#')) / 10.0,
   )
 
-  start = ink_of(start_guard) + neighbor
-  stop = neighbor + ink_of(stop_guard)
-  digits = digit_patterns.map(pattern => copy neighbor + ink_of(pattern) + copy neighbor)
+  var start = ink_of(start_guard) + neighbor
+  var stop = neighbor + ink_of(stop_guard)
+  var digits = digit_patterns.map(pattern => copy neighbor + ink_of(pattern) + copy neighbor)
+  if is_backward {
+    (start, stop) = (stop.reversed(), start.reversed())
+    for edit ink in digits { ink.reverse() }
+  }
 
   var all = [[Templates {}; width_count]; blur_count]
   for at, blur in blurs {
