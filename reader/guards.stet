@@ -1,4 +1,4 @@
-// Finds every place that has a label's two guards, by their shape alone.
+// Finds every place that has one of a label's guards, or both, by their shape alone.
 //
 // The strongest pair of marks is usually the label, but bolder or darker print outscores it. Here
 // each guard is judged against its own quiet zone and bar, so the print beside it has no say.
@@ -56,6 +56,39 @@ pub fn each_guarded_candidate(samples: [u8], visit: fn(Candidate)) {
           if has_room(span, samples.size) {
             visit(Candidate { span, strength: left.strength * right.strength })
           }
+        }
+      }
+    }
+  }
+}
+
+// What may be one guard. `middle` is that of its wide bar, and `module` is roughly a module's size,
+// both in samples. `module` is negative if the digits would come before the guard.
+pub data LoneGuard { end: End, middle: F32, module: F32 }
+
+// Visits everything that has the shape of a quiet zone and a guard. It may be visited at several
+// sizes, and as the guard of either end.
+pub fn each_lone_guard(samples: [u8], visit: fn(LoneGuard)) {
+  require samples.size <= max_samples
+
+  var cells = Cells.of(samples)
+  var lefts = Guards {}, rights = Guards {}
+  for zoom in piece_zooms {
+    if zoom > cells.zoom { cells.halve() }
+    for quarters in module_sizes {
+      mark = Mark.new(quarters)
+      if cells.count < mark.size() + block_size { return }
+
+      find_guards(cells, quarters, edit lefts, edit rights)
+      for (guards, inward) in [
+        (lefts.items[..lefts.count], 1),
+        (rights.items[..rights.count], -1),
+      ] {
+        module = F32(inward * quarters * zoom) / 4.0
+        for guard in guards {
+          middle = F32((2 * guard.edge + inward * mark.bar) * zoom) / 2.0
+          if guard.can_start { visit(LoneGuard { end: :start, middle, module }) }
+          if guard.can_stop { visit(LoneGuard { end: :stop, middle, module }) }
         }
       }
     }
@@ -133,11 +166,9 @@ fn guard_in(cells: Cells, quarters: Quarters, first: Size, shapes: Scores, side:
   Guard { edge, shape: shapes[at], strength, can_start, can_stop }
 }
 
-type GuardKind = start | stop
-
 // Tests the parts of a guard against the level halfway between its quiet zone and its wide bar.
 // They're measured in modules from that bar's middle, and `module` is negative on the right.
-fn guard_kind(cells: Cells, middle: F32, module: F32) -> GuardKind? {
+fn guard_kind(cells: Cells, middle: F32, module: F32) -> End? {
   halfway =
     (try cells.mean(middle, module, -10.5, -2.5) + try cells.mean(middle, module, -2.5, 2.5)) / 2.0
   for (from, to, is_dark) in shared_parts {

@@ -7,7 +7,7 @@
 
 part guards
 
-import ../label { label_modules }
+import ../label { End, label_modules }
 import ./line { Span, has_room, max_samples }
 
 // How many of the strongest pairs are given. These can find a label with a glare on a guard.
@@ -18,10 +18,12 @@ type Quarters = Int where 8 <= it <= 14
 
 const module_sizes: [Quarters; 4] = [8, 10, 12, 14]
 
-// At a lower resolution than this allows, even the longest trace has no room for a label.
-type Zoom = Int where it is 1 | 2 | 4 | 8 | 16
+type Zoom = Int where it is 1 | 2 | 4 | 8 | 16 | 32 | 64
 
+// At a lower resolution than these, even the longest trace has no room for a label, or for a piece
+// of one.
 const zooms: [Zoom; 5] = [1, 2, 4, 8, 16]
+const piece_zooms: [Zoom; 7] = [1, 2, 4, 8, 16, 32, 64]
 
 // How far a label's length may be from what the size of its marks suggests.
 const length_slack_percent = 15
@@ -106,7 +108,7 @@ fn Cells.of(samples: [u8]) -> Cells {
 }
 
 fn Cells.halve(edit self) {
-  require @zoom < 16
+  require @zoom < 64
 
   @count /= 2
   @zoom *= 2

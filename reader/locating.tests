@@ -89,3 +89,31 @@ test "marks without the rest of a guard aren't candidates" {
   expect strongest_candidates(samples)[0] is not none
   expect guarded_candidates(samples).is_empty()
 }
+
+// The longest trace has room for 130 samples in each module of a guard and four digits.
+type PieceTenths = Int where 20 <= it <= 1290
+
+test "a guard is found without the other, at any size" (
+  serial: Serial,
+  tenths: PieceTenths,
+  end: End,
+  is_reversed: Bool,
+) {
+  var rng = random.new(serial), modules = label.modules_of(Number.from_serial(serial))
+  if end is :stop { modules.reverse() }
+  size = F64(tenths) / 10.0
+  var samples = simulation.scan(modules[..63], Scene { samples_per_module: size }, edit rng)
+  if is_reversed { samples.reverse() }
+  (middle, module) = if is_reversed { (50.5, -1.0) } else { (12.5, 1.0) }
+
+  var is_found = false
+  each_lone_guard(samples, guard => {
+    if guard.end == end
+        and (F64(guard.middle) / size).is_near(middle, 1.0)
+        and (F64(guard.module) / size).is_near(module, 0.15) {
+      is_found = true
+    }
+  })
+
+  expect is_found
+}
