@@ -3,11 +3,10 @@
 // This is a trellis without the checksum or a second guard. A node is just an offset, and a path
 // may end at any layer.
 
-import ../label { End }
-import ../number { digit_count }
+import ../number { Digit, digit_count }
 import ./line { Line, layer_start }
 import ./matching { fill_steps, first_guard_costs }
-import ./templates { Blur, backward_templates, templates }
+import ./templates { TemplateSet }
 import ./trellis { Boundary, Cost, Offset, Steps, band_size, max_cost, max_drift, width_count }
 
 // What each of the ten digits would cost in one place. The cheapest pays for its own stretch, and
@@ -20,6 +19,28 @@ pub data Track {
   guard_cost: Cost = 0,
   offsets: [Offset; digit_count + 1] = [0; digit_count + 1],
   digits: [DigitCosts; digit_count] = [[0; 10]; digit_count],
+}
+
+pub fn cheapest_digit(costs: DigitCosts) -> Digit {
+  var cheapest: Digit = 0
+  for digit, cost in costs {
+    if cost < costs[cheapest] { cheapest = u8(digit) }
+  }
+
+  cheapest
+}
+
+pub fn least_cost(costs: DigitCosts) -> Int { costs[cheapest_digit(costs)] }
+
+// How much more the next cheapest digit costs.
+pub fn lead_of(costs: DigitCosts) -> Int {
+  cheapest = cheapest_digit(costs)
+  var next: Cost = max_cost
+  for digit, cost in costs {
+    if digit != cheapest { next = min(next, cost) }
+  }
+
+  Int(next) - costs[cheapest]
 }
 
 // A stretch that costs this much leaves nearly half of its variance unexplained.
@@ -37,9 +58,8 @@ type Totals = [Total; band_size]
 // An offset's total is at offset + max_drift, so a step that would leave the band needs no test.
 type Padded = [Total; band_size + 2 * max_drift]
 
-// The line begins with the guard of this end.
-pub fn follow(line: Line, end: End, blur: Blur) -> Track {
-  set = if end is :start { templates[blur] } else { backward_templates[blur] }
+// Follows at most `limit` digits, on a line that begins with the guard of these templates.
+pub fn follow(line: Line, set: TemplateSet, limit: Boundary) -> Track {
   guard_costs = first_guard_costs(line, set)
   var arrivals: [Totals; digit_count + 1] = [[unreachable; band_size]; digit_count + 1]
   for k in band_size / 2 - guard_slack..=band_size / 2 + guard_slack {
@@ -48,7 +68,7 @@ pub fn follow(line: Line, end: End, blur: Blur) -> Track {
 
   var steps: [Steps; digit_count] = [[[[0; band_size]; 10]; width_count]; digit_count]
   var track = Track {}
-  for at in 0..digit_count {
+  for at in 0..limit {
     fill_steps(line, layer_start(at), set, edit steps[at])
     arrivals[at + 1] = advanced(arrivals[at], steps[at])
     if Int(least(arrivals[at + 1])) - least(arrivals[at]) >= hopeless_cost { break }

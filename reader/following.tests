@@ -1,10 +1,11 @@
 import random
 
-import ../label
+import ../label { End }
 import ../number { Number, Serial }
 import ../simulation { Scene }
 import ./line { Span, resample }
 import ./matching { costs_of }
+import ./templates { templates_from }
 import ./trellis { Costs }
 
 // The label's line, from the guard of this end. Only that many digits are left on it.
@@ -15,28 +16,26 @@ fn line_from(end: End, number: Number, count: Boundary, scene: Scene) -> Line {
   resample(simulation.scan(modules, scene, edit rng), Span { start: 40, end: 624 })
 }
 
-fn cheapest_digits(track: Track) -> List<Int> {
-  track.digits[..track.count].map(
-    costs => costs.find_min_by(cost => cost) else panic("there are ten")
-  )
-}
-
 test "the digits are followed from either guard, as far as they go" (
   serial: Serial,
   end: End,
   count: Boundary,
 ) {
   number = Number.from_serial(serial)
-  track = follow(line_from(end, number, count, Scene { blur: 0.6, slant: 0.05 }), end, 1)
+  track = follow(
+    line_from(end, number, count, Scene { blur: 0.6, slant: 0.05 }),
+    templates_from(end, 1),
+    12,
+  )
   digits = if end is :start { copy number.digits[..] } else { number.digits.reversed() }
-  expect cheapest_digits(track) == digits[..count].map(digit => Int(digit))
+  expect track.digits[..track.count].map(cheapest_digit) == digits[..count]
 }
 
 test "each guard fits only its own end" {
   (end, other) = each((End.start, End.stop), (End.stop, End.start))
   line = line_from(end, Number.from_serial(31_415_926_535), 12, Scene { blur: 0.6 })
-  expect follow(line, end, 1).guard_cost < 150
-  expect follow(line, other, 1).guard_cost > 400
+  expect follow(line, templates_from(end, 1), 12).guard_cost < 150
+  expect follow(line, templates_from(other, 1), 12).guard_cost > 400
 }
 
 // The least that the guard and the first digits can cost, with this digit in this place.
@@ -64,9 +63,9 @@ fn plain_total(costs: Costs, count: Boundary, place: Int, forced: Int) -> Int {
 test "each digit costs what a plain search says that it adds" (serial: Serial, last: Boundary) {
   line = line_from(:start, Number.from_serial(serial), last, Scene {})
   costs = costs_of(line)
-  track = follow(line, :start, 0)
+  track = follow(line, templates_from(:start, 0), 12)
   best = plain_total(costs, track.count, -1, 0)
-  cheapest = track.digits[..track.count].map(each => Int(each.min() else max_cost))
+  cheapest = track.digits[..track.count].map(least_cost)
   expect cheapest.sum() + track.guard_cost == best
 
   place = serial % digit_count

@@ -167,7 +167,7 @@ fn drift_at(ranking: Ranking, layer: Boundary) -> F32 {
 }
 
 // Beyond its ends, a trace is taken to go on as it ended.
-fn mean_between(samples: [u8], start: F32, end: F32) -> F32 {
+pub fn mean_between(samples: [u8], start: F32, end: F32) -> F32 {
   require samples.size > 0
   proved require start <= end
 

@@ -3,7 +3,7 @@
 
 import math
 
-import ../label { digit_modules, digit_patterns, guard_modules, start_guard, stop_guard }
+import ../label { End, digit_modules, digit_patterns, guard_modules, start_guard, stop_guard }
 import ./line { digit_points }
 import ./trellis { Width, max_drift, width_count }
 
@@ -23,6 +23,8 @@ pub type Template = [F32; tap_count]
 // A guard's template covers the ten modules that are next to the digits.
 pub data Templates {
   digits: [Template; 10] = [[0.0; tap_count]; 10],
+  // What each digit's length was before it was scaled to 1, if paper is 1 and ink is 0.
+  lengths: [F32; 10] = [0.0; 10],
   start: Template = [0.0; tap_count],
   stop: Template = [0.0; tap_count],
 }
@@ -33,7 +35,12 @@ pub type TemplateSet = [Templates; width_count]
 pub const templates = all_templates(is_backward: false)
 
 // For a line that runs from the stop guard, which here is `start`.
-pub const backward_templates = all_templates(is_backward: true)
+const backward_templates = all_templates(is_backward: true)
+
+// The templates for a line that begins with the guard of this end.
+pub fn templates_from(end: End, blur: Blur) -> read TemplateSet {
+  if end is :start { templates[blur] } else { backward_templates[blur] }
+}
 
 // Where each width's taps are, in points from the start of its stretch.
 pub const tap_points = all_tap_points()
@@ -71,10 +78,10 @@ fn all_templates(is_backward: Bool) -> [TemplateSet; blur_count] {
   for at, blur in blurs {
     for width in 0..width_count {
       edit each = all[at][width]
-      each.start = blurred(start, guard_modules - digit_modules, blur, width)
-      each.stop = blurred(stop, digit_modules, blur, width)
+      each.start = blurred(start, guard_modules - digit_modules, blur, width).0
+      each.stop = blurred(stop, digit_modules, blur, width).0
       for digit, ink in digits {
-        each.digits[digit] = blurred(ink, digit_modules, blur, width)
+        (each.digits[digit], each.lengths[digit]) = blurred(ink, digit_modules, blur, width)
       }
     }
   }
@@ -86,8 +93,9 @@ fn ink_of(pattern: Str) -> List<F64> {
   pattern.bytes.map(module => if module == '#' { 1.0 } else { 0.0 })
 }
 
-// Returns the template of the ten modules from `first` on. The others' ink blurs into them.
-fn blurred(ink: [F64], first: Int, blur: F64, width: Width) -> Template {
+// Returns the template of the ten modules from `first` on, and its length before it was scaled. The
+// others' ink blurs into them.
+fn blurred(ink: [F64], first: Int, blur: F64, width: Width) -> (Template, F32) {
   scale = blur * 2.0.sqrt()
   var levels = [0.0; tap_count]
   for tap, point in tap_points[width] {
@@ -103,5 +111,7 @@ fn blurred(ink: [F64], first: Int, blur: F64, width: Width) -> Template {
   length = math.dot(levels, levels).sqrt()
   var template: Template = [0.0; tap_count]
   for tap, level in levels { template[tap] = F32(level / length) }
-  template
+
+  // The differences of erf go up to 2.
+  (template, F32(length / 2.0))
 }

@@ -1,0 +1,245 @@
+// Measures the run of whole digits that begins at one guard.
+//
+// With no second guard to give the label's size, the digits have to. A few are followed at the size
+// that the guard suggests, the trace is redrawn at the size that they have, and so on.
+
+import math
+
+import ../label { End, digit_modules, digit_patterns }
+import ../number { digit_count }
+import ./following { DigitCosts, Track, cheapest_digit, follow, hopeless_cost, lead_of, least_cost }
+import ./line { Line, layer_start, line_size, points_per_module }
+import ./locating { LoneGuard }
+import ./recognizing { mean_between }
+import ./templates { Blur, TemplateSet, blur_count, tap_count, tap_points, templates_from }
+import ./trellis { Boundary, Cost, band_size, max_drift }
+
+// Where a label's digits begin, and how large a module is, in samples. Modules are counted from
+// there, away from the guard, so `module` is negative if that's backward in the trace.
+pub data Ruler { origin: F32, module: F32 }
+
+pub fn Ruler.sample_at(self, modules: F32) -> F32 { @origin + modules * @module }
+
+// Returns none if the middle of that part is outside the trace.
+pub fn Ruler.mean(self, samples: [u8], from: F32, to: F32) -> F32? {
+  (a, b) = (@sample_at(from), @sample_at(to))
+  if not (0.0 <= (a + b) / 2.0 < F32(samples.size)) { return none }
+  if a < b { mean_between(samples, a, b) } else { mean_between(samples, b, a) }
+}
+
+// The brightness of the ink and of the paper in one part of a trace.
+pub data Shades { ink: F32 = 0.0, paper: F32 = 0.0 }
+
+pub fn Shades.contrast(self) -> F32 { @paper - @ink }
+
+// Returns 0 for ink, and 1 for paper.
+pub fn Shades.lightness(self, level: F32) -> F32 { (level - @ink) / @contrast() }
+
+// One digit of a run. Its ends are in modules along the ruler.
+pub data RunDigit {
+  costs: DigitCosts = [0; 10],
+  from: F32 = 0.0,
+  to: F32 = 0.0,
+  shades: Shades = Shades {},
+  // Whether it fits about as well as the digits before it.
+  fits_well: Bool = false,
+}
+
+// The digits are in order from the guard, and those after `count` mean nothing.
+pub data Run {
+  end: End,
+  ruler: Ruler,
+  blur: Blur,
+  guard_shades: Shades,
+  guard_cost: Cost,
+  count: Boundary = 0,
+  digits: [RunDigit; digit_count] = [RunDigit {}; digit_count],
+}
+
+// A piece has at least this many whole digits, so these are the ones that can be trusted to say how
+// large and how blurred it is.
+pub const least_digits = 4
+
+// From the middle of a guard's wide bar to the digits, in modules.
+const mark_distance: F32 = 10.5
+
+// The blur that's assumed until the size is known.
+const middling_blur: Blur = 1
+
+// Returns none unless the guard has its quiet zone, and enough whole digits for a piece.
+pub fn run_from(samples: [u8], guard: LoneGuard) -> Run? {
+  var ruler = ruler_at(guard)
+  shades = try guard_shades(samples, ruler)
+  for limit in [2, least_digits] {
+    line = line_along(samples, ruler, shades)
+    track = follow(line, templates_from(guard.end, middling_blur), limit)
+    if track.guard_cost >= hopeless_cost or track.count < limit / 2 { return none }
+    ruler = ruler.fitted(boundary(track, 0), boundary(track, track.count), track.count)
+  }
+
+  blur = best_blur(line_along(samples, ruler, shades), guard.end)
+  var run = run_along(samples, ruler, shades, guard.end, blur)
+  for _ in 0..2 {
+    if run.count < least_digits { return none }
+    ruler = ruler.fitted(run.digits[0].from, run.digits[run.count - 1].to, run.count)
+    run = run_along(samples, ruler, shades, guard.end, blur)
+  }
+
+  if run.count >= least_digits and run.has_guard_at(guard.middle) and run.has_real_digits() {
+    run
+  } else {
+    none
+  }
+}
+
+// Whether the guard fits about as well as the digits, and has their size.
+fn Run.has_guard_at(self, middle: F32) -> Bool {
+  distance = (@ruler.sample_at(@digits[0].from) - middle) / @ruler.module
+  @guard_cost < @usual_cost() + guard_excess and (distance - mark_distance).abs() < 1.5
+}
+
+// The most that a guard may cost above the digits. This is stricter than for a whole label, since
+// no second guard and no checksum confirm where the digits are.
+pub const guard_excess = 60
+
+pub fn Run.usual_cost(self) -> Int {
+  @digits[..least_digits].sum(digit => least_cost(digit.costs)) / least_digits
+}
+
+// Some blurred digit fits almost any print. But others then fit it nearly as well, and it seldom
+// has the guard's ink.
+fn Run.has_real_digits(self) -> Bool {
+  first = @digits[..least_digits]
+  usual_lead = first.sum(digit => lead_of(digit.costs)) / least_digits
+  ink = math.sum_of(first, digit => digit.shades.ink) / F32(least_digits)
+  usual_lead + 100 > @usual_cost()
+    and @guard_shades.lightness(ink).abs() < ink_tolerance
+    and first[0].shades.contrast() < 1.75 * @guard_shades.contrast()
+}
+
+pub fn ruler_at(guard: LoneGuard) -> Ruler {
+  Ruler { origin: guard.middle + mark_distance * guard.module, module: guard.module }
+}
+
+// Returns the ruler on which these digits begin at 0, and have their even width.
+fn Ruler.fitted(self, from: F32, to: F32, count: Boundary) -> Ruler {
+  Ruler { origin: @sample_at(from), module: @module * (to - from) / F32(count * digit_modules) }
+}
+
+// Where a track has a boundary, in modules along its ruler.
+fn boundary(track: Track, at: Boundary) -> F32 {
+  F32(at * digit_modules) + F32(track.offsets[at] - band_size / 2) / F32(points_per_module)
+}
+
+// The insides of a guard's parts, in modules from the digits, with the least and the most lightness
+// that each may have. The first three are its quiet zone, which has to be the paper of its space.
+const guard_parts: [(F32, F32, F32, F32); 7] = [
+  (-18.5, -17.2, 0.7, 1.3),
+  (-17.2, -15.8, 0.7, 1.3),
+  (-15.8, -14.5, 0.7, 1.3),
+  (-12.0, -10.5, -0.25, 0.25),
+  (-10.5, -9.0, -0.25, 0.25),
+  (-7.2, -5.8, 0.5, 1.4),
+  (-4.7, -3.3, -0.4, 0.65),
+]
+
+// Returns those of the quiet zone and the wide bar, or none if the guard isn't all ink and paper.
+pub fn guard_shades(samples: [u8], ruler: Ruler) -> Shades? {
+  ink = try ruler.mean(samples, -12.0, -9.0)
+  shades = Shades { ink, paper: try ruler.mean(samples, -18.5, -14.5) }
+  if shades.paper <= ink { return none }
+  for (from, to, least, most) in guard_parts {
+    if not (least <= shades.lightness(try ruler.mean(samples, from, to)) <= most) { return none }
+  }
+
+  shades
+}
+
+// A label's line has about this much between ink and paper, once its variance is 1.
+const line_contrast: F32 = 2.6
+
+// The guard sets the contrast, so that darker print beyond the digits doesn't make them faint.
+// Beyond the trace, the line is halfway between ink and paper.
+fn line_along(samples: [u8], ruler: Ruler, shades: Shades) -> Line {
+  step = 1.0 / F32(points_per_module)
+  var line: Line = [0.0; line_size]
+  for point in 0..line_size {
+    middle = F32(point - layer_start(0) - band_size / 2) * step
+    level = ruler.mean(samples, middle - step, middle + step) else continue
+    line[point] = line_contrast * (shades.lightness(level) - 0.5)
+  }
+
+  line
+}
+
+// The blur that suits the guard and the first digits best.
+fn best_blur(line: Line, end: End) -> Blur {
+  var best: Blur = 0, lowest = Int.max_value()
+  for blur in 0..blur_count {
+    track = follow(line, templates_from(end, blur), least_digits)
+    total = track.guard_cost
+      + track.digits[..track.count].sum(costs => least_cost(costs))
+      + (least_digits - track.count) * hopeless_cost
+    if total < lowest { (best, lowest) = (blur, total) }
+  }
+
+  best
+}
+
+// A guard usually costs this much less than its digits do.
+const guard_advantage = 64
+
+// A digit that costs this much more than the average of those before it ends a run. The last one
+// has to do better, since part of a digit may fit fairly well.
+const flawed_excess = 224
+const cut_excess = 136
+
+pub fn run_along(samples: [u8], ruler: Ruler, shades: Shades, end: End, blur: Blur) -> Run {
+  line = line_along(samples, ruler, shades)
+  set = templates_from(end, blur)
+  track = follow(line, set, digit_count)
+  var run = Run { end, ruler, blur, guard_shades: shades, guard_cost: track.guard_cost }
+  var total = Int(track.guard_cost) + guard_advantage
+  for at, costs in track.digits[..track.count] {
+    excess = least_cost(costs) - total / (at + 1)
+    own = digit_shades(line, track, at, set, shades)
+    if excess >= flawed_excess or (at > 0 and not is_like(own, run.digits[at - 1].shades)) { break }
+    fits_well = excess < cut_excess
+    (from, to) = (boundary(track, at), boundary(track, at + 1))
+    run.digits[at] = RunDigit { costs, from, to, shades: own, fits_well }
+    if fits_well { run.count = at + 1 }
+    total += least_cost(costs)
+  }
+
+  run
+}
+
+// How far the ink may seem to change, as a share of the contrast.
+const ink_tolerance: F32 = 0.3
+
+// A shadow changes them only slowly. Bold print can have the shape of a blurred digit, but it has
+// far more contrast.
+fn is_like(shades: Shades, earlier: Shades) -> Bool {
+  0.6 < shades.contrast() / earlier.contrast() < 1.5
+    and earlier.lightness(shades.ink).abs() < ink_tolerance
+}
+
+// The ink and paper that would give the cheapest digit the look that it has.
+fn digit_shades(line: Line, track: Track, at: Size, set: TemplateSet, of_guard: Shades) -> Shades {
+  require at < digit_count
+
+  digit = cheapest_digit(track.digits[at])
+  width = track.offsets[at + 1] - track.offsets[at] + max_drift
+  var mean: F32 = 0.0, dot: F32 = 0.0
+  for tap, point in tap_points[width] {
+    lightness = line[layer_start(at) + track.offsets[at] + point] / line_contrast + 0.5
+    level = of_guard.ink + lightness * of_guard.contrast()
+    mean += level / F32(tap_count)
+    dot += level * set[width].digits[digit][tap]
+  }
+
+  contrast = dot / set[width].lengths[digit]
+  ink_share = F32(digit_patterns[digit].bytes.count(module => module == '#')) / F32(digit_modules)
+  paper = mean + ink_share * contrast
+  Shades { ink: paper - contrast, paper }
+}
