@@ -15,7 +15,7 @@ import ./trellis { Boundary, Ranking, band_size }
 
 // A guard that costs this much more than the digits do leaves twice as much unexplained. A label's
 // own guards usually fit better than its digits.
-const hidden_guard_excess = 128
+pub const hidden_guard_excess = 128
 
 // How many of the two guards fit about as well as the digits between them. A margin can't tell,
 // since both numbers that it compares pay the same for a guard that isn't there.

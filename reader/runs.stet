@@ -20,6 +20,8 @@ pub data Ruler { origin: F32, module: F32 }
 
 pub fn Ruler.sample_at(self, modules: F32) -> F32 { @origin + modules * @module }
 
+pub fn Ruler.modules_to(self, sample: F32) -> F32 { (sample - @origin) / @module }
+
 // Returns none if the middle of that part is outside the trace.
 pub fn Ruler.mean(self, samples: [u8], from: F32, to: F32) -> F32? {
   (a, b) = (@sample_at(from), @sample_at(to))
@@ -94,13 +96,13 @@ pub fn run_from(samples: [u8], guard: LoneGuard) -> Run? {
 
 // Whether the guard fits about as well as the digits, and has their size.
 fn Run.has_guard_at(self, middle: F32) -> Bool {
-  distance = (@ruler.sample_at(@digits[0].from) - middle) / @ruler.module
+  distance = @digits[0].from - @ruler.modules_to(middle)
   @guard_cost < @usual_cost() + guard_excess and (distance - mark_distance).abs() < 1.5
 }
 
 // The most that a guard may cost above the digits. This is stricter than for a whole label, since
 // no second guard and no checksum confirm where the digits are.
-pub const guard_excess = 60
+const guard_excess = 60
 
 pub fn Run.usual_cost(self) -> Int {
   @digits[..least_digits].sum(digit => least_cost(digit.costs)) / least_digits
@@ -117,7 +119,14 @@ fn Run.has_real_digits(self) -> Bool {
     and first[0].shades.contrast() < 1.75 * @guard_shades.contrast()
 }
 
-pub fn ruler_at(guard: LoneGuard) -> Ruler {
+// A run of any length, at the size that the guard suggests. Returns none if the guard lacks its
+// quiet zone or any of its bars.
+pub fn rough_run_from(samples: [u8], guard: LoneGuard, blur: Blur) -> Run? {
+  ruler = ruler_at(guard)
+  run_along(samples, ruler, try guard_shades(samples, ruler), guard.end, blur)
+}
+
+fn ruler_at(guard: LoneGuard) -> Ruler {
   Ruler { origin: guard.middle + mark_distance * guard.module, module: guard.module }
 }
 
@@ -144,7 +153,7 @@ const guard_parts: [(F32, F32, F32, F32); 7] = [
 ]
 
 // Returns those of the quiet zone and the wide bar, or none if the guard isn't all ink and paper.
-pub fn guard_shades(samples: [u8], ruler: Ruler) -> Shades? {
+fn guard_shades(samples: [u8], ruler: Ruler) -> Shades? {
   ink = try ruler.mean(samples, -12.0, -9.0)
   shades = Shades { ink, paper: try ruler.mean(samples, -18.5, -14.5) }
   if shades.paper <= ink { return none }
@@ -194,7 +203,7 @@ const guard_advantage = 64
 const flawed_excess = 224
 const cut_excess = 136
 
-pub fn run_along(samples: [u8], ruler: Ruler, shades: Shades, end: End, blur: Blur) -> Run {
+fn run_along(samples: [u8], ruler: Ruler, shades: Shades, end: End, blur: Blur) -> Run {
   line = line_along(samples, ruler, shades)
   set = templates_from(end, blur)
   track = follow(line, set, digit_count)

@@ -1,0 +1,82 @@
+// Finds the piece of a label that a trace shows, if it shows just one.
+
+import ../label { digit_modules }
+import ../number { digit_count }
+import ./decoding { Sighting }
+import ./following { lead_of, least_cost }
+import ./line { max_samples }
+import ./locating { each_lone_guard }
+import ./recognizing { hidden_guard_excess }
+import ./runs { Run, rough_run_from, run_from }
+import ./upright { Upright }
+
+// Returns none unless the trace has one guard with four or more digits, and neither that guard's
+// partner nor another label. The sighting is what the search for whole labels made of the trace.
+pub fn piece_run(trace: Upright, sighting: Sighting?) -> Run? {
+  require if sighting is some(seen) { seen.candidate.span.end <= trace.size }
+
+  run = try lone_run(trace.samples[..trace.size])
+  seen = sighting else return run
+  span = seen.candidate.span
+  middle = run.ruler.sample_at(F32(run.count * digit_modules) / 2.0)
+  if F32(span.start) < middle < F32(span.end) and seen.is_alone_in(trace) { run } else { none }
+}
+
+fn lone_run(samples: [u8]) -> Run? {
+  require samples.size <= max_samples
+
+  var best: Run? = none, has_rival = false
+  each_lone_guard(samples, guard => {
+    if has_rival { return }
+    run = run_from(samples, guard) else return
+    if best is some(other) {
+      has_rival = not have_same_guard(run, other)
+      if misfit(other) <= misfit(run) { return }
+    }
+
+    best = run
+  })
+
+  run = try best
+  if has_rival or shows_far_guard(samples, run) { none } else { run }
+}
+
+// A guard is usually found at several sizes.
+fn have_same_guard(a: Run, b: Run) -> Bool {
+  a.ruler.module * b.ruler.module > 0.0 and a.ruler.modules_to(b.ruler.origin).abs() < 5.0
+}
+
+fn misfit(run: Run) -> Int { run.guard_cost + 4 * run.usual_cost() }
+
+// Whether the label's other guard is there, with too few whole digits for a run of its own.
+fn shows_far_guard(samples: [u8], run: Run) -> Bool {
+  require samples.size <= max_samples
+
+  var is_shown = false
+  each_lone_guard(samples, guard => {
+    if guard.end == run.end or not (0.75 < -guard.module / run.ruler.module < 1.33) { return }
+    far = rough_run_from(samples, guard, run.blur) else return
+    if is_far_guard_of(far, run) { is_shown = true }
+  })
+
+  is_shown
+}
+
+// How far the far guard may be from its place, in modules. A crease or a wrinkle moves it further
+// than drift does.
+const drift_slack: F32 = 6.0
+const crease_slack: F32 = 25.0
+
+// Lettering often has the shape of a guard. So it also takes a clear digit beside that, or a run
+// that goes nearly all the way, or a very good fit in just the right place.
+fn is_far_guard_of(far: Run, run: Run) -> Bool {
+  place = run.ruler.modules_to(far.ruler.origin)
+  error = place - F32(digit_count * digit_modules)
+  excess = far.guard_cost - run.usual_cost()
+  has_digit = far.count > 0 and lead_of(far.digits[0].costs) > least_cost(far.digits[0].costs)
+  excess < hidden_guard_excess
+    and far.guard_shades.contrast() > 0.55 * run.guard_shades.contrast()
+    and run.digits[run.count - 1].from < place
+    and error < crease_slack
+    and (has_digit or run.count >= digit_count - 2 or (error.abs() < drift_slack and excess < 32))
+}
