@@ -1,25 +1,51 @@
 // Finds the piece of a label that a trace shows, if it shows just one.
 
-import ../label { digit_modules }
+import ../label { End, digit_modules }
 import ../number { digit_count }
 import ./decoding { Sighting }
 import ./following { lead_of, least_cost }
-import ./line { max_samples }
+import ./line { Span, max_samples }
 import ./locating { each_lone_guard }
 import ./recognizing { hidden_guard_excess }
 import ./runs { Run, rough_run_from, run_from }
 import ./upright { Upright }
+import ./views { View, view_of }
+
+// What a scan shows in each place of a label, counted from the start guard.
+pub type Views = [View?; digit_count]
+
+// `end` is that of its guard. The fingerprint tells an exact repeat.
+pub data Piece { end: End, views: Views, fingerprint: u64 }
 
 // Returns none unless the trace has one guard with four or more digits, and neither that guard's
 // partner nor another label. The sighting is what the search for whole labels made of the trace.
-pub fn piece_run(trace: Upright, sighting: Sighting?) -> Run? {
+pub fn find_piece(trace: Upright, sighting: Sighting?) -> Piece? {
   require if sighting is some(seen) { seen.candidate.span.end <= trace.size }
 
-  run = try lone_run(trace.samples[..trace.size])
-  seen = sighting else return run
-  span = seen.candidate.span
-  middle = run.ruler.sample_at(F32(run.count * digit_modules) / 2.0)
-  if F32(span.start) < middle < F32(span.end) and seen.is_alone_in(trace) { run } else { none }
+  samples = trace.samples[..trace.size]
+  run = try lone_run(samples)
+  if sighting is some(seen) and not (is_on(run, seen.candidate.span) and seen.is_alone_in(trace)) {
+    return none
+  }
+
+  var views: Views = [none; digit_count]
+  for at in 0..run.count {
+    place = if run.end is :start { at } else { digit_count - 1 - at }
+    views[place] = view_of(samples, run, at)
+  }
+
+  Piece { end: run.end, views, fingerprint: fingerprint_of(samples) }
+}
+
+fn is_on(run: Run, span: Span) -> Bool {
+  F32(span.start) < run.ruler.sample_at(F32(run.count * digit_modules) / 2.0) < F32(span.end)
+}
+
+// This is the FNV-1a hash.
+fn fingerprint_of(samples: [u8]) -> u64 {
+  var hash: u64 = 0xcbf2_9ce4_8422_2325
+  for sample in samples { hash = (hash ^ u64(sample)) *% 0x100_0000_01b3 }
+  hash
 }
 
 fn lone_run(samples: [u8]) -> Run? {
