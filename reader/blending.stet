@@ -20,9 +20,9 @@ type Step = Int where 0 <= it <= digit_count + 1
 pub const remembered_count = 32
 
 // A sum of F32 weights stops growing about here, so further scans are left out.
-const max_scan_count = 1 << 24
+pub const max_scan_count = 1 << 24
 
-type ScanCount = Int where 0 <= it <= max_scan_count
+pub type ScanCount = Int where 0 <= it <= max_scan_count
 
 pub type Blend {
   pub readonly mean: Line = [0.0; line_size],
