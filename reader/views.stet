@@ -23,7 +23,7 @@ const clear_lead = 160
 // has to lead by.
 fn is_clear(digit: RunDigit, is_last: Bool) -> Bool {
   lead = lead_of(digit.costs)
-  digit.fits_well and lead >= clear_lead and (not is_last or lead >= least_cost(digit.costs) + 40)
+  digit.fits_well and lead >= clear_lead and (not is_last or lead >= least_cost(digit.costs))
 }
 
 // The view of the digit that's this many from the guard.
@@ -71,8 +71,8 @@ fn paper_in(samples: [u8], run: Run, digit: RunDigit) -> F32 {
 // Whether there's ink on paper, after the room that a part of the next digit may take. Cardboard is
 // too dark to pass for a digit's spaces.
 fn has_print_beyond(samples: [u8], run: Run, digit: RunDigit) -> Bool {
-  (darkest, brightest) = extremes(samples, run, digit.to + 10.0, digit.to + 30.0)
-  digit.shades.lightness(darkest) < 0.5 and digit.shades.lightness(brightest) > 0.75
+  (darkest, brightest) = extremes(samples, run, digit.to + 11.0, digit.to + 31.0)
+  digit.shades.lightness(darkest) < 0.5 and digit.shades.lightness(brightest) > 0.8
 }
 
 // Whether the bar that would begin the next digit is missing.
