@@ -8,7 +8,9 @@ import ./label
 import ./number { checksum_of }
 import ./reader/blending { Blend, can_blend }
 import ./reader/decoding { Sighting, decode_line, decode_trace, is_ranking_of, strongest_line }
+import ./reader/joining { Pieces }
 import ./reader/line { Line, Span, has_room, resample }
+import ./reader/pieces { find_piece }
 import ./reader/recognizing { guards_in_view }
 import ./reader/trellis { Ranking }
 import ./reader/upright { Upright, upright }
@@ -43,8 +45,9 @@ pub data Reading { number: Number, margin: Margin, scan_count: Int }
 
 // `too_close` has the margin that fell short. With `end_missing` the margin was enough, but only
 // one guard was in view, so the digits may be a place out. The number is left out of both, so that
-// nobody acts on it.
-pub type Reason = no_label | too_close(Int) | end_missing
+// nobody acts on it. Only a reader that joins pieces gives the last two: `partial` for a piece that
+// can't be joined yet, and `mixed_labels` once two of a carton's pieces have disagreed.
+pub type Reason = no_label | too_close(Int) | end_missing | partial | mixed_labels
 
 pub type Verdict = read(Reading) | unread(Reason)
 
@@ -74,21 +77,26 @@ pub fn read_scan(samples: [u8], required_margin: Margin = default_margin) -> Ver
   claim terminates
 
   if samples.size > max_samples { fail TraceTooLong { size: samples.size } }
-  sighting = decode_trace(upright(samples)) else return :unread(:no_label)
-  judge(sighting.decoded.ranking, required_margin, scan_count: 1)
+  verdict_on(decode_trace(upright(samples)), required_margin)
 }
 
 // Reads one carton at a time, from as many scans as it takes. Its size is fixed.
-pub type Reader { pub readonly required_margin: Margin, blend: Blend }
+pub type Reader {
+  pub readonly required_margin: Margin,
+  pub readonly joins_pieces: Bool,
+  blend: Blend,
+  pieces: Pieces,
+}
   // The scans that it keeps aren't enough for a read.
   claim if @blend.scan_count > 1 {
     not is_enough(decode_line(@blend.mean).ranking, @required_margin)
   }
 
-pub fn Reader.new(required_margin: Margin = default_margin) -> Reader {
-  claim result.required_margin == required_margin
+// With `joins_pieces`, it also reads a carton from scans that each show only one end of its label.
+pub fn Reader.new(required_margin: Margin = default_margin, joins_pieces: Bool = false) -> Reader {
+  claim result.required_margin == required_margin and result.joins_pieces == joins_pieces
 
-  Reader { required_margin, blend: Blend.new() }
+  Reader { required_margin, joins_pieces, blend: Blend.new(), pieces: Pieces.new() }
 }
 
 // Reads the scan alone if it can, and otherwise together with this carton's earlier scans, which
@@ -101,7 +109,9 @@ pub fn Reader.add_scan(edit self, samples: [u8]) -> Verdict fails TraceTooLong {
   claim @required_margin == old @required_margin
 
   // A read forgets the carton's scans.
-  claim if succeeds and result is :read(_) { identical(self, Reader.new(@required_margin)) }
+  claim if succeeds and result is :read(_) {
+    identical(self, Reader.new(@required_margin, @joins_pieces))
+  }
 
   // A scan gets its own verdict, unless it's unread and can be combined with another. The
   // verdict is then about their average, if that has a guard in view.
@@ -125,26 +135,59 @@ pub fn Reader.add_scan(edit self, samples: [u8]) -> Verdict fails TraceTooLong {
 
   if samples.size > max_samples { fail TraceTooLong { size: samples.size } }
   trace = upright(samples)
-  sighting = decode_trace(trace) else return :unread(:no_label)
-  var verdict = judge(sighting.decoded.ranking, @required_margin, scan_count: 1)
-  if verdict is :unread(_) and can_combine(sighting, trace) {
-    @blend.add(sighting.decoded)
-    scan_count = @blend.scan_count
-    if scan_count > 1 {
-      ranking = decode_line(@blend.mean).ranking
-      if guards_in_view(ranking) > 0 { verdict = judge(ranking, @required_margin, scan_count) }
+  sighting = decode_trace(trace)
+  var verdict = verdict_on(sighting, @required_margin)
+  if verdict is :unread(_) {
+    piece = if @joins_pieces { find_piece(trace, sighting) } else { none }
+    if sighting is none and piece is none { return verdict }
+    if piece is some(found) { @pieces.add(found) }
+    if @joins_pieces and @pieces.are_mixed() { return :unread(:mixed_labels) }
+
+    if sighting is some(seen) and can_combine(seen, trace) {
+      @blend.add(seen.decoded)
+      verdict = verdict_on_blend(@blend, @required_margin) else verdict
+    }
+
+    if piece is not none and verdict is :unread(reason) {
+      verdict = verdict_on_pieces(@pieces, @required_margin)
+        else :unread(if reason is :no_label { :partial } else { reason })
     }
   }
 
-  if verdict is :read(_) { @blend = Blend.new() }
+  if verdict is :read(_) { @next_carton() }
   verdict
 }
 
 // Forgets the scans so far. Call this between cartons, or two cartons' scans may be combined.
 pub fn Reader.next_carton(edit self) {
-  claim identical(self, Reader.new(old @required_margin))
+  claim identical(self, Reader.new(old @required_margin, old @joins_pieces))
 
   @blend = Blend.new()
+  if @joins_pieces { @pieces = Pieces.new() }
+}
+
+fn verdict_on(sighting: Sighting?, required_margin: Margin) -> Verdict {
+  seen = sighting else return :unread(:no_label)
+  judge(seen.decoded.ranking, required_margin, scan_count: 1)
+}
+
+// Returns none if it has only one scan, or no guard in view.
+fn verdict_on_blend(blend: Blend, required_margin: Margin) -> Verdict? {
+  if blend.scan_count <= 1 { return none }
+  ranking = decode_line(blend.mean).ranking
+  if guards_in_view(ranking) == 0 {
+    none
+  } else {
+    judge(ranking, required_margin, blend.scan_count)
+  }
+}
+
+// Returns none if they can't be joined.
+fn verdict_on_pieces(pieces: Pieces, required_margin: Margin) -> Verdict? {
+  ranking = try pieces.joined()
+  margin = ranking.runner_up_cost - ranking.cost
+  if margin < required_margin { return :unread(:too_close(margin)) }
+  :read(Reading { number: ranking.best, margin, scan_count: pieces.count })
 }
 
 // Of two labels, the next scan may choose the other, and their average could spell a third number.
@@ -221,7 +264,7 @@ spec fn follows_from(
       and reading.scan_count == scan_count
     :unread(:too_close(margin)) => lead < required_margin and margin == lead
     :unread(:end_missing) => lead >= required_margin and guard_count < 2
-    :unread(:no_label) => false
+    :unread(:no_label | :partial | :mixed_labels) => false
   }
 }
 

@@ -171,6 +171,7 @@ fn margin_in(verdict: Verdict) -> Int {
     :unread(:too_close(margin)) => margin
     :unread(:no_label) => 0
     :read(_) | :unread(:end_missing) => panic("no lead is that large")
+    :unread(:partial | :mixed_labels) => panic("these readers don't join pieces")
   }
 }
 

@@ -57,6 +57,8 @@ fn describe(verdict: Verdict) -> Text {
     :unread(:too_close(margin)) => "unread, since the margin is only {margin}"
     :unread(:end_missing) => "unread, since one of the label's ends is missing"
     :unread(:no_label) => "unread, since there's no label"
+    :unread(:partial) => "unread, since it's only a piece of the label"
+    :unread(:mixed_labels) => "unread, since the pieces are from different labels"
   }
 }
 

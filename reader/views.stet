@@ -56,8 +56,16 @@ fn is_glared_at(samples: [u8], run: Run, at: Size) -> Bool {
   require at < run.count
 
   digit = run.digits[at]
-  var paper = if at == 0 { run.guard_shades.paper } else { paper_in(samples, run, run.digits[at - 1]) }
-  if at + 1 < run.count { paper = max(paper, paper_in(samples, run, run.digits[at + 1])) }
+  var paper = if at == 0 {
+    run.guard_shades.paper
+  } else {
+    paper_in(samples, run, run.digits[at - 1])
+  }
+
+  if at + 1 < run.count {
+    paper = max(paper, paper_in(samples, run, run.digits[at + 1]))
+  }
+
   (_, brightest) = extremes(samples, run, digit.from, digit.to)
   brightest > paper + 0.13 * digit.shades.contrast()
 }

@@ -1,0 +1,152 @@
+// Tests of a reader that joins pieces, beginning with the cases of the ticket that asked for it.
+
+import carton { Number, Reader, Reading, Verdict, modules_of, read_scan }
+
+fn number_of(text: Str) -> Number { Number.parse(text) else panic("it's valid") }
+
+const pi_number = Number.from_serial(31_415_926_535)
+const pi_label = modules_of(pi_number)
+
+// Modules `first` to `last` are drawn exactly. The others are at the level `beyond`, or are left
+// out if that's none.
+fn drawn(
+  first: Int,
+  last: Int,
+  label: [Bool] = pi_label,
+  beyond: u8? = 120,
+  size: Size = 4,
+) -> List<u8> {
+  var samples = List<u8>()
+  for at, is_dark in label {
+    level = if not (first <= at <= last) { beyond } else if is_dark { u8(30) } else { u8(210) }
+    if level is some(shown) { samples.grow_by(size, shown) }
+  }
+
+  samples
+}
+
+fn with_glare(first: Int, last: Int, take samples: List<u8> = drawn(0, 165)) -> List<u8> {
+  samples[4 * first..4 * (last + 1)].fill(255)
+  samples
+}
+
+fn swept(samples: [u8], is_backward: Bool) -> List<u8> {
+  if is_backward { samples.reversed() } else { copy samples }
+}
+
+fn joiner(required_margin: Int = 500) -> Reader { Reader.new(required_margin, joins_pieces: true) }
+
+// Also expects the same answer, and the same reader afterward, if the scan had run the other way.
+fn scan(edit reader: Reader, samples: [u8]) -> Verdict {
+  var other = copy reader
+  verdict = reader.add_scan(samples)
+  expect other.add_scan(samples.reversed()) == verdict and other == reader
+  verdict
+}
+
+fn is_read_as(verdict: Verdict, number: Number, scan_count: Int) -> Bool {
+  verdict is :read(reading) and reading.number == number and reading.scan_count == scan_count
+}
+
+// Gives the first case's two pieces to the reader.
+fn read_two_pieces(edit reader: Reader) -> Reading {
+  expect scan(edit reader, drawn(0, 109)) == :unread(:partial)
+  :read(reading) = scan(edit reader, drawn(56, 165)) else panic("they can be joined")
+  reading
+}
+
+fn first_reading() -> Reading {
+  var reader = joiner()
+  read_two_pieces(edit reader)
+}
+
+test "two pieces are read together, in any order and size, whatever is beyond them" {
+  beyond: u8? = each(some(u8(120)), some(u8(210)), none)
+  (first, second) = each(((0, 109), (56, 165)), ((56, 165), (0, 109)))
+  var reader = joiner()
+  expect scan(edit reader, drawn(first.0, first.1, beyond: beyond)) == :unread(:partial)
+  verdict = scan(edit reader, drawn(second.0, second.1, beyond: beyond, size: each(4, 6)))
+  expect is_read_as(verdict, number_of("314159265352"), 2)
+  expect verdict is :read(reading) and 600 <= reading.margin <= 850
+}
+
+test "a piece has no label unless the option is on" {
+  var reader = Reader.new()
+  expect scan(edit reader, drawn(0, 109)) == :unread(:no_label)
+  expect scan(edit reader, drawn(56, 165)) == :unread(:no_label)
+}
+
+test "repeats of a piece, and scans that aren't pieces, add nothing" {
+  required_margin = each(500, 900)
+  var reader = joiner(required_margin)
+  for _ in 0..5 { expect scan(edit reader, drawn(0, 109)) == :unread(:partial) }
+  expect scan(edit reader, drawn(30, 135)) == :unread(:no_label)
+  expect scan(edit reader, drawn(0, 42)) == :unread(:no_label)
+  reading = first_reading()
+  if required_margin == 500 {
+    expect scan(edit reader, drawn(56, 165)) == :read(reading) and reading.scan_count == 2
+  } else {
+    for _ in 0..3 {
+      expect scan(edit reader, drawn(56, 165)) == :unread(:too_close(reading.margin))
+    }
+  }
+}
+
+test "pieces that don't share two digits are partial, at any margin" {
+  var reader = joiner(each(1, 500))
+  for (first, last) in [(0, 72), (83, 165), (0, 82), (0, 92)] {
+    expect scan(edit reader, drawn(first, last)) == :unread(:partial)
+  }
+
+  expect is_read_as(scan(edit reader, drawn(53, 165)), pi_number, 5)
+}
+
+test "pieces of two labels are mixed, until a scan is read alone" {
+  expect Number.parse("314150261742") is not none
+  var reader = joiner()
+  expect scan(edit reader, drawn(0, 109)) == :unread(:partial)
+  other = drawn(56, 165, modules_of(number_of("272050261742")))
+  expect scan(edit reader, other) == :unread(:mixed_labels)
+  expect scan(edit reader, drawn(56, 165)) == :unread(:mixed_labels)
+  expect scan(edit reader, drawn(30, 135)) == :unread(:no_label)
+  expect scan(edit reader, drawn(0, 165))
+    == :read(Reading { number: pi_number, margin: 761, scan_count: 1 })
+  expect read_two_pieces(edit reader) == first_reading()
+}
+
+test "a change of carton forgets the pieces" {
+  var reader = joiner()
+  expect scan(edit reader, drawn(0, 109)) == :unread(:partial)
+  reader.next_carton()
+  expect scan(edit reader, drawn(56, 165)) == :unread(:partial)
+  expect is_read_as(scan(edit reader, drawn(0, 109)), pi_number, 2)
+}
+
+test "a 1 that's cut short and looks like a 0 is no disagreement" {
+  number = number_of("271828181846")
+  var reader = joiner()
+  expect scan(edit reader, drawn(0, 109, modules_of(number), 210)) == :unread(:partial)
+  expect is_read_as(scan(edit reader, drawn(56, 165, modules_of(number), 210)), number, 2)
+}
+
+test "pieces of a label with a misprinted digit are too close" {
+  var label = copy pi_label
+  label[33..43].copy_from(modules_of(Number.from_serial(77_777_777_777))[33..43])
+  var reader = joiner()
+  expect scan(edit reader, drawn(0, 109, label)) == :unread(:partial)
+  expect scan(edit reader, drawn(56, 165, label)) is :unread(:too_close(_))
+}
+
+test "a whole label with a glare over one guard is a piece" {
+  (first, second) = (with_glare(8, 19), with_glare(146, 157))
+  expect read_scan(first) == :unread(:no_label) and read_scan(second) == :unread(:no_label)
+  var reader = joiner()
+  expect scan(edit reader, first) == :unread(:partial)
+  expect is_read_as(scan(edit reader, second), pi_number, 2)
+}
+
+test "a scan with an end missing keeps that answer, and is a piece too" {
+  var reader = joiner()
+  expect scan(edit reader, with_glare(18, 19)) == :unread(:end_missing)
+  expect is_read_as(scan(edit reader, drawn(0, 109)), pi_number, 2)
+}
