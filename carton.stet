@@ -138,7 +138,7 @@ pub fn Reader.add_scan(edit self, samples: [u8]) -> Verdict fails TraceTooLong {
   sighting = decode_trace(trace)
   var verdict = verdict_on(sighting, @required_margin)
   if verdict is :unread(_) {
-    piece = if @joins_pieces { find_piece(trace, sighting) } else { none }
+    piece = if @joins_pieces { find_piece(trace, sighting is not none) } else { none }
     if sighting is none and piece is none { return verdict }
     if piece is some(found) { @pieces.add(found) }
     if @joins_pieces and @pieces.are_mixed() { return :unread(:mixed_labels) }

@@ -46,9 +46,15 @@ pub fn decode_trace(trace: Upright) -> Sighting? { find_label(trace.samples[..tr
 pub fn Sighting.is_alone_in(self, trace: Upright) -> Bool {
   require @candidate.span.end <= trace.size
 
+  not has_label_beside(trace, @candidate.span.start, @candidate.span.end)
+}
+
+// Whether it shows one before `start`, or after `end`.
+pub fn has_label_beside(trace: Upright, start: Size, end: Size) -> Bool {
+  require start <= trace.size and end <= trace.size
+
   samples = trace.samples[..trace.size]
-  span = @candidate.span
-  find_label(samples[..span.start]) is none and find_label(samples[span.end..]) is none
+  find_label(samples[..start]) is not none or find_label(samples[end..]) is not none
 }
 
 fn find_label(samples: [u8]) -> Sighting? {

@@ -1,10 +1,10 @@
 // Finds the piece of a label that a trace shows, if it shows just one.
 
-import ../label { End, digit_modules }
+import ../label { End, digit_modules, guard_modules }
 import ../number { digit_count }
-import ./decoding { Sighting }
+import ./decoding { has_label_beside }
 import ./following { lead_of, least_cost }
-import ./line { Span, max_samples }
+import ./line { max_samples }
 import ./locating { each_lone_guard }
 import ./recognizing { hidden_guard_excess }
 import ./runs { Run, rough_run_from, run_from }
@@ -18,15 +18,12 @@ pub type Views = [View?; digit_count]
 pub data Piece { end: End, views: Views, fingerprint: u64 }
 
 // Returns none unless the trace has one guard with four or more digits, and neither that guard's
-// partner nor another label. The sighting is what the search for whole labels made of the trace.
-pub fn find_piece(trace: Upright, sighting: Sighting?) -> Piece? {
-  require if sighting is some(seen) { seen.candidate.span.end <= trace.size }
-
+// partner nor another label. There's no need to look for one unless `shows_label`, which says that
+// the search for whole labels found something in the trace.
+pub fn find_piece(trace: Upright, shows_label: Bool) -> Piece? {
   samples = trace.samples[..trace.size]
   run = try lone_run(samples)
-  if sighting is some(seen) and not (is_on(run, seen.candidate.span) and seen.is_alone_in(trace)) {
-    return none
-  }
+  if shows_label and is_beside_a_label(run, trace) { return none }
 
   var views: Views = [none; digit_count]
   for at in 0..run.count {
@@ -37,8 +34,11 @@ pub fn find_piece(trace: Upright, sighting: Sighting?) -> Piece? {
   Piece { end: run.end, views, fingerprint: fingerprint_of(samples) }
 }
 
-fn is_on(run: Run, span: Span) -> Bool {
-  F32(span.start) < run.ruler.sample_at(F32(run.count * digit_modules) / 2.0) < F32(span.end)
+// What was found may be the run's own label, or even a few of its digits taken for a smaller one.
+fn is_beside_a_label(run: Run, trace: Upright) -> Bool {
+  a = run.ruler.sample_at(-F32(guard_modules)).to_int_clamped(0, trace.size)
+  b = run.ruler.sample_at(F32(run.count * digit_modules)).to_int_clamped(0, trace.size)
+  has_label_beside(trace, min(a, b), max(a, b))
 }
 
 // This is the FNV-1a hash.

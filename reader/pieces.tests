@@ -18,7 +18,7 @@ fn scan_of(modules: [Bool], scene: Scene = Scene {}) -> List<u8> {
 
 fn piece_in(samples: [u8]) -> Piece? {
   trace = upright(samples)
-  find_piece(trace, decode_trace(trace))
+  find_piece(trace, decode_trace(trace) is not none)
 }
 
 const pi_serial = 31_415_926_535
@@ -41,6 +41,14 @@ test "a clean guard with four or more digits is a piece, whatever its size" (
     expect piece.views[place].map(view => cheapest_digit(view.costs))
       == if is_shown { digit } else { none }
   }
+}
+
+test "a piece is kept although some of its digits pass for a smaller label" {
+  modules = modules_from(:stop, 3)[..143]
+  largest = F64(max_samples - 1) / F64(modules.size)
+  samples = scan_of(modules, Scene { samples_per_module: 2.0 * (largest / 2.0).pow(217.0 / 255.0) })
+  expect decode_trace(upright(samples)) is not none
+  expect piece_in(samples) is not none
 }
 
 test "a scan that shows both guards isn't a piece, however few digits the far one has" {
