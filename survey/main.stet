@@ -2,7 +2,7 @@
 // It also counts the sweeps over other print that are taken for a label.
 // It fails if too many are misread, or too few are read. One argument sets the cartons in each row,
 // and a second keeps only the rows that have it in their names. A few rows only run if it names
-// them.
+// them. With --join before those, the readers of all rows join pieces.
 
 import random { Rng }
 
@@ -37,6 +37,14 @@ type Print =
 // What hides one end of the label, or the other, in every scan.
 type EndFault = glare | leaves_for_paper | leaves_for_cardboard
 
+// On a turned carton, each sweep shows only `size` modules of the label, and the next is further
+// along. The rest of the label's length is something else.
+data Stretch { size: Size, beyond: Beyond }
+
+type Beyond = cardboard | paper | lettering
+
+const slide_per_sweep = 8
+
 data Trial {
   name: Text,
   scene: Scene = wrapped,
@@ -46,6 +54,8 @@ data Trial {
   glares_move: Bool = true,
   glares_reach_ends: Bool = false,
   end_fault: EndFault? = none,
+  stretch: Stretch? = none,
+  joins_pieces: Bool = false,
   // How many modules of lettering are on each side of the label.
   lettering_size: Size = 0,
   // Whether a label with a close number, and glares of its own, is beside it. Either may be read.
@@ -65,6 +75,16 @@ fn Trial.is_chosen_by(self, word: Str) -> Bool {
 
 fn at_650(trial: Trial) -> Trial {
   Trial { ..trial, name: "650, {trial.name}", required_margin: 650, is_long: true }
+}
+
+fn turned(size: Size, beyond: Beyond, least_read_percent: Int) -> Trial {
+  Trial {
+    name: "turned, {size}, {beyond.name}",
+    stretch: Stretch { size, beyond },
+    joins_pieces: true,
+    least_read_percent,
+    is_long: size != 115,
+  }
 }
 
 const trials: List<Trial> = [
@@ -154,6 +174,16 @@ const trials: List<Trial> = [
   },
   Trial { name: "sharp wrinkle, doubled", scene: Scene {}, print: :part_doubled, is_long: true },
   Trial { name: "two scratches", print: :scratched, most_misread_in_10_000: 15, is_long: true },
+  turned(115, :cardboard, 90),
+  turned(115, :paper, 90),
+  turned(115, :lettering, 80),
+  turned(100, :cardboard, 0),
+  turned(100, :paper, 0),
+  turned(100, :lettering, 0),
+  turned(96, :cardboard, 0),
+  turned(92, :cardboard, 0),
+  turned(88, :cardboard, 0),
+  turned(84, :cardboard, 0),
   // What a higher margin does for two flaws at once, and what it costs the other cartons.
   at_650(Trial {
     name: "misprint, glare",
@@ -245,6 +275,25 @@ fn scan_hiding_an_end(label: [Bool], fault: EndFault, scene: Scene, edit rng: Rn
   simulation.scan(modules, Scene { ..scene, glares }, edit rng)
 }
 
+// The stretch begins at module `first`, which may be before the label.
+fn scan_stretch(
+  label: [Bool],
+  stretch: Stretch,
+  first: Int,
+  scene: Scene,
+  edit rng: Rng,
+) -> List<u8> {
+  (start, end) = (first.clamp(0, label.size), (first + stretch.size).clamp(0, label.size))
+  var modules = match stretch.beyond {
+    :cardboard => return simulation.scan(label[start..end], scene, edit rng)
+    :paper => List.filled(label.size, false)
+    :lettering => simulation.letter(label.size, Lettering {}, edit rng)
+  }
+
+  modules[start..end].copy_from(label[start..end])
+  simulation.scan(modules, scene, edit rng)
+}
+
 // Each part is scanned by itself, so that the label has the same slant, shadow and glares as it
 // would on plain paper.
 fn scan_lettered(
@@ -281,12 +330,16 @@ type Outcome = read(Int) | unread | misread
 
 fn pass_carton(trial: Trial, edit rng: Rng) -> Outcome {
   number = Number.from_serial(rng.below(100_000_000_000))
-  modules = printed(number, trial.print, edit rng)
+  var modules = printed(number, trial.print, edit rng)
+
+  // A slide may begin at either end.
+  if trial.stretch is not none and rng.chance(0.5) { modules.reverse() }
   var scene = Scene { ..trial.scene, samples_per_module: 2.0 + 4.0 * rng.float() }
   before = simulation.letter(trial.lettering_size, Lettering {}, edit rng)
   after = simulation.letter(trial.lettering_size, Lettering {}, edit rng)
   neighbor = if trial.has_neighbor { close_to(number, edit rng) } else { number }
-  var reader = Reader.new(trial.required_margin)
+  slide_start = if trial.stretch is none { 0 } else { -rng.below(slide_per_sweep) }
+  var reader = Reader.new(trial.required_margin, trial.joins_pieces)
   for scan_count in 1..=scans_per_carton {
     if scan_count == 1 or trial.glares_move {
       scene.glares =
@@ -303,6 +356,14 @@ fn pass_carton(trial: Trial, edit rng: Rng) -> Outcome {
 
     var samples = if trial.end_fault is some(fault) {
       scan_hiding_an_end(modules, fault, scene, edit rng)
+    } else if trial.stretch is some(stretch) {
+      scan_stretch(
+        modules,
+        stretch,
+        slide_start + slide_per_sweep * (scan_count - 1),
+        scene,
+        edit rng,
+      )
     } else if trial.lettering_size == 0 {
       simulation.scan(modules, scene, edit rng)
     } else {
@@ -379,12 +440,12 @@ fn is_read_later(modules: [Bool], scene: Scene, seed: Int, edit reader: Reader) 
 }
 
 // Prints the trial's row, and returns whether it was good enough.
-fn run_print_trial(trial: PrintTrial, sweep_count: Int) -> Bool {
+fn run_print_trial(trial: PrintTrial, sweep_count: Int, joins_pieces: Bool) -> Bool {
   var rng = random.new(1)
   var mistaken = 0, misread = 0
   for _ in 0..sweep_count {
     (modules, scene) = any_print(trial.lettering, trial.scene, edit rng)
-    var reader = Reader.new()
+    var reader = Reader.new(joins_pieces: joins_pieces)
     verdict = reader.add_scan(simulation.scan(modules, scene, edit rng))
     if verdict is :unread(:no_label) { continue }
     mistaken += 1
@@ -397,19 +458,27 @@ fn run_print_trial(trial: PrintTrial, sweep_count: Int) -> Bool {
 }
 
 fn main() -> u8 {
-  (carton_count, word) = match Env.args() {
+  args = Env.args()
+  all_join = args.first() is some(first) and first == "--join"
+  (carton_count, word) = match args[if all_join { 1 } else { 0 }..] {
     [] => (500, "")
     [arg] if arg.to_int() is some(count) and count > 0 => (count, "")
     [arg, name] if arg.to_int() is some(count) and count > 0 => (count, name.utf8_lossy())
     else => {
-      Log.line("usage: survey [CARTONS [WORD]]")
+      Log.line("usage: survey [--join] [CARTONS [WORD]]")
       return 2
     }
   }
 
-  failures = trials.count(trial => trial.is_chosen_by(word) and not run_trial(trial, carton_count))
+  failures = trials.count(
+    trial => trial.is_chosen_by(word)
+      and not run_trial(
+        Trial { ..trial, joins_pieces: trial.joins_pieces or all_join },
+        carton_count,
+      )
+  )
     + print_trials.count(
-      trial => trial.name.contains(word) and not run_print_trial(trial, carton_count)
+      trial => trial.name.contains(word) and not run_print_trial(trial, carton_count, all_join)
     )
   if failures == 0 { 0 } else { 1 }
 }
