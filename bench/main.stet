@@ -3,7 +3,7 @@
 import random { Rng }
 import extra/timing
 
-import carton { Number, Reader, max_samples }
+import carton { Number, Reader, Verdict, max_samples }
 import carton/simulation { Lettering, Scene }
 
 // Returns scans of `size` samples, with a label in the middle or else only cardboard.
@@ -54,6 +54,20 @@ fn reader_that_has_seen(samples: [u8]) -> Reader {
   reader
 }
 
+// Returns scans of `size` samples, with 115 modules from one end of a label among cardboard.
+fn pieces(size: Size, edit rng: Rng) -> timing.Inputs<List<u8>> {
+  scene = Scene { blur: 0.6, noise: 0.05, before: size / 4, after: size }
+  timing.inputs(List.filled_by(64, _ => {
+    modules = carton.modules_of(Number.from_serial(rng.below(100_000_000_000)))
+    copy simulation.scan(modules[..115], scene, edit rng)[..size]
+  }))
+}
+
+fn add_to_new_reader(samples: [u8], joins_pieces: Bool) -> Verdict {
+  var reader = Reader.new(joins_pieces: joins_pieces)
+  reader.add_scan(samples)
+}
+
 fn main() {
   var rng = random.new(1)
   short = scans(1024, has_label: true, edit rng)
@@ -62,6 +76,7 @@ fn main() {
   lettered = lettered_scans(4096, has_label: true, edit rng)
   lettering = lettered_scans(max_samples, has_label: false, edit rng)
   slowest = timing.inputs([slowest_trace()])
+  piece = pieces(1024, edit rng)
   report = timing.run((edit bench) => {
     bench.time("1,024 samples", short, samples => carton.read_scan(samples))
     bench.time("8,192 samples", long, samples => carton.read_scan(samples))
@@ -75,6 +90,17 @@ fn main() {
       samples => (reader_that_has_seen(samples), copy samples),
       (take pair) => pair.0.add_scan(pair.1),
     )
+
+    for (name, inputs) in [
+      ("label", short),
+      ("piece", piece),
+      ("cardboard", bare),
+      ("lettering", lettering),
+      ("slowest", slowest),
+    ] {
+      bench.time("{name}, not joining", inputs, samples => add_to_new_reader(samples, false))
+      bench.time("{name}, joining", inputs, samples => add_to_new_reader(samples, true))
+    }
   })
 
   Console.print(report.text())
