@@ -45,6 +45,11 @@ type Beyond = cardboard | paper | lettering
 
 const slide_per_sweep = 8
 
+// Another label, which the second half of a slide runs over. Pieces of 115 modules share some or
+// all of places 3 to 8, and `alike` has the first label's digits there. So has `nearly_alike`,
+// except for one of those in places 4 to 7, which they always share.
+type SecondLabel = unrelated | alike | nearly_alike
+
 data Trial {
   name: Text,
   scene: Scene = wrapped,
@@ -55,6 +60,7 @@ data Trial {
   glares_reach_ends: Bool = false,
   end_fault: EndFault? = none,
   stretch: Stretch? = none,
+  second_label: SecondLabel? = none,
   joins_pieces: Bool = false,
   // How many modules of lettering are on each side of the label.
   lettering_size: Size = 0,
@@ -84,6 +90,16 @@ fn turned(size: Size, beyond: Beyond, least_read_percent: Int) -> Trial {
     joins_pieces: true,
     least_read_percent,
     is_long: size != 115,
+  }
+}
+
+fn swapped(second_label: SecondLabel, beyond: Beyond, most_misread_in_10_000: Int) -> Trial {
+  Trial {
+    ..turned(115, beyond, 0),
+    name: "swapped, {second_label.name}, {beyond.name}",
+    second_label,
+    most_misread_in_10_000,
+    is_long: true,
   }
 }
 
@@ -184,6 +200,10 @@ const trials: List<Trial> = [
   turned(92, :cardboard, 0),
   turned(88, :cardboard, 0),
   turned(84, :cardboard, 0),
+  swapped(:unrelated, :cardboard, 1),
+  swapped(:alike, :cardboard, 1100),
+  swapped(:nearly_alike, :cardboard, 10),
+  swapped(:nearly_alike, :lettering, 10),
   // What a higher margin does for two flaws at once, and what it costs the other cartons.
   at_650(Trial {
     name: "misprint, glare",
@@ -326,18 +346,30 @@ fn close_to(number: Number, edit rng: Rng) -> Number {
   Number.from_serial(number.serial() / 1000 * 1000 + rng.below(1000))
 }
 
+fn second_number(number: Number, kind: SecondLabel, edit rng: Rng) -> Number {
+  var digits = Number.from_serial(rng.below(100_000_000_000)).digits
+  if kind is not :unrelated { digits[3..9].copy_from(number.digits[3..9]) }
+  if kind is :nearly_alike {
+    at = rng.between(4, 7)
+    digits[at] = u8((digits[at] + rng.between(1, 9)) % 10)
+  }
+
+  var serial = 0
+  for digit in digits[..11] { serial = 10 * serial + digit }
+  Number.from_serial(serial)
+}
+
 type Outcome = read(Int) | unread | misread
 
 fn pass_carton(trial: Trial, edit rng: Rng) -> Outcome {
   number = Number.from_serial(rng.below(100_000_000_000))
-  var modules = printed(number, trial.print, edit rng)
-
-  // A slide may begin at either end.
-  if trial.stretch is not none and rng.chance(0.5) { modules.reverse() }
+  modules = printed(number, trial.print, edit rng)
   var scene = Scene { ..trial.scene, samples_per_module: 2.0 + 4.0 * rng.float() }
   before = simulation.letter(trial.lettering_size, Lettering {}, edit rng)
   after = simulation.letter(trial.lettering_size, Lettering {}, edit rng)
-  neighbor = if trial.has_neighbor { close_to(number, edit rng) } else { number }
+  var neighbor = if trial.has_neighbor { close_to(number, edit rng) } else { number }
+  if trial.second_label is some(kind) { neighbor = second_number(number, kind, edit rng) }
+  slides_backward = trial.stretch is not none and rng.chance(0.5)
   slide_start = if trial.stretch is none { 0 } else { -rng.below(slide_per_sweep) }
   var reader = Reader.new(trial.required_margin, trial.joins_pieces)
   for scan_count in 1..=scans_per_carton {
@@ -357,13 +389,11 @@ fn pass_carton(trial: Trial, edit rng: Rng) -> Outcome {
     var samples = if trial.end_fault is some(fault) {
       scan_hiding_an_end(modules, fault, scene, edit rng)
     } else if trial.stretch is some(stretch) {
-      scan_stretch(
-        modules,
-        stretch,
-        slide_start + slide_per_sweep * (scan_count - 1),
-        scene,
-        edit rng,
-      )
+      var label =
+        carton.modules_of(if 2 * scan_count > scans_per_carton { neighbor } else { number })
+      if slides_backward { label.reverse() }
+      first = slide_start + slide_per_sweep * (scan_count - 1)
+      scan_stretch(label, stretch, first, scene, edit rng)
     } else if trial.lettering_size == 0 {
       simulation.scan(modules, scene, edit rng)
     } else {
