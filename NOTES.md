@@ -1,5 +1,12 @@
 # Notes
 
+## Open questions
+- Should pieces of a repetitive number be joined beside print? Lettering next to a sweep's last digit can
+  pass for a guard, and a row of 0s agrees with itself a place out. That misread 7 in 10,000 turned cartons
+  with serials below a million, against rules 9 and 11. So I don't join those pieces, although they overlap.
+- Should two pieces that are also "too close" or "end missing" be read from their average if they don't
+  overlap? They are, as they were before, since the ticket says that they're still combined.
+
 ## Rules that must always hold
 1. Every number that I'm given satisfies the checksum.
 2. A clean label with its quiet zones is read, and reads the same in either direction, whatever else
@@ -47,6 +54,7 @@
 - A piece shows one guard with its quiet zone, and at least four whole digits that run on from it. A scan
   that shows both guards or two labels isn't one.
 - Pieces are joined once two from opposite ends share at least two digits. The checksum never fills a gap.
+- If one of them runs into print, they also mustn't agree with one end's digits moved some places inward.
 - A digit counts once, however many pieces show it. `scan_count` is how many pieces were kept, and an
   exact repeat isn't kept.
 - Until they can be joined, a piece is "partial". One that's "too close" or "end missing" without the

@@ -19,6 +19,8 @@ pub type Pieces {
   from_stop: Views = [none; digit_count],
   // For each place, the digits that no piece has ruled out.
   may_be: [[Bool; 10]; digit_count] = [[true; 10]; digit_count],
+  // Whether any of them runs into print.
+  has_print: Bool = false,
   // A new one takes the place of the oldest.
   fingerprints: [u64; remembered_count] = [0; remembered_count],
   pub readonly count: ScanCount = 0,
@@ -34,6 +36,7 @@ pub fn Pieces.add(edit self, piece: Piece) {
   if @remembers(piece) or @count == max_scan_count { return }
   @fingerprints[@count % remembered_count] = piece.fingerprint
   @count += 1
+  if piece.runs_into_print { @has_print = true }
 
   edit kept = if piece.end is :start { @from_start } else { @from_stop }
   for place in 0..digit_count {
@@ -63,7 +66,7 @@ pub fn Pieces.are_mixed(self) -> Bool { @may_be.any(digits => not digits.has(tru
 
 // Returns the best numbers for the pieces together, or none if they can't be joined.
 pub fn Pieces.joined(self) -> Ranking? {
-  if @are_mixed() { return none }
+  if @are_mixed() or (@has_print and could_be_misplaced(@from_start, @from_stop)) { return none }
   var shared_count = 0
   var places: [DigitCosts; digit_count] = [[0; 10]; digit_count]
   for place in 0..digit_count {
@@ -75,6 +78,25 @@ pub fn Pieces.joined(self) -> Ranking? {
   }
 
   if shared_count < least_shared { none } else { search(trellis_costs(places)) }
+}
+
+// Print beside a sweep's last digit can pass for a guard, which puts all of its digits some places
+// out. They then disagree with the other end's, unless the number repeats itself, as a row of 0s
+// does. This tells whether the digits would also agree if the two ends overlapped by more.
+fn could_be_misplaced(from_start: Views, from_stop: Views) -> Bool {
+  shortest =
+    min(from_start.count(view => view is not none), from_stop.count(view => view is not none))
+  for shift in 1..=digit_count - shortest {
+    var agrees = true
+    for place in shift..digit_count {
+      (a, b) = (from_start[place - shift], from_stop[place])
+      if a is not none and b is not none and not is_shared(a, b) { agrees = false }
+    }
+
+    if agrees { return true }
+  }
+
+  false
 }
 
 // A digit that looks different from the two ends was cut short, or else it can't be made out.

@@ -11,14 +11,19 @@ fn view_of(digit: Digit, is_clear: Bool = true, cost: u16 = 100, lead: u16 = 400
 }
 
 // As in a real piece, the last digit isn't intact.
-fn piece_of(end: End, count: Size, fingerprint: u64 = 0) -> Piece {
+fn piece_of(end: End, count: Size, fingerprint: u64 = 0, digits: [Digit] = pi_digits) -> Piece {
   var views: Views = [none; digit_count]
   for at in 0..count {
     place = if end is :start { at } else { 11 - at }
-    views[place] = View { ..view_of(pi_digits[place]), is_intact: at < count - 1 }
+    views[place] = View { ..view_of(digits[place]), is_intact: at < count - 1 }
   }
 
-  Piece { end, views, fingerprint: fingerprint * 100 + u64(2 * count + Int(end)) }
+  Piece {
+    end,
+    views,
+    runs_into_print: false,
+    fingerprint: fingerprint * 100 + u64(2 * count + Int(end)),
+  }
 }
 
 fn pieces_of(all: [Piece]) -> Pieces {
@@ -79,4 +84,14 @@ test "two clear digits that differ are a disagreement, from either end, for good
   pieces = pieces_of([piece_of(:start, 8), other, piece_of(:stop, 8), piece_of(:start, 9)])
   expect pieces.are_mixed()
   expect pieces.joined() is none
+}
+
+test "beside print, pieces aren't joined if they would also agree a few places out" {
+  (serial, is_pinned) =
+    each((1, false), (12_121_212_121, false), (6813, true), (31_415_926_535, true))
+  digits = Number.from_serial(serial).digits
+  var first = piece_of(:start, 9, digits: digits)
+  first.runs_into_print = each(false, true)
+  pieces = pieces_of([first, piece_of(:stop, 9, digits: digits)])
+  expect (pieces.joined() is not none) == (is_pinned or not first.runs_into_print)
 }

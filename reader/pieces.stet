@@ -9,13 +9,13 @@ import ./locating { each_lone_guard }
 import ./recognizing { hidden_guard_excess }
 import ./runs { Run, rough_run_from, run_from }
 import ./upright { Upright }
-import ./views { View, view_of }
+import ./views { View, has_print_beyond, view_of }
 
 // What a scan shows in each place of a label, counted from the start guard.
 pub type Views = [View?; digit_count]
 
 // `end` is that of its guard. The fingerprint tells an exact repeat.
-pub data Piece { end: End, views: Views, fingerprint: u64 }
+pub data Piece { end: End, views: Views, runs_into_print: Bool, fingerprint: u64 }
 
 // Returns none unless the trace has one guard with four or more digits, and neither that guard's
 // partner nor another label. There's no need to look for one unless `shows_label`, which says that
@@ -31,7 +31,8 @@ pub fn find_piece(trace: Upright, shows_label: Bool) -> Piece? {
     views[place] = view_of(samples, run, at)
   }
 
-  Piece { end: run.end, views, fingerprint: fingerprint_of(samples) }
+  runs_into_print = has_print_beyond(samples, run, run.digits[run.count - 1])
+  Piece { end: run.end, views, runs_into_print, fingerprint: fingerprint_of(samples) }
 }
 
 // What was found may be the run's own label, or even a few of its digits taken for a smaller one.

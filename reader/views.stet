@@ -78,7 +78,7 @@ fn paper_in(samples: [u8], run: Run, digit: RunDigit) -> F32 {
 
 // Whether there's ink on paper, after the room that a part of the next digit may take. Cardboard is
 // too dark to pass for a digit's spaces.
-fn has_print_beyond(samples: [u8], run: Run, digit: RunDigit) -> Bool {
+pub fn has_print_beyond(samples: [u8], run: Run, digit: RunDigit) -> Bool {
   (darkest, brightest) = extremes(samples, run, digit.to + 11.0, digit.to + 31.0)
   digit.shades.lightness(darkest) < 0.5 and digit.shades.lightness(brightest) > 0.8
 }

@@ -150,3 +150,16 @@ test "a scan with an end missing keeps that answer, and is a piece too" {
   expect scan(edit reader, with_glare(18, 19)) == :unread(:end_missing)
   expect is_read_as(scan(edit reader, drawn(0, 109)), pi_number, 2)
 }
+
+// With the print for a guard, the second sweep's digits are a place out, and spell 000000000045.
+test "print that passes for a guard doesn't turn a row of 0s into another number" {
+  label = modules_of(number_of("000000000450"))
+  expect Number.parse("000000000045") is not none
+  lettering = "...####......###....######.....####".repeat(2).bytes.map(module => module == '#')
+  first = copy label[..103] + copy lettering
+  second = copy label[33..133] + copy pi_label[143..] + copy lettering
+  var reader = joiner()
+  for modules in [first, second] {
+    expect scan(edit reader, drawn(0, modules.size, modules)) == :unread(:partial)
+  }
+}
