@@ -1,6 +1,8 @@
 // Tests of a reader that joins pieces, beginning with the cases of the ticket that asked for it.
 
-import carton { Number, Reader, Reading, Verdict, modules_of, read_scan }
+import random { Rng }
+
+import carton { Number, Reader, Reading, Serial, Verdict, modules_of, read_scan }
 
 fn number_of(text: Str) -> Number { Number.parse(text) else panic("it's valid") }
 
@@ -162,4 +164,126 @@ test "print that passes for a guard doesn't turn a row of 0s into another number
   for modules in [first, second] {
     expect scan(edit reader, drawn(0, modules.size, modules)) == :unread(:partial)
   }
+}
+
+// How many whole digits a piece has. With more, some are read alone or combined as whole scans.
+type Count = Int where 4 <= it <= 10
+type Beyond = cardboard | paper | glare | nothing
+
+// A piece of that many whole digits, and up to 4 modules of the next.
+fn piece_of(
+  label: [Bool],
+  is_start: Bool,
+  count: Count,
+  beyond: Beyond,
+  edit rng: Rng,
+) -> List<u8> {
+  size = 23 + 10 * count + rng.below(5)
+  (first, last) = if is_start { (0, size - 1) } else { (166 - size, 165) }
+  level: u8? = match beyond {
+    :cardboard => 120
+    :paper => 210
+    :glare => 255
+    :nothing => none
+  }
+
+  swept(drawn(first, last, label, level, rng.between(2, 6)), rng.chance(0.5))
+}
+
+test "clean pieces are read exactly when they share two digits, at any margin" (
+  serial: Serial,
+  counts: (Count, Count),
+  beyond: Beyond,
+  starts_first: Bool,
+) {
+  var rng = random.new(serial)
+  number = Number.from_serial(serial)
+  label = modules_of(number)
+  var reader = joiner([1, 500][rng.below(2)])
+  expect reader.add_scan(piece_of(label, starts_first, counts.0, beyond, edit rng)) is :unread(_)
+  verdict = reader.add_scan(piece_of(label, not starts_first, counts.1, beyond, edit rng))
+  if counts.0 + counts.1 < 14 {
+    expect verdict is :unread(_)
+  } else {
+    expect is_read_as(verdict, number, 2) and verdict is :read(reading) and reading.margin >= 600
+  }
+}
+
+test "any one shared digit that differs is a disagreement, even a piece's last" (
+  serial: Serial,
+  counts: (Count, Count),
+  is_same_end: Bool,
+) {
+  var rng = random.new(serial)
+  number = Number.from_serial(serial)
+  (first, last) = if is_same_end {
+    (0, min(counts.0, counts.1) - 1)
+  } else {
+    (12 - counts.1, counts.0 - 1)
+  }
+
+  if first > last { return }
+  place = rng.between(first, last)
+  digit = (number.digits[place] + rng.between(1, 9)) % 10
+  var other = modules_of(number)
+  other[23 + 10 * place..][..10].copy_from(modules_of(Number.from_serial(digit))[123..133])
+
+  var reader = joiner([1, 500][rng.below(2)])
+  _ = reader.add_scan(piece_of(modules_of(number), true, counts.0, :cardboard, edit rng))
+  expect reader.add_scan(piece_of(other, is_same_end, counts.1, :cardboard, edit rng))
+    == :unread(:mixed_labels)
+}
+
+test "a shared digit that's glared or blurred is no disagreement" {
+  number = number_of("271828181846")
+  label = modules_of(number)
+
+  // The 1 in place 6 becomes a 0, or is smeared most of the way to one.
+  var first = drawn(0, 109, label)
+  first[4 * 90..4 * 92].fill(each(u8(255), 150))
+  var reader = joiner()
+  expect scan(edit reader, first) == :unread(:partial)
+  expect is_read_as(scan(edit reader, drawn(56, 165, label)), number, 2)
+}
+
+test "after a disagreement, scans that would be read together are mixed too, until the carton changes" {
+  var reader = joiner()
+  _ = reader.add_scan(drawn(0, 109))
+  expect reader.add_scan(drawn(0, 109, modules_of(number_of("272050261742"))))
+    == :unread(:mixed_labels)
+  (first, second) = (with_glare(33, 52), with_glare(103, 122))
+  for samples in [first, second] { expect scan(edit reader, samples) == :unread(:mixed_labels) }
+
+  reader.next_carton()
+  expect scan(edit reader, first) is :unread(:too_close(_))
+  expect is_read_as(scan(edit reader, second), pi_number, 2)
+}
+
+test "a scan that shows both guards isn't joined to a piece" {
+  both = with_glare(113, 132)
+  var reader = joiner()
+  expect scan(edit reader, both) == read_scan(both) and read_scan(both) is :unread(:too_close(_))
+  expect scan(edit reader, drawn(56, 165)) == :unread(:partial)
+}
+
+test "a scan with pieces of two labels has no label" {
+  var reader = joiner()
+  two = drawn(0, 109) + drawn(56, 165, modules_of(number_of("271828181846")))
+  expect scan(edit reader, two) == :unread(:no_label)
+  expect reader == joiner()
+}
+
+test "scans with an end missing are combined just as they are without the option" {
+  var reader = joiner(), plain = Reader.new()
+  for samples in [with_glare(18, 19), with_glare(143, 147)] {
+    expect scan(edit reader, samples) == plain.add_scan(samples)
+  }
+
+  expect reader == joiner()
+}
+
+test "pieces that differ only beyond their digits are both counted" {
+  var reader = joiner()
+  for level in [u8(120), 121] { _ = reader.add_scan(drawn(0, 109, beyond: level)) }
+  expect is_read_as(scan(edit reader, drawn(56, 165)), pi_number, 3)
 }
