@@ -10,7 +10,7 @@ import ./reader/blending { Blend, can_blend }
 import ./reader/decoding { Sighting, decode_line, decode_trace, is_ranking_of, strongest_line }
 import ./reader/joining { Pieces }
 import ./reader/line { Line, Span, has_room, resample }
-import ./reader/pieces { find_piece }
+import ./reader/pieces { Piece, find_piece }
 import ./reader/recognizing { guards_in_view }
 import ./reader/trellis { Ranking }
 import ./reader/upright { Upright, upright }
@@ -92,6 +92,9 @@ pub type Reader {
     not is_enough(decode_line(@blend.mean).ranking, @required_margin)
   }
 
+  claim verdict_on_pieces(@pieces, @required_margin) is not some(:read(_))
+  claim @joins_pieces or identical(@pieces, Pieces.new())
+
 // With `joins_pieces`, it also reads a carton from scans that each show only one end of its label.
 pub fn Reader.new(required_margin: Margin = default_margin, joins_pieces: Bool = false) -> Reader {
   claim result.required_margin == required_margin and result.joins_pieces == joins_pieces
@@ -106,28 +109,45 @@ pub fn Reader.add_scan(edit self, samples: [u8]) -> Verdict fails TraceTooLong {
   claim if fails { identical(self, old self) }
   claim if succeeds and result is :unread(:no_label) { identical(self, old self) }
   claim if succeeds { is_trustworthy(result, @required_margin) }
-  claim @required_margin == old @required_margin
+  claim @required_margin == old @required_margin and @joins_pieces == old @joins_pieces
 
   // A read forgets the carton's scans.
   claim if succeeds and result is :read(_) {
     identical(self, Reader.new(@required_margin, @joins_pieces))
   }
 
-  // A scan gets its own verdict, unless it's unread and can be combined with another. The
-  // verdict is then about their average, if that has a guard in view.
+  spec piece = if samples.size <= max_samples { (old self).piece_in(samples) } else { none }
+  spec pieces = if piece is some(found) { (old @pieces).plus(found) } else { old @pieces }
+
+  // Pieces only change the verdict if they're mixed, or if this is one and isn't read without them.
   claim if succeeds {
-    if (old self).blend_with(samples) is some(blend)
-        and blend.scan_count > 1
-        and guards_in_view(decode_line(blend.mean).ranking) > 0 {
-      is_verdict_on(blend.mean, result, @required_margin, blend.scan_count)
+    if pieces.are_mixed()
+        and (piece is not none
+          or read_scan(samples, @required_margin) is :unread(:too_close(_) | :end_missing)) {
+      result == :unread(:mixed_labels)
     } else {
-      result == read_scan(samples, @required_margin)
+      whole = (old self).verdict_without_pieces(samples)
+      if piece is not none and whole is :unread(reason) {
+        is_verdict_on_piece(pieces, result, reason, @required_margin)
+      } else {
+        result == whole
+      }
     }
   }
 
-  // Until it's read, every scan that can be combined is kept, and no other is.
+  claim if succeeds and not @joins_pieces { result == (old self).verdict_without_pieces(samples) }
+
+  // Until it's read, every piece is kept. So is every scan that can be combined, and no other.
   claim if succeeds and result is :unread(_) {
-    identical(@blend, (old self).blend_with(samples) else old @blend)
+    identical(@pieces, pieces)
+      and identical(
+        @blend,
+        if pieces.are_mixed() {
+          old @blend
+        } else {
+          (old self).blend_with(samples) else old @blend
+        },
+      )
   }
 
   claim never allocates
@@ -138,9 +158,9 @@ pub fn Reader.add_scan(edit self, samples: [u8]) -> Verdict fails TraceTooLong {
   sighting = decode_trace(trace)
   var verdict = verdict_on(sighting, @required_margin)
   if verdict is :unread(_) {
-    piece = if @joins_pieces { find_piece(trace, sighting is not none) } else { none }
-    if sighting is none and piece is none { return verdict }
-    if piece is some(found) { @pieces.add(found) }
+    found = if @joins_pieces { find_piece(trace, sighting is not none) } else { none }
+    if sighting is none and found is none { return verdict }
+    if found is some(new) { @pieces.add(new) }
     if @joins_pieces and @pieces.are_mixed() { return :unread(:mixed_labels) }
 
     if sighting is some(seen) and can_combine(seen, trace) {
@@ -148,13 +168,17 @@ pub fn Reader.add_scan(edit self, samples: [u8]) -> Verdict fails TraceTooLong {
       verdict = verdict_on_blend(@blend, @required_margin) else verdict
     }
 
-    if piece is not none and verdict is :unread(reason) {
+    if found is not none and verdict is :unread(reason) {
       verdict = verdict_on_pieces(@pieces, @required_margin)
         else :unread(if reason is :no_label { :partial } else { reason })
     }
   }
 
-  if verdict is :read(_) { @next_carton() }
+  if verdict is :read(_) {
+    @blend = Blend.new()
+    if @joins_pieces { @pieces = Pieces.new() }
+  }
+
   verdict
 }
 
@@ -173,6 +197,14 @@ fn verdict_on(sighting: Sighting?, required_margin: Margin) -> Verdict {
 
 // Returns none if it has only one scan, or no guard in view.
 fn verdict_on_blend(blend: Blend, required_margin: Margin) -> Verdict? {
+  claim (result is not none)
+    == (blend.scan_count > 1 and guards_in_view(decode_line(blend.mean).ranking) > 0)
+  claim if result is some(verdict) {
+    is_verdict_on(blend.mean, verdict, required_margin, blend.scan_count)
+      and is_trustworthy(verdict, required_margin)
+      and (verdict is :read(_)) == is_enough(decode_line(blend.mean).ranking, required_margin)
+  }
+
   if blend.scan_count <= 1 { return none }
   ranking = decode_line(blend.mean).ranking
   if guards_in_view(ranking) == 0 {
@@ -197,6 +229,46 @@ fn can_combine(sighting: Sighting, trace: Upright) -> Bool {
   can_blend(sighting.decoded) and sighting.is_alone_in(trace)
 }
 
+// A scan gets its own verdict, unless it's unread and can be combined with another. The verdict is
+// then about their average, if that has a guard in view.
+spec fn Reader.verdict_without_pieces(self, samples: [u8]) -> Verdict {
+  require samples.size <= max_samples
+
+  claim if @blend_with(samples) is some(blend)
+      and blend.scan_count > 1
+      and guards_in_view(decode_line(blend.mean).ranking) > 0 {
+    is_verdict_on(blend.mean, result, @required_margin, blend.scan_count)
+  } else {
+    result == read_scan(samples, @required_margin)
+  }
+
+  alone = verdict_on(decode_trace(upright(samples)), @required_margin)
+  blend = @blend_with(samples) else return alone
+  verdict_on_blend(blend, @required_margin) else alone
+}
+
+// The piece that the scan shows, or none if the reader has no use for one.
+spec fn Reader.piece_in(self, samples: [u8]) -> Piece? {
+  require samples.size <= max_samples
+
+  sighting = decode_trace(upright(samples))
+  if not @joins_pieces or verdict_on(sighting, @required_margin) is :read(_) { return none }
+  find_piece(upright(samples), sighting is not none)
+}
+
+// Once they can be joined, the verdict has the pieces' best number, or withholds it, as its lead
+// calls for. Until then a piece is partial, unless it has a reason of its own.
+spec fn is_verdict_on_piece(
+  pieces: Pieces,
+  verdict: Verdict,
+  own: Reason,
+  required_margin: Margin,
+) -> Bool {
+  ranking =
+    pieces.joined() else return verdict == :unread(if own is :no_label { :partial } else { own })
+  follows_from(ranking, 2, verdict, required_margin, pieces.count)
+}
+
 // The carton's scans with this one, or none if it isn't to be combined.
 spec fn Reader.blend_with(self, samples: [u8]) -> Blend? {
   require samples.size <= max_samples
@@ -214,13 +286,17 @@ spec fn Reader.blend_with(self, samples: [u8]) -> Blend? {
 internal spec fn Reader.has_nothing_to_learn_from(self, samples: [u8]) -> Bool {
   require samples.size <= max_samples
 
+  if @piece_in(samples) is some(piece) and not @pieces.remembers(piece) { return false }
   sighting = decode_trace(upright(samples)) else return true
   decoded = sighting.decoded
   not is_enough(decoded.ranking, @required_margin)
-    and (not can_combine(sighting, upright(samples)) or @blend.remembers(decoded))
+    and (@pieces.are_mixed()
+      or not can_combine(sighting, upright(samples))
+      or @blend.remembers(decoded))
 }
 
-internal spec fn Reader.scan_count(self) -> Int { @blend.scan_count }
+// How many scans are combined, or how many pieces are kept if that's more.
+internal spec fn Reader.scan_count(self) -> Int { max(@blend.scan_count, @pieces.count) }
 
 // What it takes for a number to be given.
 spec fn is_enough(ranking: Ranking, required_margin: Margin) -> Bool {

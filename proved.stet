@@ -4,7 +4,8 @@ must not panic
 
 import ./carton { Margin, Number, Reader, max_samples, modules_of, read_scan }
 import ./reader/blending { remembered_count }
-import ./reader/upright { both_sweeps_turn_alike, is_reverse }
+import ./reader/pieces { find_piece }
+import ./reader/upright { both_sweeps_turn_alike, is_reverse, upright }
 
 // Any scan, clean or not, gets the same verdict and margin in either direction.
 pub fn direction_makes_no_difference(scan: [u8], reversed: [u8], required_margin: Margin) -> Bool {
@@ -33,7 +34,7 @@ pub fn direction_makes_no_difference_to_a_reader(
 }
 
 // Whatever a reader has seen, a scan that's read alone or has no label gets the same answer from
-// it.
+// it. Only a piece has no label alone, and something else from a reader that joins pieces.
 pub fn a_reader_only_differs_on_doubtful_scans(reader: Reader, scan: [u8]) -> Bool {
   proved require scan.size <= max_samples
 
@@ -42,7 +43,8 @@ pub fn a_reader_only_differs_on_doubtful_scans(reader: Reader, scan: [u8]) -> Bo
   alone = read_scan(scan, reader.required_margin)
   var used = reader
   verdict = used.add_scan(scan)
-  if alone is :unread(:too_close(_) | :end_missing) {
+  is_piece = reader.joins_pieces and find_piece(upright(scan), shows_label: false) is not none
+  if alone is :unread(:too_close(_) | :end_missing) or (alone is :unread(:no_label) and is_piece) {
     verdict is not :unread(:no_label)
   } else {
     verdict == alone
@@ -73,13 +75,14 @@ pub fn a_repeat_changes_nothing(
   scans: [List<u8>],
   repeated: Size,
   required_margin: Margin,
+  joins_pieces: Bool,
 ) -> ProofOnly<Bool> {
   proved require repeated < scans.size <= remembered_count
   proved require every scan in scans { scan.size <= max_samples }
 
   claim succeeds and result
 
-  var reader = Reader.new(required_margin)
+  var reader = Reader.new(required_margin, joins_pieces)
   for at, scan in scans {
     invariant reader.scan_count() <= at
     invariant at <= repeated or reader.has_nothing_to_learn_from(scans[repeated])

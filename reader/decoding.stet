@@ -40,7 +40,11 @@ pub spec fn strongest_line(samples: [u8]) -> Line? {
 }
 
 // Returns none if the trace doesn't show a label.
-pub fn decode_trace(trace: Upright) -> Sighting? { find_label(trace.samples[..trace.size]) }
+pub fn decode_trace(trace: Upright) -> Sighting? {
+  claim if result is some(sighting) { sighting.candidate.span.end <= trace.size }
+
+  find_label(trace.samples[..trace.size])
+}
 
 // Whether the trace shows no label on either side of this one.
 pub fn Sighting.is_alone_in(self, trace: Upright) -> Bool {

@@ -7,7 +7,9 @@ import ../number { Digit, digit_count }
 import ./line { Line, layer_start }
 import ./matching { fill_steps, first_guard_costs }
 import ./templates { TemplateSet }
-import ./trellis { Boundary, Cost, Offset, Steps, band_size, max_cost, max_drift, width_count }
+import ./trellis {
+  Boundary, Cost, Offset, Steps, Width, band_size, max_cost, max_drift, width_count,
+}
 
 // What each of the ten digits would cost in one place. The cheapest pays for its own stretch, and
 // the others also pay for moving its neighbors.
@@ -18,6 +20,7 @@ pub data Track {
   count: Boundary = 0,
   guard_cost: Cost = 0,
   offsets: [Offset; digit_count + 1] = [0; digit_count + 1],
+  widths: [Width; digit_count] = [0; digit_count],
   digits: [DigitCosts; digit_count] = [[0; 10]; digit_count],
 }
 
@@ -80,7 +83,7 @@ pub fn follow(line: Line, set: TemplateSet, limit: Boundary) -> Track {
   var offset = cheapest_offset(arrivals[track.count])
   track.offsets[track.count] = offset
   for at in reverse 0..track.count {
-    (start, cost) = cheapest_origin(arrivals[at], steps[at], offset)
+    (start, width, cost) = cheapest_origin(arrivals[at], steps[at], offset)
     var totals = [0; 10], earlier: Totals = [unreachable; band_size]
     for digit in 0..10 {
       finishes = retreated(rest, steps[at], digit)
@@ -88,12 +91,15 @@ pub fn follow(line: Line, set: TemplateSet, limit: Boundary) -> Track {
       for k in 0..band_size { earlier[k] = min(earlier[k], finishes[k]) }
     }
 
+    // Any digit can take the best path's own stretch, so the clamp only fits the result to its
+    // type.
     best = least_sum(arrivals[at], earlier)
     for digit, total in totals {
       track.digits[at][digit] = u16((cost + total - best).clamp(0, max_cost))
     }
 
-    (rest, offset, track.offsets[at]) = (earlier, start, start)
+    (track.offsets[at], track.widths[at]) = (start, width)
+    (rest, offset) = (earlier, start)
   }
 
   track.guard_cost = guard_costs[offset]
@@ -136,14 +142,14 @@ simd fn retreated(rest: Totals, steps: Steps, digit: Size) -> Totals {
   totals
 }
 
-// Returns where the cheapest way to an offset comes from, and what its last step costs.
-fn cheapest_origin(totals: Totals, steps: Steps, end: Offset) -> (Offset, Cost) {
-  var origin: (Offset, Cost) = (end, max_cost), lowest = Int.max_value()
+// Returns where the cheapest way to an offset comes from, and its last step's width and cost.
+fn cheapest_origin(totals: Totals, steps: Steps, end: Offset) -> (Offset, Width, Cost) {
+  var origin: (Offset, Width, Cost) = (end, max_drift, max_cost), lowest = Int.max_value()
   for width in 0..width_count {
     start = Offset.of(end + max_drift - width) else continue
     for row in steps[width] {
       total = Int(totals[start]) + row[start]
-      if total < lowest { (origin, lowest) = ((start, row[start]), total) }
+      if total < lowest { (origin, lowest) = ((start, width, row[start]), total) }
     }
   }
 

@@ -4,15 +4,18 @@
 // digit as often as it's shown, and enough sweeps over one doubtful digit would then reach any
 // margin.
 
+part joining_proofs
+
+import ../label { End }
 import ../number { digit_count }
 import ./blending { ScanCount, max_scan_count, remembered_count }
 import ./following { DigitCosts, cheapest_digit, least_cost }
 import ./pieces { Piece, Views }
-import ./trellis { Costs, Ranking, band_size, search, width_count }
+import ./trellis {
+  Costs, Ranking, Row, band_size, best_path, cost_of, is_cost_of_another, is_valid,
+  no_number_is_cheaper, no_other_is_cheaper, search, width_count,
+}
 import ./views { View }
-
-// Two pieces from opposite ends have to share this many digits.
-const least_shared = 2
 
 pub type Pieces {
   from_start: Views = [none; digit_count],
@@ -26,26 +29,96 @@ pub type Pieces {
   pub readonly count: ScanCount = 0,
 }
 
-pub fn Pieces.new() -> Pieces { Pieces {} }
+pub fn Pieces.new() -> Pieces {
+  claim result.count == 0 and not result.are_mixed() and result.joined() is none
 
-pub fn Pieces.remembers(self, piece: Piece) -> Bool {
-  @fingerprints[..min(@count, remembered_count)].has(piece.fingerprint)
+  Pieces {}
+}
+
+pub spec fn Pieces.remembers(self, piece: Piece) -> Bool { @has(piece.fingerprint) }
+
+fn Pieces.has(self, fingerprint: u64) -> Bool {
+  @fingerprints[..min(@count, remembered_count)].has(fingerprint)
 }
 
 pub fn Pieces.add(edit self, piece: Piece) {
-  if @remembers(piece) or @count == max_scan_count { return }
+  claim if (old self).remembers(piece) or old @count == max_scan_count {
+    identical(self, old self)
+  } else {
+    @count == old @count + 1 and @remembers(piece) and @have_added(piece, old self)
+  }
+
+  claim if (old self).are_mixed() { @are_mixed() }
+  claim if old @count < remembered_count {
+    every fingerprint: u64 {
+      if (old self).has(fingerprint) { @has(fingerprint) }
+    }
+  }
+
+  if @has(piece.fingerprint) or @count == max_scan_count { return }
   @fingerprints[@count % remembered_count] = piece.fingerprint
   @count += 1
   if piece.runs_into_print { @has_print = true }
+  if piece.end is :start {
+    @from_start = best_of(@from_start, piece.views)
+  } else {
+    @from_stop = best_of(@from_stop, piece.views)
+  }
 
-  edit kept = if piece.end is :start { @from_start } else { @from_stop }
-  for place in 0..digit_count {
-    view = piece.views[place] else continue
-    kept[place] = better_of(kept[place], view)
-    for digit in 0..10 {
-      @may_be[place][digit] = @may_be[place][digit] and view.may_be[digit]
+  rule_out(piece.views, edit @may_be)
+}
+
+spec fn Pieces.have_added(self, piece: Piece, before: Pieces) -> Bool {
+  @from_start
+      == (if piece.end is :start {
+        best_of(before.from_start, piece.views)
+      } else {
+        before.from_start
+      })
+    and @from_stop
+      == (if piece.end is :stop {
+        best_of(before.from_stop, piece.views)
+      } else {
+        before.from_stop
+      })
+    and every place in 0..digit_count {
+      every digit in 0..10 {
+        @may_be[place][digit]
+          == (before.may_be[place][digit]
+            and if piece.views[place] is some(view) { view.may_be[digit] })
+      }
+    }
+}
+
+// What `add` makes of the pieces, for claims.
+pub fn Pieces.plus(self, piece: Piece) -> Pieces {
+  var pieces = self
+  pieces.add(piece)
+  pieces
+}
+
+fn rule_out(views: Views, edit may_be: [[Bool; 10]; digit_count]) {
+  claim every place in 0..digit_count {
+    every digit in 0..10 {
+      may_be[place][digit]
+        == ((old may_be)[place][digit] and if views[place] is some(view) { view.may_be[digit] })
     }
   }
+
+  for place in 0..digit_count {
+    view = views[place] else continue
+    for digit in 0..10 {
+      may_be[place][digit] = may_be[place][digit] and view.may_be[digit]
+    }
+  }
+}
+
+fn best_of(a: Views, b: Views) -> Views {
+  claim every place in 0..digit_count { result[place] == better_of(a[place], b[place]) }
+
+  var best = a
+  for place in 0..digit_count { best[place] = better_of(a[place], b[place]) }
+  best
 }
 
 // An intact view beats any other, and then the one that fits better.
@@ -66,18 +139,47 @@ pub fn Pieces.are_mixed(self) -> Bool { @may_be.any(digits => not digits.has(tru
 
 // Returns the best numbers for the pieces together, or none if they can't be joined.
 pub fn Pieces.joined(self) -> Ranking? {
-  if @are_mixed() or (@has_print and could_be_misplaced(@from_start, @from_stop)) { return none }
-  var shared_count = 0
-  var places: [DigitCosts; digit_count] = [[0; 10]; digit_count]
-  for place in 0..digit_count {
-    (a, b) = (@from_start[place], @from_stop[place])
-    best = try better_of(a, b)
-    if not best.is_intact { return none }
-    places[place] = best.costs
-    if is_shared(a, b) { shared_count += 1 }
+  claim (result is not none) == @can_be_joined()
+  claim if result is some(ranking) { @are_ranked_by(ranking) }
+
+  if not @can_be_joined() { return none }
+  search(trellis_costs(best_of(@from_start, @from_stop)))
+}
+
+pub fn Pieces.can_be_joined(self) -> Bool {
+  best_of(@from_start, @from_stop).all(each => each is some(view) and view.is_intact)
+    and overlap(@from_start, @from_stop)
+    and not @are_mixed()
+    and not (@has_print and could_be_misplaced(@from_start, @from_stop))
+}
+
+// Whether it has the cheapest valid number, and the cost of the next cheapest, when each place
+// costs what its best view says.
+pub spec fn Pieces.are_ranked_by(self, ranking: Ranking) -> Bool {
+  costs = trellis_costs(best_of(@from_start, @from_stop))
+  is_valid(best_path(ranking))
+    and cost_of(best_path(ranking), costs) == ranking.cost
+    and no_number_is_cheaper(ranking.cost, costs)
+    and is_cost_of_another(ranking.runner_up_cost, ranking.best, costs)
+    and no_other_is_cheaper(ranking.runner_up_cost, ranking.best, costs)
+}
+
+// Whether the two ends share at least two digits.
+fn overlap(from_start: Views, from_stop: Views) -> Bool {
+  claim result == any one in 0..digit_count {
+    any other in 0..one {
+      is_shared(from_start[one], from_stop[one]) and is_shared(from_start[other], from_stop[other])
+    }
   }
 
-  if shared_count < least_shared { none } else { search(trellis_costs(places)) }
+  var has_one = false
+  for place in 0..digit_count {
+    if not is_shared(from_start[place], from_stop[place]) { continue }
+    if has_one { return true }
+    has_one = true
+  }
+
+  false
 }
 
 // Print beside a sweep's last digit can pass for a guard, which puts all of its digits some places
@@ -105,13 +207,24 @@ fn is_shared(a: View?, b: View?) -> Bool {
 }
 
 // The pieces have already settled where each digit lies, so it costs the same on every path.
-fn trellis_costs(places: [DigitCosts; digit_count]) -> Costs {
+fn trellis_costs(views: Views) -> Costs {
+  claim result.start == [0; band_size] and result.stop == [0; band_size]
+  claim every place in 0..digit_count {
+    if views[place] is some(view) { result.digits[place] == [rows_of(view.costs); width_count] }
+  }
+
   var costs = Costs {}
   for place in 0..digit_count {
-    var rows = costs.digits[place][0]
-    for digit in 0..10 { rows[digit] = [places[place][digit]; band_size] }
-    costs.digits[place] = [rows; width_count]
+    if views[place] is some(view) { costs.digits[place] = [rows_of(view.costs); width_count] }
   }
 
   costs
+}
+
+fn rows_of(costs: DigitCosts) -> [Row; 10] {
+  claim every digit in 0..10 { result[digit] == [costs[digit]; band_size] }
+
+  var rows: [Row; 10] = [[0; band_size]; 10]
+  for digit in 0..10 { rows[digit] = [costs[digit]; band_size] }
+  rows
 }

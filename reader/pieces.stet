@@ -7,7 +7,7 @@ import ./following { lead_of, least_cost }
 import ./line { max_samples }
 import ./locating { each_lone_guard }
 import ./recognizing { hidden_guard_excess }
-import ./runs { Run, rough_run_from, run_from }
+import ./runs { Run, least_digits, rough_run_from, run_from }
 import ./upright { Upright }
 import ./views { View, has_print_beyond, view_of }
 
@@ -52,8 +52,12 @@ fn fingerprint_of(samples: [u8]) -> u64 {
 fn lone_run(samples: [u8]) -> Run? {
   require samples.size <= max_samples
 
+  claim if result is some(run) { run.count >= least_digits }
+
   var best: Run? = none, has_rival = false
   each_lone_guard(samples, guard => {
+    invariant if best is some(run) { run.count >= least_digits }
+
     if has_rival { return }
     run = run_from(samples, guard) else return
     if best is some(other) {
@@ -77,7 +81,7 @@ fn misfit(run: Run) -> Int { run.guard_cost + 4 * run.usual_cost() }
 
 // Whether the label's other guard is there, with too few whole digits for a run of its own.
 fn shows_far_guard(samples: [u8], run: Run) -> Bool {
-  require samples.size <= max_samples
+  require samples.size <= max_samples, run.count > 0
 
   var is_shown = false
   each_lone_guard(samples, guard => {
@@ -97,6 +101,8 @@ const crease_slack: F32 = 25.0
 // Lettering often has the shape of a guard. So it also takes a clear digit beside that, or a run
 // that goes nearly all the way, or a very good fit in just the right place.
 fn is_far_guard_of(far: Run, run: Run) -> Bool {
+  require run.count > 0
+
   place = run.ruler.modules_to(far.ruler.origin)
   error = place - F32(digit_count * digit_modules)
   excess = far.guard_cost - run.usual_cost()

@@ -12,7 +12,7 @@ import ./line { Line, layer_start, line_size, points_per_module }
 import ./locating { LoneGuard }
 import ./recognizing { mean_between }
 import ./templates { Blur, TemplateSet, blur_count, tap_count, tap_points, templates_from }
-import ./trellis { Boundary, Cost, band_size, max_drift }
+import ./trellis { Boundary, Cost, band_size }
 
 // Where a label's digits begin, and how large a module is, in samples. Modules are counted from
 // there, away from the guard, so `module` is negative if that's backward in the trace.
@@ -70,6 +70,8 @@ const middling_blur: Blur = 1
 
 // Returns none unless the guard has its quiet zone, and enough whole digits for a piece.
 pub fn run_from(samples: [u8], guard: LoneGuard) -> Run? {
+  claim if result is some(run) { run.count >= least_digits }
+
   var ruler = ruler_at(guard)
   shades = try guard_shades(samples, ruler)
   for limit in [2, least_digits] {
@@ -238,7 +240,7 @@ fn digit_shades(line: Line, track: Track, at: Size, set: TemplateSet, of_guard: 
   require at < digit_count
 
   digit = cheapest_digit(track.digits[at])
-  width = track.offsets[at + 1] - track.offsets[at] + max_drift
+  width = track.widths[at]
   var mean: F32 = 0.0, dot: F32 = 0.0
   for tap, point in tap_points[width] {
     lightness = line[layer_start(at) + track.offsets[at] + point] / line_contrast + 0.5
