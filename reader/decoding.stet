@@ -90,6 +90,7 @@ fn find_label(samples: [u8]) -> Sighting? {
   // Other print can have any number of marks that are stronger than the label's. Even a sure
   // sighting may be a part of the label, with one end in the print beside it.
   each_guarded_candidate(samples, candidate => {
+    // Whichever candidate wins, it came from this trace.
     invariant if best is some(sighting) { is_sighting_in(sighting, samples) }
 
     tried = strongest[..tried_count]

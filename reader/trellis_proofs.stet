@@ -330,6 +330,8 @@ proof fn another_number_takes_a_detour(
   prove after_first(from(path, at)) == from(path, at + 1)
 
   (start, end, digit) = (path.offsets[at], path.offsets[at + 1], path.digits[at])
+
+  // The path pays for this digit, and then for the rest.
   prove cost_to_finish(from(path, at), costs)
     == costs.digits[at][end - start + max_drift][digit][start]
       + cost_to_finish(from(path, at + 1), costs)
@@ -340,6 +342,8 @@ proof fn another_number_takes_a_detour(
     no_finish_is_cheaper(costs, layers, path, at + 1)
     checksum = checksum_of(best.digits[..at])
     prove checksum_of(path.digits[..at + 1]) == checksum_after(checksum, digit)
+
+    // This digit is one of the detours that were tried.
     prove least
       <= arrivals[at][start]
         + cost_by(costs.digits[at], layers[at + 1], checksum, start, digit, end - start + max_drift)

@@ -3,7 +3,6 @@
 // A glare, or the end of a sweep, can leave one digit looking just like another. A good fit says
 // nothing about that, so this looks at the light in and beyond the digit.
 
-import ../number { Digit }
 import ./following { DigitCosts, cheapest_digit, lead_of, least_cost }
 import ./runs { Run, RunDigit }
 
