@@ -166,8 +166,8 @@ fn guard_shades(samples: [u8], ruler: Ruler) -> Shades? {
   shades
 }
 
-// A label's line has about this much between ink and paper, once its variance is 1.
-const line_contrast: F32 = 2.6
+// A sharp label's line has about this much between ink and paper, once its variance is 1.
+const line_contrast: F32 = 2.1
 
 // The guard sets the contrast, so that darker print beyond the digits doesn't make them faint.
 // Beyond the trace, the line is halfway between ink and paper.
