@@ -193,17 +193,16 @@ const trials: List<Trial> = [
   turned(115, :cardboard, 90),
   turned(115, :paper, 90),
   turned(115, :lettering, 80),
-  turned(100, :cardboard, 0),
-  turned(100, :paper, 0),
-  turned(100, :lettering, 0),
-  turned(96, :cardboard, 0),
-  turned(92, :cardboard, 0),
+  turned(100, :cardboard, 98),
+  turned(100, :paper, 98),
+  turned(100, :lettering, 90),
+  turned(96, :cardboard, 96),
+  turned(92, :cardboard, 50),
   turned(88, :cardboard, 0),
-  turned(84, :cardboard, 0),
   swapped(:unrelated, :cardboard, 1),
-  swapped(:alike, :cardboard, 1100),
-  swapped(:nearly_alike, :cardboard, 10),
-  swapped(:nearly_alike, :lettering, 10),
+  swapped(:alike, :cardboard, 900),
+  swapped(:nearly_alike, :cardboard, 3),
+  swapped(:nearly_alike, :lettering, 25),
   // What a higher margin does for two flaws at once, and what it costs the other cartons.
   at_650(Trial {
     name: "misprint, glare",
