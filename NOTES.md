@@ -4,6 +4,9 @@
 - Should pieces of a repetitive number be joined beside print? Lettering next to a sweep's last digit can
   pass for a guard, and a row of 0s agrees with itself a place out. That misread 7 in 10,000 turned cartons
   with serials below a million, against rules 9 and 11. So I don't join those pieces, although they overlap.
+- Is it right to join pieces whose only difference is a last digit with lettering beyond it? Print may have
+  finished a digit that was cut short, so I took it as no disagreement. Two such labels can then give a third
+  number (README.md). Waiting for another piece would prevent that, and cost a few reads.
 - Should two pieces that are also "too close" or "end missing" be read from their average if they don't
   overlap? They are, as they were before, since the ticket says that they're still combined.
 
@@ -53,13 +56,17 @@
 ## Other rules, for a reader that joins pieces
 - A piece shows one guard with its quiet zone, and at least four whole digits that run on from it. A scan
   that shows both guards or two labels isn't one.
+- A digit that lacks only its last module or two may count as whole, and so does one that paper completes.
+- A piece's digits end at its first flaw. Any beyond that aren't used, since they may be a place out.
 - Pieces are joined once two from opposite ends share at least two digits. The checksum never fills a gap.
+- A digit is shared only if it looks the same from both ends. One that's glared doesn't count as shown.
 - If one of them runs into print, they also mustn't agree with one end's digits moved some places inward.
 - A digit counts once, however many pieces show it. `scan_count` is how many pieces were kept, and an
-  exact repeat isn't kept.
+  exact repeat of one of the last 32 isn't kept. At most 16,777,216 are.
 - Until they can be joined, a piece is "partial". One that's "too close" or "end missing" without the
-  option keeps that answer, and is still combined with whole scans.
+  option keeps that answer, and is still combined with whole scans. If that gives a read, it comes first.
 - If two pieces clearly show different digits in one place, that scan is "mixed labels". So is every later
-  one, unless it's read alone or has neither a label nor a piece.
+  one, unless it's read alone or has neither a label nor a piece. Those scans aren't combined, so rule 10
+  doesn't reach their average.
 - A digit that's blurred, glared or cut short is no disagreement.
 - A read, or a change of carton, forgets the pieces and any disagreement.

@@ -3,7 +3,8 @@
 Reads an invented barcode from a blurry line of brightness samples, such as a scanner sees through
 wrinkled plastic wrap. It returns the likeliest 12-digit number that satisfies the checksum, with its
 margin over the runner-up. If that margin is too small, or one of the label's ends isn't in view, the
-carton is unread, and further scans are combined until it isn't. Reading never touches the heap.
+carton is unread, and further scans are combined until it isn't. A reader can also join pieces of a
+label, as on a turned carton. Reading never touches the heap.
 
 ## Using it
 
@@ -37,19 +38,19 @@ fn main() {
 | Call | What it does |
 |-|-|
 | `read_scan(samples, required_margin)` | Reads one scan. The verdict is `:read(reading)`, `:unread(:too_close(margin))`, `:unread(:end_missing)` or `:unread(:no_label)` |
-| `Reader.new(required_margin)` | Makes a reader that combines scans. The required margin is 500 unless you give one |
+| `Reader.new(required_margin, joins_pieces)` | Makes a reader that combines scans. The required margin is 500 unless you give one. It joins pieces only if you ask, and can then also answer `:unread(:partial)` or `:unread(:mixed_labels)` |
 | `reader.add_scan(samples)` | Reads the scan alone if it can, and otherwise with the carton's earlier scans |
 | `reader.next_carton()` | Forgets the scans so far, which also happens after a read |
 | `Number.from_serial(n)`, `Number.parse(text)` | Add a check digit to 11 digits, or check all 12 |
 | `modules_of(number)` | Gives the label to print: 166 equally wide modules, dark or light. label.stet has the layout |
 
-A trace needs the whole label with its quiet zones, at 2 or more samples to a module, and may have
-any other print around it: finer or bolder, darker or paler. It can have up to 8,192 samples, and a
-longer one fails with `TraceTooLong`.
-The bars' width may drift by about 13% from its average over a digit, and by more within one, as long
-as no digit ends up more than about 5 modules from its even place. Each sample should gather the light
-over its whole width. A sharp label that's sampled at points is unread in half or more of its scans at 2.1
-samples to a module, and in under 10% from 2.6 on. None was misread, and ten scans always read it.
+Unless pieces are joined, a trace needs the whole label with its quiet zones. It needs 2 or more samples
+to a module, and may have any other print around it: finer or bolder, darker or paler. It can have up to
+8,192 samples, and a longer one fails with `TraceTooLong`. The bars' width may drift by about 13% from its
+average over a digit, and by more within one, as long as no digit ends up more than about 5 modules from
+its even place. Each sample should gather the light over its whole width. A sharp label that's sampled at
+points is unread in half or more of its scans at 2.1 samples to a module, and in under 10% from 2.6 on.
+None was misread, and ten scans always read it.
 
 The demo draws each scan beside its verdict:
 
@@ -62,8 +63,9 @@ ink**. The guards are the bars at a label's two ends. Stray ink is darkness wher
 label has none, from one quiet zone to the other, with noise and glare left out. A scan with both
 guards and a margin of 500 shows a label whatever its stray ink.
 
-Any other scan is answered `:no_label`, and changes nothing in the reader. So is one with too little
-left to judge: about eight digits hidden, or noise of about 35% of the contrast at 4 samples to a module.
+Any other scan is answered `:no_label`, and changes nothing in the reader, unless it's a piece and the
+reader joins them. So is one with too little left to judge: about eight digits hidden, or noise of about
+35% of the contrast at 4 samples to a module.
 
 The rule has a limit, since a noisy label and some print look alike.
 
@@ -103,6 +105,81 @@ The rule has two limits.
 - **Two guards don't vouch for the digits between them.** Where a crease hides a part of the label, or a
   wrinkle shows one twice, some digits can still slip or be mistaken. The table below says how often.
 
+## Joining pieces
+
+On a turned carton, each sweep runs off the bars before it reaches the other end.
+
+```stet
+import random
+
+import depot/carton { Number, Reader }
+import depot/carton/simulation { Scene }
+
+fn main() {
+  var rng = random.new(1)
+  label = carton.modules_of(Number.from_serial(31_415_926_535))
+
+  var reader = Reader.new(joins_pieces: true)
+  for (start, end) in [(0, 110), (56, 166)] {
+    match reader.add_scan(simulation.scan(label[start..end], Scene {}, edit rng)) {
+      :read(reading) => Console.print("{reading.number}, from {reading.scan_count} pieces")
+      :unread(:partial) => Console.print("Keep scanning")
+      :unread(:mixed_labels) => Console.print("Scan this one by hand")
+      :unread(_) => {}
+    }
+  }
+
+  reader.next_carton()
+}
+```
+
+**A piece** shows one guard with about 6 modules of its quiet zone, and at least four whole digits that run
+on from it. A scan that shows both guards or two labels isn't one. Pieces come in any order, direction
+and size.
+
+| The carton's pieces | A piece is answered |
+|-|-|
+| Clearly show different digits in one place | `:mixed_labels`. So is every later scan, unless it's read alone or has neither a label nor a piece |
+| Show all twelve digits, and two from opposite ends share two | `:read` or `:too_close`, by the lead of their best valid number |
+| Otherwise | `:partial`, or `:too_close` or `:end_missing` if it gets that without the option |
+
+A scan that's read without the option, alone or in an average, gets that reading. Each digit counts once,
+by the piece that shows it best, so clean pieces get about their whole label's margin. For the same
+reason, pieces aren't averaged, and more of them do little against heavy noise.
+
+These are 20,000 cartons to a row, under wrinkled wrap. A stretch slides along the label by 8 modules a
+sweep, for up to 10 sweeps. **None was misread.**
+
+| Modules in the stretch | Read with cardboard beyond it | With paper | With lettering |
+|-|-:|-:|-:|
+| 115 | 99% | 99.8% | 97% |
+| 100 | 99% | 99.8% | 92% |
+| 96 | 98% | | |
+| 92 | 54% | | |
+| 88 | 3% | | |
+
+So **the shortest stretch that's still read is about 96 modules.** Each end needs its guard, some quiet
+zone and seven digits.
+
+Joining has these limits.
+
+- **Two labels can spell a third number.** If a slide runs from one label onto another that has the same
+  digits wherever the pieces overlap, 8% of cartons get a number that's on neither. With an unrelated
+  label, none of 20,000 did.
+- **A piece's last digit may have been cut short,** so it can't always disagree, and never does if lettering
+  follows it. With a second label that differs in just one shared digit, 0.02% got a third number on
+  cardboard, and 0.2% beside lettering.
+- **Print can pass for a guard.** A sweep is then left out for showing both, or its digits are misplaced
+  and give `:mixed_labels`. That's most of what lettering costs. Misplaced digits can still agree if a
+  number repeats itself, so beside print, pieces aren't joined if they'd also agree some places out. A
+  number that's nearly all 0s is then unread.
+- **Lettering can pass for more digits** under a blur of a whole module, which can also give `:mixed_labels`.
+
+A scan that's read alone takes no longer with the option. Any other is searched for a piece too. On an
+Intel Xeon, that makes a piece in 1,024 samples take 0.5 ms more, 8,192 samples of cardboard 0.4 ms more,
+and 8,192 of lettering 4 ms more. The most that was seen is 12 ms more. The pieces take about 1.2 KB of
+every Reader, and a call needs no more stack.
+
 ## How it works
 
 The steps are in reader/.
@@ -114,6 +191,8 @@ The steps are in reader/.
    cheapest that spells another number. The margin is the difference. **decoding** tries both directions.
 4. **recognizing** checks the guards and measures the stray ink, which tell a label from other print.
 5. **blending** lines up scans that fell short with the first of them, and their average is searched.
+6. For pieces, **following** and **runs** read outward from each lone guard, **pieces** checks that
+   there's just one, **views** judges its digits, and **joining** gives the best of them to the trellis.
 
 These are the times on one core of an AMD EPYC (bench/main.stet). A scan that's combined takes 40 µs
 more, plus the time for the rest of its trace, which is searched again for a second label.
@@ -127,7 +206,7 @@ more, plus the time for the rest of its trace, which is searched again for a sec
 | 8,192 samples of lettering | 2 ms, or 4 ms at the finest size |
 | The slowest that a search could find, which is 8,192 samples packed with imitation guards | 91 ms |
 
-A Reader is under 4 KB, and a call uses about 240 KB of stack, whatever the trace holds.
+A Reader is under 6 KB, and a call uses about 240 KB of stack, whatever the trace holds.
 
 ## How well it reads
 
@@ -167,7 +246,11 @@ ones have 400 modules of lettering on each side. No real scanner has been tried.
 | That misprint, and a glare too | 0.1% | 5.0 | 93 |
 
 Glares fall on the digits, unless the row says otherwise. slow/misreads.sh runs the rows whose misreads
-are rare at this length.
+are rare at this length, and slow/pieces.sh those on pieces.
+
+With pieces joined, no row of these tables loses as much as a point. The three rows that lose an end in
+every scan are read in over 99%, in 3 scans or fewer, and the row whose glares can hide the ends in 79%. That
+row had 1 misread, which is also made from the same scans without the option. No other row gained any.
 
 The checksum restores an unreadable digit when the margin allows, since one flaw is far commoner than two.
 It then can't catch a second flaw, as in the last row. A crease, or two scratches, can do the same harm.
@@ -186,7 +269,9 @@ A required margin of 650 stops most of those misreads, and it costs reads and sc
 
 ## What's proved
 
-These hold for any trace. The claims are in carton.stet, proved.stet, number.stet and reader/.
+These hold for any trace. The claims are in carton.stet, proved.stet, number.stet and reader/. What's said
+of a verdict on a stretch or an average holds for a reader that joins pieces too, unless the scan is a piece
+or the carton's pieces have disagreed.
 
 - **Reading never panics, and always ends.** The compiler also checks that it never allocates. How much
   stack and time it takes is only measured.
@@ -205,13 +290,22 @@ These hold for any trace. The claims are in carton.stet, proved.stet, number.ste
   it's read. One clean label is also read during the proof. Finding the marks of any other is only tested.
 - Any scan gets the same verdict and margin in either direction, alone or combined with others.
 - A scan that's read alone, or has no label, gets the same answer from a reader, whatever that has seen.
-- A read forgets the carton's scans, as `next_carton` does.
-- **An exact repeat adds nothing.** Any number of copies of one scan get the verdict and margin that it
-  has alone. If up to 32 scans have left a carton unread, repeating one leaves it unread, and the reader
+  The exception is a piece without a label, in a reader that joins them.
+- A read forgets the carton's scans, pieces and any disagreement, as `next_carton` does.
+- **An exact repeat adds nothing.** Unless pieces are joined, any number of copies of one scan get the
+  verdict and margin that it has alone. With or without the option, if up to 32 scans have left a carton unread, repeating one leaves it unread, and the reader
   unchanged.
 - A trace is refused exactly when it's too long, and the reader is then unchanged.
 - A scan that's answered `:no_label` leaves the reader unchanged, so it makes no difference to any later
   answer. Which scans get that answer is only tested.
+- **Pieces are joined only if they show every digit, two places are shown alike from both ends, and no
+  place has a clear disagreement,** at any required margin. Finding a piece, its guard and its digits, and
+  judging which of those are clear, glared or cut short, is only tested.
+- Joined pieces give the cheapest valid number, with one piece's costs in each place, exactly when its lead
+  is at least the required margin. Otherwise they give that lead as `:too_close`. That isn't so if the same
+  scan is read from the average of whole scans, which comes first.
+- Once pieces disagree, every scan that's unread alone and shows a label or a piece is `:mixed_labels`.
+- With the option off, pieces have no effect on any answer.
 
 ## What's only tested
 
@@ -224,6 +318,10 @@ These hold for any trace. The claims are in carton.stet, proved.stet, number.ste
   together. A clean label has both in view.
 - Different scans are lined up and averaged, without the digits that may have slipped by a place, and
   without the scans that show two labels.
+- Clean pieces are found at every size, and are read exactly when they share two digits. One shared digit
+  that differs is a disagreement, and one that's glared, smeared or cut short isn't. A scan with both guards
+  or two labels isn't a piece. With three glares or heavy noise, about 3 in 100 that have both guards
+  do pass for one, and more if there's a crease as well.
 - `modules_of` draws a number's digits, and `from_serial`, `serial` and `parse` keep them.
 - After more than 32 scans, a repeat of one of the last 32 is still left out.
 - A second scan that differs from the first only by a flicker seldom adds to the margin. It adds more
