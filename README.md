@@ -293,8 +293,8 @@ or the carton's pieces have disagreed.
   The exception is a piece without a label, in a reader that joins them.
 - A read forgets the carton's scans, pieces and any disagreement, as `next_carton` does.
 - **An exact repeat adds nothing.** Unless pieces are joined, any number of copies of one scan get the
-  verdict and margin that it has alone. With or without the option, if up to 32 scans have left a carton unread, repeating one leaves it unread, and the reader
-  unchanged.
+  verdict and margin that it has alone. With or without the option, if up to 32 scans have left a carton
+  unread, repeating one leaves it unread, and the reader unchanged.
 - A trace is refused exactly when it's too long, and the reader is then unchanged.
 - A scan that's answered `:no_label` leaves the reader unchanged, so it makes no difference to any later
   answer. Which scans get that answer is only tested.
