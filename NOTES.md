@@ -1,14 +1,11 @@
 # Notes
 
 ## Open questions
-- Should pieces of a repetitive number be joined beside print? Lettering next to a sweep's last digit can
-  pass for a guard, and a row of 0s agrees with itself a place out. That misread 7 in 10,000 turned cartons
-  with serials below a million, against rules 9 and 11. So I don't join those pieces, although they overlap.
-- Is it right to join pieces whose only difference is a last digit with lettering beyond it? Print may have
-  finished a digit that was cut short, so I took it as no disagreement. Two such labels can then give a third
-  number (README.md). Waiting for another piece would prevent that, and cost a few reads.
-- Should two pieces that are also "too close" or "end missing" be read from their average if they don't
-  overlap? They are, as they were before, since the ticket says that they're still combined.
+- Should a scan that's answered "no label" count toward the scan limit? It doesn't, since rule 7 says that
+  it changes no later answer. So sweeps between cartons use up nothing, but a reader never gives up on a
+  carton whose label is missing, or too bad to be found.
+- Should an exact repeat count toward it? It doesn't, since rule 5 says that it adds nothing, and counting
+  it could cost a read. So with a limit of 2 or more, a scanner that's stuck on one trace never gets "gave up".
 
 ## Rules that must always hold
 1. Every number that I'm given satisfies the checksum.
@@ -25,10 +22,12 @@
 9. I'm never given a number unless both of its label's guards were seen, in its scan or in the scans
    combined, at any required margin.
 10. A number with both guards in view and enough of a lead is read.
-11. Pieces give me a number only if they show both guards and every digit, overlap, and don't clearly
-    disagree, at any required margin.
+11. Pieces are joined only if they show both guards and every digit, overlap, and don't clearly disagree,
+    at any required margin. This is about joining them, and not about reading scans from their average.
 12. Joining pieces is off unless I ask for it, and then changes no answer and costs no time. With it on,
     all of these rules still hold, and a scan that's read alone keeps its number, margin and speed.
+13. No reading rests on more scans than the scan limit, or on a scan from before the reader gave up.
+14. There's no scan limit unless I ask for one. Without one, it changes no answer and costs no time.
 
 ## Other rules
 - A misread is much worse than an unread carton, so a rule that prevents misreads may cost reads.
@@ -64,9 +63,20 @@
 - A digit counts once, however many pieces show it. `scan_count` is how many pieces were kept, and an
   exact repeat of one of the last 32 isn't kept. At most 16,777,216 are.
 - Until they can be joined, a piece is "partial". One that's "too close" or "end missing" without the
-  option keeps that answer, and is still combined with whole scans. If that gives a read, it comes first.
+  option keeps that answer, and is still combined with whole scans. If that gives a read, it comes first,
+  even if the pieces don't overlap.
 - If two pieces clearly show different digits in one place, that scan is "mixed labels". So is every later
   one, unless it's read alone or has neither a label nor a piece. Those scans aren't combined, so rule 10
   doesn't reach their average.
-- A digit that's blurred, glared or cut short is no disagreement.
-- A read, or a change of carton, forgets the pieces and any disagreement.
+- A digit that's blurred, glared or cut short is no disagreement. Nor is a last digit with print beyond it.
+- A read, a change of carton or giving up forgets the pieces and any disagreement.
+
+## Other rules, for a reader with a scan limit
+- The limit is a whole number from 1 up. The scan that reaches it is "gave up" in place of its own reason,
+  with no digits. If that scan gives a read, alone or with the others, I get the reading.
+- After giving up, the reader starts over as on a change of carton, and keeps its settings.
+- A read, or a change of carton, starts the count again.
+- There's one count for whole scans and pieces, whether or not they can be combined.
+- A trace that's too long isn't counted. Nor is a scan that's answered "no label".
+- Nor is an exact repeat, in either direction, of one of the last 32 scans that were counted. But a scan
+  that's combined, or kept as a piece, is always counted.
