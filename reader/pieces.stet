@@ -32,7 +32,7 @@ pub fn find_piece(trace: Upright, shows_label: Bool) -> Piece? {
   }
 
   runs_into_print = has_print_beyond(samples, run, run.digits[run.count - 1])
-  Piece { end: run.end, views, runs_into_print, fingerprint: fingerprint_of(samples) }
+  Piece { end: run.end, views, runs_into_print, fingerprint: trace.fingerprint() }
 }
 
 // What was found may be the run's own label, or even a few of its digits taken for a smaller one.
@@ -40,13 +40,6 @@ fn is_beside_a_label(run: Run, trace: Upright) -> Bool {
   a = run.ruler.sample_at(-F32(guard_modules)).to_int_clamped(0, trace.size)
   b = run.ruler.sample_at(F32(run.count * digit_modules)).to_int_clamped(0, trace.size)
   has_label_beside(trace, min(a, b), max(a, b))
-}
-
-// This is the FNV-1a hash.
-fn fingerprint_of(samples: [u8]) -> u64 {
-  var hash: u64 = 0xcbf2_9ce4_8422_2325
-  for sample in samples { hash = (hash ^ u64(sample)) *% 0x100_0000_01b3 }
-  hash
 }
 
 fn lone_run(samples: [u8]) -> Run? {

@@ -30,6 +30,13 @@ pub fn upright(samples: [u8]) -> Upright {
   Upright { samples: turned, size: samples.size }
 }
 
+// Tells an exact repeat of a trace. This is the FNV-1a hash.
+pub fn Upright.fingerprint(self) -> u64 {
+  var hash: u64 = 0xcbf2_9ce4_8422_2325
+  for sample in @samples[..@size] { hash = (hash ^ u64(sample)) *% 0x100_0000_01b3 }
+  hash
+}
+
 fn sorts_last(samples: [u8]) -> Bool {
   at = mirrored_count(samples)
   at < samples.size and samples[at] > samples[samples.size - 1 - at]
