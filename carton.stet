@@ -12,6 +12,7 @@ import ./reader/joining { Pieces }
 import ./reader/line { Line, Span, has_room, resample }
 import ./reader/pieces { Piece, find_piece }
 import ./reader/recognizing { guards_in_view }
+import ./reader/tally { Tally }
 import ./reader/trellis { Ranking }
 import ./reader/upright { Upright, upright }
 
@@ -40,14 +41,18 @@ pub type Margin = Int where it >= 1
 
 pub const default_margin: Margin = 500
 
+// How many scans a carton may have before a reader gives up on it.
+pub type ScanLimit = Int where it >= 1
+
 // `scan_count` is how many scans were combined to give it.
 pub data Reading { number: Number, margin: Margin, scan_count: Int }
 
 // `too_close` has the margin that fell short. With `end_missing` the margin was enough, but only
 // one guard was in view, so the digits may be a place out. The number is left out of both, so that
-// nobody acts on it. Only a reader that joins pieces gives the last two: `partial` for a piece that
-// can't be joined yet, and `mixed_labels` once two of a carton's pieces have disagreed.
-pub type Reason = no_label | too_close(Int) | end_missing | partial | mixed_labels
+// nobody acts on it. Only a reader that joins pieces gives the next two: `partial` for a piece that
+// can't be joined yet, and `mixed_labels` once two of a carton's pieces have disagreed. `gave_up`
+// takes the place of a scan's own reason when it reaches a reader's scan limit.
+pub type Reason = no_label | too_close(Int) | end_missing | partial | mixed_labels | gave_up
 
 pub type Verdict = read(Reading) | unread(Reason)
 
@@ -84,8 +89,10 @@ pub fn read_scan(samples: [u8], required_margin: Margin = default_margin) -> Ver
 pub type Reader {
   pub readonly required_margin: Margin,
   pub readonly joins_pieces: Bool,
+  pub readonly scan_limit: ScanLimit?,
   blend: Blend,
   pieces: Pieces,
+  tally: Tally,
 }
   // The scans that it keeps aren't enough for a read.
   claim if @blend.scan_count > 1 {
@@ -95,32 +102,54 @@ pub type Reader {
   claim verdict_on_pieces(@pieces, @required_margin) is not some(:read(_))
   claim @joins_pieces or identical(@pieces, Pieces.new())
 
-// With `joins_pieces`, it also reads a carton from scans that each show only one end of its label.
-pub fn Reader.new(required_margin: Margin = default_margin, joins_pieces: Bool = false) -> Reader {
-  claim result.required_margin == required_margin and result.joins_pieces == joins_pieces
+  // Every scan that it keeps was counted, and the limit leaves room for one more.
+  claim if @scan_limit is some(limit) {
+    max(@blend.scan_count, @pieces.count) <= @tally.count < limit
+  } else {
+    identical(@tally, Tally.new())
+  }
 
-  Reader { required_margin, joins_pieces, blend: Blend.new(), pieces: Pieces.new() }
+// With `joins_pieces`, it also reads a carton from scans that each show only one end of its label.
+// With a `scan_limit`, it gives up on a carton that's still unread after that many scans. Those
+// that have no label, are too long or are exact repeats aren't counted.
+pub fn Reader.new(
+  required_margin: Margin = default_margin,
+  joins_pieces: Bool = false,
+  scan_limit: ScanLimit? = none,
+) -> Reader {
+  claim result.required_margin == required_margin and result.joins_pieces == joins_pieces
+  claim result.scan_limit == scan_limit
+
+  Reader {
+    required_margin,
+    joins_pieces,
+    scan_limit,
+    blend: Blend.new(),
+    pieces: Pieces.new(),
+    tally: Tally.new(),
+  }
 }
 
 // Reads the scan alone if it can, and otherwise together with this carton's earlier scans, which
-// may have run in either direction. Once a carton is read, its scans are forgotten.
+// may have run in either direction. Once a carton is read or given up on, its scans are forgotten.
 pub fn Reader.add_scan(edit self, samples: [u8]) -> Verdict fails TraceTooLong {
   claim fails == (samples.size > max_samples)
   claim if fails { identical(self, old self) }
   claim if succeeds and result is :unread(:no_label) { identical(self, old self) }
   claim if succeeds { is_trustworthy(result, @required_margin) }
   claim @required_margin == old @required_margin and @joins_pieces == old @joins_pieces
+  claim @scan_limit == old @scan_limit
 
-  // A read forgets the carton's scans.
-  claim if succeeds and result is :read(_) {
-    identical(self, Reader.new(@required_margin, @joins_pieces))
+  // A read forgets the carton's scans, and so does giving up.
+  claim if succeeds and result is :read(_) | :unread(:gave_up) {
+    identical(self, Reader.new(@required_margin, @joins_pieces, @scan_limit))
   }
 
   spec piece = if samples.size <= max_samples { (old self).piece_in(samples) } else { none }
   spec pieces = if piece is some(found) { (old @pieces).plus(found) } else { old @pieces }
 
   // Pieces only change the verdict if they're mixed, or if this is one and isn't read without them.
-  claim if succeeds {
+  claim if succeeds and result is not :unread(:gave_up) {
     if pieces.are_mixed()
         and (piece is not none
           or read_scan(samples, @required_margin) is :unread(:too_close(_) | :end_missing)) {
@@ -135,10 +164,12 @@ pub fn Reader.add_scan(edit self, samples: [u8]) -> Verdict fails TraceTooLong {
     }
   }
 
-  claim if succeeds and not @joins_pieces { result == (old self).verdict_without_pieces(samples) }
+  claim if succeeds and not @joins_pieces and result is not :unread(:gave_up) {
+    result == (old self).verdict_without_pieces(samples)
+  }
 
-  // Until it's read, every piece is kept. So is every scan that can be combined, and no other.
-  claim if succeeds and result is :unread(_) {
+  // Until it starts over, every piece is kept. So is every scan that can be combined, and no other.
+  claim if succeeds and result is :unread(reason) and reason is not :gave_up {
     identical(@pieces, pieces)
       and identical(
         @blend,
@@ -160,23 +191,34 @@ pub fn Reader.add_scan(edit self, samples: [u8]) -> Verdict fails TraceTooLong {
   if verdict is :unread(_) {
     found = if @joins_pieces { find_piece(trace, sighting is not none) } else { none }
     if sighting is none and found is none { return verdict }
+    kept_count = @blend.scan_count + @pieces.count
     if found is some(new) { @pieces.add(new) }
-    if @joins_pieces and @pieces.are_mixed() { return :unread(:mixed_labels) }
+    if @joins_pieces and @pieces.are_mixed() {
+      verdict = :unread(:mixed_labels)
+    } else {
+      if sighting is some(seen) and can_combine(seen, trace) {
+        @blend.add(seen.decoded)
+        verdict = verdict_on_blend(@blend, @required_margin) else verdict
+      }
 
-    if sighting is some(seen) and can_combine(seen, trace) {
-      @blend.add(seen.decoded)
-      verdict = verdict_on_blend(@blend, @required_margin) else verdict
+      if found is not none and verdict is :unread(reason) {
+        verdict = verdict_on_pieces(@pieces, @required_margin)
+          else :unread(if reason is :no_label { :partial } else { reason })
+      }
     }
 
-    if found is not none and verdict is :unread(reason) {
-      verdict = verdict_on_pieces(@pieces, @required_margin)
-        else :unread(if reason is :no_label { :partial } else { reason })
+    if @scan_limit is some(limit) and verdict is :unread(_) {
+      // The blend can forget a scan before the tally does. A reading may then rest on its repeat.
+      was_kept = @blend.scan_count + @pieces.count > kept_count
+      if was_kept or not @tally.remembers(trace) { @tally.add(trace) }
+      if @tally.count == limit { verdict = :unread(:gave_up) }
     }
   }
 
-  if verdict is :read(_) {
+  if verdict is :read(_) | :unread(:gave_up) {
     @blend = Blend.new()
     if @joins_pieces { @pieces = Pieces.new() }
+    if @scan_limit is not none { @tally = Tally.new() }
   }
 
   verdict
@@ -184,10 +226,11 @@ pub fn Reader.add_scan(edit self, samples: [u8]) -> Verdict fails TraceTooLong {
 
 // Forgets the scans so far. Call this between cartons, or two cartons' scans may be combined.
 pub fn Reader.next_carton(edit self) {
-  claim identical(self, Reader.new(old @required_margin, old @joins_pieces))
+  claim identical(self, Reader.new(old @required_margin, old @joins_pieces, old @scan_limit))
 
   @blend = Blend.new()
   if @joins_pieces { @pieces = Pieces.new() }
+  if @scan_limit is not none { @tally = Tally.new() }
 }
 
 fn verdict_on(sighting: Sighting?, required_margin: Margin) -> Verdict {
@@ -340,7 +383,7 @@ spec fn follows_from(
       and reading.scan_count == scan_count
     :unread(:too_close(margin)) => lead < required_margin and margin == lead
     :unread(:end_missing) => lead >= required_margin and guard_count < 2
-    :unread(:no_label | :partial | :mixed_labels) => false
+    :unread(:no_label | :partial | :mixed_labels | :gave_up) => false
   }
 }
 

@@ -172,6 +172,7 @@ fn margin_in(verdict: Verdict) -> Int {
     :unread(:no_label) => 0
     :read(_) | :unread(:end_missing) => panic("no lead is that large")
     :unread(:partial | :mixed_labels) => panic("these readers don't join pieces")
+    :unread(:gave_up) => panic("these readers have no scan limit")
   }
 }
 

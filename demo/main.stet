@@ -59,6 +59,7 @@ fn describe(verdict: Verdict) -> Text {
     :unread(:no_label) => "unread, since there's no label"
     :unread(:partial) => "unread, since it's only a piece of the label"
     :unread(:mixed_labels) => "unread, since the pieces are from different labels"
+    :unread(:gave_up) => "unread, and the reader has given up"
   }
 }
 
