@@ -140,3 +140,100 @@ test "an exact repeat isn't counted, whether or not it can be combined" {
   expect scan(edit reader, first) == :unread(reason)
   expect scan(edit reader, misprinted()) == :unread(:gave_up)
 }
+
+// A scan of the misprinted label that differs from the others in one sample of a bar.
+fn flickering(count: Int) -> List<u8> {
+  var samples = misprinted()
+  samples[50] = u8(31 + count)
+  samples
+}
+
+test "a repeat is counted once 32 other scans have been" {
+  var reader = Reader.new(scan_limit: 34)
+  for count in 0..33 {
+    expect reader.add_scan(flickering(count)) is :unread(:too_close(_))
+  }
+
+  expect reader.add_scan(flickering(1)) is :unread(:too_close(_))
+  expect reader.add_scan(flickering(0)) == :unread(:gave_up)
+}
+
+test "a repeat that's combined is counted, however recent it is" {
+  var reader = Reader.new(scan_limit: 35)
+  for count in 0..32 {
+    expect reader.add_scan(flickering(count)) is :unread(:too_close(_))
+  }
+
+  // It has the first scan's label, so it isn't combined until that one is forgotten.
+  twin = flickering(0) + [u8(210)]
+  for samples in [twin, flickering(32)] {
+    expect reader.add_scan(samples) is :unread(:too_close(_))
+  }
+
+  expect reader.add_scan(twin) == :unread(:gave_up)
+}
+
+type Step =
+  | clean
+  | glared_start
+  | glared_stop
+  | misprinted
+  | two_labels
+  | start_piece
+  | stop_piece
+  | other_labels_piece
+  | no_label
+  | too_long
+  | next_carton
+
+// Returns none if the step isn't a scan. A flicker changes one sample, so that the scan is no exact
+// repeat of the one without it.
+fn trace_of(step: Step, flickers: Bool) -> List<u8>? {
+  var samples = match step {
+    :clean => drawn(0, 165)
+    :glared_start => glared_start()
+    :glared_stop => glared_stop()
+    :misprinted => misprinted()
+    :two_labels => beside_another_label(18, 19)
+    :start_piece => drawn(0, 109)
+    :stop_piece => drawn(56, 165)
+    :other_labels_piece => other_labels_piece()
+    :no_label => drawn(30, 135)
+    :too_long => List.filled(8193, u8(0))
+    :next_carton => return none
+  }
+
+  if flickers { samples[300] += 1 }
+  samples
+}
+
+type SmallLimit = Int where 1 <= it <= 4
+
+// The model is a reader with no limit, whose caller counts the scans and changes the carton.
+test "a limit does what a caller would who counted the scans" (
+  steps: [(Step, Bool); 8],
+  limit: SmallLimit,
+  joins_pieces: Bool,
+) {
+  var reader = Reader.new(500, joins_pieces, limit), model = Reader.new(500, joins_pieces)
+  var counted = Set<List<u8>>()
+  for (step, flickers) in steps {
+    if trace_of(step, flickers) is some(samples) {
+      var expected = model.add_scan(samples) catch _ {
+        expect reader.add_scan(samples) fails TraceTooLong { .. }
+        continue
+      }
+
+      if expected is not :unread(:no_label) { counted.add(samples) }
+      if expected is :unread(_) and counted.size == limit { expected = :unread(:gave_up) }
+      expect reader.add_scan(samples) == expected
+      if expected is :read(reading) { expect reading.scan_count <= limit }
+      if expected is not :read(_) | :unread(:gave_up) { continue }
+    } else {
+      reader.next_carton()
+    }
+
+    model.next_carton()
+    counted.clear()
+  }
+}
