@@ -181,6 +181,21 @@ pub fn Reader.add_scan(edit self, samples: [u8]) -> Verdict fails TraceTooLong {
       )
   }
 
+  // No reading rests on more scans than the limit.
+  claim if succeeds and result is :read(reading) and @scan_limit is some(limit) {
+    reading.scan_count <= limit
+  }
+
+  // It gives up on just the scan that reaches the limit. Any other unread one adds at most 1.
+  claim if succeeds and result is :unread(reason) and reason is not :no_label {
+    count = old @tally.count + if (old self).counts(samples) { 1 } else { 0 }
+    if @scan_limit is some(limit) and count == limit {
+      reason is :gave_up
+    } else {
+      reason is not :gave_up and @tally.count == count
+    }
+  }
+
   claim never allocates
   claim terminates
 
@@ -325,10 +340,34 @@ spec fn Reader.blend_with(self, samples: [u8]) -> Blend? {
   @blend.plus(decoded)
 }
 
-// Whether the scan is among those that are kept, or can't be combined anyway.
+// Whether an unread scan with a label or a piece counts toward a limit. Only a repeat that isn't
+// kept doesn't.
+spec fn Reader.counts(self, samples: [u8]) -> Bool {
+  require samples.size <= max_samples
+
+  pieces = if @piece_in(samples) is some(piece) { @pieces.plus(piece) } else { @pieces }
+  blend = if pieces.are_mixed() { @blend } else { @blend_with(samples) else @blend }
+  @scan_limit is not none
+    and (not @tally.remembers(upright(samples))
+      or pieces.count > @pieces.count
+      or blend.scan_count > @blend.scan_count)
+}
+
+// Whether the two differ in nothing but their limits and their counts.
+internal spec fn Reader.keeps_the_same_as(self, other: Reader) -> Bool {
+  @required_margin == other.required_margin
+    and @joins_pieces == other.joins_pieces
+    and identical(@blend, other.blend)
+    and identical(@pieces, other.pieces)
+}
+
+// Whether the scan is among those that are kept, or can't be combined anyway. If it's one that a
+// limit counts, it has been counted.
 internal spec fn Reader.has_nothing_to_learn_from(self, samples: [u8]) -> Bool {
   require samples.size <= max_samples
 
+  is_seen = decode_trace(upright(samples)) is not none or @piece_in(samples) is not none
+  if is_seen and @scan_limit is not none and not @tally.remembers(upright(samples)) { return false }
   if @piece_in(samples) is some(piece) and not @pieces.remembers(piece) { return false }
   sighting = decode_trace(upright(samples)) else return true
   decoded = sighting.decoded
@@ -338,8 +377,10 @@ internal spec fn Reader.has_nothing_to_learn_from(self, samples: [u8]) -> Bool {
       or @blend.remembers(decoded))
 }
 
-// How many scans are combined, or how many pieces are kept if that's more.
-internal spec fn Reader.scan_count(self) -> Int { max(@blend.scan_count, @pieces.count) }
+// How many scans are combined, kept as pieces or counted, whichever is most.
+internal spec fn Reader.scan_count(self) -> Int {
+  max(max(@blend.scan_count, @pieces.count), @tally.count)
+}
 
 // What it takes for a number to be given.
 spec fn is_enough(ranking: Ranking, required_margin: Margin) -> Bool {

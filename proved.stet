@@ -2,7 +2,7 @@
 
 must not panic
 
-import ./carton { Margin, Number, Reader, max_samples, modules_of, read_scan }
+import ./carton { Margin, Number, Reader, ScanLimit, max_samples, modules_of, read_scan }
 import ./reader/blending { remembered_count }
 import ./reader/pieces { find_piece }
 import ./reader/upright { both_sweeps_turn_alike, is_reverse, upright }
@@ -51,16 +51,46 @@ pub fn a_reader_only_differs_on_doubtful_scans(reader: Reader, scan: [u8]) -> Bo
   }
 }
 
-// Any number of copies of one scan get just the verdict and margin that it has alone.
-pub fn copies_of_a_scan_add_nothing(scan: [u8], count: Size, required_margin: Margin) -> Bool {
+// A limit changes nothing until the reader gives up, and that only takes the place of an unread
+// answer. It's never given for a scan with no label, or without a limit.
+pub fn a_limit_only_replaces_a_reason(
+  limited: Reader,
+  unlimited: Reader,
+  scan: [u8],
+) -> ProofOnly<Bool> {
   proved require scan.size <= max_samples
+  proved require unlimited.scan_limit is none and limited.keeps_the_same_as(unlimited)
+
+  claim succeeds and result
+
+  var one = limited, other = unlimited
+  verdict = one.add_scan(scan)
+  own = other.add_scan(scan)
+  proof_only(
+    if verdict is :unread(:gave_up) {
+      own is :unread(:too_close(_) | :end_missing | :partial | :mixed_labels)
+    } else {
+      verdict == own and one.keeps_the_same_as(other)
+    }
+  )
+}
+
+// Any number of copies of one scan get just the verdict and margin that it has alone, unless the
+// first is all that the limit allows.
+pub fn copies_of_a_scan_add_nothing(
+  scan: [u8],
+  count: Size,
+  required_margin: Margin,
+  scan_limit: ScanLimit?,
+) -> Bool {
+  proved require scan.size <= max_samples and scan_limit != 1
 
   claim succeeds and result
 
   alone = read_scan(scan, required_margin)
-  var reader = Reader.new(required_margin)
+  var reader = Reader.new(required_margin, false, scan_limit)
   for _ in 0..count {
-    invariant identical(reader, Reader.new(required_margin))
+    invariant identical(reader, Reader.new(required_margin, false, scan_limit))
       or (reader.scan_count() <= 1 and reader.has_nothing_to_learn_from(scan))
 
     if reader.add_scan(scan) != alone { return false }
@@ -69,25 +99,26 @@ pub fn copies_of_a_scan_add_nothing(scan: [u8], count: Size, required_margin: Ma
   true
 }
 
-// If up to 32 scans have left a carton unread, repeating one of them leaves it unread, and changes
-// nothing in the reader.
+// If up to 32 scans have left a carton unread, and the reader hasn't given up, repeating one of
+// them leaves it unread, and changes nothing in the reader. So it isn't counted toward a limit.
 pub fn a_repeat_changes_nothing(
   scans: [List<u8>],
   repeated: Size,
   required_margin: Margin,
   joins_pieces: Bool,
+  scan_limit: ScanLimit?,
 ) -> ProofOnly<Bool> {
   proved require repeated < scans.size <= remembered_count
   proved require every scan in scans { scan.size <= max_samples }
 
   claim succeeds and result
 
-  var reader = Reader.new(required_margin, joins_pieces)
+  var reader = Reader.new(required_margin, joins_pieces, scan_limit)
   for at, scan in scans {
     invariant reader.scan_count() <= at
     invariant at <= repeated or reader.has_nothing_to_learn_from(scans[repeated])
 
-    if reader.add_scan(scan) is :read(_) { return proof_only(true) }
+    if reader.add_scan(scan) is :read(_) | :unread(:gave_up) { return proof_only(true) }
   }
 
   var again = copy reader
