@@ -341,6 +341,8 @@ proof fn another_number_takes_a_detour(
   } else {
     no_finish_is_cheaper(costs, layers, path, at + 1)
     checksum = checksum_of(best.digits[..at])
+
+    // The path shares the best one's checksum up to here, and this digit carries it on.
     prove checksum_of(path.digits[..at + 1]) == checksum_after(checksum, digit)
 
     // This digit is one of the detours that were tried.
