@@ -3,7 +3,7 @@
 import random { Rng }
 import extra/timing
 
-import carton { Number, Reader, Verdict, max_samples }
+import carton { Number, Reader, ScanLimit, Verdict, max_samples }
 import carton/simulation { Lettering, Scene }
 
 // Returns scans of `size` samples, with a label in the middle or else only cardboard.
@@ -48,8 +48,8 @@ fn slowest_trace() -> List<u8> {
 
 // No margin is this large, so the reader searches each scan alone and then with the earlier ones.
 // It's shown a flickering copy, since an exact repeat wouldn't be combined.
-fn reader_that_has_seen(samples: [u8]) -> Reader {
-  var reader = Reader.new(10_000)
+fn reader_that_has_seen(samples: [u8], scan_limit: ScanLimit?) -> Reader {
+  var reader = Reader.new(10_000, scan_limit: scan_limit)
   _ = reader.add_scan(samples.map(sample => sample ^ 1))
   reader
 }
@@ -84,12 +84,15 @@ fn main() {
     bench.time("4,096 samples, lettered", lettered, samples => carton.read_scan(samples))
     bench.time("8,192 samples of lettering", lettering, samples => carton.read_scan(samples))
     bench.time("the slowest known trace", slowest, samples => carton.read_scan(samples))
-    bench.time_with_setup(
-      "8,192 samples, combined",
-      long,
-      samples => (reader_that_has_seen(samples), copy samples),
-      (take pair) => pair.0.add_scan(pair.1),
-    )
+    limits: [(Str, ScanLimit?); 3] = [("combined", none), ("counted", 3), ("given up on", 2)]
+    for (name, scan_limit) in limits {
+      bench.time_with_setup(
+        "8,192 samples, {name}",
+        long,
+        samples => (reader_that_has_seen(samples, scan_limit), copy samples),
+        (take pair) => pair.0.add_scan(pair.1),
+      )
+    }
 
     for (name, inputs) in [
       ("label", short),
