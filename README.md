@@ -4,7 +4,7 @@ Reads an invented barcode from a blurry line of brightness samples, such as a sc
 wrinkled plastic wrap. It returns the likeliest 12-digit number that satisfies the checksum, with its
 margin over the runner-up. If that margin is too small, or one of the label's ends isn't in view, the
 carton is unread, and further scans are combined until it isn't. A reader can also join pieces of a
-label, as on a turned carton. Reading never touches the heap.
+label, as on a turned carton, and give up on a carton after so many scans. Reading never touches the heap.
 
 ## Using it
 
@@ -38,9 +38,9 @@ fn main() {
 | Call | What it does |
 |-|-|
 | `read_scan(samples, required_margin)` | Reads one scan. The verdict is `:read(reading)`, `:unread(:too_close(margin))`, `:unread(:end_missing)` or `:unread(:no_label)` |
-| `Reader.new(required_margin, joins_pieces)` | Makes a reader that combines scans. The required margin is 500 unless you give one. It joins pieces only if you ask, and can then also answer `:unread(:partial)` or `:unread(:mixed_labels)` |
+| `Reader.new(required_margin, joins_pieces, scan_limit)` | Makes a reader that combines scans. The required margin is 500 unless you give one. It joins pieces only if you ask, and can then also answer `:unread(:partial)` or `:unread(:mixed_labels)`. It has a scan limit only if you give one, and can then also answer `:unread(:gave_up)` |
 | `reader.add_scan(samples)` | Reads the scan alone if it can, and otherwise with the carton's earlier scans |
-| `reader.next_carton()` | Forgets the scans so far, which also happens after a read |
+| `reader.next_carton()` | Forgets the scans so far, which also happens after a read, or on giving up |
 | `Number.from_serial(n)`, `Number.parse(text)` | Add a check digit to 11 digits, or check all 12 |
 | `modules_of(number)` | Gives the label to print: 166 equally wide modules, dark or light. label.stet has the layout |
 
@@ -180,6 +180,64 @@ Intel Xeon, that makes a piece in 1,024 samples take 0.5 ms more, 8,192 samples 
 and 8,192 of lettering 4 ms more. The most that was seen is 12 ms more. The pieces take about 1.2 KB of
 every Reader, and a call needs no more stack.
 
+## Giving up on a carton
+
+A reader keeps trying a bad label for ever, unless you give it a **scan limit**, a whole number from 1 up.
+
+```stet
+import random
+
+import depot/carton { Number, Reader }
+import depot/carton/simulation { Glare, Scene }
+
+fn main() {
+  var rng = random.new(1)
+  label = carton.modules_of(Number.from_serial(31_415_926_535))
+
+  // A glare hides the same three digits in every scan.
+  scene = Scene { noise: 0.05, glares: [Glare { start: 53.0, width: 30.0 }] }
+
+  var reader = Reader.new(scan_limit: 10)
+  for count in 1..=30 {
+    match reader.add_scan(simulation.scan(label, scene, edit rng)) {
+      :read(reading) => Console.print("{reading.number}")
+      :unread(:gave_up) => Console.print("Pull this carton, which is unread after {count} scans")
+      :unread(_) => continue
+    }
+
+    break
+  }
+
+  reader.next_carton()
+}
+```
+
+The scan that reaches the limit is answered `:gave_up` in place of its own reason, with no digits. If it
+gives a read, alone or with the others, you get the reading. Either way the reader starts over, as on
+`next_carton`, and keeps its settings. Any read, or a change of carton, starts the count again.
+
+Whole scans and pieces share one count, whether or not they can be combined. These aren't counted:
+
+- **A trace that's too long.**
+- **A scan that's answered `:no_label`.** So sweeps between cartons use up nothing, but a reader never gives
+  up on a carton whose label it can't find at all.
+- **An exact repeat** of one of the last 32 scans that were counted, in either direction, unless it's
+  combined or kept as a piece. So a scanner that's stuck on one trace only gets `:gave_up` with a limit of 1.
+
+**A limit doesn't replace `next_carton`.** A bad label's scans since the reader last gave up are still
+combined with the next carton's, which can delay its read, or spell a number that's on neither. In these
+rows, the change of carton was missed after a misprinted label. Each has 3,000 simulated cartons with noise
+of 25%, and up to 10 scans of each. They were measured once, with one misprint, and aren't in the survey.
+
+| Scan limit | Scans of the misprinted label | The next carton was read | Misread |
+|-|-:|-:|-:|
+| None | 5 | 0% | 11 |
+| 10 | 10 | 100% | 0 |
+| 10 | 15 | 99% | 5 |
+
+Without a limit, a reader does none of this work. With one, an unread scan of 8,192 samples takes about
+20 µs more on an Intel Xeon.
+
 ## How it works
 
 The steps are in reader/.
@@ -206,7 +264,7 @@ more, plus the time for the rest of its trace, which is searched again for a sec
 | 8,192 samples of lettering | 2 ms, or 4 ms at the finest size |
 | The slowest that a search could find, which is 8,192 samples packed with imitation guards | 91 ms |
 
-A Reader is under 6 KB, and a call uses about 240 KB of stack, whatever the trace holds.
+A Reader is about 6 KB, and a call uses about 240 KB of stack, whatever the trace holds.
 
 ## How well it reads
 
@@ -271,7 +329,8 @@ A required margin of 650 stops most of those misreads, and it costs reads and sc
 
 These hold for any trace. The claims are in carton.stet, proved.stet, number.stet and reader/. What's said
 of a verdict on a stretch or an average holds for a reader that joins pieces too, unless the scan is a piece
-or the carton's pieces have disagreed.
+or the carton's pieces have disagreed. With a scan limit, `:gave_up` can take the place of any reason below
+but `:no_label`.
 
 - **Reading never panics, and always ends.** The compiler also checks that it never allocates. How much
   stack and time it takes is only measured.
@@ -291,10 +350,18 @@ or the carton's pieces have disagreed.
 - Any scan gets the same verdict and margin in either direction, alone or combined with others.
 - A scan that's read alone, or has no label, gets the same answer from a reader, whatever that has seen.
   The exception is a piece without a label, in a reader that joins them.
-- A read forgets the carton's scans, pieces and any disagreement, as `next_carton` does.
+- A read forgets the carton's scans, pieces, count and any disagreement, as `next_carton` does.
+- **No reading rests on more scans than the scan limit, or on a scan from before the reader gave up.**
+  Giving up leaves it just like a new reader with the same settings.
+- A reader gives up on just the unread scan that brings its count to the limit. Each unread scan with a
+  label or a piece adds 1, unless it's taken for a repeat and isn't kept. That other scans aren't taken for
+  repeats is only tested.
+- **A limit changes no answer until the reader gives up,** and that scan would have been unread anyway.
+  Without a limit, it never gives up.
 - **An exact repeat adds nothing.** Unless pieces are joined, any number of copies of one scan get the
-  verdict and margin that it has alone. With or without the option, if up to 32 scans have left a carton
-  unread, repeating one leaves it unread, and the reader unchanged.
+  verdict and margin that it has alone, at any scan limit but 1. With or without either option, if up to 32
+  scans have left a carton unread and not given up on, repeating one leaves it unread, and the reader
+  unchanged.
 - A trace is refused exactly when it's too long, and the reader is then unchanged.
 - A scan that's answered `:no_label` leaves the reader unchanged, so it makes no difference to any later
   answer. Which scans get that answer is only tested.
@@ -304,8 +371,9 @@ or the carton's pieces have disagreed.
 - Joined pieces give the cheapest valid number, with one piece's costs in each place, exactly when its lead
   is at least the required margin. Otherwise they give that lead as `:too_close`. That isn't so if the same
   scan is read from the average of whole scans, which comes first.
-- Once pieces disagree, every scan that's unread alone and shows a label or a piece is `:mixed_labels`.
-- With the option off, pieces have no effect on any answer.
+- Once pieces disagree, every scan that's unread alone and shows a label or a piece is `:mixed_labels`,
+  until the reader starts over.
+- With joining off, pieces have no effect on any answer.
 
 ## What's only tested
 
@@ -323,7 +391,7 @@ or the carton's pieces have disagreed.
   or two labels isn't a piece. With three glares or heavy noise, about 3 in 100 that have both guards
   do pass for one, and more if there's a crease as well.
 - `modules_of` draws a number's digits, and `from_serial`, `serial` and `parse` keep them.
-- After more than 32 scans, a repeat of one of the last 32 is still left out.
+- After more than 32 scans, a repeat of one of the last 32 is still left out, and isn't counted toward a limit.
 - A second scan that differs from the first only by a flicker seldom adds to the margin. It adds more
   than 10 in about one pair in ten, and twenty such scans have added up to 227. They got up to 14% of
   doubtful scans read, none wrongly.
