@@ -327,53 +327,71 @@ A required margin of 650 stops most of those misreads, and it costs reads and sc
 
 ## What's proved
 
-These hold for any trace. The claims are in carton.stet, proved.stet, number.stet and reader/. What's said
-of a verdict on a stretch or an average holds for a reader that joins pieces too, unless the scan is a piece
-or the carton's pieces have disagreed. With a scan limit, `:gave_up` can take the place of any reason below
-but `:no_label`.
+These hold for any trace. The claims are in carton.stet, proved.stet, number.stet and reader/.
+
+**None of them says that a number is the one on the carton, or that a good label is read.** They take the
+reader's view of a trace as given, and forming that view is only tested:
+
+- finding a label or a piece, and scoring how well each digit fits
+- judging whether a guard is in view, and whether a digit is clear, glared or cut short
+- choosing which scans to combine, averaging them, and not taking a new scan for a repeat
+
+### Any reading
 
 - **Reading never panics, and always ends.** The compiler also checks that it never allocates. How much
   stack and time it takes is only measured.
 - **Every `Number` satisfies the checksum,** since no other can be made. Changing one digit, or swapping
   two neighbors that differ, always breaks the checksum.
-- **A reading has the cheapest valid number, and its margin is the exact lead over the next cheapest,**
-  among all twelve-digit numbers, both directions and every drift that the trellis allows. That's on a
+- **A reading's margin is at least the one that you required.**
+- Any scan gets the same verdict and margin in either direction, alone or combined with others.
+- A trace is refused exactly when it's too long.
+
+### Whole scans
+
+Joining pieces, or a scan limit, can change these answers as the last two sections say.
+
+- **A reading has the valid number that fits best, and its margin is the exact lead over the next best,**
+  among all twelve-digit numbers, both directions and every drift that the trellis allows. That's on one
   stretch of the trace, or for combined scans, on their average. A number on another stretch, such as a
-  second label's, doesn't compete. Choosing the stretch, the costs of its digits and the averaging are
-  only tested.
+  second label's, doesn't compete.
 - **A scan that shows a label is read exactly when that lead is at least the required margin, and both
   guards are in view,** in the scan or in the average. `:too_close` gives a lead that falls short, and
-  otherwise it's `:end_missing`. Whether a guard is in view is judged by code that's only tested. So is
-  which scans are combined, and the others are judged alone.
-- If a number between the strongest marks has both guards, and leads by 500 and by the required margin,
-  it's read. One clean label is also read during the proof. Finding the marks of any other is only tested.
-- Any scan gets the same verdict and margin in either direction, alone or combined with others.
+  otherwise it's `:end_missing`. A scan that isn't combined is judged alone.
+- A label between the trace's strongest end marks is never passed over, if it has both guards in view, and
+  leads by 500 and by the required margin. One sample label is also read during the proof.
+
+### What a reader remembers
+
 - A scan that's read alone, or has no label, gets the same answer from a reader, whatever that has seen.
-  The exception is a piece without a label, in a reader that joins them.
+  The exception is a piece that's `:no_label` alone, in a reader that joins pieces.
+- A trace that's refused or answered `:no_label` makes no difference to any later answer.
 - A read forgets the carton's scans, pieces, count and any disagreement, as `next_carton` does.
-- **No reading rests on more scans than the scan limit, or on a scan from before the reader gave up.**
-  Giving up leaves it just like a new reader with the same settings.
+- **An exact repeat adds nothing,** for a carton that has had up to 32 scans. It leaves the carton unread,
+  and the reader unchanged.
+- If all of a carton's scans are copies of one, each gets the verdict and margin that it has alone, however
+  many there are. This is with joining off, and any scan limit but 1.
+
+### With a scan limit
+
+- **No reading rests on more scans than the limit, or on a scan from before the reader gave up.** Giving up
+  leaves it just like a new reader with the same settings.
 - A reader gives up on just the unread scan that brings its count to the limit. Each unread scan with a
-  label or a piece adds 1, unless it's taken for a repeat and isn't kept. That other scans aren't taken for
-  repeats is only tested.
+  label or a piece adds 1, unless it's left out as a repeat.
 - **A limit changes no answer until the reader gives up,** and that scan would have been unread anyway.
-  Without a limit, it never gives up.
-- **An exact repeat adds nothing.** Unless pieces are joined, any number of copies of one scan get the
-  verdict and margin that it has alone, at any scan limit but 1. With or without either option, if up to 32
-  scans have left a carton unread and not given up on, repeating one leaves it unread, and the reader
-  unchanged.
-- A trace is refused exactly when it's too long, and the reader is then unchanged.
-- A scan that's answered `:no_label` leaves the reader unchanged, so it makes no difference to any later
-  answer. Which scans get that answer is only tested.
+  `:gave_up` can take the place of any reason but `:no_label`. Without a limit, a reader never gives up.
+
+### With pieces joined
+
 - **Pieces are joined only if they show every digit, two places are shown alike from both ends, and no
-  place has a clear disagreement,** at any required margin. Finding a piece, its guard and its digits, and
-  judging which of those are clear, glared or cut short, is only tested.
-- Joined pieces give the cheapest valid number, with one piece's costs in each place, exactly when its lead
-  is at least the required margin. Otherwise they give that lead as `:too_close`. That isn't so if the same
-  scan is read from the average of whole scans, which comes first.
+  place has a clear disagreement,** at any required margin. That such pieces do get joined is only tested.
+- Joined pieces give the valid number that fits best, going by one piece in each place, exactly when its
+  lead is at least the required margin. Otherwise they give that lead as `:too_close`.
 - Once pieces disagree, every scan that's unread alone and shows a label or a piece is `:mixed_labels`,
   until the reader starts over.
-- With joining off, pieces have no effect on any answer.
+- With joining off, nothing is joined, and no scan is `:partial` or `:mixed_labels`.
+
+A piece that shows nearly all of its label can also be averaged as a whole scan, with joining on or off. A
+reading from that average comes first, and the first two rules here don't apply to it.
 
 ## What's only tested
 
