@@ -4,6 +4,8 @@ import carton { Number, Reader, Verdict, modules_of }
 
 pub fn number_of(text: Str) -> Number { Number.parse(text) else panic("it's valid") }
 
+pub fn label_of(text: Str) -> List<Bool> { modules_of(number_of(text)) }
+
 pub const pi_number = Number.from_serial(31_415_926_535)
 pub const pi_label = modules_of(pi_number)
 
@@ -44,4 +46,9 @@ pub fn scan(edit reader: Reader, samples: [u8]) -> Verdict {
 
 pub fn is_read_as(verdict: Verdict, number: Number, scan_count: Int) -> Bool {
   verdict is :read(reading) and reading.number == number and reading.scan_count == scan_count
+}
+
+pub fn is_right_or_unread(verdict: Verdict, number: Number) -> Bool {
+  :read(reading) = verdict else return true
+  reading.number == number
 }
