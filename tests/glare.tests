@@ -1,8 +1,11 @@
 // A glare on a digit that another scan shows clean never gives a wrong number.
 
-import carton { Reader }
+import random { Rng }
+
+import carton { Number, Reader, modules_of }
 import ./scans {
-  drawn, is_read_as, is_right_or_unread, label_of, number_of, pi_number, scan, with_glare,
+  blurred, drawn, is_read_as, is_right_or_unread, label_of, number_from, number_of, on_paper,
+  pi_number, scan, with_glare,
 }
 
 test "two scans that each have a 1 glared give the right number or none" {
@@ -19,4 +22,44 @@ test "two scans that each have a small glare are read together" {
   var reader = Reader.new()
   expect scan(edit reader, with_glare(30, 31)) is :unread(:too_close(_))
   expect is_read_as(scan(edit reader, with_glare(99, 100)), pi_number, 2)
+}
+
+// A number, and the first modules of two small glares that would together make it another valid
+// one.
+fn fragile_number(edit rng: Rng) -> (Number, Int, Int) {
+  loop {
+    number = number_from("111111110123456789", edit rng)
+    (a, b) = (rng.between(0, 3), rng.between(8, 11))
+    var digits = copy number.digits
+    if digits[a] != 1 or digits[b] != 1 { continue }
+    for place in [a, b] {
+      digits[place] = if rng.chance(0.5) { 0 } else { 2 }
+    }
+
+    if Number.from_digits(digits) is none { continue }
+    return (number, 30 + 10 * a - digits[a] / 2, 30 + 10 * b - digits[b] / 2)
+  }
+}
+
+test "a glare on a digit that another scan shows clean never gives a wrong number" (seed: u32) {
+  var rng = random.new(seed)
+  (number, a, b) = fragile_number(edit rng)
+  one = (a, a + 1)
+  other = (b, b + 1)
+
+  // In the second of these, the clean view is outnumbered. Wide glares stop any read from one scan.
+  var scans: List<List<(Int, Int)>> = if rng.chance(0.5) {
+    [[one], [other]]
+  } else {
+    [[(85, 100)], [one, other, (64, 80)], [one, other, (65, 80)], [one, other, (66, 80)]]
+  }
+
+  rng.shuffle(edit scans)
+  (light, blur) = (u8(rng.between(150, 255)), 1 + 2 * rng.below(5))
+  var reader = Reader.new()
+  for glares in scans {
+    var samples = on_paper(light, drawn(0, 165, modules_of(number)))
+    for (first, last) in glares { samples = with_glare(first, last, samples) }
+    expect is_right_or_unread(reader.add_scan(blurred(blur, samples)), number)
+  }
 }

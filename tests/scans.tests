@@ -1,5 +1,7 @@
 // Draws the traces of the tickets' cases, and gives them to a reader.
 
+import random { Rng }
+
 import carton { Number, Reader, Verdict, modules_of }
 
 pub fn number_of(text: Str) -> Number { Number.parse(text) else panic("it's valid") }
@@ -30,6 +32,27 @@ pub fn drawn(
 pub fn with_glare(first: Int, last: Int, take samples: List<u8> = drawn(0, 165)) -> List<u8> {
   samples[4 * first..4 * (last + 1)].fill(255)
   samples
+}
+
+// Redraws a trace's paper at this level.
+pub fn on_paper(light: u8, samples: [u8]) -> List<u8> {
+  samples.map(sample => if sample == 210 { light } else { sample })
+}
+
+// Each sample becomes the rounded mean of the `width` around it, which has to be odd.
+pub fn blurred(width: Int, samples: [u8]) -> List<u8> {
+  List.filled_by(samples.size, at => {
+    var total = 0
+    for near in at - width / 2..=at + width / 2 { total += samples[near.clamp(0, samples.size - 1)] }
+    u8((total + width / 2) / width)
+  })
+}
+
+// A number whose serial is drawn from these digits.
+pub fn number_from(digits: Str, edit rng: Rng) -> Number {
+  var serial = 0
+  for _ in 0..11 { serial = 10 * serial + (digits[rng.below(digits.size)] - '0') }
+  Number.from_serial(serial)
 }
 
 pub fn swept(samples: [u8], is_backward: Bool) -> List<u8> {
