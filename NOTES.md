@@ -28,6 +28,7 @@
     all of these rules still hold, and a scan that's read alone keeps its number, margin and speed.
 13. No reading rests on more scans than the scan limit, or on a scan from before the reader gave up.
 14. There's no scan limit unless I ask for one. Without one, it changes no answer and costs no time.
+15. When scans are combined, a glare on a digit that another of them shows clean never gives me a wrong number.
 
 ## Other rules
 - A misread is much worse than an unread carton, so a rule that prevents misreads may cost reads.
@@ -40,6 +41,8 @@
   short for its guards, as when a crease hides a part of the label.
 - If a guard is hidden, the digits that a second flaw cuts off from the other guard aren't combined
   with other scans, since they may be a place out.
+- A glare can make a 1 look like a 0 or a 2. So in an average, scans that clearly show a 1 count twice as
+  much as all those that show a 0 or a 2 there, or 16 times as much as those that are also too bright.
 - A scan with an end missing is combined on the same terms as one that's too close.
 - The guards of combined scans are judged on their average. If that has none in view, a scan gets the
   answer that it has alone.

@@ -11,7 +11,7 @@
 // Seen from outside, both guards begin with the same mark: a bar of 5, a space of 3 and a bar of at
 // least 2. No digit has so wide a bar. The rest of each guard tells the two ends apart.
 
-import ./number { Number, digit_count }
+import ./number { Digit, Number, digit_count }
 
 pub const quiet_modules = 10
 pub const guard_modules = 13
@@ -41,6 +41,9 @@ pub const digit_patterns: [Str; 10] = [
   "###.####..",
   "###..#.##.",
 ]
+
+// A glare only takes ink away, and a 1 is the only digit that has all of another's ink.
+pub fn may_be_a_glared_one(seen: Digit) -> Bool { seen is 0 | 2 }
 
 // The label with its quiet zones.
 pub const printed_modules = label_modules + 2 * quiet_modules

@@ -34,3 +34,13 @@ test "each digit has its own pattern, which begins dark, ends light and has no r
     expect digit_patterns.count(other => other == pattern) == 1
   }
 }
+
+test "only a 1 can lose ink and become another digit" {
+  for printed, pattern in digit_patterns {
+    for seen, other in digit_patterns {
+      is_within =
+        List.filled_by(10, at => other[at] == '.' or pattern[at] == '#').all(is_so => is_so)
+      expect (is_within and seen != printed) == (printed == 1 and may_be_a_glared_one(u8(seen)))
+    }
+  }
+}

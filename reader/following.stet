@@ -46,6 +46,9 @@ pub fn lead_of(costs: DigitCosts) -> Int {
   Int(next) - costs[cheapest]
 }
 
+// A digit isn't clear unless it leads by this much.
+pub const clear_lead = 160
+
 // A stretch that costs this much leaves nearly half of its variance unexplained.
 pub const hopeless_cost = 500
 

@@ -3,7 +3,7 @@
 // A glare, or the end of a sweep, can leave one digit looking just like another. A good fit says
 // nothing about that, so this looks at the light in and beyond the digit.
 
-import ./following { DigitCosts, cheapest_digit, lead_of, least_cost }
+import ./following { DigitCosts, cheapest_digit, clear_lead, lead_of, least_cost }
 import ./runs { Run, RunDigit }
 
 // What one piece shows in one place.
@@ -14,9 +14,6 @@ pub data View {
   // Which digits could be printed there. That's all ten, unless it's clear.
   may_be: [Bool; 10] = [true; 10],
 }
-
-// A digit is clear if it fits well, and the next costs this much more.
-const clear_lead = 160
 
 // A part of one digit may be fairly like another, so the worse a run's last digit fits, the more it
 // has to lead by.

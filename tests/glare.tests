@@ -63,3 +63,22 @@ test "a glare on a digit that another scan shows clean never gives a wrong numbe
     expect is_right_or_unread(reader.add_scan(blurred(blur, samples)), number)
   }
 }
+
+test "two glared 1s are restored if the glares stand out from the paper" {
+  number = number_of("116616611160")
+  clean = on_paper(each(u8(150), 210), drawn(0, 165, modules_of(number)))
+  var reader = Reader.new()
+  expect scan(edit reader, with_glare(30, 31, clean)) is :unread(:too_close(_))
+  expect is_read_as(scan(edit reader, with_glare(99, 100, clean)), number, 2)
+}
+
+test "a dark speck that moves doesn't turn a 0 and a 2 into 1s" {
+  number = number_of("016616621160")
+  blur = each(1, 5, 9)
+  var reader = Reader.new()
+  for speck in [30, 99] {
+    var samples = drawn(0, 165, modules_of(number))
+    samples[4 * speck..][..8].fill(30)
+    expect is_right_or_unread(scan(edit reader, blurred(blur, samples)), number)
+  }
+}

@@ -43,7 +43,10 @@ pub fn on_paper(light: u8, samples: [u8]) -> List<u8> {
 pub fn blurred(width: Int, samples: [u8]) -> List<u8> {
   List.filled_by(samples.size, at => {
     var total = 0
-    for near in at - width / 2..=at + width / 2 { total += samples[near.clamp(0, samples.size - 1)] }
+    for near in at - width / 2..=at + width / 2 {
+      total += samples[near.clamp(0, samples.size - 1)]
+    }
+
     u8((total + width / 2) / width)
   })
 }
@@ -51,7 +54,10 @@ pub fn blurred(width: Int, samples: [u8]) -> List<u8> {
 // A number whose serial is drawn from these digits.
 pub fn number_from(digits: Str, edit rng: Rng) -> Number {
   var serial = 0
-  for _ in 0..11 { serial = 10 * serial + (digits[rng.below(digits.size)] - '0') }
+  for _ in 0..11 {
+    serial = 10 * serial + (digits[rng.below(digits.size)] - '0')
+  }
+
   Number.from_serial(serial)
 }
 
