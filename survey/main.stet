@@ -1,8 +1,8 @@
 // Runs simulated cartons past the built reader, and counts how many are read, unread and misread.
 // It also counts the sweeps over other print that are taken for a label.
-// It fails if too many are misread, or too few are read. One argument sets the cartons in each row,
-// and a second keeps only the rows that have it in their names. A few rows only run if it names
-// them. With --join before those, the readers of all rows join pieces.
+// It fails if too many are misread or mixed, or too few are read. One argument sets the cartons in
+// each row, and a second keeps only the rows that have it in their names. A few rows only run if it
+// names them. With --join before those, the readers of all rows join pieces.
 
 import random { Rng }
 
@@ -71,6 +71,8 @@ data Trial {
   required_margin: Margin = carton.default_margin,
   least_read_percent: Int = 0,
   most_misread_in_10_000: Int = 0,
+  // These are the cartons that end as "mixed labels".
+  most_mixed_in_10_000: Int = 10_000,
   // It takes thousands of cartons to judge this row, so it's left to slow/misreads.sh.
   is_long: Bool = false,
 }
@@ -90,6 +92,16 @@ fn turned(size: Size, beyond: Beyond, least_read_percent: Int) -> Trial {
     joins_pieces: true,
     least_read_percent,
     is_long: size != 115,
+  }
+}
+
+// Blur shouldn't make one label's pieces pass for two labels'.
+fn blurred_pieces(beyond: Beyond) -> Trial {
+  Trial {
+    ..turned(115, beyond, 90),
+    name: "blurred pieces, {beyond.name}",
+    scene: Scene { ..wrapped, blur: 0.9 },
+    most_mixed_in_10_000: 20,
   }
 }
 
@@ -199,6 +211,8 @@ const trials: List<Trial> = [
   turned(96, :cardboard, 96),
   turned(92, :cardboard, 50),
   turned(88, :cardboard, 0),
+  blurred_pieces(:cardboard),
+  blurred_pieces(:paper),
   swapped(:unrelated, :cardboard, 1),
   swapped(:alike, :cardboard, 900),
   swapped(:nearly_alike, :cardboard, 3),
@@ -358,7 +372,7 @@ fn second_number(number: Number, kind: SecondLabel, edit rng: Rng) -> Number {
   Number.from_serial(serial)
 }
 
-type Outcome = read(Int) | unread | misread
+type Outcome = read(Int) | unread | mixed | misread
 
 fn pass_carton(trial: Trial, edit rng: Rng) -> Outcome {
   number = Number.from_serial(rng.below(100_000_000_000))
@@ -371,6 +385,7 @@ fn pass_carton(trial: Trial, edit rng: Rng) -> Outcome {
   slides_backward = trial.stretch is not none and rng.chance(0.5)
   slide_start = if trial.stretch is none { 0 } else { -rng.below(slide_per_sweep) }
   var reader = Reader.new(trial.required_margin, trial.joins_pieces)
+  var was_mixed = false
   for scan_count in 1..=scans_per_carton {
     if scan_count == 1 or trial.glares_move {
       scene.glares =
@@ -408,30 +423,35 @@ fn pass_carton(trial: Trial, edit rng: Rng) -> Outcome {
 
     samples.truncate(carton.max_samples)
     if rng.chance(0.5) { samples.reverse() }
-    if reader.add_scan(samples) is :read(reading) {
+    verdict = reader.add_scan(samples)
+    if verdict is :unread(:mixed_labels) { was_mixed = true }
+    if verdict is :read(reading) {
       return if [number, neighbor].has(reading.number) { :read(scan_count) } else { :misread }
     }
   }
 
-  :unread
+  if was_mixed { :mixed } else { :unread }
 }
 
 // Prints the trial's row, and returns whether it was good enough.
 fn run_trial(trial: Trial, carton_count: Int) -> Bool {
   var rng = random.new(1)
-  var read = 0, misread = 0, scans = 0
+  var read = 0, misread = 0, mixed = 0, scans = 0
   for _ in 0..carton_count {
     match pass_carton(trial, edit rng) {
       :read(scan_count) => (read, scans) = (read + 1, scans + scan_count)
       :misread => misread += 1
+      :mixed => mixed += 1
       :unread => {}
     }
   }
 
   percent = (100.0 * F64(read) / F64(carton_count)).to_fixed(2)
   effort = if read == 0 { "" } else { ", in {(F64(scans) / F64(read)).to_fixed(1)} scans each" }
-  Console.print("{trial.name.pad_end(22)} {misread} misread, {percent}% read{effort}")
+  mixups = if mixed == 0 { "" } else { ", {mixed} mixed" }
+  Console.print("{trial.name.pad_end(22)} {misread} misread, {percent}% read{effort}{mixups}")
   10_000 * misread <= trial.most_misread_in_10_000 * carton_count
+    and 10_000 * mixed <= trial.most_mixed_in_10_000 * carton_count
     and 100 * read >= trial.least_read_percent * carton_count
 }
 
