@@ -29,6 +29,8 @@
 13. No reading rests on more scans than the scan limit, or on a scan from before the reader gave up.
 14. There's no scan limit unless I ask for one. Without one, it changes no answer and costs no time.
 15. When scans are combined, a glare on a digit that another of them shows clean never gives me a wrong number.
+16. Blur or glare doesn't make pieces of one label "mixed labels". Pieces that clearly differ still are.
+    README.md gives the limits of telling which it is.
 
 ## Other rules
 - A misread is much worse than an unread carton, so a rule that prevents misreads may cost reads.
@@ -72,6 +74,9 @@
   one, unless it's read alone or has neither a label nor a piece. Those scans aren't combined, so rule 10
   doesn't reach their average.
 - A digit that's blurred, glared or cut short is no disagreement. Nor is a last digit with print beyond it.
+- Nor is a digit that fits badly for its lead, or any digit of a piece whose guard is doubtful. But while the
+  two ends' best views differ like that, the pieces aren't joined. A better scan can settle it.
+- Once two pieces from one end have differed like that, no such digit is used to fill a place.
 - A read, a change of carton or giving up forgets the pieces and any disagreement.
 
 ## Other rules, for a reader with a scan limit

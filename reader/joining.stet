@@ -7,7 +7,7 @@
 part joining_proofs
 
 import ../label { End }
-import ../number { digit_count }
+import ../number { Digit, digit_count }
 import ./blending { ScanCount, max_scan_count, remembered_count }
 import ./following { DigitCosts, cheapest_digit, least_cost }
 import ./pieces { Piece, Views }
@@ -24,6 +24,8 @@ pub type Pieces {
   may_be: [[Bool; 10]; digit_count] = [[true; 10]; digit_count],
   // Whether any of them runs into print.
   has_print: Bool = false,
+  // Whether two from one end have clearly differed. One of those views is no longer kept.
+  have_differed: Bool = false,
   // A new one takes the place of the oldest.
   fingerprints: [u64; remembered_count] = [0; remembered_count],
   pub readonly count: ScanCount = 0,
@@ -59,6 +61,8 @@ pub fn Pieces.add(edit self, piece: Piece) {
   @fingerprints[@count % remembered_count] = piece.fingerprint
   @count += 1
   if piece.runs_into_print { @has_print = true }
+  kept = if piece.end is :start { @from_start } else { @from_stop }
+  if differ(kept, piece.views) { @have_differed = true }
   if piece.end is :start {
     @from_start = best_of(@from_start, piece.views)
   } else {
@@ -121,20 +125,23 @@ fn best_of(a: Views, b: Views) -> Views {
   best
 }
 
-// An intact view beats any other, and then the one that fits better.
+// The view that can be trusted further wins, and then the one that fits better.
 fn better_of(kept: View?, other: View?) -> View? {
   a = kept else return other
   b = other else return kept
-  is_better = if a.is_intact == b.is_intact {
+  is_better = if trust_in(a) == trust_in(b) {
     least_cost(b.costs) < least_cost(a.costs)
   } else {
-    b.is_intact
+    trust_in(b) > trust_in(a)
   }
 
   if is_better { other } else { kept }
 }
 
-// Whether two pieces clearly show different digits in one place.
+// What counts for most comes first.
+fn trust_in(view: View) -> (Bool, Bool, Bool) { (view.is_intact, view.is_sure(), view.is_clear) }
+
+// Whether two pieces surely show different digits in one place.
 pub fn Pieces.are_mixed(self) -> Bool { @may_be.any(digits => not digits.has(true)) }
 
 // Returns the best numbers for the pieces together, or none if they can't be joined.
@@ -150,7 +157,37 @@ pub fn Pieces.can_be_joined(self) -> Bool {
   best_of(@from_start, @from_stop).all(each => each is some(view) and view.is_intact)
     and overlap(@from_start, @from_stop)
     and not @are_mixed()
+    and not @are_in_doubt()
     and not (@has_print and could_be_misplaced(@from_start, @from_stop))
+}
+
+// Whether the best views differ in a way that a flaw could explain, but so could a second label.
+// Better views can settle it.
+fn Pieces.are_in_doubt(self) -> Bool {
+  for place in 0..digit_count {
+    (a, b) = (@from_start[place], @from_stop[place])
+    shown = clear_digit(a) else clear_digit(b)
+    if shown is some(digit) and not @may_be[place][digit] { return true }
+
+    // A piece that was wrong in one place mustn't fill a gap in another.
+    if @have_differed and better_of(a, b) is some(view) and not view.is_sure() { return true }
+  }
+
+  differ(@from_start, @from_stop)
+}
+
+// Whether they clearly show different digits in some place.
+fn differ(a: Views, b: Views) -> Bool {
+  for place in 0..digit_count {
+    one = clear_digit(a[place]) else continue
+    if clear_digit(b[place]) is some(other) and other != one { return true }
+  }
+
+  false
+}
+
+fn clear_digit(view: View?) -> Digit? {
+  if view is some(shown) and shown.is_clear { cheapest_digit(shown.costs) } else { none }
 }
 
 // Whether it has the cheapest valid number, and the cost of the next cheapest, when each place

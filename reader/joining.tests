@@ -5,7 +5,13 @@ const pi_digits = Number.from_serial(31_415_926_535).digits
 
 // The digit costs `cost`, and each of the others `lead` more.
 fn view_of(digit: Digit, is_clear: Bool = true, cost: u16 = 100, lead: u16 = 400) -> View {
-  var view = View { costs: [cost + lead; 10], is_intact: true, may_be: [not is_clear; 10] }
+  var view = View {
+    costs: [cost + lead; 10],
+    is_intact: true,
+    is_clear,
+    may_be: [not is_clear; 10],
+  }
+
   (view.costs[digit], view.may_be[digit]) = (cost, true)
   view
 }
@@ -94,4 +100,30 @@ test "beside print, pieces aren't joined if they would also agree a few places o
   first.runs_into_print = each(false, true)
   pieces = pieces_of([first, piece_of(:stop, 9, digits: digits)])
   expect (pieces.joined() is not none) == (is_pinned or not first.runs_into_print)
+}
+
+// The same piece, if its guard were doubtful.
+fn unsure(take piece: Piece) -> Piece {
+  for edit view in piece.views {
+    view = view.map(shown => View { ..shown, may_be: [true; 10] })
+  }
+
+  piece
+}
+
+test "a piece that isn't sure only holds up the pieces that differ from it, until it's bettered" {
+  var digits = copy pi_digits
+  digits[5] = 7
+  var all: List<Piece> = [unsure(piece_of(:start, 8, 1, digits)), piece_of(:stop, 8)]
+  expect not pieces_of(all).are_mixed() and pieces_of(all).joined() is none
+
+  all.insert(each(0..3), piece_of(:start, 8))
+  expect margin_of(pieces_of(all)) == 800
+}
+
+test "a piece that isn't sure fills a gap only if no piece has differed" {
+  var digits = copy pi_digits
+  digits[1] = each(u8(1), 7)
+  all = [unsure(piece_of(:start, 9, 1, digits)), piece_of(:start, 4), piece_of(:stop, 6)]
+  expect margin_of(pieces_of(all)) == if digits == pi_digits { 800 } else { none }
 }

@@ -54,6 +54,8 @@ pub data Run {
   blur: Blur,
   guard_shades: Shades,
   guard_cost: Cost,
+  // If not, other bars may have passed for the guard, and the digits may belong anywhere.
+  is_guard_sure: Bool = false,
   count: Boundary = 0,
   digits: [RunDigit; digit_count] = [RunDigit {}; digit_count],
 }
@@ -90,7 +92,7 @@ pub fn run_from(samples: [u8], guard: LoneGuard) -> Run? {
   }
 
   if run.count >= least_digits and run.has_guard_at(guard.middle) and run.has_real_digits() {
-    run
+    Run { ..run, is_guard_sure: run.has_convincing_guard() }
   } else {
     none
   }
@@ -116,9 +118,40 @@ fn Run.has_real_digits(self) -> Bool {
   first = @digits[..least_digits]
   usual_lead = first.sum(digit => lead_of(digit.costs)) / least_digits
   ink = math.sum_of(first, digit => digit.shades.ink) / F32(least_digits)
-  usual_lead + 100 > @usual_cost()
+  allowance = if @has_steady_light() { 100 } else { 0 }
+  usual_lead + allowance > @usual_cost()
     and @guard_shades.lightness(ink).abs() < ink_tolerance
     and first[0].shades.contrast() < 1.75 * @guard_shades.contrast()
+}
+
+// The most that a shadow changes the light from one digit to the next, as a share of the contrast.
+const shadow_step: F32 = 0.2
+
+// Looks at the gray that's halfway from ink to paper, from the guard through the first digits. It
+// jumps if the quiet zone is really cardboard, or narrow bars that have blurred together.
+fn Run.has_steady_light(self) -> Bool {
+  var earlier: F32 = 0.5
+  for digit in @digits[..least_digits] {
+    gray = @guard_shades.lightness((digit.shades.ink + digit.shades.paper) / 2.0)
+    if (gray - earlier).abs() > shadow_step { return false }
+    earlier = gray
+  }
+
+  true
+}
+
+// A real guard seldom costs this much, even under a blur of a whole module. Nor does it, or the
+// digit beside it, cost this much more than the digits usually do.
+const doubtful_guard_cost = 220
+const doubtful_guard_excess = 28
+const doubtful_digit_excess = 90
+
+// A few real guards fail this, so it limits what a piece can vouch for, and doesn't refuse it.
+fn Run.has_convincing_guard(self) -> Bool {
+  @guard_cost < min(doubtful_guard_cost, @usual_cost() + doubtful_guard_excess)
+    and least_cost(@digits[0].costs) < @usual_cost() + doubtful_digit_excess
+    and is_like(@digits[0].shades, @guard_shades)
+    and @has_steady_light()
 }
 
 // A run of any length, at the size that the guard suggests. Returns none if the guard lacks its

@@ -11,15 +11,29 @@ pub data View {
   costs: DigitCosts,
   // It's neither glared nor perhaps cut short, so its costs can be relied on.
   is_intact: Bool,
-  // Which digits could be printed there. That's all ten, unless it's clear.
+  // It looks far more like one whole digit than any other, though a flaw may be the cause.
+  is_clear: Bool = false,
+  // Which digits could be printed there. That's all ten, unless it's sure.
   may_be: [Bool; 10] = [true; 10],
 }
+
+// Clear views that differ keep pieces from being joined, but it takes sure ones to call them mixed.
+pub fn View.is_sure(self) -> Bool { @may_be.has(false) }
 
 // A part of one digit may be fairly like another, so the worse a run's last digit fits, the more it
 // has to lead by.
 fn is_clear(digit: RunDigit, is_last: Bool) -> Bool {
   lead = lead_of(digit.costs)
   digit.fits_well and lead >= clear_lead and (not is_last or lead >= least_cost(digit.costs))
+}
+
+const sure_slack = 80
+
+// Blur can give a wrong digit a clear lead, but it then fits badly. Heavy blur can also finish a
+// last digit with the cardboard beyond it.
+fn is_sure(run: Run, digit: RunDigit, is_last: Bool) -> Bool {
+  needed = if is_last and run.blur > 1 { sure_slack } else { -sure_slack }
+  run.is_guard_sure and lead_of(digit.costs) - least_cost(digit.costs) >= needed
 }
 
 // The view of the digit that's this many from the guard.
@@ -35,15 +49,15 @@ pub fn view_of(samples: [u8], run: Run, at: Size) -> View {
   // Print can finish a digit that was cut short, and make it any other.
   if is_last and has_print_beyond(samples, run, digit) { return view }
 
+  // Paper can only finish a 1, and make it a 0.
   seen = cheapest_digit(digit.costs)
+  may_be_cut = is_last and run.end is :start and seen == 0 and has_paper_beyond(samples, run, digit)
+  view.is_clear = not may_be_cut
+  if not is_sure(run, digit, is_last) { return view }
+
   view.may_be = [false; 10]
   view.may_be[seen] = true
-
-  // Paper can only finish a 1, and make it a 0.
-  if is_last and run.end is :start and seen == 0 and has_paper_beyond(samples, run, digit) {
-    view.may_be[1] = true
-  }
-
+  if may_be_cut { view.may_be[1] = true }
   view
 }
 
