@@ -1,7 +1,7 @@
 // Pieces of one label are never "mixed labels" or a wrong number, whatever blur or glare they have.
 
 import carton { Reader, Verdict }
-import ./scans { blurred, drawn, is_read_as, label_of, number_of, on_paper, scan }
+import ./scans { blurred, drawn, is_read_as, label_of, number_of, on_paper, scan, with_glare }
 
 fn joiner() -> Reader { Reader.new(joins_pieces: true) }
 
@@ -30,4 +30,36 @@ test "pieces of two labels are still mixed, on bright paper or blurred" {
   expect scan(edit reader, blurred(blur, on_paper(light, drawn(0, 109)))) == :unread(:partial)
   other = drawn(56, 165, label_of("272050261742"))
   expect scan(edit reader, blurred(blur, on_paper(light, other))) == :unread(:mixed_labels)
+}
+
+fn glared_stop_end() -> List<u8> {
+  with_glare(143, 144, drawn(68, 165, label_of("141762642262")))
+}
+
+test "two sweeps of the stop end aren't joined, although a glare makes one look like a start" {
+  label = label_of("141762642262")
+  var reader = joiner()
+  for is_glared in each([true, false], [false, true]) {
+    verdict = scan(edit reader, if is_glared { glared_stop_end() } else { drawn(68, 165, label) })
+    expect verdict == :unread(:partial) or (is_glared and verdict == :unread(:no_label))
+  }
+
+  expect scan(edit reader, drawn(0, 109, label)) is :read(reading)
+    and reading.number == number_of("141762642262")
+}
+
+test "a glare on the stop guard doesn't make later pieces mixed" {
+  label = label_of("141762642262")
+  var reader = joiner()
+  expect scan(edit reader, glared_stop_end()) is :unread(:partial | :no_label)
+  expect scan(edit reader, drawn(0, 109, label)) == :unread(:partial)
+  expect scan(edit reader, drawn(56, 165, label)) is :read(reading)
+    and reading.number == number_of("141762642262")
+}
+
+test "clean pieces of a number that looks the same from both ends are read" {
+  label = label_of("626642642262")
+  var reader = joiner()
+  expect scan(edit reader, drawn(0, 109, label)) == :unread(:partial)
+  expect is_read_as(scan(edit reader, drawn(68, 165, label)), number_of("626642642262"), 2)
 }
