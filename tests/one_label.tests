@@ -1,6 +1,8 @@
 // Pieces of one label are never "mixed labels" or a wrong number, whatever blur or glare they have.
 
-import carton { Reader, Verdict }
+import random { Rng }
+
+import carton { Digit, Number, Reader, Verdict, modules_of }
 import ./scans { blurred, drawn, is_read_as, label_of, number_of, on_paper, scan, with_glare }
 
 fn joiner() -> Reader { Reader.new(joins_pieces: true) }
@@ -62,4 +64,35 @@ test "clean pieces of a number that looks the same from both ends are read" {
   var reader = joiner()
   expect scan(edit reader, drawn(0, 109, label)) == :unread(:partial)
   expect is_read_as(scan(edit reader, drawn(68, 165, label)), number_of("626642642262"), 2)
+}
+
+// A number whose last six digits, read backward and then forward, spell another valid number. The
+// two differ only in their first two digits.
+fn nearly_mirrored_number(edit rng: Rng) -> Number {
+  twins: [(Digit, Digit); 6] = [(2, 6), (6, 2), (4, 4), (0, 5), (5, 0), (3, 3)]
+  first_twin = 3 * rng.below(2)
+  var digits: [Digit; 12] = [0; 12]
+  loop {
+    for at in 0..6 {
+      (digits[at], digits[11 - at]) = twins[first_twin + rng.below(3)]
+    }
+
+    if Number.from_digits(digits) is none { continue }
+    (digits[0], digits[1]) = (1, u8(rng.below(10)))
+    if Number.from_digits(digits) is some(number) { return number }
+  }
+}
+
+test "sweeps of just one end give no number, whatever glare is on its guard" (seed: u32) {
+  var rng = random.new(seed)
+  label = modules_of(nearly_mirrored_number(edit rng))
+  (light, blur) = (u8(rng.between(180, 255)), 1 + 2 * rng.below(5))
+  var sweeps = List.filled_by(2, _ => on_paper(light, drawn(rng.between(45, 73), 165, label)))
+  sweeps[0] = with_glare(rng.between(142, 143), rng.between(144, 146), sweeps[0])
+  rng.shuffle(edit sweeps)
+  var reader = joiner()
+  for samples in sweeps {
+    verdict = reader.add_scan(blurred(blur, samples))
+    expect asks_for_more(verdict) or verdict == :unread(:no_label)
+  }
 }
