@@ -31,6 +31,7 @@
 15. When scans are combined, a glare on a digit that another of them shows clean never gives me a wrong number.
 16. Blur or glare doesn't make pieces of one label "mixed labels". Pieces that clearly differ still are.
     README.md gives the limits of telling which it is.
+17. Sweeps of just one end of a label never give me a wrong number.
 
 ## Other rules
 - A misread is much worse than an unread carton, so a rule that prevents misreads may cost reads.
@@ -65,6 +66,7 @@
 - Pieces are joined once two from opposite ends share at least two digits. The checksum never fills a gap.
 - A digit is shared only if it looks the same from both ends. One that's glared doesn't count as shown.
 - If one of them runs into print, they also mustn't agree with one end's digits moved some places inward.
+- Nor may the start's digits look like the stop's read backward, unless a sharp piece shows the start guard well.
 - A digit counts once, however many pieces show it. `scan_count` is how many pieces were kept, and an
   exact repeat of one of the last 32 isn't kept. At most 16,777,216 are.
 - Until they can be joined, a piece is "partial". One that's "too close" or "end missing" without the

@@ -45,6 +45,17 @@ pub const digit_patterns: [Str; 10] = [
 // A glare only takes ink away, and a 1 is the only digit that has all of another's ink.
 pub fn may_be_a_glared_one(seen: Digit) -> Bool { seen is 0 | 2 }
 
+// The digit that another looks like from behind, if it's moved along by a module.
+pub table backward_twin(digit: Digit) -> Digit? {
+  0    => 5
+  2    => 6
+  3    => 3
+  4    => 4
+  5    => 0
+  6    => 2
+  else => none
+}
+
 // The label with its quiet zones.
 pub const printed_modules = label_modules + 2 * quiet_modules
 

@@ -44,3 +44,13 @@ test "only a 1 can lose ink and become another digit" {
     }
   }
 }
+
+test "backward twins are the digits whose bars and spaces come in the opposite order" {
+  for digit, pattern in digit_patterns {
+    backward = pattern.repeat(2).bytes.reversed()
+    for other, bars in digit_patterns {
+      is_twin = [1, 9].any(shift => backward[shift..][..10] == bars.bytes)
+      expect is_twin == (backward_twin(u8(digit)) == u8(other))
+    }
+  }
+}

@@ -6,7 +6,7 @@
 
 part joining_proofs
 
-import ../label { End }
+import ../label { End, backward_twin }
 import ../number { Digit, digit_count }
 import ./blending { ScanCount, max_scan_count, remembered_count }
 import ./following { DigitCosts, cheapest_digit, least_cost }
@@ -24,6 +24,7 @@ pub type Pieces {
   may_be: [[Bool; 10]; digit_count] = [[true; 10]; digit_count],
   // Whether any of them runs into print.
   has_print: Bool = false,
+  has_certain_start: Bool = false,
   // Whether two from one end have clearly differed. One of those views is no longer kept.
   have_differed: Bool = false,
   // A new one takes the place of the oldest.
@@ -61,6 +62,7 @@ pub fn Pieces.add(edit self, piece: Piece) {
   @fingerprints[@count % remembered_count] = piece.fingerprint
   @count += 1
   if piece.runs_into_print { @has_print = true }
+  if piece.end is :start and piece.is_end_certain { @has_certain_start = true }
   kept = if piece.end is :start { @from_start } else { @from_stop }
   if differ(kept, piece.views) { @have_differed = true }
   if piece.end is :start {
@@ -158,6 +160,7 @@ pub fn Pieces.can_be_joined(self) -> Bool {
     and overlap(@from_start, @from_stop)
     and not @are_mixed()
     and not @are_in_doubt()
+    and (@has_certain_start or not could_be_one_end(@from_start, @from_stop))
     and not (@has_print and could_be_misplaced(@from_start, @from_stop))
 }
 
@@ -236,6 +239,22 @@ fn could_be_misplaced(from_start: Views, from_stop: Views) -> Bool {
   }
 
   false
+}
+
+// A glare can make the stop guard look like the start guard, and the digits beside it are then read
+// backward. This tells whether that would explain what was seen from the start. The glare may have
+// spoiled a digit too, so they needn't all match. A sure guard takes more evidence to doubt.
+fn could_be_one_end(from_start: Views, from_stop: Views) -> Bool {
+  var alike = 0, unlike = 0
+  for place in 0..digit_count {
+    a = from_start[place] else continue
+    b = from_stop[digit_count - 1 - place] else continue
+    twin = backward_twin(cheapest_digit(b.costs)) else continue
+    if twin == cheapest_digit(a.costs) { alike += 1 } else { unlike += 1 }
+  }
+
+  is_sure = from_start.any(each => each is some(view) and view.is_sure())
+  alike >= if is_sure { 3 + 2 * unlike } else { max(unlike, 1) }
 }
 
 // A digit that looks different from the two ends was cut short, or else it can't be made out.

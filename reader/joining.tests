@@ -127,3 +127,11 @@ test "a piece that isn't sure fills a gap only if no piece has differed" {
   all = [unsure(piece_of(:start, 9, 1, digits)), piece_of(:start, 4), piece_of(:stop, 6)]
   expect margin_of(pieces_of(all)) == if digits == pi_digits { 800 } else { none }
 }
+
+test "pieces that mirror each other are joined only if one is certain to be from the start" {
+  digits = Number.from_serial(62_664_264_226).digits
+  var first = piece_of(:start, 8, digits: digits)
+  first.is_end_certain = each(false, true)
+  last = Piece { ..piece_of(:stop, 8, digits: digits), is_end_certain: true }
+  expect (pieces_of([first, last]).joined() is not none) == first.is_end_certain
+}

@@ -15,7 +15,14 @@ import ./views { View, has_print_beyond, view_of }
 pub type Views = [View?; digit_count]
 
 // `end` is that of its guard. The fingerprint tells an exact repeat.
-pub data Piece { end: End, views: Views, runs_into_print: Bool, fingerprint: u64 }
+pub data Piece {
+  end: End,
+  // Its guard can't be the other one with a glare on it.
+  is_end_certain: Bool = false,
+  views: Views,
+  runs_into_print: Bool,
+  fingerprint: u64,
+}
 
 // Returns none unless the trace has one guard with four or more digits, and neither that guard's
 // partner nor another label. There's no need to look for one unless `shows_label`, which says that
@@ -32,7 +39,8 @@ pub fn find_piece(trace: Upright, shows_label: Bool) -> Piece? {
   }
 
   runs_into_print = has_print_beyond(samples, run, run.digits[run.count - 1])
-  Piece { end: run.end, views, runs_into_print, fingerprint: trace.fingerprint() }
+  is_end_certain = run.is_end_certain(samples)
+  Piece { end: run.end, is_end_certain, views, runs_into_print, fingerprint: trace.fingerprint() }
 }
 
 // What was found may be the run's own label, or even a few of its digits taken for a smaller one.

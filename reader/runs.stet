@@ -154,6 +154,17 @@ fn Run.has_convincing_guard(self) -> Bool {
     and @has_steady_light()
 }
 
+// A stop guard that passes for a start guard is a module too long or too short. Blur and a wrinkle
+// can hide that, so this also asks for a sharp run.
+pub fn Run.is_end_certain(self, samples: [u8]) -> Bool {
+  // If the wide bar is in its place, these two are centered on its edges, and are equally bright.
+  from = @digits[0].from
+  outer = @ruler.mean(samples, from - 14.5, from - 11.5) else return false
+  inner = @ruler.mean(samples, from - 9.5, from - 6.5) else return false
+  modules_out = 1.5 * (inner - outer).abs() / @guard_shades.contrast()
+  @is_guard_sure and @blur == 0 and modules_out < 0.3
+}
+
 // A run of any length, at the size that the guard suggests. Returns none if the guard lacks its
 // quiet zone or any of its bars.
 pub fn rough_run_from(samples: [u8], guard: LoneGuard, blur: Blur) -> Run? {
