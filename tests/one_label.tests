@@ -96,3 +96,14 @@ test "sweeps of just one end give no number, whatever glare is on its guard" (se
     expect asks_for_more(verdict) or verdict == :unread(:no_label)
   }
 }
+
+test "a glare on bright paper is no disagreement" {
+  number = number_of("286418558205")
+  light = each(u8(225), 235, 255)
+  start = on_paper(light, drawn(0, 109, modules_of(number)))
+  var reader = joiner()
+  expect scan(edit reader, with_glare(69, 70, start)) == :unread(:partial)
+  var verdict = scan(edit reader, on_paper(light, drawn(56, 165, modules_of(number))))
+  if verdict == :unread(:partial) { verdict = scan(edit reader, start) }
+  expect verdict is :read(reading) and reading.number == number
+}
