@@ -2,8 +2,12 @@
 
 import random { Rng }
 
-import carton { Digit, Number, Reader, Verdict, modules_of }
-import ./scans { blurred, drawn, is_read_as, label_of, number_of, on_paper, scan, with_glare }
+import carton { Digit, Number, Reader, Reason, Verdict, modules_of }
+import carton/simulation { Glare, Scene }
+import ./scans {
+  blurred, drawn, is_read_as, is_right_or_unread, label_of, number_from, number_of, on_paper, scan,
+  with_glare,
+}
 
 fn joiner() -> Reader { Reader.new(joins_pieces: true) }
 
@@ -106,4 +110,61 @@ test "a glare on bright paper is no disagreement" {
   var verdict = scan(edit reader, on_paper(light, drawn(56, 165, modules_of(number))))
   if verdict == :unread(:partial) { verdict = scan(edit reader, start) }
   expect verdict is :read(reading) and reading.number == number
+}
+
+// A glare of any width on the digits that 0-109 and 56-165 share. Half are aimed at a 1's last bar.
+fn glare_on_shared_digit(edit rng: Rng) -> (Int, Int) {
+  start = 23 + 10 * rng.between(4, 7)
+  is_aimed = rng.chance(0.5)
+  first = start + if is_aimed { rng.between(6, 7) } else { rng.below(10) }
+  (first, first + if is_aimed { 1 } else { rng.below(14) })
+}
+
+test "a glare on one piece is no disagreement, on any paper, with or without blur" (seed: u32) {
+  var rng = random.new(seed)
+  number = number_from("111111110123456789", edit rng)
+  (light, blur) = (u8(rng.between(180, 255)), 1 + 2 * rng.below(5))
+  var sweeps =
+    [(0, 109), (56, 165)].map(((a, b)) => on_paper(light, drawn(a, b, modules_of(number))))
+  (first, last) = glare_on_shared_digit(edit rng)
+  sweeps.push(with_glare(first, last, sweeps[rng.below(2)]))
+  rng.shuffle(edit sweeps)
+  var reader = joiner()
+  for samples in sweeps {
+    verdict = reader.add_scan(blurred(blur, samples))
+    expect verdict != :unread(:mixed_labels) and is_right_or_unread(verdict, number)
+    if verdict is :read(_) { return }
+  }
+
+  panic("the two clean pieces should be enough")
+}
+
+test "nor is a glare with soft edges, which is no brighter than the paper" {
+  var rng = random.new(1)
+  label = label_of("286418558205")
+  scene = Scene { blur: each(0.1, 0.3, 0.5), noise: 0.03 }
+  glares = [each(Glare { start: 68.0, width: 3.0 }, Glare { start: 70.0, width: 3.0 })]
+  var reader = joiner()
+  _ = reader.add_scan(simulation.scan(label[..110], Scene { ..scene, glares }, edit rng))
+  var verdict = reader.add_scan(simulation.scan(label[56..], scene, edit rng))
+  if verdict == :unread(:partial) {
+    verdict = reader.add_scan(simulation.scan(label[..110], scene, edit rng))
+  }
+
+  expect verdict is :read(reading) and reading.number == number_of("286418558205")
+}
+
+test "pieces that differ only as a glare could make them aren't joined" {
+  (light, blur, reason) = each(
+    (u8(210), 1, Reason.mixed_labels),
+    (u8(235), 1, Reason.mixed_labels),
+    (u8(255), 1, Reason.partial),
+    (u8(210), 9, Reason.partial),
+  )
+
+  first = drawn(0, 109, modules_of(Number.from_serial(each(28_640_855_820, 28_642_855_820))))
+  second = drawn(56, 165, label_of("286418558205"))
+  var reader = joiner()
+  expect scan(edit reader, blurred(blur, on_paper(light, first))) == :unread(:partial)
+  expect scan(edit reader, blurred(blur, on_paper(light, second))) == :unread(reason)
 }
