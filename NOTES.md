@@ -79,6 +79,8 @@
 - Nor is a digit that fits badly for its lead, or any digit of a piece whose guard is doubtful. But while the
   two ends' best views differ like that, the pieces aren't joined. A better scan can settle it.
 - Once two pieces from one end have differed like that, no such digit is used to fill a place.
+- A 0 or a 2 disagrees with a 1 only if it's sharp, unfaded and on paper below 245. Otherwise it may be glared,
+  and the pieces aren't joined until a scan from its end shows the 1.
 - A read, a change of carton or giving up forgets the pieces and any disagreement.
 
 ## Other rules, for a reader with a scan limit

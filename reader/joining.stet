@@ -140,8 +140,10 @@ fn better_of(kept: View?, other: View?) -> View? {
   if is_better { other } else { kept }
 }
 
-// What counts for most comes first.
-fn trust_in(view: View) -> (Bool, Bool, Bool) { (view.is_intact, view.is_sure(), view.is_clear) }
+// What counts for most comes first. A clear 1 is kept, since a 0 or a 2 in its place may be glared.
+fn trust_in(view: View) -> (Bool, Bool, Bool, Bool) {
+  (view.is_intact, clear_digit(view) == 1, view.is_sure(), view.is_clear)
+}
 
 // Whether two pieces surely show different digits in one place.
 pub fn Pieces.are_mixed(self) -> Bool { @may_be.any(digits => not digits.has(true)) }

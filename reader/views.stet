@@ -3,6 +3,7 @@
 // A glare, or the end of a sweep, can leave one digit looking just like another. A good fit says
 // nothing about that, so this looks at the light in and beyond the digit.
 
+import ../label { may_be_a_glared_one }
 import ./following { DigitCosts, cheapest_digit, clear_lead, lead_of, least_cost }
 import ./runs { Run, RunDigit }
 
@@ -57,8 +58,28 @@ pub fn view_of(samples: [u8], run: Run, at: Size) -> View {
 
   view.may_be = [false; 10]
   view.may_be[seen] = true
-  if may_be_cut { view.may_be[1] = true }
+  may_be_glared = may_be_a_glared_one(seen) and could_hide_a_glare(samples, run, digit)
+  if may_be_cut or may_be_glared { view.may_be[1] = true }
   view
+}
+
+// A glare can't be brighter than white, which stands out only from paper that's darker than this.
+const white: F32 = 254.0
+const brightest_paper: F32 = 245.0
+
+// For a 0 or a 2. A small glare needn't stand out if blur mixes it with the ink beside it, or the
+// paper is nearly white, or its edges are soft. Those edges fade the digit's last bar.
+fn could_hide_a_glare(samples: [u8], run: Run, digit: RunDigit) -> Bool {
+  (_, brightest) = extremes(samples, run, digit.from, digit.to)
+  fading =
+    darkest_between(samples, run, digit, 5.0, 9.5) - darkest_between(samples, run, digit, -0.5, 1.5)
+  run.blur > 0 or brightest >= brightest_paper or fading >= 0.07 * digit.shades.contrast()
+}
+
+// These places are in modules from the digit's first bar, whichever way the run goes.
+fn darkest_between(samples: [u8], run: Run, digit: RunDigit, from: F32, to: F32) -> F32 {
+  start = if run.end is :start { digit.from + from } else { digit.to - to }
+  extremes(samples, run, start, start + to - from).0
 }
 
 // A glare is brighter than the paper on either side of it.
@@ -77,7 +98,8 @@ fn is_glared_at(samples: [u8], run: Run, at: Size) -> Bool {
   }
 
   (_, brightest) = extremes(samples, run, digit.from, digit.to)
-  brightest > paper + 0.13 * digit.shades.contrast()
+  excess: F32 = if brightest > white and paper < brightest_paper { 0.07 } else { 0.13 }
+  brightest > paper + excess * digit.shades.contrast()
 }
 
 // Blur keeps a digit's spaces from reaching the paper's level, so the fit has to give it. A sharp
