@@ -3,7 +3,9 @@
 import random { Rng }
 
 import carton { Number, Reader, Reading, Serial, Verdict, modules_of, read_scan }
-import ./scans { drawn, is_read_as, number_of, pi_label, pi_number, scan, swept, with_glare }
+import ./scans {
+  drawn, is_read_as, label_of, number_of, pi_label, pi_number, scan, swept, with_glare,
+}
 
 fn joiner(required_margin: Int = 500) -> Reader { Reader.new(required_margin, joins_pieces: true) }
 
@@ -243,4 +245,18 @@ test "pieces that differ only beyond their digits are both counted" {
   var reader = joiner()
   for level in [u8(120), 121] { _ = reader.add_scan(drawn(0, 109, beyond: level)) }
   expect is_read_as(scan(edit reader, drawn(56, 165)), pi_number, 3)
+}
+
+test "a clean piece is used although its last bars, with paper beyond, are shaped like a guard" {
+  (text, last, first, size) = each(
+    ("536393675895", 125, 66, 4),
+    ("604000966892", 126, 56, 4),
+    ("467915258468", 148, 56, 4),
+    ("132311138905", 115, 56, 7),
+  )
+
+  var reader = joiner()
+  expect scan(edit reader, drawn(0, last, label_of(text), 210, size)) == :unread(:partial)
+  verdict = scan(edit reader, drawn(first, 165, label_of(text), 210, size))
+  expect is_read_as(verdict, number_of(text), 2)
 }
