@@ -260,3 +260,11 @@ test "a clean piece is used although its last bars, with paper beyond, are shape
   verdict = scan(edit reader, drawn(first, 165, label_of(text), 210, size))
   expect is_read_as(verdict, number_of(text), 2)
 }
+
+test "a clean piece is used wherever its sweep ends, whatever its last digit" {
+  label = modules_of(Number.from_serial(each(0..10) * 11_111_111_111))
+  size = each(113..151)
+  (first, last) = each((0, size - 1), (166 - size, 165))
+  var reader = joiner()
+  expect reader.add_scan(drawn(first, last, label, 210)) != :unread(:no_label)
+}
