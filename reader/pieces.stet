@@ -7,7 +7,7 @@ import ./following { lead_of, least_cost }
 import ./line { max_samples }
 import ./locating { each_lone_guard }
 import ./recognizing { hidden_guard_excess }
-import ./runs { Run, least_digits, rough_run_from, run_from }
+import ./runs { Run, RunDigit, least_digits, rough_run_from, run_from }
 import ./upright { Upright }
 import ./views { View, has_print_beyond, view_of }
 
@@ -99,6 +99,11 @@ fn shows_far_guard(samples: [u8], run: Run) -> Bool {
 const drift_slack: F32 = 6.0
 const crease_slack: F32 = 25.0
 
+// A guard's size is only roughly known, so it may seem to begin this far inside the last digit.
+const overlap_slack: F32 = 3.0
+
+fn is_plain(digit: RunDigit) -> Bool { lead_of(digit.costs) > least_cost(digit.costs) }
+
 // Lettering often has the shape of a guard. So it also takes a clear digit beside that, or a run
 // that goes nearly all the way, or a very good fit in just the right place.
 fn is_far_guard_of(far: Run, run: Run) -> Bool {
@@ -107,10 +112,14 @@ fn is_far_guard_of(far: Run, run: Run) -> Bool {
   place = run.ruler.modules_to(far.ruler.origin)
   error = place - F32(digit_count * digit_modules)
   excess = far.guard_cost - run.usual_cost()
-  has_digit = far.count > 0 and lead_of(far.digits[0].costs) > least_cost(far.digits[0].costs)
+  has_digit = far.count > 0 and is_plain(far.digits[0])
+
+  // A plain digit's bars aren't a guard's too, though an 8 and one more bar have a guard's shape.
+  last = run.digits[run.count - 1]
+  earliest_place = if is_plain(last) { last.to - overlap_slack } else { last.from }
   excess < hidden_guard_excess
     and far.guard_shades.contrast() > 0.55 * run.guard_shades.contrast()
-    and run.digits[run.count - 1].from < place
+    and earliest_place < place
     and error < crease_slack
     and (has_digit or run.count >= digit_count - 2 or (error.abs() < drift_slack and excess < 32))
 }
