@@ -251,8 +251,12 @@ fn could_be_one_end(from_start: Views, from_stop: Views) -> Bool {
   for place in 0..digit_count {
     a = from_start[place] else continue
     b = from_stop[digit_count - 1 - place] else continue
-    twin = backward_twin(cheapest_digit(b.costs)) else continue
-    if twin == cheapest_digit(a.costs) { alike += 1 } else { unlike += 1 }
+    seen = cheapest_digit(a.costs)
+    if backward_twin(cheapest_digit(b.costs)) is some(twin) {
+      if twin == seen { alike += 1 } else { unlike += 1 }
+    } else if a.is_sure() and backward_twin(seen) is none {
+      unlike += 1
+    }
   }
 
   is_sure = from_start.any(each => each is some(view) and view.is_sure())

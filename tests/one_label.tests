@@ -70,6 +70,13 @@ test "clean pieces of a number that looks the same from both ends are read" {
   expect is_read_as(scan(edit reader, drawn(68, 165, label)), number_of("626642642262"), 2)
 }
 
+test "blurred pieces that mirror each other only in part are read" {
+  number = Number.from_serial(12_431_111_346)
+  var reader = joiner()
+  expect scan(edit reader, blurred(9, drawn(0, 109, modules_of(number)))) == :unread(:partial)
+  expect is_read_as(scan(edit reader, blurred(9, drawn(56, 165, modules_of(number)))), number, 2)
+}
+
 // A number whose last six digits, read backward and then forward, spell another valid number. The
 // two differ only in their first two digits.
 fn nearly_mirrored_number(edit rng: Rng) -> Number {
@@ -129,17 +136,16 @@ test "a glare on one piece is no disagreement, on any paper, with or without blu
   (first, last) = glare_on_shared_digit(edit rng)
   sweeps.push(with_glare(first, last, sweeps[rng.below(2)]))
   rng.shuffle(edit sweeps)
-  var reader = joiner()
+  var reader = joiner(), is_read = false
   for samples in sweeps {
     verdict = reader.add_scan(blurred(blur, samples))
     expect verdict != :unread(:mixed_labels) and is_right_or_unread(verdict, number)
-    if verdict is :read(_) { return }
+    if verdict is :read(_) { is_read = true }
   }
 
-  // The digits beyond a glare count as print, beside which a number that repeats itself isn't
-  // joined.
+  // The digits beyond a glare count as print, beside which a repeating number isn't joined.
   digits = number.digits
-  expect [1, 2, 3, 4].any(shift => digits[4 - shift..8] == digits[4..8 + shift])
+  expect is_read or [1, 2, 3, 4].any(shift => digits[4 - shift..8] == digits[4..8 + shift])
 }
 
 test "nor is a glare with soft edges, which is no brighter than the paper" {
