@@ -14,6 +14,7 @@ import ./decoding { Decoded }
 import ./following { DigitCosts, cheapest_digit, clear_lead, lead_of }
 import ./line { Line, digit_points, layer_start, line_size, points_per_module }
 import ./matching { costs_of }
+import ./recognizing { guards_in_view }
 import ./trellis { Cost, Offset, Ranking, band_size, best_path, is_connected, max_drift }
 
 // The start guard, a digit or the stop guard.
@@ -102,6 +103,7 @@ pub fn Blend.add(edit self, scan: Decoded) {
   offsets = scan.ranking.offsets
   if @scan_count == 0 { @offsets = offsets }
 
+  has_both_guards = guards_in_view(scan.ranking) == 2
   digit_costs = digit_costs_along(scan)
   for step, cost in scan.ranking.step_costs {
     if may_be_misplaced(step, scan.ranking.step_costs) { continue }
@@ -114,7 +116,10 @@ pub fn Blend.add(edit self, scan: Decoded) {
     end = if step > digit_count { line_size } else { layer_start(to) + @offsets[to] }
     weight = if 1 <= step <= digit_count {
       costs = digit_costs[from]
-      usual = weight_of(min(cost, costs[cheapest_digit(costs)]))
+
+      // With a guard hidden, a digit that the checksum refuses has more likely slipped by a place.
+      usual =
+        weight_of(if has_both_guards { min(cost, costs[cheapest_digit(costs)]) } else { cost })
       @balances[from].weigh(costs, is_bright_at(scan, from), usual)
     } else {
       weight_of(cost)
