@@ -1,21 +1,21 @@
 # Notes
 
 ## Open questions
-- Should a scan that's answered "no label" count toward the scan limit? It doesn't, since rule 7 says that
-  it changes no later answer. So sweeps between cartons use up nothing, but a reader never gives up on a
-  carton whose label is missing, or too bad to be found.
-- Should an exact repeat count toward it? It doesn't, since rule 5 says that it adds nothing, and counting
-  it could cost a read. So with a limit of 2 or more, a scanner that's stuck on one trace never gets "gave up".
+- Should a scan with two glared 1s be held back if an earlier scan showed one of them clean? Alone, it can
+  spell another valid number with both guards and enough of a lead, so rule 10 has it read. Rule 15 is
+  therefore only about scans that are combined.
 
 ## Rules that must always hold
 1. Every number that I'm given satisfies the checksum.
 2. A clean label with its quiet zones is read, and reads the same in either direction, whatever else
-   is printed beside it. This is for a scanner that gathers the light over each sample.
+   is printed beside it. This is for a scanner that gathers the light over each sample. The exception is a
+   perfectly sharp label of only 2s, 4s and 6s, which may be "too close" at a few small sizes.
 3. If the best number doesn't beat the runner-up by the margin that I asked for, the carton is
    reported as unread.
 4. The number is the best valid one for the scan, and the margin is its lead over the next best.
 5. Scanning a carton again helps only as far as the new scans show something new. An exact repeat adds
-   nothing, and only an exact repeat counts as one.
+   nothing. A scan that differs from an earlier one only away from the label may be left out of the
+   average too, but no other counts as a repeat.
 6. Reading takes a fixed workspace and comes to an end, whatever the scanner sends.
 7. A scan that's answered "no label" makes no difference to any later answer.
 8. Other print never gives me a number, at the default margin or above.
@@ -31,7 +31,8 @@
 15. When scans are combined, a glare on a digit that another of them shows clean never gives me a wrong number.
 16. Blur or glare doesn't make pieces of one label "mixed labels". Pieces that clearly differ still are.
     README.md gives the limits of telling which it is.
-17. Sweeps of just one end of a label never give me a wrong number.
+17. Sweeps of just one end of a label never give me a wrong number. As with rule 9, this goes by the
+    guards that seem to be in view, and README.md says how often print passes for one.
 
 ## Other rules
 - A misread is much worse than an unread carton, so a rule that prevents misreads may cost reads.
@@ -76,9 +77,9 @@
   one, unless it's read alone or has neither a label nor a piece. Those scans aren't combined, so rule 10
   doesn't reach their average.
 - A digit that's blurred, glared or cut short is no disagreement. Nor is a last digit with print beyond it.
-- Nor is a digit that fits badly for its lead, or any digit of a piece whose guard is doubtful. But while the
-  two ends' best views differ like that, the pieces aren't joined. A better scan can settle it.
-- Once two pieces from one end have differed like that, no such digit is used to fill a place.
+- Nor is a doubtful digit: one that fits badly for its lead, or any digit of a piece whose guard fits badly or
+  is unevenly lit. But while the two ends' best views differ like that, the pieces aren't joined.
+- Once two pieces from one end have differed like that, no doubtful digit is used to fill a place.
 - A 0 or a 2 disagrees with a 1 only if it's sharp, unfaded and on paper below 245. Otherwise it may be glared,
   and the pieces aren't joined until a scan from its end shows the 1.
 - A read, a change of carton or giving up forgets the pieces and any disagreement.

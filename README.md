@@ -105,6 +105,20 @@ The rule has two limits.
 - **Two guards don't vouch for the digits between them.** Where a crease hides a part of the label, or a
   wrinkle shows one twice, some digits can still slip or be mistaken. The table below says how often.
 
+## A glare that moves
+
+A glare on just two modules can turn a 1 into a perfect 0 or 2. So in an average, **the scans that clearly
+show a 1 count twice as much as all those that show a 0 or a 2 in its place.** That leaves the digit in
+doubt. If the glare is plainly brighter than the paper, they count 16 times as much, which restores the 1.
+With one glare in each of two scans, none of 100,000 numbers that are about half 1s was misread.
+
+The rule has two limits.
+
+- **On bright paper, two glared 1s often leave the carton unread,** until a further scan settles them.
+- **It only applies to scans that are combined.** One scan with two glared 1s can spell another valid number
+  with a clean label's margin. It's then read alone, whatever the earlier scans showed. Nor does a whole
+  scan correct pieces, which can be misread in that way if no other piece shows those two digits.
+
 ## Joining pieces
 
 On a turned carton, each sweep runs off the bars before it reaches the other end.
@@ -140,12 +154,19 @@ and size.
 | The carton's pieces | A piece is answered |
 |-|-|
 | Clearly show different digits in one place | `:mixed_labels`. So is every later scan, unless it's read alone or has neither a label nor a piece |
-| Show all twelve digits, and two from opposite ends share two | `:read` or `:too_close`, by the lead of their best valid number |
+| Show all twelve digits, two from opposite ends share two, and nothing is in doubt | `:read` or `:too_close`, by the lead of their best valid number |
 | Otherwise | `:partial`, or `:too_close` or `:end_missing` if it gets that without the option |
 
 A scan that's read without the option, alone or in an average, gets that reading. Each digit counts once,
 by the piece that shows it best, so clean pieces get about their whole label's margin. For the same
 reason, pieces aren't averaged, and more of them do little against heavy noise.
+
+**A difference that blur or a glare could explain is only a doubt.** The pieces aren't mixed, but nor are they
+joined until a better scan settles it. That goes for:
+
+- a digit that fits badly for its lead
+- any digit of a piece whose guard fits badly, or whose light jumps from the guard to the digits
+- a 0 or a 2 against a 1, unless it's sharp, its bars are unfaded, and its paper is below 245
 
 These are 20,000 cartons to a row, under wrinkled wrap. A stretch slides along the label by 8 modules a
 sweep, for up to 10 sweeps. **None was misread.**
@@ -173,6 +194,17 @@ Joining has these limits.
   and give `:mixed_labels`. That's most of what lettering costs. Misplaced digits can still agree if a
   number repeats itself, so beside print, pieces aren't joined if they'd also agree some places out. A
   number that's nearly all 0s is then unread.
+- **Sweeps of one end can be averaged as whole scans,** if lettering beyond them passes for the last digits
+  and the other guard. That has misread one slide beside lettering in over 60,000, with or without the option.
+- **A glare can make the stop guard pass for the start guard,** and six digits look like a digit backward. So
+  pieces aren't joined if the start's digits are mostly the stop's turned round, unless a sharp piece shows
+  the start guard exactly. A number such as 626642642262 is then unread from blurred pieces.
+- **Two labels may be `:partial` and not `:mixed_labels`.** Under wrinkled wrap, that's about 1 in 13 pairs that
+  differ in just one shared digit.
+- **One label can still be `:mixed_labels`.** Of blurred slides, that's up to about 1 in 1,000 on printed
+  cardboard, where a stroke can finish a digit that was cut short, and 1 in 5,000 on paper. With a glare on
+  a blurred piece, it's about 4 in 10,000. In a sharp scan under wrinkles and shadow, it's about 2% of the
+  soft glares that fall just on a 1's last bar.
 - **Lettering can pass for more digits** under a blur of a whole module, which can also give `:mixed_labels`.
 
 A scan that's read alone takes no longer with the option. Any other is searched for a piece too. On an
@@ -219,21 +251,24 @@ gives a read, alone or with the others, you get the reading. Either way the read
 Whole scans and pieces share one count, whether or not they can be combined. These aren't counted:
 
 - **A trace that's too long.**
-- **A scan that's answered `:no_label`.** So sweeps between cartons use up nothing, but a reader never gives
-  up on a carton whose label it can't find at all.
+- **A scan that's answered `:no_label`.** So a reader never gives up on a carton whose label it can't find at
+  all, and sweeps between cartons seldom use up anything. Print that's taken for a label does count.
 - **An exact repeat** of one of the last 32 scans that were counted, in either direction, unless it's
   combined or kept as a piece. So a scanner that's stuck on one trace only gets `:gave_up` with a limit of 1.
 
 **A limit doesn't replace `next_carton`.** A bad label's scans since the reader last gave up are still
-combined with the next carton's, which can delay its read, or spell a number that's on neither. In these
-rows, the change of carton was missed after a misprinted label. Each has 3,000 simulated cartons with noise
+combined with the next carton's, which can delay its read, or spell a number that's on neither.
+They also still count, so **`:gave_up` usually comes before the next carton's read,** and a caller that stops
+there pulls a good carton. The rows below go on scanning after it.
+
+In these rows, the change of carton was missed after a misprinted label. Each has 3,000 simulated cartons with noise
 of 25%, and up to 10 scans of each. They were measured once, with one misprint, and aren't in the survey.
 
 | Scan limit | Scans of the misprinted label | The next carton was read | Misread |
 |-|-:|-:|-:|
-| None | 5 | 0% | 11 |
+| None | 5 | 0% | 0 |
 | 10 | 10 | 100% | 0 |
-| 10 | 15 | 99% | 5 |
+| 10 | 15 | 99% | 0 |
 
 Without a limit, a reader does none of this work. With one, an unread scan of 8,192 samples takes about
 20 µs more on an Intel Xeon.
@@ -252,7 +287,7 @@ The steps are in reader/.
 6. For pieces, **following** and **runs** read outward from each lone guard, **pieces** checks that
    there's just one, **views** judges its digits, and **joining** gives the best of them to the trellis.
 
-These are the times on one core of an AMD EPYC (bench/main.stet). A scan that's combined takes 40 µs
+These are the times on one core of an AMD EPYC (bench/main.stet). A scan that's combined takes 50 µs
 more, plus the time for the rest of its trace, which is searched again for a second label.
 
 | Trace | Time |
@@ -269,7 +304,9 @@ A Reader is about 6 KB, and a call uses about 240 KB of stack, whatever the trac
 ## How well it reads
 
 A margin makes a misread unlikely, and not impossible. Raise it for fewer misreads and more unread
-cartons. A clean scan has a margin of about 750, and the lowest that a search could find was 577.
+cartons. A clean scan has a margin of about 750. **A perfectly sharp label of only 2s, 4s and 6s may be
+`:too_close`** at 2.3, 2.4, 3.4 or 3.5 samples to a module, and the lowest clean margin that's been found is
+such a label's 208. That happened to none of 3 million random numbers.
 
 These are 20,000 simulated cartons to a row, with up to 10 scans of each and the default margin
 (survey/main.stet). All but the clean ones are blurred, noisy, wrinkled and in uneven light. Lettered
@@ -333,7 +370,8 @@ These hold for any trace. The claims are in carton.stet, proved.stet, number.ste
 reader's view of a trace as given, and forming that view is only tested:
 
 - finding a label or a piece, and scoring how well each digit fits
-- judging whether a guard is in view, and whether a digit is clear, glared or cut short
+- judging whether a guard is in view, and whether a digit is clear, doubtful, glared or cut short
+- judging which end a piece is from
 - choosing which scans to combine, averaging them, and not taking a new scan for a repeat
 
 ### Any reading
@@ -383,7 +421,8 @@ Joining pieces, or a scan limit, can change these answers as the last two sectio
 ### With pieces joined
 
 - **Pieces are joined only if they show every digit, two places are shown alike from both ends, and no
-  place has a clear disagreement,** at any required margin. That such pieces do get joined is only tested.
+  place has a disagreement that's beyond doubt,** at any required margin. That doubtful ones hold them up,
+  and that other pieces do get joined, is only tested.
 - Joined pieces give the valid number that fits best, going by one piece in each place, exactly when its
   lead is at least the required margin. Otherwise they give that lead as `:too_close`.
 - Once pieces disagree, every scan that's unread alone and shows a label or a piece is `:mixed_labels`,
@@ -397,16 +436,20 @@ reading from that average comes first, and the first two rules here don't apply 
 
 - The vector code's costs agree with a plain version.
 - Clean cartons are read, and read correctly, at every size and beside any print, including copies of
-  the label's own guards. The table above covers the others, and how often they're misread.
+  the label's own guards. The exception is that label of 2s, 4s and 6s. The table above covers the other
+  cartons, and how often they're misread.
+- A glare on a digit that another combined scan shows clean gives no wrong number. Nor do two pieces from
+  the stop end with a glare on its guard.
 - Ordinary print is answered `:no_label` as often as its table says, and gives no number at the default
   margin, alone or over ten sweeps. Nor does a dashed strip, or a row of digits without guards.
 - A guard that has lost its inner bar isn't in view, and two scans that each lack a different one are read
   together. A clean label has both in view.
 - Different scans are lined up and averaged, without the digits that may have slipped by a place, and
   without the scans that show two labels.
-- Clean pieces are found at every size, and are read exactly when they share two digits. One shared digit
-  that differs is a disagreement, and one that's glared, smeared or cut short isn't. A scan with both guards
-  or two labels isn't a piece. With three glares or heavy noise, about 3 in 100 that have both guards
+- Clean pieces are found at every size, wherever they end, and are read when they share two digits, and not
+  otherwise. One shared digit that differs is a disagreement, and one that's glared, smeared or cut short
+  isn't. Pieces that are in doubt aren't joined.
+- A scan with both guards or two labels isn't a piece. With three glares or heavy noise, about 3 in 100 that have both guards
   do pass for one, and more if there's a crease as well.
 - `modules_of` draws a number's digits, and `from_serial`, `serial` and `parse` keep them.
 - After more than 32 scans, a repeat of one of the last 32 is still left out, and isn't counted toward a limit.

@@ -34,7 +34,8 @@ test "a clean carton is read at any size, in either direction" (serial: Serial, 
   expect number_in(read_scan(samples.reversed())) == number
 }
 
-// A search for the clean scan with the lowest margin ended at this one.
+// A search for the clean scan with the lowest margin ended at this one. It missed the sharp labels
+// of only 2s, 4s and 6s, which README.md gives as a limit.
 test "the hardest known clean carton is read" {
   var rng = random.new(562)
   number = Number.from_serial(58_135_115_188)
