@@ -169,12 +169,12 @@ joined until a better scan settles it. That goes for:
 - a 0 or a 2 against a 1, unless it's sharp, its bars are unfaded, and its paper is below 245
 
 These are 20,000 cartons to a row, under wrinkled wrap. A stretch slides along the label by 8 modules a
-sweep, for up to 10 sweeps. **None was misread.**
+sweep, for up to 10 sweeps. **One was misread,** with 115 modules beside lettering, as the limits below say.
 
 | Modules in the stretch | Read with cardboard beyond it | With paper | With lettering |
 |-|-:|-:|-:|
-| 115 | 99% | 99.8% | 97% |
-| 100 | 99% | 99.8% | 92% |
+| 115 | 99.6% | 100% | 98% |
+| 100 | 99% | 100% | 94% |
 | 96 | 98% | | |
 | 92 | 54% | | |
 | 88 | 3% | | |
@@ -195,14 +195,14 @@ Joining has these limits.
   number repeats itself, so beside print, pieces aren't joined if they'd also agree some places out. A
   number that's nearly all 0s is then unread.
 - **Sweeps of one end can be averaged as whole scans,** if lettering beyond them passes for the last digits
-  and the other guard. That has misread one slide beside lettering in over 60,000, with or without the option.
+  and the other guard. That's the table's one misread, which the same scans give without the option.
 - **A glare can make the stop guard pass for the start guard,** and six digits look like a digit backward. So
   pieces aren't joined if the start's digits are mostly the stop's turned round, unless a sharp piece shows
   the start guard exactly. A number such as 626642642262 is then unread from blurred pieces.
 - **Two labels may be `:partial` and not `:mixed_labels`.** Under wrinkled wrap, that's about 1 in 13 pairs that
   differ in just one shared digit.
-- **One label can still be `:mixed_labels`.** Of blurred slides, that's up to about 1 in 1,000 on printed
-  cardboard, where a stroke can finish a digit that was cut short, and 1 in 5,000 on paper. With a glare on
+- **One label can still be `:mixed_labels`.** That's up to about 1 in 1,000 slides on printed cardboard,
+  where a stroke can finish a digit that was cut short, or under a blur of 0.9 of a module. With a glare on
   a blurred piece, it's about 4 in 10,000. In a sharp scan under wrinkles and shadow, it's about 2% of the
   soft glares that fall just on a 1's last bar.
 - **Lettering can pass for more digits** under a blur of a whole module, which can also give `:mixed_labels`.
@@ -261,8 +261,8 @@ combined with the next carton's, which can delay its read, or spell a number tha
 They also still count, so **`:gave_up` usually comes before the next carton's read,** and a caller that stops
 there pulls a good carton. The rows below go on scanning after it.
 
-In these rows, the change of carton was missed after a misprinted label. Each has 3,000 simulated cartons with noise
-of 25%, and up to 10 scans of each. They were measured once, with one misprint, and aren't in the survey.
+In these rows, the change of carton was missed after a misprinted label. Each has 3,000 simulated cartons
+with noise of 25%, and up to 10 scans of each. They were measured with one misprint, and aren't in the survey.
 
 | Scan limit | Scans of the misprinted label | The next carton was read | Misread |
 |-|-:|-:|-:|
@@ -317,10 +317,10 @@ ones have 400 modules of lettering on each side. No real scanner has been tried.
 | Clean | 100% | 1.0 | 0 |
 | Under wrinkled wrap | 100% | 1.0 | 0 |
 | Blurred by a whole module | 100% | 1.3 | 0 |
-| Noise of 25% of the contrast | 98% | 4.2 | 0 |
+| Noise of 25% of the contrast | 97% | 4.2 | 0 |
 | One glare that moves between scans | 100% | 2.4 | 0 |
 | Three glares that move | 97% | 4.8 | 0 |
-| Three glares that move, and can also hide the ends | 71% | 6.2 | 0 |
+| Three glares that move, and can also hide the ends | 71% | 6.3 | 0 |
 | A glare on one end or the other, in every scan | 84% | 5.0 | 0 |
 | Every sweep leaves the label early, for cardboard | 66% | 5.1 | 0 |
 | Every sweep leaves the label early, for blank paper | 55% | 4.9 | 0 |
@@ -330,22 +330,22 @@ ones have 400 modules of lettering on each side. No real scanner has been tried.
 | Lettered, blurred by a whole module | 100% | 1.3 | 0 |
 | Lettered, with noise of 25% | 96% | 4.2 | 0 |
 | Lettered, with three glares that move | 97% | 4.8 | 0 |
-| A crease hides 1 to 14 modules | 10% | 2.6 | 7 |
+| A crease hides 1 to 14 modules | 10% | 2.7 | 3 |
 | A wrinkle shows 1 to 14 modules twice | 25% | 3.4 | 2 |
 | The same, in sharp scans | 12% | 2.6 | 0 |
 | Two labels in every scan, with three glares on each | 0% | | 0 |
 | No label, but a dashed strip that copies a digit's bars | 0% | | 0 |
 | No label, but fourteen digits, of which the middle twelve are valid | 0% | | 0 |
-| One glare that never moves | 2% | 3.5 | 0 |
+| One glare that never moves | 1.5% | 3.5 | 0 |
 | One digit printed as another | 0% | | 0 |
-| That misprint, and a glare too | 0.1% | 5.0 | 93 |
+| That misprint, and a glare too | 0.1% | 4.2 | 96 |
 
 Glares fall on the digits, unless the row says otherwise. slow/misreads.sh runs the rows whose misreads
 are rare at this length, and slow/pieces.sh those on pieces.
 
 With pieces joined, no row of these tables loses as much as a point. The three rows that lose an end in
-every scan are read in over 99%, in 3 scans or fewer, and the row whose glares can hide the ends in 79%. That
-row had 1 misread, which is also made from the same scans without the option. No other row gained any.
+every scan are read in over 99%, in 3 scans or fewer, and the row whose glares can hide the ends in 79%. No
+row gained a misread.
 
 The checksum restores an unreadable digit when the margin allows, since one flaw is far commoner than two.
 It then can't catch a second flaw, as in the last row. A crease, or two scratches, can do the same harm.
@@ -353,14 +353,14 @@ A required margin of 650 stops most of those misreads, and it costs reads and sc
 
 | Carton | Misread at 500 | At 650 | Read at 500 | At 650 | Scans needed at 500 | At 650 |
 |-|-:|-:|-:|-:|-:|-:|
-| A misprint and a glare | 93 (0.5%) | 0 | 0.1% | 0% | | |
-| Two scratches that each whiten 2 modules of the digits | 19 (0.1%) | 3 | 27% | 8% | 2.1 | 2.7 |
+| A misprint and a glare | 96 (0.5%) | 0 | 0.1% | 0% | | |
+| Two scratches that each whiten 2 modules of the digits | 21 (0.1%) | 3 | 27% | 8% | 2.2 | 2.7 |
 | Clean | 0 | 0 | 100% | 100% | 1.0 | 1.0 |
 | Under wrinkled wrap | 0 | 0 | 100% | 100% | 1.0 | 1.1 |
 | Blurred by a whole module | 0 | 0 | 100% | 98% | 1.3 | 2.7 |
-| Noise of 25% of the contrast | 0 | 0 | 98% | 82% | 4.2 | 6.1 |
-| One glare that moves between scans | 0 | 0 | 100% | 100% | 2.4 | 2.8 |
-| Three glares that move | 0 | 0 | 97% | 83% | 4.8 | 6.2 |
+| Noise of 25% of the contrast | 0 | 0 | 97% | 82% | 4.2 | 6.1 |
+| One glare that moves between scans | 0 | 0 | 100% | 100% | 2.4 | 2.9 |
+| Three glares that move | 0 | 0 | 97% | 84% | 4.8 | 6.2 |
 
 ## What's proved
 
@@ -449,8 +449,8 @@ reading from that average comes first, and the first two rules here don't apply 
 - Clean pieces are found at every size, wherever they end, and are read when they share two digits, and not
   otherwise. One shared digit that differs is a disagreement, and one that's glared, smeared or cut short
   isn't. Pieces that are in doubt aren't joined.
-- A scan with both guards or two labels isn't a piece. With three glares or heavy noise, about 3 in 100 that have both guards
-  do pass for one, and more if there's a crease as well.
+- A scan with both guards or two labels isn't a piece. With three glares or heavy noise, about 3 in 100 that
+  have both guards do pass for one, and more if there's a crease as well.
 - `modules_of` draws a number's digits, and `from_serial`, `serial` and `parse` keep them.
 - After more than 32 scans, a repeat of one of the last 32 is still left out, and isn't counted toward a limit.
 - A second scan that differs from the first only by a flicker seldom adds to the margin. It adds more

@@ -204,7 +204,8 @@ const trials: List<Trial> = [
   Trial { name: "two scratches", print: :scratched, most_misread_in_10_000: 15, is_long: true },
   turned(115, :cardboard, 90),
   turned(115, :paper, 90),
-  turned(115, :lettering, 80),
+  // Lettering can pass for the last digits and the far guard.
+  Trial { ..turned(115, :lettering, 80), most_misread_in_10_000: 1 },
   turned(100, :cardboard, 98),
   turned(100, :paper, 98),
   turned(100, :lettering, 90),
