@@ -1,12 +1,5 @@
 # Notes
 
-## Open questions
-- Should a scan with two glared 1s be held back if an earlier scan showed one of them clean? Alone, it can
-  spell another valid number with both guards and enough of a lead, so rule 10 has it read. Rule 15 is
-  therefore only about scans that are combined.
-- Is it acceptable that sweeps of one end, with lettering beyond them that passes for the other guard, can still
-  be averaged into a wrong number? It was 1 in 40,000 such slides. It's left as the limit of rules 9 and 17.
-
 ## Rules that must always hold
 1. Every number that I'm given satisfies the checksum.
 2. A clean label with its quiet zones is read, and reads the same in either direction, whatever else

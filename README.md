@@ -115,9 +115,9 @@ With one glare in each of two scans, none of 100,000 numbers that are about half
 The rule has two limits.
 
 - **On bright paper, two glared 1s often leave the carton unread,** until a further scan settles them.
-- **It only applies to scans that are combined.** One scan with two glared 1s can spell another valid number
-  with a clean label's margin. It's then read alone, whatever the earlier scans showed. Nor does a whole
-  scan correct pieces, which can be misread in that way if no other piece shows those two digits.
+- **It only applies to scans that are combined.** One scan with two glares, or two dark specks, can spell another
+  valid number with a clean label's margin. It's then read alone, whatever the earlier scans showed. Nor does a
+  whole scan correct pieces, which can be misread in that way if no other piece shows those two digits.
 
 ## Joining pieces
 
