@@ -67,9 +67,18 @@ test "a glare on a digit that another scan shows clean never gives a wrong numbe
 test "two glared 1s are restored if the glares stand out from the paper" {
   number = number_of("116616611160")
   clean = on_paper(each(u8(150), 210), drawn(0, 165, modules_of(number)))
-  var reader = Reader.new()
+  var reader = Reader.new(joins_pieces: each(false, true))
   expect scan(edit reader, with_glare(30, 31, clean)) is :unread(:too_close(_))
   expect is_read_as(scan(edit reader, with_glare(99, 100, clean)), number, 2)
+}
+
+test "on white paper, two glared 1s give the right number or none" {
+  number = number_of("116616611160")
+  clean = on_paper(255, drawn(0, 165, modules_of(number)))
+  var reader = Reader.new(joins_pieces: each(false, true))
+  for first in [30, 99] {
+    expect is_right_or_unread(scan(edit reader, with_glare(first, first + 1, clean)), number)
+  }
 }
 
 test "a dark speck that moves doesn't turn a 0 and a 2 into 1s" {

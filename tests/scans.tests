@@ -34,6 +34,11 @@ pub fn with_glare(first: Int, last: Int, take samples: List<u8> = drawn(0, 165))
   samples
 }
 
+pub fn with_speck(first: Int, last: Int, take samples: List<u8>) -> List<u8> {
+  samples[4 * first..4 * (last + 1)].fill(30)
+  samples
+}
+
 // Redraws a trace's paper at this level.
 pub fn on_paper(light: u8, samples: [u8]) -> List<u8> {
   samples.map(sample => if sample == 210 { light } else { sample })
