@@ -1,8 +1,11 @@
 // Dark specks that move never give a wrong number, if another scan shows their digits clean.
 
-import carton { Reader }
+import random { Rng }
+
+import carton { Number, Reader, modules_of }
 import ./scans {
-  blurred, drawn, is_right_or_unread, label_of, number_of, scan, with_glare, with_speck,
+  blurred, drawn, is_right_or_unread, label_of, number_from, number_of, on_paper, scan, with_glare,
+  with_speck,
 }
 
 fn specked(text: Str, specks: [(Int, Int)]) -> List<u8> {
@@ -41,4 +44,56 @@ test "so do two that each have a speck and a glare" {
   text = "000003296673"
   first = with_glare(54, 67, specked(text, [(40, 41)]))
   expect_no_misread(text, [first, with_glare(33, 42, specked(text, [(89, 90)]))])
+}
+
+// Two modules from `first` on are turned to this level.
+data Flaw { first: Int, level: u8 }
+
+// A number, and a speck or a glare near each of its ends. Together they make another valid number.
+fn fragile_number(edit rng: Rng) -> (Number, Flaw, Flaw) {
+  loop {
+    number = number_from("000000120123456789", edit rng)
+    var digits = copy number.digits, flaws = List<Flaw>()
+    for place in [rng.between(0, 3), rng.between(8, 11)] {
+      printed = digits[place]
+      if printed > 2 { continue }
+      digits[place] = if printed == 1 { u8(2 * rng.below(2)) } else { 1 }
+      first = 10 * place + if printed == 2 or digits[place] == 2 { 29 } else { 30 }
+      flaws.push(Flaw { first, level: if printed == 1 { 255 } else { 30 } })
+    }
+
+    if flaws is [a, b] and Number.from_digits(digits) is not none { return (number, a, b) }
+  }
+}
+
+// Which scans have the two flaws. With `never_clean`, only one of the digits is ever shown clean.
+type Pattern = one_in_each | outnumbered | never_clean
+
+test "a speck or a glare on a digit that another scan shows clean never gives a wrong number" (
+  seed: u32,
+  pattern: Pattern,
+) {
+  var rng = random.new(seed)
+  (number, a, b) = fragile_number(edit rng)
+
+  // Each scan has its flaws, and perhaps a wide glare, which keeps it from being read alone.
+  var scans: List<(List<Flaw>, (Int, Int)?)> = match pattern {
+    :one_in_each => [([a], none), ([b], none)]
+    :outnumbered => [([], (85, 100))]
+    :never_clean => [([b], (85, 100))]
+  }
+
+  if pattern is not :one_in_each {
+    for first in 64..=rng.between(64, 66) { scans.push(([a, b], (first, 80))) }
+  }
+
+  rng.shuffle(edit scans)
+  (light, blur) = (u8(rng.between(150, 255)), 1 + 2 * rng.below(5))
+  var reader = Reader.new()
+  for (flaws, wide_glare) in scans {
+    var samples = on_paper(light, drawn(0, 165, modules_of(number)))
+    for flaw in flaws { samples[4 * flaw.first..][..8].fill(flaw.level) }
+    if wide_glare is some((first, last)) { samples = with_glare(first, last, samples) }
+    expect is_right_or_unread(reader.add_scan(blurred(blur, samples)), number)
+  }
 }
