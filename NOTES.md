@@ -16,14 +16,15 @@
 8. Other print never gives me a number, at the default margin or above.
 9. I'm never given a number unless both of its label's guards were seen, in its scan or in the scans
    combined, at any required margin.
-10. A number with both guards in view and enough of a lead is read.
+10. A number with both guards in view and enough of a lead is read, unless the scans combined dispute it.
 11. Pieces are joined only if they show both guards and every digit, overlap, and don't clearly disagree,
     at any required margin. This is about joining them, and not about reading scans from their average.
 12. Joining pieces is off unless I ask for it, and then changes no answer and costs no time. With it on,
     all of these rules still hold, and a scan that's read alone keeps its number, margin and speed.
 13. No reading rests on more scans than the scan limit, or on a scan from before the reader gave up.
 14. There's no scan limit unless I ask for one. Without one, it changes no answer and costs no time.
-15. When scans are combined, a glare on a digit that another of them shows clean never gives me a wrong number.
+15. When scans are combined, a speck or a glare on a digit that another of them shows clean never gives me a
+    wrong number. A scan that's read alone stays read, whatever earlier scans showed.
 16. Blur or glare doesn't make pieces of one label "mixed labels". Pieces that clearly differ still are.
     README.md gives the limits of telling which it is.
 17. Sweeps of just one end of a label never give me a wrong number. As with rule 9, this goes by the
@@ -40,8 +41,8 @@
   short for its guards, as when a crease hides a part of the label.
 - If a guard is hidden, the digits that a second flaw cuts off from the other guard aren't combined
   with other scans, since they may be a place out.
-- A glare can make a 1 look like a 0 or a 2. So in an average, scans that clearly show a 1 count twice as
-  much as all those that show a 0 or a 2 there, or 16 times as much as those that are also too bright.
+- If combined scans dispute the number that their average would give, a scan gets the answer that it has
+  alone. It's still combined. README.md says what a dispute is.
 - A scan with an end missing is combined on the same terms as one that's too close.
 - The guards of combined scans are judged on their average. If that has none in view, a scan gets the
   answer that it has alone.

@@ -10,6 +10,7 @@ import ./reader/blending { Blend, can_blend }
 import ./reader/decoding { Sighting, decode_line, decode_trace, is_ranking_of, strongest_line }
 import ./reader/joining { Pieces }
 import ./reader/line { Line, Span, has_room, resample }
+import ./reader/looks { looks_of }
 import ./reader/pieces { Piece, find_piece }
 import ./reader/recognizing { guards_in_view }
 import ./reader/tally { Tally }
@@ -95,7 +96,7 @@ pub type Reader {
   tally: Tally,
 }
   // The scans that it keeps aren't enough for a read.
-  claim if @blend.scan_count > 1 {
+  claim if is_judged(@blend, @required_margin) {
     not is_enough(decode_line(@blend.mean).ranking, @required_margin)
   }
 
@@ -212,7 +213,7 @@ pub fn Reader.add_scan(edit self, samples: [u8]) -> Verdict fails TraceTooLong {
       verdict = :unread(:mixed_labels)
     } else {
       if sighting is some(seen) and can_combine(seen, trace) {
-        @blend.add(seen.decoded)
+        @blend.add(seen.decoded, looks_of(seen, trace))
         verdict = verdict_on_blend(@blend, @required_margin) else verdict
       }
 
@@ -253,10 +254,17 @@ fn verdict_on(sighting: Sighting?, required_margin: Margin) -> Verdict {
   judge(seen.decoded.ranking, required_margin, scan_count: 1)
 }
 
-// Returns none if it has only one scan, or no guard in view.
+// Whether the average gets a verdict. It needs two scans and a guard in view, and any number that
+// it would give has to be one that the scans allow.
+spec fn is_judged(blend: Blend, required_margin: Margin) -> Bool {
+  ranking = decode_line(blend.mean).ranking
+  blend.scan_count > 1
+    and guards_in_view(ranking) > 0
+    and (blend.poll.allows(ranking.best.digits) or not is_enough(ranking, required_margin))
+}
+
 fn verdict_on_blend(blend: Blend, required_margin: Margin) -> Verdict? {
-  claim (result is not none)
-    == (blend.scan_count > 1 and guards_in_view(decode_line(blend.mean).ranking) > 0)
+  claim (result is not none) == is_judged(blend, required_margin)
   claim if result is some(verdict) {
     is_verdict_on(blend.mean, verdict, required_margin, blend.scan_count)
       and is_trustworthy(verdict, required_margin)
@@ -265,11 +273,9 @@ fn verdict_on_blend(blend: Blend, required_margin: Margin) -> Verdict? {
 
   if blend.scan_count <= 1 { return none }
   ranking = decode_line(blend.mean).ranking
-  if guards_in_view(ranking) == 0 {
-    none
-  } else {
-    judge(ranking, required_margin, blend.scan_count)
-  }
+  if guards_in_view(ranking) == 0 { return none }
+  verdict = judge(ranking, required_margin, blend.scan_count)
+  if verdict is :read(_) and not blend.poll.allows(ranking.best.digits) { none } else { verdict }
 }
 
 // Returns none if they can't be joined.
@@ -288,13 +294,11 @@ fn can_combine(sighting: Sighting, trace: Upright) -> Bool {
 }
 
 // A scan gets its own verdict, unless it's unread and can be combined with another. The verdict is
-// then about their average, if that has a guard in view.
+// then about their average, if that gets one.
 spec fn Reader.verdict_without_pieces(self, samples: [u8]) -> Verdict {
   require samples.size <= max_samples
 
-  claim if @blend_with(samples) is some(blend)
-      and blend.scan_count > 1
-      and guards_in_view(decode_line(blend.mean).ranking) > 0 {
+  claim if @blend_with(samples) is some(blend) and is_judged(blend, @required_margin) {
     is_verdict_on(blend.mean, result, @required_margin, blend.scan_count)
   } else {
     result == read_scan(samples, @required_margin)
@@ -337,7 +341,7 @@ spec fn Reader.blend_with(self, samples: [u8]) -> Blend? {
     return none
   }
 
-  @blend.plus(decoded)
+  @blend.plus(decoded, looks_of(sighting, upright(samples)))
 }
 
 // Whether an unread scan with a label or a piece counts toward a limit. Only a repeat that isn't

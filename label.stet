@@ -45,6 +45,16 @@ pub const digit_patterns: [Str; 10] = [
 // A glare only takes ink away, and a 1 is the only digit that has all of another's ink.
 pub fn may_be_a_glared_one(seen: Digit) -> Bool { seen is 0 | 2 }
 
+// Whether a speck or a glare can turn one of these into a perfect copy of the other.
+pub fn are_lookalikes(a: Digit, b: Digit) -> Bool {
+  (a == 1 and may_be_a_glared_one(b)) or (b == 1 and may_be_a_glared_one(a))
+}
+
+// How much of a digit is dark.
+pub fn ink_share(digit: Digit) -> F32 {
+  F32(digit_patterns[digit].bytes.count(module => module == '#')) / F32(digit_modules)
+}
+
 // The digit that another looks like from behind, if it's moved along by a module.
 pub table backward_twin(digit: Digit) -> Digit? {
   0    => 5

@@ -8,14 +8,17 @@
 // The first scan is kept as it is. Straightening it would smooth it, and favor the number that it
 // was straightened for, so that a copy of it would gain up to half of the default margin.
 
+import arrays
+
 import ../label { may_be_a_glared_one }
 import ../number { digit_count }
 import ./decoding { Decoded }
-import ./following { DigitCosts, cheapest_digit, clear_lead, lead_of }
-import ./line { Line, digit_points, layer_start, line_size, points_per_module }
-import ./matching { costs_of }
+import ./disputes { Poll }
+import ./following { cheapest_digit }
+import ./line { Line, layer_start, line_size, points_per_module }
+import ./looks { Look, Looks }
 import ./recognizing { guards_in_view }
-import ./trellis { Cost, Offset, Ranking, band_size, best_path, is_connected, max_drift }
+import ./trellis { Cost, Offset, Ranking, band_size }
 
 // The start guard, a digit or the stop guard.
 type Step = Int where 0 <= it <= digit_count + 1
@@ -33,7 +36,7 @@ pub type Blend {
   weights: Line = [0.0; line_size],
   // The first scan's path.
   offsets: [Offset; digit_count + 1] = [0; digit_count + 1],
-  balances: [Balance; digit_count] = [Balance {}; digit_count],
+  pub readonly poll: Poll = Poll.new(),
   // A new one takes the place of the oldest.
   fingerprints: [u64; remembered_count] = [0; remembered_count],
   pub readonly scan_count: ScanCount = 0,
@@ -79,9 +82,7 @@ fn Blend.has(self, fingerprint: u64) -> Bool {
 
 // A repeat is left out. It shows nothing new, and yet it would shift the average, perhaps over the
 // margin.
-pub fn Blend.add(edit self, scan: Decoded) {
-  proved require is_connected(best_path(scan.ranking))
-
+pub fn Blend.add(edit self, scan: Decoded, looks: Looks) {
   claim if (old self).remembers(scan) {
     identical(self, old self)
   } else if old @scan_count < max_scan_count {
@@ -99,12 +100,12 @@ pub fn Blend.add(edit self, scan: Decoded) {
   fingerprint = fingerprint_of(scan.line)
   if @has(fingerprint) or @scan_count == max_scan_count { return }
   @fingerprints[@scan_count % remembered_count] = fingerprint
+  @poll.add(arrays.map(looks, look => look.vote))
 
   offsets = scan.ranking.offsets
   if @scan_count == 0 { @offsets = offsets }
 
   has_both_guards = guards_in_view(scan.ranking) == 2
-  digit_costs = digit_costs_along(scan)
   for step, cost in scan.ranking.step_costs {
     if may_be_misplaced(step, scan.ranking.step_costs) { continue }
 
@@ -115,12 +116,12 @@ pub fn Blend.add(edit self, scan: Decoded) {
     start = if step == 0 { 0 } else { layer_start(from) + @offsets[from] }
     end = if step > digit_count { line_size } else { layer_start(to) + @offsets[to] }
     weight = if 1 <= step <= digit_count {
-      costs = digit_costs[from]
+      costs = looks[from].costs
 
       // With a guard hidden, a digit that the checksum refuses has more likely slipped by a place.
       usual =
         weight_of(if has_both_guards { min(cost, costs[cheapest_digit(costs)]) } else { cost })
-      @balances[from].weigh(costs, is_bright_at(scan, from), usual)
+      usual * trust_in(looks[from])
     } else {
       weight_of(cost)
     }
@@ -138,72 +139,15 @@ pub fn Blend.add(edit self, scan: Decoded) {
 }
 
 // What `add` makes of a blend, for claims.
-pub fn Blend.plus(self, scan: Decoded) -> Blend {
-  proved require is_connected(best_path(scan.ranking))
-
+pub fn Blend.plus(self, scan: Decoded, looks: Looks) -> Blend {
   var blend = self
-  blend.add(scan)
+  blend.add(scan, looks)
   blend
 }
 
-// What each digit would cost on each stretch of the best path. The path's own digit may be one that
-// the checksum forced on a clean stretch, to make up for a flaw elsewhere.
-fn digit_costs_along(scan: Decoded) -> [DigitCosts; digit_count] {
-  proved require is_connected(best_path(scan.ranking))
-
-  costs = costs_of(scan.line)
-  offsets = scan.ranking.offsets
-  var all: [DigitCosts; digit_count] = [[0; 10]; digit_count]
-  for at in 0..digit_count {
-    width = offsets[at + 1] - offsets[at] + max_drift
-    for digit, row in costs.digits[at][width] { all[at][digit] = row[offsets[at]] }
-  }
-
-  all
-}
-
-// A glare can turn a 1 into a 0 or a 2 that fits just as well. So in each place, the stretches that
-// clearly show a 1 have to outweigh those lookalikes, however many there are.
-data Balance { weight_of_ones: F32 = 0.0, weight_needed: F32 = 0.0 }
-
-// How many times over they outweigh a lookalike. One with no sign of a glare keeps enough weight
-// to leave the place in doubt, since it may be the 1 that's wrong.
-const odds_if_bright: F32 = 16.0
-const odds_otherwise: F32 = 2.0
-
-// Counts a stretch, and returns the weight that it gets in place of its `usual` one.
-fn Balance.weigh(edit self, costs: DigitCosts, is_bright: Bool, usual: F32) -> F32 {
-  digit = cheapest_digit(costs)
-  surplus = @weight_of_ones - @weight_needed
-  var weight = usual
-  if digit == 1 and lead_of(costs) >= clear_lead {
-    weight = max(weight, -surplus)
-    @weight_of_ones += weight
-  } else if may_be_a_glared_one(digit) {
-    odds = if is_bright { odds_if_bright } else { odds_otherwise }
-    if @weight_of_ones > 0.0 { weight = min(weight, surplus / odds) }
-    @weight_needed += odds * weight
-  }
-
-  weight
-}
-
-// This is about an eighth of a sharp line's contrast.
-const bright_excess: F32 = 0.25
-
-// Whether a digit has a point that's brighter than any within a digit's width on either side.
-fn is_bright_at(scan: Decoded, at: Size) -> Bool {
-  require at < digit_count
-
-  start = layer_start(at) + scan.ranking.offsets[at]
-  end = layer_start(at + 1) + scan.ranking.offsets[at + 1]
-  var inside = -F32.infinity(), outside = -F32.infinity()
-  for point in start - digit_points..end + digit_points {
-    level = scan.line[point]
-    if start <= point <= end { inside = max(inside, level) } else { outside = max(outside, level) }
-  }
-
-  inside > outside + bright_excess
+// A glare can turn a 1 into a 0 or a 2 that fits just as well, so the light has to weigh those too.
+fn trust_in(look: Look) -> F32 {
+  if look.is_glared and may_be_a_glared_one(cheapest_digit(look.costs)) { 1.0 / 16.0 } else { 1.0 }
 }
 
 // A stretch that costs this much more than another leaves four times as much unexplained.

@@ -19,19 +19,22 @@ fn ramp() -> Line {
   line
 }
 
+// These leave each stretch with the weight that its cost gives it.
+const no_looks: Looks = [Look { costs: [1023; 10] }; 12]
+
 const drifting: [Offset; 13] = [14, 16, 20, 22, 22, 19, 15, 12, 10, 11, 13, 16, 18]
 
 test "the first scan is kept as it is" {
   var blend = Blend.new()
-  blend.add(scan_with(ramp(), drifting, 100))
+  blend.add(scan_with(ramp(), drifting, 100), no_looks)
   expect blend.mean == ramp()
 }
 
 test "each boundary is moved to its place in the first scan" {
   first: [Offset; 13] = each([16; 13], [16, 15, 15, 12, 9, 9, 13, 17, 20, 20, 21, 19, 16])
   var blend = Blend.new()
-  blend.add(scan_with([0.0; line_size], first, 100))
-  blend.add(scan_with(ramp(), drifting, 100))
+  blend.add(scan_with([0.0; line_size], first, 100), no_looks)
+  blend.add(scan_with(ramp(), drifting, 100), no_looks)
   line = blend.mean.map(level => 2.0 * level)
   for layer, offset in drifting {
     expect line[layer_start(layer) + first[layer]].is_near(F32(layer_start(layer) + offset), 0.001)
@@ -44,8 +47,8 @@ test "each boundary is moved to its place in the first scan" {
 
 test "a scan that leaves half as much unexplained counts double" {
   var blend = Blend.new()
-  blend.add(scan_with([3.0; line_size], [16; 13], 100))
-  blend.add(scan_with([0.0; line_size], [16; 13], 228))
+  blend.add(scan_with([3.0; line_size], [16; 13], 100), no_looks)
+  blend.add(scan_with([0.0; line_size], [16; 13], 228), no_looks)
   expect blend.mean.all(level => level.is_near(2.0, 0.001))
 }
 
@@ -72,11 +75,11 @@ test "a scan is left out if twelve of its clear digits wouldn't reach from guard
 test "a repeat of any of the last 32 scans is left out" {
   scans = List.filled_by(33, at => scan_with([F32(at); line_size], [16; 13], 100))
   var blend = Blend.new()
-  for scan in scans { blend.add(scan) }
+  for scan in scans { blend.add(scan, no_looks) }
   expect blend.scan_count == 33
 
   before = blend
-  for scan in scans[1..] { blend.add(scan) }
+  for scan in scans[1..] { blend.add(scan, no_looks) }
   expect blend == before
 }
 
@@ -84,8 +87,8 @@ test "scans that differ at just one point are both counted" {
   var other = ramp()
   other[each(0, 1, 230, line_size - 1)] += 0.5
   var blend = Blend.new()
-  blend.add(scan_with(ramp(), drifting, 100))
-  blend.add(scan_with(other, drifting, 100))
+  blend.add(scan_with(ramp(), drifting, 100), no_looks)
+  blend.add(scan_with(other, drifting, 100), no_looks)
   expect blend.scan_count == 2
 }
 

@@ -32,7 +32,7 @@ const quiet_size = 8
 const size = label_modules + 2 * quiet_size
 
 // A value for each module, from the start's quiet zone to the stop's.
-type Modules = [F32; size]
+pub type Modules = [F32; size]
 
 // The label is cut into this many parts, each with its own brightness, so that shadows don't
 // matter.
@@ -45,10 +45,8 @@ pub fn stray_ink(samples: [u8], span: Span, ranking: Ranking, is_reversed: Bool)
   require has_room(span, samples.size)
 
   var levels = module_levels(samples, span, ranking, is_reversed)
-
-  // The middles of the quiet zones and of the wide bars are clear of any blur.
-  paper = mean_at_both_ends(levels, quiet_size - 6, 4)
-  contrast = paper - mean_at_both_ends(levels, quiet_size + 1, 3)
+  ends = end_shades(levels)
+  (paper, contrast) = (ends.paper, ends.contrast())
 
   // A glare is brighter than the paper, and its soft edges go with it. If the paper is already
   // white, a glare looks like a gap in lettering, so only the inside of a wide one is left out.
@@ -117,7 +115,7 @@ simd fn module_noise(samples: [u8]) -> F32 {
 }
 
 // Returns each module's mean brightness, at the place where the best path puts it.
-fn module_levels(samples: [u8], span: Span, ranking: Ranking, is_reversed: Bool) -> Modules {
+pub fn module_levels(samples: [u8], span: Span, ranking: Ranking, is_reversed: Bool) -> Modules {
   require span.end <= samples.size
 
   module_size = F32(span.end - span.start) / F32(label_modules)
@@ -135,6 +133,32 @@ fn module_levels(samples: [u8], span: Span, ranking: Ranking, is_reversed: Bool)
   }
 
   levels
+}
+
+pub type DigitLevels = [F32; digit_modules]
+
+pub fn digit_levels(levels: Modules, at: Size) -> DigitLevels {
+  require at < digit_count
+
+  var own: DigitLevels = [0.0; digit_modules]
+  own.copy_from(levels[quiet_size + guard_modules + at * digit_modules..][..digit_modules])
+  own
+}
+
+// The brightness of the ink and of the paper in one part of a trace.
+pub data Shades { ink: F32 = 0.0, paper: F32 = 0.0 }
+
+pub fn Shades.contrast(self) -> F32 { @paper - @ink }
+
+// Returns 0 for ink, and 1 for paper.
+pub fn Shades.lightness(self, level: F32) -> F32 { (level - @ink) / @contrast() }
+
+// The middles of the quiet zones and of the wide bars are clear of any blur.
+pub fn end_shades(levels: Modules) -> Shades {
+  Shades {
+    ink: mean_at_both_ends(levels, quiet_size + 1, 3),
+    paper: mean_at_both_ends(levels, quiet_size - 6, 4),
+  }
 }
 
 // The marks were found by the middles of their wide bars, which are this far from the digits.

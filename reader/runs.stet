@@ -5,12 +5,12 @@
 
 import math
 
-import ../label { End, digit_modules, digit_patterns }
+import ../label { End, digit_modules, ink_share }
 import ../number { digit_count }
 import ./following { DigitCosts, Track, cheapest_digit, follow, hopeless_cost, lead_of, least_cost }
 import ./line { Line, layer_start, line_size, points_per_module }
 import ./locating { LoneGuard }
-import ./recognizing { mean_between }
+import ./recognizing { Shades, mean_between }
 import ./templates { Blur, TemplateSet, blur_count, tap_count, tap_points, templates_from }
 import ./trellis { Boundary, Cost, band_size }
 
@@ -28,14 +28,6 @@ pub fn Ruler.mean(self, samples: [u8], from: F32, to: F32) -> F32? {
   if not (0.0 <= (a + b) / 2.0 < F32(samples.size)) { return none }
   if a < b { mean_between(samples, a, b) } else { mean_between(samples, b, a) }
 }
-
-// The brightness of the ink and of the paper in one part of a trace.
-pub data Shades { ink: F32 = 0.0, paper: F32 = 0.0 }
-
-pub fn Shades.contrast(self) -> F32 { @paper - @ink }
-
-// Returns 0 for ink, and 1 for paper.
-pub fn Shades.lightness(self, level: F32) -> F32 { (level - @ink) / @contrast() }
 
 // One digit of a run. Its ends are in modules along the ruler.
 pub data RunDigit {
@@ -294,7 +286,6 @@ fn digit_shades(line: Line, track: Track, at: Size, set: TemplateSet, of_guard: 
   }
 
   contrast = dot / set[width].lengths[digit]
-  ink_share = F32(digit_patterns[digit].bytes.count(module => module == '#')) / F32(digit_modules)
-  paper = mean + ink_share * contrast
+  paper = mean + ink_share(digit) * contrast
   Shades { ink: paper - contrast, paper }
 }
