@@ -1,8 +1,9 @@
 // Dark specks that move never give a wrong number, if another scan shows their digits clean.
+// Where the scans can settle what's printed, the carton is read.
 
 import random { Rng }
 
-import carton { Number, Reader, modules_of }
+import carton { Number, Reader, Verdict, modules_of }
 import ./scans {
   blurred, drawn, is_right_or_unread, label_of, number_from, number_of, on_paper, scan, with_glare,
   with_speck,
@@ -44,6 +45,19 @@ test "so do two that each have a speck and a glare" {
   text = "000003296673"
   first = with_glare(54, 67, specked(text, [(40, 41)]))
   expect_no_misread(text, [first, with_glare(33, 42, specked(text, [(89, 90)]))])
+}
+
+test "three sharp scans that each have a speck are read by the third" {
+  text = "000000943122"
+  var reader = Reader.new(joins_pieces: each(false, true))
+  var verdicts = List<Verdict>()
+  for at in [30, 80, 129] {
+    verdicts.push(scan(edit reader, specked(text, [(at, at + 1)])))
+  }
+
+  expect verdicts[0] is :unread(:too_close(_))
+  expect verdicts.any(verdict => verdict is :read(_))
+  expect verdicts.all(verdict => is_right_or_unread(verdict, number_of(text)))
 }
 
 // Two modules from `first` on are turned to this level.
