@@ -54,10 +54,13 @@ data Trial {
   name: Text,
   scene: Scene = wrapped,
   print: Print = :good,
+  serials_below: Int = 100_000_000_000,
   // Each covers from a half to one and a half digits.
   glare_count: Size = 0,
   glares_move: Bool = true,
   glares_reach_ends: Bool = false,
+  // Each darkens 1 to 4 modules among the digits, in a new place in every scan.
+  speck_count: Size = 0,
   end_fault: EndFault? = none,
   stretch: Stretch? = none,
   second_label: SecondLabel? = none,
@@ -83,6 +86,21 @@ fn Trial.is_chosen_by(self, word: Str) -> Bool {
 
 fn at_650(trial: Trial) -> Trial {
   Trial { ..trial, name: "650, {trial.name}", required_margin: 650, is_long: true }
+}
+
+// A speck can make a 0 look like a 1, and a low serial begins with a row of 0s.
+fn with_low_serials(trial: Trial) -> Trial {
+  Trial { ..trial, name: "{trial.name}, low", serials_below: 1_000_000 }
+}
+
+const one_speck = Trial { name: "1 moving speck", speck_count: 1, least_read_percent: 99 }
+
+// Two specks in one scan can spell another valid number, which is read alone.
+const three_specks = Trial {
+  name: "3 moving specks",
+  speck_count: 3,
+  least_read_percent: 94,
+  most_misread_in_10_000: 5,
 }
 
 fn turned(size: Size, beyond: Beyond, least_read_percent: Int) -> Trial {
@@ -140,6 +158,10 @@ const trials: List<Trial> = [
     least_read_percent: 65,
     most_misread_in_10_000: 1,
   },
+  one_speck,
+  with_low_serials(one_speck),
+  three_specks,
+  with_low_serials(three_specks),
   Trial { name: "1 glare, stray sweeps", glare_count: 1, stray_sweeps: 3, least_read_percent: 99 },
   Trial { name: "lettered, clean", scene: Scene {}, lettering_size: 400, least_read_percent: 100 },
   Trial { name: "lettered, wrapped", lettering_size: 400, least_read_percent: 99 },
@@ -294,6 +316,16 @@ fn any_glare(can_reach_ends: Bool, edit rng: Rng) -> Glare {
   Glare { start: first + range * rng.float(), width: 5.0 + 10.0 * rng.float() }
 }
 
+fn with_specks(label: [Bool], count: Size, edit rng: Rng) -> List<Bool> {
+  var modules = copy label
+  for _ in 0..count {
+    width = rng.between(1, 4)
+    modules[first_digit_module + rng.between(0, 120 - width)..][..width].fill(true)
+  }
+
+  modules
+}
+
 // A glare covers some or all of a guard, and may reach two digits. A sweep that leaves the label
 // early misses its quiet zone, and up to 40 modules more.
 fn scan_hiding_an_end(label: [Bool], fault: EndFault, scene: Scene, edit rng: Rng) -> List<u8> {
@@ -376,7 +408,7 @@ fn second_number(number: Number, kind: SecondLabel, edit rng: Rng) -> Number {
 type Outcome = read(Int) | unread | mixed | misread
 
 fn pass_carton(trial: Trial, edit rng: Rng) -> Outcome {
-  number = Number.from_serial(rng.below(100_000_000_000))
+  number = Number.from_serial(rng.below(trial.serials_below))
   modules = printed(number, trial.print, edit rng)
   var scene = Scene { ..trial.scene, samples_per_module: 2.0 + 4.0 * rng.float() }
   before = simulation.letter(trial.lettering_size, Lettering {}, edit rng)
@@ -410,7 +442,8 @@ fn pass_carton(trial: Trial, edit rng: Rng) -> Outcome {
       first = slide_start + slide_per_sweep * (scan_count - 1)
       scan_stretch(label, stretch, first, scene, edit rng)
     } else if trial.lettering_size == 0 {
-      simulation.scan(modules, scene, edit rng)
+      specked = with_specks(modules, trial.speck_count, edit rng)
+      simulation.scan(specked, scene, edit rng)
     } else {
       scan_lettered(before, modules, after, scene, edit rng)
     }

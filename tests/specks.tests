@@ -5,8 +5,8 @@ import random { Rng }
 
 import carton { Number, Reader, Verdict, modules_of }
 import ./scans {
-  blurred, drawn, is_right_or_unread, label_of, number_from, number_of, on_paper, scan, with_glare,
-  with_speck,
+  blurred, drawn, is_read_as, is_right_or_unread, label_of, number_from, number_of, on_paper, scan,
+  with_glare, with_speck,
 }
 
 fn specked(text: Str, specks: [(Int, Int)]) -> List<u8> {
@@ -110,4 +110,21 @@ test "a speck or a glare on a digit that another scan shows clean never gives a 
     if wide_glare is some((first, last)) { samples = with_glare(first, last, samples) }
     expect is_right_or_unread(reader.add_scan(blurred(blur, samples)), number)
   }
+}
+
+test "on dull paper, two sharp scans are read although each has a speck that makes a 1" (
+  seed: u32,
+) {
+  var rng = random.new(seed)
+  number = Number.from_serial(rng.below(1_000_000))
+  var specks = List<Int>()
+  for place, digit in number.digits {
+    if digit is 0 | 2 { specks.push(30 + 10 * place - digit / 2) }
+  }
+
+  rng.shuffle(edit specks)
+  clean = on_paper(u8(rng.between(150, 235)), drawn(0, 165, modules_of(number)))
+  var reader = Reader.new()
+  expect reader.add_scan(with_speck(specks[0], specks[0] + 1, clean)) is :unread(:too_close(_))
+  expect is_read_as(reader.add_scan(with_speck(specks[1], specks[1] + 1, clean)), number, 2)
 }
