@@ -145,9 +145,12 @@ pub fn Blend.plus(self, scan: Decoded, looks: Looks) -> Blend {
   blend
 }
 
-// A glare can turn a 1 into a 0 or a 2 that fits just as well, so the light has to weigh those too.
+// A lookalike fits just as well as the digit that's printed, so only the light can weigh them. A 0
+// or a 2 outweighs a 1 if it can't be glared, and gives way if it plainly is.
 fn trust_in(look: Look) -> F32 {
-  if look.is_glared and may_be_a_glared_one(cheapest_digit(look.costs)) { 1.0 / 16.0 } else { 1.0 }
+  if look.vote.certain_of is not none { return 8.0 }
+  if look.glare is :plain and may_be_a_glared_one(cheapest_digit(look.costs)) { return 1.0 / 16.0 }
+  1.0
 }
 
 // A stretch that costs this much more than another leaves four times as much unexplained.

@@ -5,27 +5,33 @@
 
 import ../number { Digit, digit_count }
 
-// What one scan says of one place.
-pub data Vote { rules_out: [Bool; 10] = [false; 10] }
+// What one scan says of one place. It's certain of a digit that no speck or glare could have made.
+pub data Vote { rules_out: [Bool; 10] = [false; 10], certain_of: Digit? = none }
 
 pub type Votes = [Vote; digit_count]
 
-// What all of a carton's scans have said.
-pub type Poll { is_disputed: [[Bool; 10]; digit_count] = [[false; 10]; digit_count] }
+type Standing = open | disputed | certain
+
+// What all of a carton's scans have said of each digit in each place.
+pub type Poll { standings: [[Standing; 10]; digit_count] = [[:open; 10]; digit_count] }
 
 pub fn Poll.new() -> Poll { Poll {} }
 
 pub fn Poll.add(edit self, votes: Votes) {
   for place, vote in votes {
     for digit in 0..10 {
-      if vote.rules_out[digit] { @is_disputed[place][digit] = true }
+      if vote.certain_of == u8(digit) {
+        @standings[place][digit] = :certain
+      } else if vote.rules_out[digit] and @standings[place][digit] is :open {
+        @standings[place][digit] = :disputed
+      }
     }
   }
 }
 
 pub fn Poll.allows(self, digits: [Digit; digit_count]) -> Bool {
   for place, digit in digits {
-    if @is_disputed[place][digit] { return false }
+    if @standings[place][digit] is :disputed { return false }
   }
 
   true

@@ -3,8 +3,8 @@
 import arrays
 import math
 
-import ../label { are_lookalikes, digit_modules, ink_share }
-import ../number { digit_count }
+import ../label { are_lookalikes, digit_modules, ink_share, may_be_a_glared_one }
+import ../number { Digit, digit_count }
 import ./decoding { Decoded, Sighting }
 import ./disputes { Vote }
 import ./following { DigitCosts, cheapest_digit, clear_lead, least_cost }
@@ -15,8 +15,11 @@ import ./recognizing {
 import ./trellis { best_path, is_connected, max_cost, max_drift }
 import ./upright { Upright }
 
+// Whether a digit has a glare on it, as far as its light can tell. Only a 0 or a 2 is ever cleared.
+pub type Glare = plain | possible | impossible
+
 // What one scan shows in one place.
-pub data Look { costs: DigitCosts = [0; 10], is_glared: Bool = false, vote: Vote = Vote {} }
+pub data Look { costs: DigitCosts = [0; 10], glare: Glare = :possible, vote: Vote = Vote {} }
 
 pub type Looks = [Look; digit_count]
 
@@ -26,6 +29,9 @@ const flawed_excess = 240
 
 // If a scan's digits usually cost this much, noise hides what the light on them would tell.
 const noisy_cost = 280
+
+// A digit that costs less than this has too little noise to hide a faded bar.
+const exact_cost = 200
 
 pub fn looks_of(sighting: Sighting, trace: Upright) -> Looks {
   require sighting.candidate.span.end <= trace.size
@@ -48,14 +54,14 @@ pub fn looks_of(sighting: Sighting, trace: Upright) -> Looks {
   has_both_guards = guards_in_view(scan.ranking) == 2
   var looks: Looks = [Look {}; digit_count]
   for at, costs in all_costs {
-    paper = paper_beside(papers, at, ends)
-    is_glared = usual < noisy_cost and shows_a_glare(digit_levels(levels, at), paper, ends)
-    looks[at] = Look { costs, is_glared }
-
-    // A glare can't have made a 1, which has more ink than its lookalikes.
-    if not is_glared or cheapest_digit(costs) == 1 {
-      looks[at].vote.rules_out = ruled_out(costs, usual, has_both_guards)
+    shades = Shades { ink: ends.ink, paper: paper_beside(papers, at, ends) }
+    glare = if usual < noisy_cost {
+      glare_on(digit_levels(levels, at), cheapest_digit(costs), shades)
+    } else {
+      Glare.possible
     }
+
+    looks[at] = Look { costs, glare, vote: vote_of(costs, glare, usual, has_both_guards) }
   }
 
   looks
@@ -88,6 +94,22 @@ fn usual_cost(all_costs: [DigitCosts; digit_count]) -> Int {
   usual
 }
 
+fn vote_of(costs: DigitCosts, glare: Glare, usual: Int, has_both_guards: Bool) -> Vote {
+  seen = cheapest_digit(costs)
+
+  // A glare can't have made a 1, which has more ink than its lookalikes.
+  if glare is :plain and seen != 1 { return Vote {} }
+  var vote = Vote { rules_out: ruled_out(costs, usual, has_both_guards) }
+  if glare is :impossible and least_cost(costs) < exact_cost and has_both_guards {
+    vote.certain_of = seen
+  }
+
+  vote
+}
+
+// Noise can give a wrong digit a clear lead, but seldom one that's this much more than its cost.
+const sure_slack = 100
+
 // A flaw's perfect lookalike can outweigh the clean view in an average, so even a rough view rules
 // that out. It takes more for any other digit, or noise and slipped digits would cost good reads.
 fn ruled_out(costs: DigitCosts, usual: Int, has_both_guards: Bool) -> [Bool; 10] {
@@ -99,7 +121,7 @@ fn ruled_out(costs: DigitCosts, usual: Int, has_both_guards: Bool) -> [Bool; 10]
       and if are_lookalikes(seen, u8(digit)) {
         least - flawed_excess < usual
       } else {
-        least - doubtful_excess < usual and lead >= least and has_both_guards
+        least - doubtful_excess < usual and lead - sure_slack >= least and has_both_guards
       }
   }
 
@@ -123,9 +145,24 @@ fn paper_beside(papers: [F32?; digit_count], at: Size, ends: Shades) -> F32 {
   max(before, after)
 }
 
-// Whether the digit is plainly brighter than the paper, and nearer to white.
-fn shows_a_glare(levels: DigitLevels, paper: F32, ends: Shades) -> Bool {
-  brightest_in(levels) - paper > max(0.125 * ends.contrast(), (255.0 - paper) / 2.0)
+const white: F32 = 255.0
+
+// A blurred glare can't be told from paper that's brighter than this.
+const dull_paper: F32 = 238.0
+
+fn glare_on(levels: DigitLevels, seen: Digit, shades: Shades) -> Glare {
+  brightest = brightest_in(levels)
+  lightness = shades.lightness(brightest)
+  if lightness > 1.125 and brightest > (shades.paper + white) / 2.0 { return :plain }
+  if not may_be_a_glared_one(seen) or lightness > 1.03 or shades.paper > dull_paper {
+    return :possible
+  }
+
+  // A glare with soft edges needn't be bright, but it fades the last bar, which it has cut short.
+  // Blur fades that bar too, so only a sharp scan can rule one out.
+  first_bar = shades.lightness(levels[0])
+  last_bar = shades.lightness(levels[if seen == 0 { 6 } else { 8 }])
+  if last_bar < min(0.2, first_bar + 0.07) { :impossible } else { :possible }
 }
 
 // The first and last modules are left out, since a glare on a neighbor may blur into them.

@@ -95,7 +95,8 @@ fn with_low_serials(trial: Trial) -> Trial {
 
 const one_speck = Trial { name: "1 moving speck", speck_count: 1, least_read_percent: 99 }
 
-// Two specks in one scan can spell another valid number, which is read alone.
+// Two specks can still spell another valid number, in a scan that's read alone, or on two digits
+// that no scan shows clean.
 const three_specks = Trial {
   name: "3 moving specks",
   speck_count: 3,
@@ -161,7 +162,7 @@ const trials: List<Trial> = [
   one_speck,
   with_low_serials(one_speck),
   three_specks,
-  with_low_serials(three_specks),
+  Trial { ..with_low_serials(three_specks), least_read_percent: 84, most_misread_in_10_000: 20 },
   Trial { name: "1 glare, stray sweeps", glare_count: 1, stray_sweeps: 3, least_read_percent: 99 },
   Trial { name: "lettered, clean", scene: Scene {}, lettering_size: 400, least_read_percent: 100 },
   Trial { name: "lettered, wrapped", lettering_size: 400, least_read_percent: 99 },

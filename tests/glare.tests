@@ -3,6 +3,7 @@
 import random { Rng }
 
 import carton { Number, Reader, modules_of }
+import carton/simulation { Glare, Scene }
 import ./scans {
   blurred, drawn, is_read_as, is_right_or_unread, label_of, number_from, number_of, on_paper,
   pi_number, scan, with_glare,
@@ -70,6 +71,23 @@ test "two glared 1s are restored if the glares stand out from the paper" {
   var reader = Reader.new(joins_pieces: each(false, true))
   expect scan(edit reader, with_glare(30, 31, clean)) is :unread(:too_close(_))
   expect is_read_as(scan(edit reader, with_glare(99, 100, clean)), number, 2)
+}
+
+// Under blur, these can look just like clean 0s and 2s, which a speck has made 1s in one scan.
+test "two glares with soft edges give no wrong number, although most of the scans have them" (
+  seed: u32,
+) {
+  var rng = random.new(seed)
+  (number, a, b) = fragile_number(edit rng)
+  soft = [a, b].map(first => Glare { start: F64(first) - 0.5 * F64(first % 2), width: 2.5 })
+  var scans = List.filled(3, soft + [Glare { start: 66.0, width: 16.0 }])
+  scans.insert(rng.below(2), [Glare { start: 85.0, width: 14.0 }])
+  scene = Scene { blur: 0.1 + 0.6 * rng.float(), noise: 0.03 }
+  var reader = Reader.new()
+  for glares in scans {
+    samples = simulation.scan(modules_of(number), Scene { ..scene, glares }, edit rng)
+    expect is_right_or_unread(reader.add_scan(samples), number)
+  }
 }
 
 test "on white paper, two glared 1s give the right number or none" {
