@@ -128,3 +128,12 @@ test "on dull paper, two sharp scans are read although each has a speck that mak
   expect reader.add_scan(with_speck(specks[0], specks[0] + 1, clean)) is :unread(:too_close(_))
   expect is_read_as(reader.add_scan(with_speck(specks[1], specks[1] + 1, clean)), number, 2)
 }
+
+test "pieces that each have a speck give the right number or none" {
+  number = number_of("000485936274")
+  (start, stop) = (drawn(0, 109, modules_of(number)), drawn(56, 165, modules_of(number)))
+  var reader = Reader.new(joins_pieces: true)
+  for samples in [with_speck(30, 31, start), with_speck(50, 51, start), stop] {
+    expect is_right_or_unread(scan(edit reader, blurred(9, samples)), number)
+  }
+}
