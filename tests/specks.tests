@@ -63,6 +63,11 @@ test "three sharp scans that each have a speck are read by the third" {
 // Two modules from `first` on are turned to this level.
 data Flaw { first: Int, level: u8 }
 
+fn with_flaws(flaws: [Flaw], take samples: List<u8>) -> List<u8> {
+  for flaw in flaws { samples[4 * flaw.first..][..8].fill(flaw.level) }
+  samples
+}
+
 // A number, and a speck or a glare near each of its ends. Together they make another valid number.
 fn fragile_number(edit rng: Rng) -> (Number, Flaw, Flaw) {
   loop {
@@ -105,8 +110,7 @@ test "a speck or a glare on a digit that another scan shows clean never gives a 
   (light, blur) = (u8(rng.between(150, 255)), 1 + 2 * rng.below(5))
   var reader = Reader.new()
   for (flaws, wide_glare) in scans {
-    var samples = on_paper(light, drawn(0, 165, modules_of(number)))
-    for flaw in flaws { samples[4 * flaw.first..][..8].fill(flaw.level) }
+    var samples = with_flaws(flaws, on_paper(light, drawn(0, 165, modules_of(number))))
     if wide_glare is some((first, last)) { samples = with_glare(first, last, samples) }
     expect is_right_or_unread(reader.add_scan(blurred(blur, samples)), number)
   }
@@ -135,5 +139,29 @@ test "pieces that each have a speck give the right number or none" {
   var reader = Reader.new(joins_pieces: true)
   for samples in [with_speck(30, 31, start), with_speck(50, 51, start), stop] {
     expect is_right_or_unread(scan(edit reader, blurred(9, samples)), number)
+  }
+}
+
+test "two flaws on pieces never give a wrong number, if other pieces show both digits clean" (
+  seed: u32,
+) {
+  var rng = random.new(seed)
+  (number, a, b) = fragile_number(edit rng)
+  (light, blur) = (u8(rng.between(180, 255)), 1 + 2 * rng.below(5))
+  start = on_paper(light, drawn(0, 109, modules_of(number)))
+  stop = on_paper(light, drawn(56, 165, modules_of(number)))
+
+  // This seldom overlaps the start by enough for a read.
+  short_stop = on_paper(light, drawn(92, 165, modules_of(number)))
+  var sweeps: List<List<u8>> = [start, with_flaws([a], start), short_stop]
+  rng.shuffle(edit sweeps)
+  sweeps.push(with_flaws([b], stop))
+  var reader = Reader.new(joins_pieces: true)
+  for samples in sweeps {
+    verdict = reader.add_scan(blurred(blur, samples))
+    expect is_right_or_unread(verdict, number)
+
+    // A read forgets the clean pieces.
+    if verdict is :read(_) { break }
   }
 }
