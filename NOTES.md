@@ -78,6 +78,7 @@
 - Once two pieces from one end have differed like that, no doubtful digit is used to fill a place.
 - A 0 or a 2 disagrees with a 1 only if it's sharp, unfaded and on paper below 245. Otherwise it may be glared,
   and the pieces aren't joined until a scan from its end shows the 1.
+- Once pieces have shown both a 1 and a 0 or a 2 in each of two places, they aren't joined.
 - A read, a change of carton or giving up forgets the pieces and any disagreement.
 
 ## Other rules, for a reader with a scan limit

@@ -6,7 +6,7 @@
 
 part joining_proofs
 
-import ../label { End, backward_twin }
+import ../label { End, backward_twin, may_be_a_glared_one }
 import ../number { Digit, digit_count }
 import ./blending { ScanCount, max_scan_count, remembered_count }
 import ./following { DigitCosts, cheapest_digit, least_cost }
@@ -22,6 +22,8 @@ pub type Pieces {
   from_stop: Views = [none; digit_count],
   // For each place, the digits that no piece has ruled out.
   may_be: [[Bool; 10]; digit_count] = [[true; 10]; digit_count],
+  // And those that some piece has clearly shown.
+  shown: [[Bool; 10]; digit_count] = [[false; 10]; digit_count],
   // Whether any of them runs into print.
   has_print: Bool = false,
   has_certain_start: Bool = false,
@@ -72,6 +74,7 @@ pub fn Pieces.add(edit self, piece: Piece) {
   }
 
   rule_out(piece.views, edit @may_be)
+  mark_shown(piece.views, edit @shown)
 }
 
 spec fn Pieces.have_added(self, piece: Piece, before: Pieces) -> Bool {
@@ -119,6 +122,12 @@ fn rule_out(views: Views, edit may_be: [[Bool; 10]; digit_count]) {
   }
 }
 
+fn mark_shown(views: Views, edit shown: [[Bool; 10]; digit_count]) {
+  for place, view in views {
+    if clear_digit(view) is some(digit) { shown[place][digit] = true }
+  }
+}
+
 fn best_of(a: Views, b: Views) -> Views {
   claim every place in 0..digit_count { result[place] == better_of(a[place], b[place]) }
 
@@ -162,6 +171,7 @@ pub fn Pieces.can_be_joined(self) -> Bool {
     and overlap(@from_start, @from_stop)
     and not @are_mixed()
     and not @are_in_doubt()
+    and @shown.count(has_lookalikes) <= 1
     and (@has_certain_start or not could_be_one_end(@from_start, @from_stop))
     and not (@has_print and could_be_misplaced(@from_start, @from_stop))
 }
@@ -179,6 +189,16 @@ fn Pieces.are_in_doubt(self) -> Bool {
   }
 
   differ(@from_start, @from_stop)
+}
+
+// The 1 is then the one that's kept, but it may be a speck's. The checksum catches that in one
+// place, and not in two.
+fn has_lookalikes(shown: [Bool; 10]) -> Bool {
+  for digit, is_shown in shown {
+    if is_shown and may_be_a_glared_one(u8(digit)) { return shown[1] }
+  }
+
+  false
 }
 
 // Whether they clearly show different digits in some place.
