@@ -18,15 +18,22 @@ pub type Poll { standings: [[Standing; 10]; digit_count] = [[:open; 10]; digit_c
 pub fn Poll.new() -> Poll { Poll {} }
 
 pub fn Poll.add(edit self, votes: Votes) {
-  for place, vote in votes {
-    for digit in 0..10 {
-      if vote.certain_of == u8(digit) {
-        @standings[place][digit] = :certain
-      } else if vote.rules_out[digit] and @standings[place][digit] is :open {
-        @standings[place][digit] = :disputed
-      }
+  claim every place in 0..digit_count {
+    every digit: Digit {
+      @standings[place][digit] == after((old @standings)[place][digit], votes[place], digit)
     }
   }
+
+  for place, vote in votes {
+    for digit in 0..10 {
+      @standings[place][digit] = after(@standings[place][digit], vote, u8(digit))
+    }
+  }
+}
+
+fn after(standing: Standing, vote: Vote, digit: Digit) -> Standing {
+  if standing is :certain or vote.certain_of == digit { return :certain }
+  if vote.rules_out[digit] { :disputed } else { standing }
 }
 
 pub fn Poll.allows(self, digits: [Digit; digit_count]) -> Bool {
@@ -35,4 +42,46 @@ pub fn Poll.allows(self, digits: [Digit; digit_count]) -> Bool {
   }
 
   true
+}
+
+// One scan's word against a digit stands, however many others there are and in whatever order they
+// come, unless one of them is certain of that digit. Nothing else holds a number back.
+pub fn no_majority_overrules_a_scan(scans: [Votes], digits: [Digit; digit_count]) -> Bool {
+  claim result == every place in 0..digit_count {
+    if is_ruled_out(scans, place, digits[place]) { is_certain(scans, place, digits[place]) }
+  }
+
+  var poll = Poll.new()
+  for at, votes in scans {
+    invariant poll.is_made_of(scans[..at])
+
+    poll.add(votes)
+  }
+
+  poll.allows(digits)
+}
+
+type Place = Int where 0 <= it < digit_count
+
+spec fn is_ruled_out(scans: [Votes], place: Place, digit: Digit) -> Bool {
+  any votes in scans { votes[place].rules_out[digit] }
+}
+
+spec fn is_certain(scans: [Votes], place: Place, digit: Digit) -> Bool {
+  any votes in scans { votes[place].certain_of == digit }
+}
+
+spec fn Poll.is_made_of(self, scans: [Votes]) -> Bool {
+  every place in 0..digit_count {
+    every digit: Digit {
+      @standings[place][digit]
+        == if is_certain(scans, place, digit) {
+          Standing.certain
+        } else if is_ruled_out(scans, place, digit) {
+          Standing.disputed
+        } else {
+          Standing.open
+        }
+    }
+  }
 }
