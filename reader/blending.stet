@@ -8,15 +8,13 @@
 // The first scan is kept as it is. Straightening it would smooth it, and favor the number that it
 // was straightened for, so that a copy of it would gain up to half of the default margin.
 
-import arrays
-
 import ../label { may_be_a_glared_one }
 import ../number { digit_count }
 import ./decoding { Decoded }
 import ./disputes { Poll }
 import ./following { cheapest_digit }
 import ./line { Line, layer_start, line_size, points_per_module }
-import ./looks { Look, Looks }
+import ./looks { Look, Looks, votes_in }
 import ./recognizing { guards_in_view }
 import ./trellis { Cost, Offset, Ranking, band_size }
 
@@ -100,7 +98,7 @@ pub fn Blend.add(edit self, scan: Decoded, looks: Looks) {
   fingerprint = fingerprint_of(scan.line)
   if @has(fingerprint) or @scan_count == max_scan_count { return }
   @fingerprints[@scan_count % remembered_count] = fingerprint
-  @poll.add(arrays.map(looks, look => look.vote))
+  @poll.add(votes_in(looks))
 
   offsets = scan.ranking.offsets
   if @scan_count == 0 { @offsets = offsets }

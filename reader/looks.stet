@@ -1,12 +1,11 @@
 // Judges what a whole scan can vouch for in each of its digits, as views.stet does for a piece.
 
-import arrays
 import math
 
 import ../label { are_lookalikes, digit_modules, ink_share, may_be_a_glared_one }
 import ../number { Digit, digit_count }
 import ./decoding { Decoded, Sighting }
-import ./disputes { Vote }
+import ./disputes { Vote, Votes }
 import ./following { DigitCosts, cheapest_digit, clear_lead, least_cost }
 import ./matching { costs_of }
 import ./recognizing {
@@ -22,6 +21,12 @@ pub type Glare = plain | possible | impossible
 pub data Look { costs: DigitCosts = [0; 10], glare: Glare = :possible, vote: Vote = Vote {} }
 
 pub type Looks = [Look; digit_count]
+
+pub fn votes_in(looks: Looks) -> Votes {
+  var votes: Votes = [Vote {}; digit_count]
+  for at, look in looks { votes[at] = look.vote }
+  votes
+}
 
 // A digit that costs this much more than usual probably has a flaw, and at this much it surely has.
 const doubtful_excess = 80
@@ -85,7 +90,9 @@ fn costs_along(scan: Decoded) -> [DigitCosts; digit_count] {
 
 // The cost of the fourth best digit, which is clean even if most are flawed.
 fn usual_cost(all_costs: [DigitCosts; digit_count]) -> Int {
-  least = arrays.map(all_costs, least_cost)
+  var least = [0; digit_count]
+  for at, costs in all_costs { least[at] = least_cost(costs) }
+
   var usual = max_cost
   for cost in least {
     if least.count(other => other <= cost) >= 4 { usual = min(usual, cost) }
