@@ -33,7 +33,7 @@ const doubtful_excess = 80
 const flawed_excess = 240
 
 // If a scan's digits usually cost this much, noise hides what the light on them would tell.
-const noisy_cost = 280
+const noisy_cost = 310
 
 // A digit that costs less than this has too little noise to hide a faded bar.
 const exact_cost = 200
@@ -89,7 +89,7 @@ fn costs_along(scan: Decoded) -> [DigitCosts; digit_count] {
 }
 
 // The cost of the fourth best digit, which is clean even if most are flawed.
-fn usual_cost(all_costs: [DigitCosts; digit_count]) -> Int {
+fn usual_cost(all_costs: [DigitCosts; digit_count]) -> Size {
   var least = [0; digit_count]
   for at, costs in all_costs { least[at] = least_cost(costs) }
 
@@ -101,7 +101,7 @@ fn usual_cost(all_costs: [DigitCosts; digit_count]) -> Int {
   usual
 }
 
-fn vote_of(costs: DigitCosts, glare: Glare, usual: Int, has_both_guards: Bool) -> Vote {
+fn vote_of(costs: DigitCosts, glare: Glare, usual: Size, has_both_guards: Bool) -> Vote {
   seen = cheapest_digit(costs)
 
   // A glare can't have made a 1, which has more ink than its lookalikes.
@@ -114,21 +114,25 @@ fn vote_of(costs: DigitCosts, glare: Glare, usual: Int, has_both_guards: Bool) -
   vote
 }
 
-// Noise can give a wrong digit a clear lead, but seldom one that's this much more than its cost.
-const sure_slack = 100
+// A noisy label's digits usually cost more than this, and so does print that passes for a label.
+const quiet_cost = 256
 
 // A flaw's perfect lookalike can outweigh the clean view in an average, so even a rough view rules
-// that out. It takes more for any other digit, or noise and slipped digits would cost good reads.
-fn ruled_out(costs: DigitCosts, usual: Int, has_both_guards: Bool) -> [Bool; 10] {
+// that out. It takes more for any other digit, or noise, print and slipped digits would cost good
+// reads.
+fn ruled_out(costs: DigitCosts, usual: Size, has_both_guards: Bool) -> [Bool; 10] {
   (seen, least) = (cheapest_digit(costs), least_cost(costs))
+  (excess, is_quiet) = (least - usual, usual < quiet_cost)
+  is_rough_view = excess < flawed_excess and (is_quiet or has_both_guards)
+  is_good_view = excess < doubtful_excess and is_quiet and has_both_guards
   var is_out = [false; 10]
   for digit, cost in costs {
     lead = Int(cost) - least
     is_out[digit] = lead >= clear_lead
       and if are_lookalikes(seen, u8(digit)) {
-        least - flawed_excess < usual
+        is_rough_view
       } else {
-        least - doubtful_excess < usual and lead - sure_slack >= least and has_both_guards
+        is_good_view and lead >= least
       }
   }
 
@@ -172,9 +176,8 @@ fn glare_on(levels: DigitLevels, seen: Digit, shades: Shades) -> Glare {
   if last_bar < min(0.2, first_bar + 0.07) { :impossible } else { :possible }
 }
 
-// The first and last modules are left out, since a glare on a neighbor may blur into them.
 fn brightest_in(levels: DigitLevels) -> F32 {
   var brightest: F32 = 0.0
-  for level in levels[1..digit_modules - 1] { brightest = max(brightest, level) }
+  for level in levels { brightest = max(brightest, level) }
   brightest
 }

@@ -9,5 +9,7 @@ tmp/survey 20000 dashes
 tmp/survey 20000 "without guards"
 tmp/survey 20000 "two labels"
 tmp/survey 20000 scratches
+tmp/survey 20000 "3 moving glares"
+tmp/survey 20000 stray
 tmp/survey 20000 speck
 tmp/survey 20000 650
