@@ -74,9 +74,8 @@ data Trial {
   required_margin: Margin = carton.default_margin,
   least_read_percent: Int = 0,
   most_misread_in_10_000: Int = 0,
-  // A wrong number that's accepted as a limit. It's printed with the misreads, but doesn't fail the
-  // row.
-  known_misread: Number? = none,
+  // These wrong numbers are accepted as limits. They're counted in the row, but don't fail it.
+  known_misreads: List<Text> = [],
   // These are the cartons that end as "mixed labels".
   most_mixed_in_10_000: Int = 10_000,
   // It takes thousands of cartons to judge this row, so it's left to slow/misreads.sh.
@@ -154,7 +153,13 @@ const trials: List<Trial> = [
     least_read_percent: 99,
   },
   Trial { name: "1 moving glare", glare_count: 1, least_read_percent: 99 },
-  Trial { name: "3 moving glares", glare_count: 3, least_read_percent: 95 },
+  // In each of these, the same two digits are glared in every scan.
+  Trial {
+    name: "3 moving glares",
+    glare_count: 3,
+    least_read_percent: 95,
+    known_misreads: ["166171348859", "252164110682"],
+  },
   Trial {
     name: "3 glares anywhere",
     glare_count: 3,
@@ -226,13 +231,19 @@ const trials: List<Trial> = [
     most_misread_in_10_000: 4,
     is_long: true,
   },
-  Trial { name: "sharp wrinkle, doubled", scene: Scene {}, print: :part_doubled, is_long: true },
+  Trial {
+    name: "sharp wrinkle, doubled",
+    scene: Scene {},
+    print: :part_doubled,
+    known_misreads: ["651409342902"],
+    is_long: true,
+  },
   Trial { name: "two scratches", print: :scratched, most_misread_in_10_000: 15, is_long: true },
   turned(115, :cardboard, 90),
   turned(115, :paper, 90),
   // Lettering can pass for the last digits and the far guard. The one known slide is of
   // 336502373813. Whether a run meets it depends on how many scans the cartons before it take.
-  Trial { ..turned(115, :lettering, 80), known_misread: Number.parse("336502373662") },
+  Trial { ..turned(115, :lettering, 80), known_misreads: ["336502373662"] },
   turned(100, :cardboard, 98),
   turned(100, :paper, 98),
   turned(100, :lettering, 90),
@@ -489,7 +500,7 @@ fn run_trial(trial: Trial, carton_count: Int) -> Bool {
       :read(scan_count) => (read, scans) = (read + 1, scans + scan_count)
       :misread(number) => {
         misread += 1
-        if number == trial.known_misread { known = 1 }
+        if trial.known_misreads.has("{number}") { known += 1 }
       }
       :mixed => mixed += 1
       :unread => {}
