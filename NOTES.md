@@ -1,5 +1,13 @@
 # Notes
 
+## Open questions
+- Should a majority settle a dispute under blur? With three specks, it read about 91% of low serials in six
+  scans, and not 84%. But two glares with soft edges in most of the scans then gave a wrong number in up to
+  3 of 1,000 cartons that were chosen for it, against rule 15. So it doesn't.
+- Is rule 15 meant for joined pieces too? They keep a 1 against a 0 or a 2 in one place, which gets a carton
+  read with a glare on white paper. But a speck there, and a second flaw on a digit that no piece shows
+  clean, can give a wrong number. It's taken to be about averages, and that read is kept.
+
 ## Rules that must always hold
 1. Every number that I'm given satisfies the checksum.
 2. A clean label with its quiet zones is read, and reads the same in either direction, whatever else
@@ -24,7 +32,8 @@
 13. No reading rests on more scans than the scan limit, or on a scan from before the reader gave up.
 14. There's no scan limit unless I ask for one. Without one, it changes no answer and costs no time.
 15. When scans are combined, a speck or a glare on a digit that another of them shows clean never gives me a
-    wrong number. A scan that's read alone stays read, whatever earlier scans showed.
+    wrong number. A scan that's read alone stays read, whatever earlier scans showed. README.md gives the
+    limit that noise sets on telling a clean digit.
 16. Blur or glare doesn't make pieces of one label "mixed labels". Pieces that clearly differ still are.
     README.md gives the limits of telling which it is.
 17. Sweeps of just one end of a label never give me a wrong number. As with rule 9, this goes by the

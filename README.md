@@ -76,7 +76,7 @@ The rule has a limit, since a noisy label and some print look alike.
 | Lettering as fine as the label's bars, with noise of 15% | 2.9% |
 
 Such a sweep is unread, but it's combined with the carton's scans, so the carton may take
-more or fewer of them. Lettering alone hasn't been seen to reach a margin of 300, but a dashed strip
+more or fewer of them, or have a digit disputed. Lettering alone hasn't been seen to reach a margin of 300, but a dashed strip
 that copies a digit's bars has reached 470. So a required margin below the default could get a number
 from print. The other way round, about 6% of scans with noise of 25% are answered `:no_label`, and so
 are some with many small glares, or in a very deep shadow.
@@ -92,6 +92,8 @@ when it's shifted.
 | Is enough | `:read` | `:end_missing` |
 | Falls short | `:too_close` | `:too_close` |
 
+Combined scans can also be unread because they dispute a digit, as the next section says.
+
 `:end_missing` tells an operator to look at the scanner's aim, or at the label's edge. A reader combines
 such a scan like one that's too close, so two scans that each show a different guard can be read together.
 
@@ -105,19 +107,33 @@ The rule has two limits.
 - **Two guards don't vouch for the digits between them.** Where a crease hides a part of the label, or a
   wrinkle shows one twice, some digits can still slip or be mistaken. The table below says how often.
 
-## A glare that moves
+## Specks and glares that move
 
-A glare on just two modules can turn a 1 into a perfect 0 or 2. So in an average, **the scans that clearly
-show a 1 count twice as much as all those that show a 0 or a 2 in its place.** That leaves the digit in
-doubt. If the glare is plainly brighter than the paper, they count 16 times as much, which restores the 1.
-With one glare in each of two scans, none of 100,000 numbers that are about half 1s was misread.
+A dark speck on just two modules can turn a 0 or a 2 into a perfect 1, and a glare can do the opposite. So
+**an average gives no number if one of its scans clearly shows another digit in one of its places,** however
+many scans agree with the number. The scan then gets the answer that it has alone.
 
-The rule has two limits.
+Only the light can settle such a dispute.
 
-- **On bright paper, two glared 1s often leave the carton unread,** until a further scan settles them.
-- **It only applies to scans that are combined.** One scan with two glares, or two dark specks, can spell another
+| A scan shows | The dispute is settled for |
+|-|-|
+| A digit other than a 1, with a glare that's plainly brighter than the paper | The other scans |
+| A 0 or a 2 that's sharp and unfaded, on paper of up to about 238, with both guards in view | That 0 or 2, since no glare could have made it |
+
+The rule has these limits.
+
+- **Under blur or on bright paper, a dispute usually lasts until a scan is read alone.** That's nearly all of the
+  unread cartons with specks in the table below. If every wrapped scan has a speck that makes a 1, hardly any
+  carton is read. Small glares cost reads too: with two in each of six wrapped scans, 84% of numbers that are
+  about half 1s are read.
+- **Noise can keep a clean digit from being clear, or pass for a glare.** In trials with two flaws aimed to spell
+  another valid number, none was misread under wrinkled wrap. With noise of up to 15%, or of 22%, as many as
+  1 in 1,000 were.
+- **It needs a scan that shows one of the flawed digits clean.** Flaws on the same two digits in every scan can
+  still give a wrong number.
+- **It only applies to scans that are combined.** One scan with two glares, or two specks, can spell another
   valid number with a clean label's margin. It's then read alone, whatever the earlier scans showed. Nor does a
-  whole scan correct pieces, which can be misread in that way if no other piece shows those two digits.
+  whole scan correct pieces, which can be misread in that way unless other pieces show both of those digits clean.
 
 ## Joining pieces
 
@@ -168,8 +184,11 @@ joined until a better scan settles it. That goes for:
 - any digit of a piece whose guard fits badly, or whose light jumps from the guard to the digits
 - a 0 or a 2 against a 1, unless it's sharp, its bars are unfaded, and its paper is below 245
 
+A 1 may be a speck's, and the checksum only catches that in one place. So once pieces have shown both a 1 and
+a 0 or a 2 in each of two places, they aren't joined.
+
 These are 20,000 cartons to a row, under wrinkled wrap. A stretch slides along the label by 8 modules a
-sweep, for up to 10 sweeps. **One was misread,** with 115 modules beside lettering, as the limits below say.
+sweep, for up to 10 sweeps. None was misread, but **one misread is known,** as the limits below say.
 
 | Modules in the stretch | Read with cardboard beyond it | With paper | With lettering |
 |-|-:|-:|-:|
@@ -195,7 +214,7 @@ Joining has these limits.
   number repeats itself, so beside print, pieces aren't joined if they'd also agree some places out. A
   number that's nearly all 0s is then unread.
 - **Sweeps of one end can be averaged as whole scans,** if lettering beyond them passes for the last digits
-  and the other guard. That's the table's one misread, which the same scans give without the option.
+  and the other guard. That's the one known misread, with 115 modules. The same scans give it without the option.
 - **A glare can make the stop guard pass for the start guard,** and six digits look like a digit backward. So
   pieces aren't joined if the start's digits are mostly the stop's turned round, unless a sharp piece shows
   the start guard exactly. A number such as 626642642262 is then unread from blurred pieces.
@@ -284,6 +303,7 @@ The steps are in reader/.
    cheapest that spells another number. The margin is the difference. **decoding** tries both directions.
 4. **recognizing** checks the guards and measures the stray ink, which tell a label from other print.
 5. **blending** lines up scans that fell short with the first of them, and their average is searched.
+   **looks** judges each scan's digits, and **disputes** holds back a number that one of them rules out.
 6. For pieces, **following** and **runs** read outward from each lone guard, **pieces** checks that
    there's just one, **views** judges its digits, and **joining** gives the best of them to the trellis.
 
@@ -317,34 +337,43 @@ ones have 400 modules of lettering on each side. No real scanner has been tried.
 | Clean | 100% | 1.0 | 0 |
 | Under wrinkled wrap | 100% | 1.0 | 0 |
 | Blurred by a whole module | 100% | 1.3 | 0 |
-| Noise of 25% of the contrast | 97% | 4.2 | 0 |
-| One glare that moves between scans | 100% | 2.4 | 0 |
-| Three glares that move | 97% | 4.8 | 0 |
-| Three glares that move, and can also hide the ends | 71% | 6.3 | 0 |
-| A glare on one end or the other, in every scan | 84% | 5.0 | 0 |
+| Noise of 25% of the contrast | 97% | 4.1 | 0 |
+| One glare that moves between scans | 100% | 2.3 | 0 |
+| Three glares that move | 97% | 4.6 | 2 |
+| Three glares that move, and can also hide the ends | 74% | 6.0 | 0 |
+| A glare on one end or the other, in every scan | 86% | 4.9 | 0 |
 | Every sweep leaves the label early, for cardboard | 66% | 5.1 | 0 |
 | Every sweep leaves the label early, for blank paper | 55% | 4.9 | 0 |
-| One glare that moves, and three sweeps over lettering before each scan | 100% | 2.4 | 0 |
+| One glare that moves, and three sweeps over lettering before each scan | 99.6% | 2.4 | 0 |
+| One speck that moves | 100% | 1.7 | 0 |
+| The same, on serials below a million | 99.9% | 1.8 | 0 |
+| Three specks that move | 95% | 2.7 | 9 |
+| The same, on serials below a million | 86% | 2.9 | 35 |
 | Lettered and clean | 100% | 1.0 | 0 |
 | Lettered, under wrinkled wrap | 100% | 1.0 | 0 |
 | Lettered, blurred by a whole module | 100% | 1.3 | 0 |
-| Lettered, with noise of 25% | 96% | 4.2 | 0 |
-| Lettered, with three glares that move | 97% | 4.8 | 0 |
-| A crease hides 1 to 14 modules | 10% | 2.7 | 3 |
-| A wrinkle shows 1 to 14 modules twice | 25% | 3.4 | 2 |
-| The same, in sharp scans | 12% | 2.6 | 0 |
+| Lettered, with noise of 25% | 95% | 4.2 | 0 |
+| Lettered, with three glares that move | 98% | 4.6 | 0 |
+| A crease hides 1 to 14 modules | 9% | 2.6 | 2 |
+| A wrinkle shows 1 to 14 modules twice | 25% | 3.3 | 2 |
+| The same, in sharp scans | 12% | 2.6 | 1 |
 | Two labels in every scan, with three glares on each | 0% | | 0 |
 | No label, but a dashed strip that copies a digit's bars | 0% | | 0 |
 | No label, but fourteen digits, of which the middle twelve are valid | 0% | | 0 |
-| One glare that never moves | 1.5% | 3.5 | 0 |
+| One glare that never moves | 1.4% | 3.7 | 0 |
 | One digit printed as another | 0% | | 0 |
-| That misprint, and a glare too | 0.1% | 4.2 | 96 |
+| That misprint, and a glare too | 0.1% | 4.2 | 98 |
+
+A speck darkens 1 to 4 modules of the digits. **Where specks leave a digit in dispute, the carton is unread,** and
+low serials have the most 0s for a speck to turn into 1s. Of the 44 misreads with specks, 42 were of a scan that
+was read alone. In the other two, no scan showed either wrong digit clean. Nor did one in the two misreads with
+three glares, of which a run of 200,000 had one.
 
 Glares fall on the digits, unless the row says otherwise. slow/misreads.sh runs the rows whose misreads
 are rare at this length, and slow/pieces.sh those on pieces.
 
 With pieces joined, no row of these tables loses as much as a point. The three rows that lose an end in
-every scan are read in over 99%, in 3 scans or fewer, and the row whose glares can hide the ends in 79%. No
+every scan are read in over 99%, in 3 scans or fewer, and the row whose glares can hide the ends in 81%. No
 row gained a misread.
 
 The checksum restores an unreadable digit when the margin allows, since one flaw is far commoner than two.
@@ -353,14 +382,14 @@ A required margin of 650 stops most of those misreads, and it costs reads and sc
 
 | Carton | Misread at 500 | At 650 | Read at 500 | At 650 | Scans needed at 500 | At 650 |
 |-|-:|-:|-:|-:|-:|-:|
-| A misprint and a glare | 96 (0.5%) | 0 | 0.1% | 0% | | |
-| Two scratches that each whiten 2 modules of the digits | 21 (0.1%) | 3 | 27% | 8% | 2.2 | 2.7 |
+| A misprint and a glare | 98 (0.5%) | 0 | 0.1% | 0% | | |
+| Two scratches that each whiten 2 modules of the digits | 22 (0.1%) | 3 | 27% | 8% | 2.2 | 2.7 |
 | Clean | 0 | 0 | 100% | 100% | 1.0 | 1.0 |
 | Under wrinkled wrap | 0 | 0 | 100% | 100% | 1.0 | 1.1 |
 | Blurred by a whole module | 0 | 0 | 100% | 98% | 1.3 | 2.7 |
-| Noise of 25% of the contrast | 0 | 0 | 97% | 82% | 4.2 | 6.1 |
-| One glare that moves between scans | 0 | 0 | 100% | 100% | 2.4 | 2.9 |
-| Three glares that move | 0 | 0 | 97% | 84% | 4.8 | 6.2 |
+| Noise of 25% of the contrast | 0 | 0 | 97% | 82% | 4.1 | 6.1 |
+| One glare that moves between scans | 0 | 0 | 100% | 100% | 2.3 | 2.7 |
+| Three glares that move | 2 | 0 | 97% | 87% | 4.6 | 5.9 |
 
 ## What's proved
 
@@ -371,6 +400,7 @@ reader's view of a trace as given, and forming that view is only tested:
 
 - finding a label or a piece, and scoring how well each digit fits
 - judging whether a guard is in view, and whether a digit is clear, doubtful, glared or cut short
+- judging which digits a scan rules out or is certain of, and recording that for each scan that's combined
 - judging which end a piece is from
 - choosing which scans to combine, averaging them, and not taking a new scan for a repeat
 
@@ -394,7 +424,10 @@ Joining pieces, or a scan limit, can change these answers as the last two sectio
   second label's, doesn't compete.
 - **A scan that shows a label is read exactly when that lead is at least the required margin, and both
   guards are in view,** in the scan or in the average. `:too_close` gives a lead that falls short, and
-  otherwise it's `:end_missing`. A scan that isn't combined is judged alone.
+  otherwise it's `:end_missing`. A scan that isn't combined is judged alone, and so is one whose average would
+  give a number that's disputed.
+- **A number is disputed exactly when a scan rules out one of its digits, and no scan is certain of that digit.**
+  How many scans there are, and their order, make no difference.
 - A label between the trace's strongest end marks is never passed over, if it has both guards in view, and
   leads by 500 and by the required margin. One sample label is also read during the proof.
 
@@ -438,8 +471,9 @@ reading from that average comes first, and the first two rules here don't apply 
 - Clean cartons are read, and read correctly, at every size and beside any print, including copies of
   the label's own guards. The exception is that label of 2s, 4s and 6s. The table above covers the other
   cartons, and how often they're misread.
-- A glare on a digit that another combined scan shows clean gives no wrong number. Nor do two pieces from
-  the stop end with a glare on its guard.
+- A speck or a glare on a digit that another combined scan shows clean gives no wrong number. Nor do two on
+  pieces, if others show both digits clean, or two pieces from the stop end with a glare on its guard.
+- Two sharp scans on dull paper are read, although each has a speck that makes a 1.
 - Ordinary print is answered `:no_label` as often as its table says, and gives no number at the default
   margin, alone or over ten sweeps. Nor does a dashed strip, or a row of digits without guards.
 - A guard that has lost its inner bar isn't in view, and two scans that each lack a different one are read
