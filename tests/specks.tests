@@ -142,6 +142,20 @@ test "pieces that each have a speck give the right number or none" {
   }
 }
 
+test "pieces with specks in two places stay partial, but the whole label is still read" {
+  number = number_of("000485936274")
+  (start, stop) = (drawn(0, 109, modules_of(number)), drawn(56, 165, modules_of(number)))
+  var reader = Reader.new(joins_pieces: true)
+  expect scan(edit reader, blurred(9, start)) == :unread(:partial)
+  expect is_read_as(scan(edit reader, blurred(9, stop)), number, 2)
+
+  for samples in [with_speck(30, 31, start), with_speck(50, 51, start), start, stop] {
+    expect scan(edit reader, blurred(9, samples)) == :unread(:partial)
+  }
+
+  expect is_read_as(scan(edit reader, blurred(9, drawn(0, 165, modules_of(number)))), number, 1)
+}
+
 test "two flaws on pieces never give a wrong number, if other pieces show both digits clean" (
   seed: u32,
 ) {
