@@ -144,10 +144,13 @@ pub fn Blend.plus(self, scan: Decoded, looks: Looks) -> Blend {
 }
 
 // A lookalike fits just as well as the digit that's printed, so only the light can weigh them. A 0
-// or a 2 outweighs a 1 if it can't be glared, and gives way if it plainly is.
+// or a 2 outweighs a 1 if it can't be glared, and gives way if it obviously is.
 fn trust_in(look: Look) -> F32 {
   if look.vote.certain_of is not none { return 8.0 }
-  if look.glare is :plain and may_be_a_glared_one(cheapest_digit(look.costs)) { return 1.0 / 16.0 }
+  if look.glare is :obvious and may_be_a_glared_one(cheapest_digit(look.costs)) {
+    return 1.0 / 16.0
+  }
+
   1.0
 }
 

@@ -2,20 +2,18 @@
 
 import math
 
-import ../label { are_lookalikes, digit_modules, ink_share, may_be_a_glared_one }
-import ../number { Digit, digit_count }
+import ../label { are_lookalikes, digit_modules, ink_share }
+import ../number { digit_count }
 import ./decoding { Decoded, Sighting }
 import ./disputes { Vote, Votes }
 import ./following { DigitCosts, cheapest_digit, clear_lead, least_cost }
+import ./glare { Glare, glare_in_whole_scan }
 import ./matching { costs_of }
 import ./recognizing {
   DigitLevels, Shades, digit_levels, end_shades, guards_in_view, module_levels,
 }
 import ./trellis { best_path, is_connected, max_cost, max_drift }
 import ./upright { Upright }
-
-// Whether a digit has a glare on it, as far as its light can tell. Only a 0 or a 2 is ever cleared.
-pub type Glare = plain | possible | impossible
 
 // What one scan shows in one place.
 pub data Look { costs: DigitCosts = [0; 10], glare: Glare = :possible, vote: Vote = Vote {} }
@@ -61,7 +59,7 @@ pub fn looks_of(sighting: Sighting, trace: Upright) -> Looks {
   for at, costs in all_costs {
     shades = Shades { ink: ends.ink, paper: paper_beside(papers, at, ends) }
     glare = if usual < noisy_cost {
-      glare_on(digit_levels(levels, at), cheapest_digit(costs), shades)
+      glare_in_whole_scan(digit_levels(levels, at), cheapest_digit(costs), shades)
     } else {
       Glare.possible
     }
@@ -105,7 +103,7 @@ fn vote_of(costs: DigitCosts, glare: Glare, usual: Size, has_both_guards: Bool) 
   seen = cheapest_digit(costs)
 
   // A glare can't have made a 1, which has more ink than its lookalikes.
-  if glare is :plain and seen != 1 { return Vote {} }
+  if glare is :obvious and seen != 1 { return Vote {} }
   var vote = Vote { rules_out: ruled_out(costs, usual, has_both_guards) }
   if glare is :impossible and least_cost(costs) < exact_cost and has_both_guards {
     vote.certain_of = seen
@@ -154,30 +152,4 @@ fn paper_beside(papers: [F32?; digit_count], at: Size, ends: Shades) -> F32 {
   for paper in papers[..at] { before = paper else before }
   for paper in reverse papers[at + 1..] { after = paper else after }
   max(before, after)
-}
-
-const white: F32 = 255.0
-
-// A blurred glare can't be told from paper that's brighter than this.
-const dull_paper: F32 = 238.0
-
-fn glare_on(levels: DigitLevels, seen: Digit, shades: Shades) -> Glare {
-  brightest = brightest_in(levels)
-  lightness = shades.lightness(brightest)
-  if lightness > 1.125 and brightest > (shades.paper + white) / 2.0 { return :plain }
-  if not may_be_a_glared_one(seen) or lightness > 1.03 or shades.paper > dull_paper {
-    return :possible
-  }
-
-  // A glare with soft edges needn't be bright, but it fades the last bar, which it has cut short.
-  // Blur fades that bar too, so only a sharp scan can rule one out.
-  first_bar = shades.lightness(levels[0])
-  last_bar = shades.lightness(levels[if seen == 0 { 6 } else { 8 }])
-  if last_bar < min(0.2, first_bar + 0.07) { :impossible } else { :possible }
-}
-
-fn brightest_in(levels: DigitLevels) -> F32 {
-  var brightest: F32 = 0.0
-  for level in levels { brightest = max(brightest, level) }
-  brightest
 }

@@ -29,6 +29,21 @@ pub fn Ruler.mean(self, samples: [u8], from: F32, to: F32) -> F32? {
   if a < b { mean_between(samples, a, b) } else { mean_between(samples, b, a) }
 }
 
+const steps_per_look = 20
+
+// The levels of the darkest and the brightest module between two places. If that's all beyond the
+// trace, nothing is dark and nothing is bright.
+pub fn Ruler.extremes(self, samples: [u8], from: F32, to: F32) -> (F32, F32) {
+  var darkest: F32 = 255.0, brightest: F32 = 0.0
+  for step in 0..=steps_per_look {
+    start = from + (to - from - 1.0) * F32(step) / F32(steps_per_look)
+    level = @mean(samples, start, start + 1.0) else continue
+    (darkest, brightest) = (min(darkest, level), max(brightest, level))
+  }
+
+  (darkest, brightest)
+}
+
 // One digit of a run. Its ends are in modules along the ruler.
 pub data RunDigit {
   costs: DigitCosts = [0; 10],

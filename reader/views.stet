@@ -5,6 +5,7 @@
 
 import ../label { may_be_a_glared_one }
 import ./following { DigitCosts, cheapest_digit, clear_lead, lead_of, least_cost }
+import ./glare { glare_in_piece }
 import ./runs { Run, RunDigit }
 
 // What one piece shows in one place.
@@ -43,7 +44,8 @@ pub fn view_of(samples: [u8], run: Run, at: Size) -> View {
 
   digit = run.digits[at]
   is_last = at == run.count - 1
-  is_glared = is_glared_at(samples, run, at)
+  glare = glare_in_piece(samples, run, at)
+  is_glared = glare is :obvious
   var view = View { costs: digit.costs, is_intact: not (is_last or is_glared) }
   if is_glared or not is_clear(digit, is_last) { return view }
 
@@ -58,80 +60,20 @@ pub fn view_of(samples: [u8], run: Run, at: Size) -> View {
 
   view.may_be = [false; 10]
   view.may_be[seen] = true
-  may_be_glared = may_be_a_glared_one(seen) and could_hide_a_glare(samples, run, digit)
+  may_be_glared = may_be_a_glared_one(seen) and glare is :possible
   if may_be_cut or may_be_glared { view.may_be[1] = true }
   view
-}
-
-// A glare can't be brighter than white, which stands out only from paper that's darker than this.
-const white: F32 = 254.0
-const brightest_paper: F32 = 245.0
-
-// For a 0 or a 2. A small glare needn't stand out if blur mixes it with the ink beside it, or the
-// paper is nearly white, or its edges are soft. Those edges fade the digit's last bar.
-fn could_hide_a_glare(samples: [u8], run: Run, digit: RunDigit) -> Bool {
-  (_, brightest) = extremes(samples, run, digit.from, digit.to)
-  fading =
-    darkest_between(samples, run, digit, 5.0, 9.5) - darkest_between(samples, run, digit, -0.5, 1.5)
-  run.blur > 0 or brightest >= brightest_paper or fading >= 0.07 * digit.shades.contrast()
-}
-
-// These places are in modules from the digit's first bar, whichever way the run goes.
-fn darkest_between(samples: [u8], run: Run, digit: RunDigit, from: F32, to: F32) -> F32 {
-  start = if run.end is :start { digit.from + from } else { digit.to - to }
-  extremes(samples, run, start, start + to - from).0
-}
-
-// A glare is brighter than the paper on either side of it.
-fn is_glared_at(samples: [u8], run: Run, at: Size) -> Bool {
-  require at < run.count
-
-  digit = run.digits[at]
-  var paper = if at == 0 {
-    run.guard_shades.paper
-  } else {
-    paper_in(samples, run, run.digits[at - 1])
-  }
-
-  if at + 1 < run.count {
-    paper = max(paper, paper_in(samples, run, run.digits[at + 1]))
-  }
-
-  (_, brightest) = extremes(samples, run, digit.from, digit.to)
-  excess: F32 = if brightest > white and paper < brightest_paper { 0.07 } else { 0.13 }
-  brightest > paper + excess * digit.shades.contrast()
-}
-
-// Blur keeps a digit's spaces from reaching the paper's level, so the fit has to give it. A sharp
-// digit shows it, and may be sharper than any template.
-fn paper_in(samples: [u8], run: Run, digit: RunDigit) -> F32 {
-  if run.blur == 0 { extremes(samples, run, digit.from, digit.to).1 } else { digit.shades.paper }
 }
 
 // Whether there's ink on paper, after the room that a part of the next digit may take. Cardboard is
 // too dark to pass for a digit's spaces.
 pub fn has_print_beyond(samples: [u8], run: Run, digit: RunDigit) -> Bool {
-  (darkest, brightest) = extremes(samples, run, digit.to + 11.0, digit.to + 31.0)
+  (darkest, brightest) = run.ruler.extremes(samples, digit.to + 11.0, digit.to + 31.0)
   digit.shades.lightness(darkest) < 0.5 and digit.shades.lightness(brightest) > 0.8
 }
 
 // Whether the bar that would begin the next digit is missing.
 fn has_paper_beyond(samples: [u8], run: Run, digit: RunDigit) -> Bool {
-  (darkest, _) = extremes(samples, run, digit.to - 0.5, digit.to + 1.5)
+  (darkest, _) = run.ruler.extremes(samples, digit.to - 0.5, digit.to + 1.5)
   digit.shades.lightness(darkest) > 0.7
 }
-
-// The levels of the darkest and the brightest module between two places. If that's all beyond the
-// trace, nothing is dark and nothing is bright.
-fn extremes(samples: [u8], run: Run, from: F32, to: F32) -> (F32, F32) {
-  var darkest: F32 = 255.0, brightest: F32 = 0.0
-  for step in 0..=steps_per_look {
-    start = from + (to - from - 1.0) * F32(step) / F32(steps_per_look)
-    level = run.ruler.mean(samples, start, start + 1.0) else continue
-    (darkest, brightest) = (min(darkest, level), max(brightest, level))
-  }
-
-  (darkest, brightest)
-}
-
-const steps_per_look = 20
