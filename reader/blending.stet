@@ -12,7 +12,7 @@ import ../label { may_be_a_glared_one }
 import ../number { digit_count }
 import ./decoding { Decoded }
 import ./disputes { Poll }
-import ./following { cheapest_digit }
+import ./fits { cheapest_digit }
 import ./line { Line, layer_start, line_size, points_per_module }
 import ./looks { Look, Looks, votes_in }
 import ./recognizing { guards_in_view }
@@ -119,7 +119,7 @@ pub fn Blend.add(edit self, scan: Decoded, looks: Looks) {
       // With a guard hidden, a digit that the checksum refuses has more likely slipped by a place.
       usual =
         weight_of(if has_both_guards { min(cost, costs[cheapest_digit(costs)]) } else { cost })
-      usual * trust_in(looks[from])
+      usual * lookalike_weight(looks[from])
     } else {
       weight_of(cost)
     }
@@ -145,7 +145,7 @@ pub fn Blend.plus(self, scan: Decoded, looks: Looks) -> Blend {
 
 // A lookalike fits just as well as the digit that's printed, so only the light can weigh them. A 0
 // or a 2 outweighs a 1 if it can't be glared, and gives way if it obviously is.
-fn trust_in(look: Look) -> F32 {
+fn lookalike_weight(look: Look) -> F32 {
   if look.vote.certain_of is not none { return 8.0 }
   if look.glare is :obvious and may_be_a_glared_one(cheapest_digit(look.costs)) {
     return 1.0 / 16.0

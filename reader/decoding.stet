@@ -66,8 +66,8 @@ fn find_label(samples: [u8]) -> Sighting? {
 
   claim if result is some(sighting) { is_sighting_in(sighting, samples) }
 
-  // A plain label between the strongest marks is never passed over.
-  claim if strongest_line(samples) is some(line) and is_plain_label(decode_line(line)) {
+  // A whole, readable label between the strongest marks is never passed over.
+  claim if strongest_line(samples) is some(line) and is_whole_and_readable(decode_line(line)) {
     result is some(sighting) and identical(sighting.decoded, decode_line(line))
   }
 
@@ -75,9 +75,9 @@ fn find_label(samples: [u8]) -> Sighting? {
   var best: Sighting? = none
   var tried_count = 0
   spec marked = strongest_line(samples)
-  spec is_clear = marked is some(line) and is_plain_label(decode_line(line))
+  spec is_marked_readable = marked is some(line) and is_whole_and_readable(decode_line(line))
   for at, each in strongest {
-    invariant best is none and (at == 0 or not is_clear)
+    invariant best is none and (at == 0 or not is_marked_readable)
 
     candidate = each else break
     tried_count += 1
@@ -111,12 +111,12 @@ fn examine(samples: [u8], candidate: Candidate) -> Sighting? {
   spec spanned = decode_line(resample(samples, candidate.span))
 
   claim if result is some(sighting) { is_sighting_in(sighting, samples) }
-  claim if is_plain_label(spanned) {
+  claim if is_whole_and_readable(spanned) {
     result is some(sighting) and identical(sighting.decoded, spanned)
   }
 
   decoded = decode_line(resample(samples, candidate.span))
-  if is_plain_label(decoded) { return Sighting { candidate, decoded, is_sure: true } }
+  if is_whole_and_readable(decoded) { return Sighting { candidate, decoded, is_sure: true } }
 
   cost = decoded.ranking.cost
   if cost >= max_label_cost or guards_in_view(decoded.ranking) == 0 { return none }
@@ -135,7 +135,7 @@ fn is_readable(decoded: Decoded) -> Bool {
   decoded.ranking.runner_up_cost - decoded.ranking.cost >= readable_margin
 }
 
-fn is_plain_label(decoded: Decoded) -> Bool {
+fn is_whole_and_readable(decoded: Decoded) -> Bool {
   is_readable(decoded) and guards_in_view(decoded.ranking) == 2
 }
 

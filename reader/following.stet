@@ -3,7 +3,8 @@
 // This is a trellis without the checksum or a second guard. A node is just an offset, and a path
 // may end at any layer.
 
-import ../number { Digit, digit_count }
+import ../number { digit_count }
+import ./fits { DigitCosts }
 import ./line { Line, layer_start }
 import ./matching { fill_steps, first_guard_costs }
 import ./templates { TemplateSet }
@@ -11,11 +12,8 @@ import ./trellis {
   Boundary, Cost, Offset, Steps, Width, band_size, max_cost, max_drift, width_count,
 }
 
-// What each of the ten digits would cost in one place. The cheapest pays for its own stretch, and
-// the others also pay for moving its neighbors.
-pub type DigitCosts = [Cost; 10]
-
-// The cheapest way along the first `count` digits. They're in order from the guard.
+// The cheapest way along the first `count` digits. They're in order from the guard. In each place,
+// the cheapest digit pays for its own stretch, and the others also pay for moving its neighbors.
 pub data Track {
   count: Boundary = 0,
   guard_cost: Cost = 0,
@@ -23,31 +21,6 @@ pub data Track {
   widths: [Width; digit_count] = [0; digit_count],
   digits: [DigitCosts; digit_count] = [[0; 10]; digit_count],
 }
-
-pub fn cheapest_digit(costs: DigitCosts) -> Digit {
-  var cheapest: Digit = 0
-  for digit, cost in costs {
-    if cost < costs[cheapest] { cheapest = u8(digit) }
-  }
-
-  cheapest
-}
-
-pub fn least_cost(costs: DigitCosts) -> Int { costs[cheapest_digit(costs)] }
-
-// How much more the next cheapest digit costs.
-pub fn lead_of(costs: DigitCosts) -> Int {
-  cheapest = cheapest_digit(costs)
-  var next: Cost = max_cost
-  for digit, cost in costs {
-    if digit != cheapest { next = min(next, cost) }
-  }
-
-  Int(next) - costs[cheapest]
-}
-
-// A digit isn't clear unless it leads by this much.
-pub const clear_lead = 160
 
 // A stretch that costs this much leaves nearly half of its variance unexplained.
 pub const hopeless_cost = 500

@@ -3,6 +3,7 @@ import random
 import ../label { End }
 import ../number { Number, Serial }
 import ../simulation { Scene }
+import ./fits { cheapest_digit, least_cost }
 import ./line { Span, resample }
 import ./matching { costs_of }
 import ./templates { templates_from }

@@ -12,7 +12,7 @@
 
 import ../label { may_be_a_glared_one }
 import ../number { Digit }
-import ./following { cheapest_digit }
+import ./fits { cheapest_digit }
 import ./recognizing { DigitLevels, Shades }
 import ./runs { Run, RunDigit }
 

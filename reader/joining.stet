@@ -9,7 +9,7 @@ part joining_proofs
 import ../label { End, backward_twin, may_be_a_glared_one }
 import ../number { Digit, digit_count }
 import ./blending { ScanCount, max_scan_count, remembered_count }
-import ./following { DigitCosts, cheapest_digit, least_cost }
+import ./fits { DigitCosts, cheapest_digit, least_cost }
 import ./pieces { Piece, Views }
 import ./trellis {
   Costs, Ranking, Row, band_size, best_path, cost_of, is_cost_of_another, is_valid,
@@ -94,7 +94,7 @@ spec fn Pieces.have_added(self, piece: Piece, before: Pieces) -> Bool {
       every digit in 0..10 {
         @may_be[place][digit]
           == (before.may_be[place][digit]
-            and if piece.views[place] is some(view) { view.may_be[digit] })
+            and if piece.views[place] is some(view) { view.allows(digit) })
       }
     }
 }
@@ -110,14 +110,14 @@ fn rule_out(views: Views, edit may_be: [[Bool; 10]; digit_count]) {
   claim every place in 0..digit_count {
     every digit in 0..10 {
       may_be[place][digit]
-        == ((old may_be)[place][digit] and if views[place] is some(view) { view.may_be[digit] })
+        == ((old may_be)[place][digit] and if views[place] is some(view) { view.allows(digit) })
     }
   }
 
   for place in 0..digit_count {
     view = views[place] else continue
     for digit in 0..10 {
-      may_be[place][digit] = may_be[place][digit] and view.may_be[digit]
+      may_be[place][digit] = may_be[place][digit] and view.allows(digit)
     }
   }
 }
@@ -140,18 +140,18 @@ fn best_of(a: Views, b: Views) -> Views {
 fn better_of(kept: View?, other: View?) -> View? {
   a = kept else return other
   b = other else return kept
-  is_better = if trust_in(a) == trust_in(b) {
+  is_better = if rank_of(a) == rank_of(b) {
     least_cost(b.costs) < least_cost(a.costs)
   } else {
-    trust_in(b) > trust_in(a)
+    rank_of(b) > rank_of(a)
   }
 
   if is_better { other } else { kept }
 }
 
 // What counts for most comes first. A clear 1 is kept, since a 0 or a 2 in its place may be glared.
-fn trust_in(view: View) -> (Bool, Bool, Bool, Bool) {
-  (view.is_intact, clear_digit(view) == 1, view.is_sure(), view.is_clear)
+fn rank_of(view: View) -> (Bool, Bool, Bool, Bool) {
+  (view.is_intact, clear_digit(view) == 1, view.is_sure, view.is_clear)
 }
 
 // Whether two pieces surely show different digits in one place.
@@ -185,7 +185,7 @@ fn Pieces.are_in_doubt(self) -> Bool {
     if shown is some(digit) and not @may_be[place][digit] { return true }
 
     // A piece that was wrong in one place mustn't fill a gap in another.
-    if @have_differed and better_of(a, b) is some(view) and not view.is_sure() { return true }
+    if @have_differed and better_of(a, b) is some(view) and not view.is_sure { return true }
   }
 
   differ(@from_start, @from_stop)
@@ -274,12 +274,12 @@ fn could_be_one_end(from_start: Views, from_stop: Views) -> Bool {
     seen = cheapest_digit(a.costs)
     if backward_twin(cheapest_digit(b.costs)) is some(twin) {
       if twin == seen { alike += 1 } else { unlike += 1 }
-    } else if a.is_sure() and backward_twin(seen) is none {
+    } else if a.is_sure and backward_twin(seen) is none {
       unlike += 1
     }
   }
 
-  is_sure = from_start.any(each => each is some(view) and view.is_sure())
+  is_sure = from_start.any(each => each is some(view) and view.is_sure)
   alike >= if is_sure { 3 + 2 * unlike } else { max(unlike, 1) }
 }
 

@@ -5,14 +5,8 @@ const pi_digits = Number.from_serial(31_415_926_535).digits
 
 // The digit costs `cost`, and each of the others `lead` more.
 fn view_of(digit: Digit, is_clear: Bool = true, cost: u16 = 100, lead: u16 = 400) -> View {
-  var view = View {
-    costs: [cost + lead; 10],
-    is_intact: true,
-    is_clear,
-    may_be: [not is_clear; 10],
-  }
-
-  (view.costs[digit], view.may_be[digit]) = (cost, true)
+  var view = View { costs: [cost + lead; 10], is_intact: true, is_clear, is_sure: is_clear }
+  view.costs[digit] = cost
   view
 }
 
@@ -104,9 +98,7 @@ test "beside print, pieces aren't joined if they would also agree a few places o
 
 // The same piece, if its guard were doubtful.
 fn unsure(take piece: Piece) -> Piece {
-  for edit view in piece.views {
-    view = view.map(shown => View { ..shown, may_be: [true; 10] })
-  }
+  for edit view in piece.views { view = view.map(shown => View { ..shown, is_sure: false }) }
 
   piece
 }

@@ -60,6 +60,6 @@ spec fn all_allow(pieces: [Piece], place: Place, digit: Int) -> Bool {
   require 0 <= digit < 10
 
   every piece in pieces {
-    if piece.views[place] is some(view) { view.may_be[digit] }
+    if piece.views[place] is some(view) { view.allows(digit) }
   }
 }

@@ -1,4 +1,5 @@
 // Judges what a whole scan can vouch for in each of its digits, as views.stet does for a piece.
+// fits.stet says how the words relate.
 
 import math
 
@@ -6,7 +7,7 @@ import ../label { are_lookalikes, digit_modules, ink_share }
 import ../number { digit_count }
 import ./decoding { Decoded, Sighting }
 import ./disputes { Vote, Votes }
-import ./following { DigitCosts, cheapest_digit, clear_lead, least_cost }
+import ./fits { DigitCosts, cheapest_digit, clear_lead, least_cost }
 import ./glare { Glare, glare_in_whole_scan }
 import ./matching { costs_of }
 import ./recognizing {
@@ -115,22 +116,22 @@ fn vote_of(costs: DigitCosts, glare: Glare, usual: Size, has_both_guards: Bool) 
 // A noisy label's digits usually cost more than this, and so does print that passes for a label.
 const quiet_cost = 256
 
-// A flaw's perfect lookalike can outweigh the clean view in an average, so even a rough view rules
-// that out. It takes more for any other digit, or noise, print and slipped digits would cost good
-// reads.
+// A flaw's perfect lookalike can outweigh the clean digit in an average, so even one that's roughly
+// clear rules that out. It takes more to rule out any other, or noise, print and slipped digits
+// would cost good reads.
 fn ruled_out(costs: DigitCosts, usual: Size, has_both_guards: Bool) -> [Bool; 10] {
   (seen, least) = (cheapest_digit(costs), least_cost(costs))
   (excess, is_quiet) = (least - usual, usual < quiet_cost)
-  is_rough_view = excess < flawed_excess and (is_quiet or has_both_guards)
-  is_good_view = excess < doubtful_excess and is_quiet and has_both_guards
+  is_roughly_clear = excess < flawed_excess and (is_quiet or has_both_guards)
+  is_fully_clear = excess < doubtful_excess and is_quiet and has_both_guards
   var is_out = [false; 10]
   for digit, cost in costs {
     lead = Int(cost) - least
     is_out[digit] = lead >= clear_lead
       and if are_lookalikes(seen, u8(digit)) {
-        is_rough_view
+        is_roughly_clear
       } else {
-        is_good_view and lead >= least
+        is_fully_clear and lead >= least
       }
   }
 

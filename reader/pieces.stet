@@ -3,7 +3,7 @@
 import ../label { End, digit_modules, guard_modules }
 import ../number { digit_count }
 import ./decoding { has_label_beside }
-import ./following { lead_of, least_cost }
+import ./fits { net_lead_of }
 import ./line { max_samples }
 import ./locating { each_lone_guard }
 import ./recognizing { hidden_guard_excess }
@@ -102,9 +102,10 @@ const crease_slack: F32 = 25.0
 // A guard's size is only roughly known, so it may seem to begin this far inside the last digit.
 const overlap_slack: F32 = 3.0
 
-fn is_plain(digit: RunDigit) -> Bool { lead_of(digit.costs) > least_cost(digit.costs) }
+// Some digit fits almost any bars, but only a real one leads by more than it costs.
+fn is_real(digit: RunDigit) -> Bool { net_lead_of(digit.costs) > 0 }
 
-// Lettering often has the shape of a guard. So it also takes a clear digit beside that, or a run
+// Lettering often has the shape of a guard. So it also takes a real digit beside that, or a run
 // that goes nearly all the way, or a very good fit in just the right place.
 fn is_far_guard_of(far: Run, run: Run) -> Bool {
   require run.count > 0
@@ -112,11 +113,11 @@ fn is_far_guard_of(far: Run, run: Run) -> Bool {
   place = run.ruler.modules_to(far.ruler.origin)
   error = place - F32(digit_count * digit_modules)
   excess = far.guard_cost - run.usual_cost()
-  has_digit = far.count > 0 and is_plain(far.digits[0])
+  has_digit = far.count > 0 and is_real(far.digits[0])
 
-  // A plain digit's bars aren't a guard's too, though an 8 and one more bar have a guard's shape.
+  // A real digit's bars aren't a guard's too, though an 8 and one more bar have a guard's shape.
   last = run.digits[run.count - 1]
-  earliest_place = if is_plain(last) { last.to - overlap_slack } else { last.from }
+  earliest_place = if is_real(last) { last.to - overlap_slack } else { last.from }
   excess < hidden_guard_excess
     and far.guard_shades.contrast() > 0.55 * run.guard_shades.contrast()
     and earliest_place < place

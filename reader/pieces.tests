@@ -3,7 +3,7 @@ import random
 import ../number { Number, Serial }
 import ../simulation { Glare, Scene }
 import ./decoding { decode_trace }
-import ./following { cheapest_digit }
+import ./fits { cheapest_digit }
 import ./upright { upright }
 
 fn modules_from(end: End, serial: Serial) -> List<Bool> {
@@ -90,7 +90,7 @@ fn drawn(digits: Str, rest: Str) -> List<u8> {
 // The digits that may be in a place, and whether its view is intact.
 fn judged(samples: [u8], place: Size) -> (List<Int>, Bool) {
   view = piece_in(samples)?.views[place] else panic("it's shown")
-  (List.filled_by(10, digit => digit).filter(digit => view.may_be[digit]), view.is_intact)
+  (List.filled_by(10, digit => digit).filter(digit => view.allows(digit)), view.is_intact)
 }
 
 const any_digit: List<Int> = [0, 1, 2, 3, 4, 5, 6, 7, 8, 9]

@@ -7,7 +7,8 @@ import math
 
 import ../label { End, digit_modules, ink_share }
 import ../number { digit_count }
-import ./following { DigitCosts, Track, cheapest_digit, follow, hopeless_cost, lead_of, least_cost }
+import ./fits { DigitCosts, cheapest_digit, lead_of, least_cost }
+import ./following { Track, follow, hopeless_cost }
 import ./line { Line, layer_start, line_size, points_per_module }
 import ./locating { LoneGuard }
 import ./recognizing { Shades, mean_between }
@@ -62,7 +63,7 @@ pub data Run {
   guard_shades: Shades,
   guard_cost: Cost,
   // If not, other bars may have passed for the guard, and the digits may belong anywhere.
-  is_guard_sure: Bool = false,
+  is_guard_convincing: Bool = false,
   count: Boundary = 0,
   digits: [RunDigit; digit_count] = [RunDigit {}; digit_count],
 }
@@ -99,7 +100,7 @@ pub fn run_from(samples: [u8], guard: LoneGuard) -> Run? {
   }
 
   if run.count >= least_digits and run.has_guard_at(guard.middle) and run.has_real_digits() {
-    Run { ..run, is_guard_sure: run.has_convincing_guard() }
+    Run { ..run, is_guard_convincing: run.has_convincing_guard() }
   } else {
     none
   }
@@ -161,15 +162,16 @@ fn Run.has_convincing_guard(self) -> Bool {
     and @has_steady_light()
 }
 
-// A stop guard that passes for a start guard is a module too long or too short. Blur and a wrinkle
-// can hide that, so this also asks for a sharp run.
+// Whether no glare could have made this guard from the other one. A stop guard that passes for a
+// start guard is a module too long or too short. Blur and a wrinkle can hide that, so this also
+// asks for a sharp run.
 pub fn Run.is_end_certain(self, samples: [u8]) -> Bool {
   // If the wide bar is in its place, these two are centered on its edges, and are equally bright.
   from = @digits[0].from
   outer = @ruler.mean(samples, from - 14.5, from - 11.5) else return false
   inner = @ruler.mean(samples, from - 9.5, from - 6.5) else return false
   modules_out = 1.5 * (inner - outer).abs() / @guard_shades.contrast()
-  @is_guard_sure and @blur == 0 and modules_out < 0.3
+  @is_guard_convincing and @blur == 0 and modules_out < 0.3
 }
 
 // A run of any length, at the size that the guard suggests. Returns none if the guard lacks its
@@ -253,7 +255,7 @@ const guard_advantage = 64
 
 // A digit that costs this much more than the average of those before it ends a run. The last one
 // has to do better, since part of a digit may fit fairly well.
-const flawed_excess = 224
+const run_ending_excess = 224
 const cut_excess = 136
 
 fn run_along(samples: [u8], ruler: Ruler, shades: Shades, end: End, blur: Blur) -> Run {
@@ -265,7 +267,10 @@ fn run_along(samples: [u8], ruler: Ruler, shades: Shades, end: End, blur: Blur) 
   for at, costs in track.digits[..track.count] {
     excess = least_cost(costs) - total / (at + 1)
     own = digit_shades(line, track, at, set, shades)
-    if excess >= flawed_excess or (at > 0 and not is_like(own, run.digits[at - 1].shades)) { break }
+    if excess >= run_ending_excess or (at > 0 and not is_like(own, run.digits[at - 1].shades)) {
+      break
+    }
+
     fits_well = excess < cut_excess
     (from, to) = (boundary(track, at), boundary(track, at + 1))
     run.digits[at] = RunDigit { costs, from, to, shades: own, fits_well }

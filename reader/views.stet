@@ -1,10 +1,10 @@
-// Judges what a piece can vouch for in each of its digits.
+// Judges what a piece can vouch for in each of its digits. fits.stet says how the words relate.
 //
 // A glare, or the end of a sweep, can leave one digit looking just like another. A good fit says
 // nothing about that, so this looks at the light in and beyond the digit.
 
 import ../label { may_be_a_glared_one }
-import ./following { DigitCosts, cheapest_digit, clear_lead, lead_of, least_cost }
+import ./fits { DigitCosts, cheapest_digit, clear_lead, lead_of, net_lead_of }
 import ./glare { glare_in_piece }
 import ./runs { Run, RunDigit }
 
@@ -15,27 +15,15 @@ pub data View {
   is_intact: Bool,
   // It looks far more like one whole digit than any other, though a flaw may be the cause.
   is_clear: Bool = false,
-  // Which digits could be printed there. That's all ten, unless it's sure.
-  may_be: [Bool; 10] = [true; 10],
+  // No digit is printed there but the one that's seen, or else a 1 if `may_be_a_one`.
+  is_sure: Bool = false,
+  // It's a 0 or a 2 that a glare, or the end of the sweep, may have made from a 1.
+  may_be_a_one: Bool = false,
 }
 
-// Clear views that differ keep pieces from being joined, but it takes sure ones to call them mixed.
-pub fn View.is_sure(self) -> Bool { @may_be.has(false) }
-
-// A part of one digit may be fairly like another, so the worse a run's last digit fits, the more it
-// has to lead by.
-fn is_clear(digit: RunDigit, is_last: Bool) -> Bool {
-  lead = lead_of(digit.costs)
-  digit.fits_well and lead >= clear_lead and (not is_last or lead >= least_cost(digit.costs))
-}
-
-const sure_slack = 80
-
-// Blur can give a wrong digit a clear lead, but it then fits badly. Heavy blur can also finish a
-// last digit with the cardboard beyond it.
-fn is_sure(run: Run, digit: RunDigit, is_last: Bool) -> Bool {
-  needed = if is_last and run.blur > 1 { sure_slack } else { -sure_slack }
-  run.is_guard_sure and lead_of(digit.costs) - least_cost(digit.costs) >= needed
+// Whether this digit could be printed there.
+pub fn View.allows(self, digit: Int) -> Bool {
+  not @is_sure or digit == cheapest_digit(@costs) or (digit == 1 and @may_be_a_one)
 }
 
 // The view of the digit that's this many from the guard.
@@ -45,24 +33,40 @@ pub fn view_of(samples: [u8], run: Run, at: Size) -> View {
   digit = run.digits[at]
   is_last = at == run.count - 1
   glare = glare_in_piece(samples, run, at)
-  is_glared = glare is :obvious
-  var view = View { costs: digit.costs, is_intact: not (is_last or is_glared) }
-  if is_glared or not is_clear(digit, is_last) { return view }
+  unclear = View { costs: digit.costs, is_intact: not is_last and glare is not :obvious }
+  if glare is :obvious or not has_clear_fit(digit, is_last) { return unclear }
 
   // Print can finish a digit that was cut short, and make it any other.
-  if is_last and has_print_beyond(samples, run, digit) { return view }
+  if is_last and has_print_beyond(samples, run, digit) { return unclear }
 
-  // Paper can only finish a 1, and make it a 0.
+  // Paper can only finish a 1, and make it a 0. That 0 isn't clear, since a whole 1 from the other
+  // end is no reason to wait, but it can still be sure that no third digit is there.
   seen = cheapest_digit(digit.costs)
   may_be_cut = is_last and run.end is :start and seen == 0 and has_paper_beyond(samples, run, digit)
-  view.is_clear = not may_be_cut
-  if not is_sure(run, digit, is_last) { return view }
+  View {
+    ..unclear,
+    is_clear: not may_be_cut,
+    is_sure: run.is_guard_convincing and has_sure_fit(run, digit, is_last),
+    may_be_a_one: may_be_cut or (may_be_a_glared_one(seen) and glare is :possible),
+  }
+}
 
-  view.may_be = [false; 10]
-  view.may_be[seen] = true
-  may_be_glared = may_be_a_glared_one(seen) and glare is :possible
-  if may_be_cut or may_be_glared { view.may_be[1] = true }
-  view
+// A part of one digit may be fairly like another, so the worse a run's last digit fits, the more it
+// has to lead by.
+fn has_clear_fit(digit: RunDigit, is_last: Bool) -> Bool {
+  digit.fits_well
+    and lead_of(digit.costs) >= clear_lead
+    and (not is_last or net_lead_of(digit.costs) >= 0)
+}
+
+// The net lead that a sure digit needs. Heavy blur can finish a last digit with the cardboard
+// beyond it, so that one needs more.
+const sure_net_lead = -80
+const sure_net_lead_of_blurred_last = 80
+
+fn has_sure_fit(run: Run, digit: RunDigit, is_last: Bool) -> Bool {
+  needed = if is_last and run.blur > 1 { sure_net_lead_of_blurred_last } else { sure_net_lead }
+  net_lead_of(digit.costs) >= needed
 }
 
 // Whether there's ink on paper, after the room that a part of the next digit may take. Cardboard is
