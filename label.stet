@@ -20,6 +20,9 @@ pub const digit_modules = 10
 // From the first bar to the last.
 pub const label_modules = 2 * guard_modules + digit_count * digit_modules
 
+// From the middle of a guard's wide bar, by which its mark is found, to the digits.
+pub const mark_distance = F32(guard_modules) - 2.5
+
 // One end of a label, or the guard that's there.
 pub type End = start | stop
 

@@ -263,24 +263,33 @@ fn could_be_misplaced(from_start: Views, from_stop: Views) -> Bool {
   false
 }
 
+// It takes this many mirrored digits to doubt a start that has a sure digit, and this many more for
+// each digit that isn't mirrored. Fewer are often mirrored by chance, since six digits have a twin.
+const mirrored_to_doubt_sure_start = 3
+const mirrored_to_outweigh_mismatch = 2
+
 // A glare can make the stop guard look like the start guard, and the digits beside it are then read
 // backward. This tells whether that would explain what was seen from the start. The glare may have
-// spoiled a digit too, so they needn't all match. A sure guard takes more evidence to doubt.
+// spoiled a digit too, so they needn't all match.
 fn could_be_one_end(from_start: Views, from_stop: Views) -> Bool {
-  var alike = 0, unlike = 0
+  var mirrored = 0, mismatched = 0
   for place in 0..digit_count {
     a = from_start[place] else continue
     b = from_stop[digit_count - 1 - place] else continue
     seen = cheapest_digit(a.costs)
     if backward_twin(cheapest_digit(b.costs)) is some(twin) {
-      if twin == seen { alike += 1 } else { unlike += 1 }
+      if twin == seen { mirrored += 1 } else { mismatched += 1 }
     } else if a.is_sure and backward_twin(seen) is none {
-      unlike += 1
+      mismatched += 1
     }
   }
 
-  is_sure = from_start.any(each => each is some(view) and view.is_sure)
-  alike >= if is_sure { 3 + 2 * unlike } else { max(unlike, 1) }
+  if from_start.any(each => each is some(view) and view.is_sure) {
+    return mirrored >= mirrored_to_doubt_sure_start + mirrored_to_outweigh_mismatch * mismatched
+  }
+
+  // Any other start is doubted if its digits are mirrored as often as not.
+  mirrored > 0 and mirrored >= mismatched
 }
 
 // A digit that looks different from the two ends was cut short, or else it can't be made out.

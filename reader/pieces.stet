@@ -102,25 +102,36 @@ const crease_slack: F32 = 25.0
 // A guard's size is only roughly known, so it may seem to begin this far inside the last digit.
 const overlap_slack: F32 = 3.0
 
+// A shadow can leave the far guard with as little as this share of the near one's contrast.
+const least_far_contrast: F32 = 0.55
+
+// A run of this many digits goes so nearly all the way that a guard is to be expected after it.
+const nearly_all_digits = digit_count - 2
+
+// A guard fits very well if it costs less than this above the run's digits.
+const very_good_guard_excess = 32
+
 // Some digit fits almost any bars, but only a real one leads by more than it costs.
 fn is_real(digit: RunDigit) -> Bool { net_lead_of(digit.costs) > 0 }
 
-// Lettering often has the shape of a guard. So it also takes a real digit beside that, or a run
-// that goes nearly all the way, or a very good fit in just the right place.
 fn is_far_guard_of(far: Run, run: Run) -> Bool {
   require run.count > 0
 
   place = run.ruler.modules_to(far.ruler.origin)
   error = place - F32(digit_count * digit_modules)
   excess = far.guard_cost - run.usual_cost()
-  has_digit = far.count > 0 and is_real(far.digits[0])
+  looks_like_a_guard = excess < hidden_guard_excess
+    and far.guard_shades.contrast() > least_far_contrast * run.guard_shades.contrast()
 
   // A real digit's bars aren't a guard's too, though an 8 and one more bar have a guard's shape.
   last = run.digits[run.count - 1]
   earliest_place = if is_real(last) { last.to - overlap_slack } else { last.from }
-  excess < hidden_guard_excess
-    and far.guard_shades.contrast() > 0.55 * run.guard_shades.contrast()
-    and earliest_place < place
-    and error < crease_slack
-    and (has_digit or run.count >= digit_count - 2 or (error.abs() < drift_slack and excess < 32))
+  is_within_reach = earliest_place < place and error < crease_slack
+
+  // Lettering often has the shape of a guard. So it also takes a real digit beside that, or a run
+  // that goes nearly all the way, or a very good fit in just the right place.
+  is_confirmed = (far.count > 0 and is_real(far.digits[0]))
+    or run.count >= nearly_all_digits
+    or (error.abs() < drift_slack and excess < very_good_guard_excess)
+  looks_like_a_guard and is_within_reach and is_confirmed
 }

@@ -7,7 +7,9 @@
 
 import math
 
-import ../label { digit_modules, guard_modules, label_modules, printed_modules, quiet_modules }
+import ../label {
+  digit_modules, guard_modules, label_modules, mark_distance, printed_modules, quiet_modules,
+}
 import ../number { Number, digit_count }
 import ./line { Span, has_room, max_samples, points_per_module }
 import ./templates { blur_count, blurs }
@@ -160,9 +162,6 @@ pub fn end_shades(levels: Modules) -> Shades {
     paper: mean_at_both_ends(levels, quiet_size - 6, 4),
   }
 }
-
-// The marks were found by the middles of their wide bars, which are this far from the digits.
-const mark_distance: F32 = 10.5
 
 // Returns where a module begins, in average modules from the first bar. The drift changes evenly
 // along each digit, and fades to nothing at the marks.

@@ -5,7 +5,7 @@
 
 import math
 
-import ../label { End, digit_modules, ink_share }
+import ../label { End, digit_modules, ink_share, mark_distance }
 import ../number { digit_count }
 import ./fits { DigitCosts, cheapest_digit, lead_of, least_cost }
 import ./following { Track, follow, hopeless_cost }
@@ -71,9 +71,6 @@ pub data Run {
 // A piece has at least this many whole digits, so these are the ones that can be trusted to say how
 // large and how blurred it is.
 pub const least_digits = 4
-
-// From the middle of a guard's wide bar to the digits, in modules.
-const mark_distance: F32 = 10.5
 
 // The blur that's assumed until the size is known.
 const middling_blur: Blur = 1
