@@ -13,7 +13,7 @@ import ./reader/line { Line, Span, has_room, resample }
 import ./reader/looks { looks_of }
 import ./reader/pieces { Piece, find_piece }
 import ./reader/recognizing { guards_in_view }
-import ./reader/tally { Tally }
+import ./reader/repeats { History }
 import ./reader/trellis { Ranking }
 import ./reader/upright { Upright, upright }
 
@@ -93,7 +93,8 @@ pub type Reader {
   pub readonly scan_limit: ScanLimit?,
   blend: Blend,
   pieces: Pieces,
-  tally: Tally,
+  // The scans that count toward the limit.
+  tally: History,
 }
   // The scans that it keeps aren't enough for a read.
   claim if is_judged(@blend, @required_margin) {
@@ -105,9 +106,9 @@ pub type Reader {
 
   // Every scan that it keeps was counted, and the limit leaves room for one more.
   claim if @scan_limit is some(limit) {
-    max(@blend.scan_count, @pieces.count) <= @tally.count < limit
+    max(@blend.scan_count(), @pieces.count()) <= @tally.count < limit
   } else {
-    identical(@tally, Tally.new())
+    identical(@tally, History.new())
   }
 
 // With `joins_pieces`, it also reads a carton from scans that each show only one end of its label.
@@ -127,7 +128,7 @@ pub fn Reader.new(
     scan_limit,
     blend: Blend.new(),
     pieces: Pieces.new(),
-    tally: Tally.new(),
+    tally: History.new(),
   }
 }
 
@@ -207,7 +208,7 @@ pub fn Reader.add_scan(edit self, samples: [u8]) -> Verdict fails TraceTooLong {
   if verdict is :unread(_) {
     found = if @joins_pieces { find_piece(trace, sighting is not none) } else { none }
     if sighting is none and found is none { return verdict }
-    kept_count = @blend.scan_count + @pieces.count
+    kept_count = @blend.scan_count() + @pieces.count()
     if found is some(new) { @pieces.add(new) }
     if @joins_pieces and @pieces.are_mixed() {
       verdict = :unread(:mixed_labels)
@@ -225,8 +226,9 @@ pub fn Reader.add_scan(edit self, samples: [u8]) -> Verdict fails TraceTooLong {
 
     if @scan_limit is some(limit) and verdict is :unread(_) {
       // The blend can forget a scan before the tally does. A reading may then rest on its repeat.
-      was_kept = @blend.scan_count + @pieces.count > kept_count
-      if was_kept or not @tally.remembers(trace) { @tally.add(trace) }
+      was_kept = @blend.scan_count() + @pieces.count() > kept_count
+      fingerprint = trace.fingerprint()
+      if was_kept or not @tally.has(fingerprint) { @tally.add(fingerprint) }
       if @tally.count == limit { verdict = :unread(:gave_up) }
     }
   }
@@ -234,7 +236,7 @@ pub fn Reader.add_scan(edit self, samples: [u8]) -> Verdict fails TraceTooLong {
   if verdict is :read(_) | :unread(:gave_up) {
     @blend = Blend.new()
     if @joins_pieces { @pieces = Pieces.new() }
-    if @scan_limit is not none { @tally = Tally.new() }
+    if @scan_limit is not none { @tally = History.new() }
   }
 
   verdict
@@ -246,7 +248,7 @@ pub fn Reader.next_carton(edit self) {
 
   @blend = Blend.new()
   if @joins_pieces { @pieces = Pieces.new() }
-  if @scan_limit is not none { @tally = Tally.new() }
+  if @scan_limit is not none { @tally = History.new() }
 }
 
 fn verdict_on(sighting: Sighting?, required_margin: Margin) -> Verdict {
@@ -258,7 +260,7 @@ fn verdict_on(sighting: Sighting?, required_margin: Margin) -> Verdict {
 // it would give has to be one that the scans allow.
 spec fn is_judged(blend: Blend, required_margin: Margin) -> Bool {
   ranking = decode_line(blend.mean).ranking
-  blend.scan_count > 1
+  blend.scan_count() > 1
     and guards_in_view(ranking) > 0
     and (blend.poll.allows(ranking.best.digits) or not is_enough(ranking, required_margin))
 }
@@ -266,15 +268,15 @@ spec fn is_judged(blend: Blend, required_margin: Margin) -> Bool {
 fn verdict_on_blend(blend: Blend, required_margin: Margin) -> Verdict? {
   claim (result is not none) == is_judged(blend, required_margin)
   claim if result is some(verdict) {
-    is_verdict_on(blend.mean, verdict, required_margin, blend.scan_count)
+    is_verdict_on(blend.mean, verdict, required_margin, blend.scan_count())
       and is_trustworthy(verdict, required_margin)
       and (verdict is :read(_)) == is_enough(decode_line(blend.mean).ranking, required_margin)
   }
 
-  if blend.scan_count <= 1 { return none }
+  if blend.scan_count() <= 1 { return none }
   ranking = decode_line(blend.mean).ranking
   if guards_in_view(ranking) == 0 { return none }
-  verdict = judge(ranking, required_margin, blend.scan_count)
+  verdict = judge(ranking, required_margin, blend.scan_count())
   if verdict is :read(_) and not blend.poll.allows(ranking.best.digits) { none } else { verdict }
 }
 
@@ -283,7 +285,7 @@ fn verdict_on_pieces(pieces: Pieces, required_margin: Margin) -> Verdict? {
   ranking = try pieces.joined()
   margin = ranking.runner_up_cost - ranking.cost
   if margin < required_margin { return :unread(:too_close(margin)) }
-  :read(Reading { number: ranking.best, margin, scan_count: pieces.count })
+  :read(Reading { number: ranking.best, margin, scan_count: pieces.count() })
 }
 
 // Of two labels, the next scan may choose the other, and their average could spell a third number.
@@ -299,7 +301,7 @@ spec fn Reader.verdict_without_pieces(self, samples: [u8]) -> Verdict {
   require samples.size <= max_samples
 
   claim if @blend_with(samples) is some(blend) and is_judged(blend, @required_margin) {
-    is_verdict_on(blend.mean, result, @required_margin, blend.scan_count)
+    is_verdict_on(blend.mean, result, @required_margin, blend.scan_count())
   } else {
     result == read_scan(samples, @required_margin)
   }
@@ -328,7 +330,7 @@ spec fn is_verdict_on_piece(
 ) -> Bool {
   ranking =
     pieces.joined() else return verdict == :unread(if own is :no_label { :partial } else { own })
-  follows_from(ranking, 2, verdict, required_margin, pieces.count)
+  follows_from(ranking, 2, verdict, required_margin, pieces.count())
 }
 
 // The carton's scans with this one, or none if it isn't to be combined.
@@ -352,9 +354,9 @@ spec fn Reader.counts(self, samples: [u8]) -> Bool {
   pieces = if @piece_in(samples) is some(piece) { @pieces.plus(piece) } else { @pieces }
   blend = if pieces.are_mixed() { @blend } else { @blend_with(samples) else @blend }
   @scan_limit is not none
-    and (not @tally.remembers(upright(samples))
-      or pieces.count > @pieces.count
-      or blend.scan_count > @blend.scan_count)
+    and (not @tally.has(upright(samples).fingerprint())
+      or pieces.count() > @pieces.count()
+      or blend.scan_count() > @blend.scan_count())
 }
 
 // Whether the two differ in nothing but their limits and their counts.
@@ -371,7 +373,10 @@ internal spec fn Reader.has_nothing_to_learn_from(self, samples: [u8]) -> Bool {
   require samples.size <= max_samples
 
   is_seen = decode_trace(upright(samples)) is not none or @piece_in(samples) is not none
-  if is_seen and @scan_limit is not none and not @tally.remembers(upright(samples)) { return false }
+  if is_seen and @scan_limit is not none and not @tally.has(upright(samples).fingerprint()) {
+    return false
+  }
+
   if @piece_in(samples) is some(piece) and not @pieces.remembers(piece) { return false }
   sighting = decode_trace(upright(samples)) else return true
   decoded = sighting.decoded
@@ -383,7 +388,7 @@ internal spec fn Reader.has_nothing_to_learn_from(self, samples: [u8]) -> Bool {
 
 // How many scans are combined, kept as pieces or counted, whichever is most.
 internal spec fn Reader.scan_count(self) -> Int {
-  max(max(@blend.scan_count, @pieces.count), @tally.count)
+  max(max(@blend.scan_count(), @pieces.count()), @tally.count)
 }
 
 // What it takes for a number to be given.

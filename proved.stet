@@ -3,8 +3,8 @@
 must not panic
 
 import ./carton { Margin, Number, Reader, ScanLimit, max_samples, modules_of, read_scan }
-import ./reader/blending { remembered_count }
 import ./reader/pieces { find_piece }
+import ./reader/repeats { remembered_count }
 import ./reader/upright { both_sweeps_turn_alike, is_reverse, upright }
 
 // Any scan, clean or not, gets the same verdict and margin in either direction.

@@ -16,18 +16,11 @@ import ./fits { cheapest_digit }
 import ./line { Line, layer_start, line_size, points_per_module }
 import ./looks { Look, Looks, votes_in }
 import ./recognizing { guards_in_view }
+import ./repeats { Fingerprint, History, fingerprint_of, max_kept_count }
 import ./trellis { Cost, Offset, Ranking, band_size }
 
 // The start guard, a digit or the stop guard.
 type Step = Int where 0 <= it <= digit_count + 1
-
-// A repeat is known if it's of one of this many latest scans.
-pub const remembered_count = 32
-
-// A sum of F32 weights stops growing about here, so further scans are left out.
-pub const max_scan_count = 1 << 24
-
-pub type ScanCount = Int where 0 <= it <= max_scan_count
 
 pub type Blend {
   pub readonly mean: Line = [0.0; line_size],
@@ -35,16 +28,17 @@ pub type Blend {
   // The first scan's path.
   offsets: [Offset; digit_count + 1] = [0; digit_count + 1],
   pub readonly poll: Poll = Poll.new(),
-  // A new one takes the place of the oldest.
-  fingerprints: [u64; remembered_count] = [0; remembered_count],
-  pub readonly scan_count: ScanCount = 0,
+  history: History = History.new(),
 }
+  claim @history.count <= max_kept_count
 
 pub fn Blend.new() -> Blend {
-  claim result.scan_count == 0
+  claim result.scan_count() == 0
 
   Blend {}
 }
+
+pub fn Blend.scan_count(self) -> Int { @history.count }
 
 // A path that touches the edge of the band may have lost a label that drifted further. It then
 // bends some bars into other digits, which would look all the more convincing once they're in line.
@@ -72,36 +66,25 @@ fn twelve_digits_fit(ranking: Ranking) -> Bool {
   (digit_count * clear_drift - clear_count * drift).abs() < clear_count * max_misfit
 }
 
-pub spec fn Blend.remembers(self, scan: Decoded) -> Bool { @has(fingerprint_of(scan.line)) }
-
-fn Blend.has(self, fingerprint: u64) -> Bool {
-  @fingerprints[..min(@scan_count, remembered_count)].has(fingerprint)
+pub spec fn Blend.remembers(self, scan: Decoded) -> Bool {
+  @history.has(line_fingerprint(scan.line))
 }
 
 // A repeat is left out. It shows nothing new, and yet it would shift the average, perhaps over the
 // margin.
 pub fn Blend.add(edit self, scan: Decoded, looks: Looks) {
-  claim if (old self).remembers(scan) {
-    identical(self, old self)
-  } else if old @scan_count < max_scan_count {
-    @scan_count == old @scan_count + 1 and @remembers(scan)
+  claim if (old @history).admits(line_fingerprint(scan.line)) {
+    @history.has_added(line_fingerprint(scan.line), old @history)
   } else {
     identical(self, old self)
   }
 
-  claim if old @scan_count < remembered_count {
-    every fingerprint: u64 {
-      if (old self).has(fingerprint) { @has(fingerprint) }
-    }
-  }
-
-  fingerprint = fingerprint_of(scan.line)
-  if @has(fingerprint) or @scan_count == max_scan_count { return }
-  @fingerprints[@scan_count % remembered_count] = fingerprint
+  fingerprint = line_fingerprint(scan.line)
+  if not @history.admits(fingerprint) { return }
   @poll.add(votes_in(looks))
 
   offsets = scan.ranking.offsets
-  if @scan_count == 0 { @offsets = offsets }
+  if @scan_count() == 0 { @offsets = offsets }
 
   has_both_guards = guards_in_view(scan.ranking) == 2
   for step, cost in scan.ranking.step_costs {
@@ -133,7 +116,7 @@ pub fn Blend.add(edit self, scan: Decoded, looks: Looks) {
     }
   }
 
-  @scan_count += 1
+  @history.add(fingerprint)
 }
 
 // What `add` makes of a blend, for claims.
@@ -167,12 +150,8 @@ fn may_be_misplaced(step: Step, costs: [Cost; digit_count + 2]) -> Bool {
     and costs[step..].any(cost => cost >= limit)
 }
 
-// This is the FNV-1a hash, taken a point at a time.
-fn fingerprint_of(line: Line) -> u64 {
-  var hash: u64 = 0xcbf2_9ce4_8422_2325
-  for level in line { hash = (hash ^ level.bits()) *% 0x100_0000_01b3 }
-  hash
-}
+// The rest of a trace adds nothing to an average, so only its label's line tells a repeat.
+fn line_fingerprint(line: Line) -> Fingerprint { fingerprint_of(line, level => u64(level.bits())) }
 
 // A stretch counts for more the better it fits, so a scan that shows a digit well outweighs several
 // that have a glare there.

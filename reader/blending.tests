@@ -76,7 +76,7 @@ test "a repeat of any of the last 32 scans is left out" {
   scans = List.filled_by(33, at => scan_with([F32(at); line_size], [16; 13], 100))
   var blend = Blend.new()
   for scan in scans { blend.add(scan, no_looks) }
-  expect blend.scan_count == 33
+  expect blend.scan_count() == 33
 
   before = blend
   for scan in scans[1..] { blend.add(scan, no_looks) }
@@ -89,7 +89,7 @@ test "scans that differ at just one point are both counted" {
   var blend = Blend.new()
   blend.add(scan_with(ramp(), drifting, 100), no_looks)
   blend.add(scan_with(other, drifting, 100), no_looks)
-  expect blend.scan_count == 2
+  expect blend.scan_count() == 2
 }
 
 // A # is a stretch that fits badly, and a ? is one that may be misplaced.

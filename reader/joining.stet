@@ -8,9 +8,9 @@ part joining_proofs
 
 import ../label { End, backward_twin, may_be_a_glared_one }
 import ../number { Digit, digit_count }
-import ./blending { ScanCount, max_scan_count, remembered_count }
 import ./fits { DigitCosts, cheapest_digit, least_cost }
 import ./pieces { Piece, Views }
+import ./repeats { History, max_kept_count }
 import ./trellis {
   Costs, Ranking, Row, band_size, best_path, cost_of, is_cost_of_another, is_valid,
   no_number_is_cheaper, no_other_is_cheaper, search, width_count,
@@ -29,40 +29,31 @@ pub type Pieces {
   has_certain_start: Bool = false,
   // Whether two from one end have clearly differed. One of those views is no longer kept.
   have_differed: Bool = false,
-  // A new one takes the place of the oldest.
-  fingerprints: [u64; remembered_count] = [0; remembered_count],
-  pub readonly count: ScanCount = 0,
+  history: History = History.new(),
 }
+  claim @history.count <= max_kept_count
 
 pub fn Pieces.new() -> Pieces {
-  claim result.count == 0 and not result.are_mixed() and result.joined() is none
+  claim result.count() == 0 and not result.are_mixed() and result.joined() is none
 
   Pieces {}
 }
 
-pub spec fn Pieces.remembers(self, piece: Piece) -> Bool { @has(piece.fingerprint) }
+pub fn Pieces.count(self) -> Int { @history.count }
 
-fn Pieces.has(self, fingerprint: u64) -> Bool {
-  @fingerprints[..min(@count, remembered_count)].has(fingerprint)
-}
+pub spec fn Pieces.remembers(self, piece: Piece) -> Bool { @history.has(piece.fingerprint) }
 
 pub fn Pieces.add(edit self, piece: Piece) {
-  claim if (old self).remembers(piece) or old @count == max_scan_count {
-    identical(self, old self)
+  claim if (old @history).admits(piece.fingerprint) {
+    @history.has_added(piece.fingerprint, old @history) and @have_added(piece, old self)
   } else {
-    @count == old @count + 1 and @remembers(piece) and @have_added(piece, old self)
+    identical(self, old self)
   }
 
   claim if (old self).are_mixed() { @are_mixed() }
-  claim if old @count < remembered_count {
-    every fingerprint: u64 {
-      if (old self).has(fingerprint) { @has(fingerprint) }
-    }
-  }
 
-  if @has(piece.fingerprint) or @count == max_scan_count { return }
-  @fingerprints[@count % remembered_count] = piece.fingerprint
-  @count += 1
+  if not @history.admits(piece.fingerprint) { return }
+  @history.add(piece.fingerprint)
   if piece.runs_into_print { @has_print = true }
   if piece.end is :start and piece.is_end_certain { @has_certain_start = true }
   kept = if piece.end is :start { @from_start } else { @from_stop }

@@ -47,7 +47,7 @@ test "pieces are joined exactly when two from opposite ends share two digits" {
 
 test "a digit counts once, however many pieces show it" {
   pieces = pieces_of(List.filled_by(40, at => piece_of(End.all[at % 2], 12, u64(at))))
-  expect pieces.count == 40
+  expect pieces.count() == 40
   expect margin_of(pieces) == 800
 }
 

@@ -13,7 +13,7 @@ pub fn only_one_whole_label_is_joined(all: [Piece]) -> Bool {
     pieces.add(piece)
 
     // A piece that isn't kept changes nothing, so leaving it out of `all` gives the same answer.
-    if pieces.count == at { return false }
+    if pieces.count() == at { return false }
   }
 
   pieces.joined() is not none
@@ -43,7 +43,7 @@ spec fn is_shown_from_both_ends(pieces: [Piece], place: Place) -> Bool {
 }
 
 spec fn Pieces.are_made_of(self, pieces: [Piece]) -> Bool {
-  @count == pieces.size and every place in 0..digit_count {
+  @count() == pieces.size and every place in 0..digit_count {
     (if @from_start[place] is some(view) { has_view(pieces, :start, place, view) })
       and (if @from_stop[place] is some(view) { has_view(pieces, :stop, place, view) })
       and every digit in 0..10 { @may_be[place][digit] == all_allow(pieces, place, digit) }

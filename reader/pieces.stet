@@ -7,6 +7,7 @@ import ./fits { net_lead_of }
 import ./line { max_samples }
 import ./locating { each_lone_guard }
 import ./recognizing { hidden_guard_excess }
+import ./repeats { Fingerprint }
 import ./runs { Run, RunDigit, least_digits, rough_run_from, run_from }
 import ./upright { Upright }
 import ./views { View, has_print_beyond, view_of }
@@ -21,7 +22,7 @@ pub data Piece {
   is_end_certain: Bool = false,
   views: Views,
   runs_into_print: Bool,
-  fingerprint: u64,
+  fingerprint: Fingerprint,
 }
 
 // Returns none unless the trace has one guard with four or more digits, and neither that guard's

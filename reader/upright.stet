@@ -4,6 +4,7 @@
 // first. Starting from one fixed order makes the two sweeps' results equal, and not just close.
 
 import ./line { max_samples }
+import ./repeats { Fingerprint, fingerprint_of }
 
 // The samples after `size` are 0.
 pub data Upright { samples: [u8; max_samples], size: Size } where size <= max_samples
@@ -30,11 +31,8 @@ pub fn upright(samples: [u8]) -> Upright {
   Upright { samples: turned, size: samples.size }
 }
 
-// Tells an exact repeat of a trace. This is the FNV-1a hash.
-pub fn Upright.fingerprint(self) -> u64 {
-  var hash: u64 = 0xcbf2_9ce4_8422_2325
-  for sample in @samples[..@size] { hash = (hash ^ u64(sample)) *% 0x100_0000_01b3 }
-  hash
+pub fn Upright.fingerprint(self) -> Fingerprint {
+  fingerprint_of(@samples[..@size], sample => u64(sample))
 }
 
 fn sorts_last(samples: [u8]) -> Bool {
