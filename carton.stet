@@ -12,7 +12,7 @@ import ./reader/joining { Pieces }
 import ./reader/line { Line, Span, has_room, resample }
 import ./reader/looks { looks_of }
 import ./reader/pieces { Piece, find_piece }
-import ./reader/recognizing { guards_in_view }
+import ./reader/recognizing { GuardCount, guards_in_view }
 import ./reader/repeats { History }
 import ./reader/trellis { Ranking }
 import ./reader/upright { Upright, upright }
@@ -91,24 +91,21 @@ pub type Reader {
   pub readonly required_margin: Margin,
   pub readonly joins_pieces: Bool,
   pub readonly scan_limit: ScanLimit?,
-  blend: Blend,
-  pieces: Pieces,
-  // The scans that count toward the limit.
-  tally: History,
+  memory: Memory,
 }
   // The scans that it keeps aren't enough for a read.
-  claim if is_judged(@blend, @required_margin) {
-    not is_enough(decode_line(@blend.mean).ranking, @required_margin)
+  claim if is_judged(@memory.blend, @required_margin) {
+    not is_enough(decode_line(@memory.blend.mean).ranking, @required_margin)
   }
 
-  claim verdict_on_pieces(@pieces, @required_margin) is not some(:read(_))
-  claim @joins_pieces or identical(@pieces, Pieces.new())
+  claim verdict_on_pieces(@memory.pieces, @required_margin) is not some(:read(_))
+  claim @joins_pieces or identical(@memory.pieces, Pieces.new())
 
   // Every scan that it keeps was counted, and the limit leaves room for one more.
   claim if @scan_limit is some(limit) {
-    max(@blend.scan_count(), @pieces.count()) <= @tally.count < limit
+    max(@memory.blend.scan_count(), @memory.pieces.count()) <= @memory.tally.count < limit
   } else {
-    identical(@tally, History.new())
+    identical(@memory.tally, History.new())
   }
 
 // With `joins_pieces`, it also reads a carton from scans that each show only one end of its label.
@@ -122,14 +119,7 @@ pub fn Reader.new(
   claim result.required_margin == required_margin and result.joins_pieces == joins_pieces
   claim result.scan_limit == scan_limit
 
-  Reader {
-    required_margin,
-    joins_pieces,
-    scan_limit,
-    blend: Blend.new(),
-    pieces: Pieces.new(),
-    tally: History.new(),
-  }
+  Reader { required_margin, joins_pieces, scan_limit, memory: Memory {} }
 }
 
 // Reads the scan alone if it can, and otherwise together with this carton's earlier scans, which
@@ -148,7 +138,11 @@ pub fn Reader.add_scan(edit self, samples: [u8]) -> Verdict fails TraceTooLong {
   }
 
   spec piece = if samples.size <= max_samples { (old self).piece_in(samples) } else { none }
-  spec pieces = if piece is some(found) { (old @pieces).plus(found) } else { old @pieces }
+  spec pieces = if piece is some(found) {
+    (old @memory.pieces).plus(found)
+  } else {
+    old @memory.pieces
+  }
 
   // Pieces only change the verdict if they're mixed, or if this is one and isn't read without them.
   claim if succeeds and result is not :unread(:gave_up) {
@@ -172,13 +166,13 @@ pub fn Reader.add_scan(edit self, samples: [u8]) -> Verdict fails TraceTooLong {
 
   // Until it starts over, every piece is kept. So is every scan that can be combined, and no other.
   claim if succeeds and result is :unread(reason) and reason is not :gave_up {
-    identical(@pieces, pieces)
+    identical(@memory.pieces, pieces)
       and identical(
-        @blend,
+        @memory.blend,
         if pieces.are_mixed() {
-          old @blend
+          old @memory.blend
         } else {
-          (old self).blend_with(samples) else old @blend
+          (old self).blend_with(samples) else old @memory.blend
         },
       )
   }
@@ -190,11 +184,11 @@ pub fn Reader.add_scan(edit self, samples: [u8]) -> Verdict fails TraceTooLong {
 
   // It gives up on just the scan that reaches the limit. Any other unread one adds at most 1.
   claim if succeeds and result is :unread(reason) and reason is not :no_label {
-    count = old @tally.count + if (old self).counts(samples) { 1 } else { 0 }
+    count = old @memory.tally.count + if (old self).counts(samples) { 1 } else { 0 }
     if @scan_limit is some(limit) and count == limit {
       reason is :gave_up
     } else {
-      reason is not :gave_up and @tally.count == count
+      reason is not :gave_up and @memory.tally.count == count
     }
   }
 
@@ -205,40 +199,21 @@ pub fn Reader.add_scan(edit self, samples: [u8]) -> Verdict fails TraceTooLong {
   trace = upright(samples)
   sighting = decode_trace(trace)
   var verdict = verdict_on(sighting, @required_margin)
-  if verdict is :unread(_) {
-    found = if @joins_pieces { find_piece(trace, sighting is not none) } else { none }
-    if sighting is none and found is none { return verdict }
-    kept_count = @blend.scan_count() + @pieces.count()
-    if found is some(new) { @pieces.add(new) }
-    if @joins_pieces and @pieces.are_mixed() {
-      verdict = :unread(:mixed_labels)
-    } else {
-      if sighting is some(seen) and can_combine(seen, trace) {
-        @blend.add(seen.decoded, looks_of(seen, trace))
-        verdict = verdict_on_blend(@blend, @required_margin) else verdict
-      }
+  wants_piece = @joins_pieces and verdict is :unread(_)
+  found = if wants_piece { find_piece(trace, sighting is not none) } else { none }
+  if sighting is none and found is none { return verdict }
 
-      if found is not none and verdict is :unread(reason) {
-        verdict = verdict_on_pieces(@pieces, @required_margin)
-          else :unread(if reason is :no_label { :partial } else { reason })
-      }
-    }
-
-    if @scan_limit is some(limit) and verdict is :unread(_) {
-      // The blend can forget a scan before the tally does. A reading may then rest on its repeat.
-      was_kept = @blend.scan_count() + @pieces.count() > kept_count
-      fingerprint = trace.fingerprint()
-      if was_kept or not @tally.has(fingerprint) { @tally.add(fingerprint) }
-      if @tally.count == limit { verdict = :unread(:gave_up) }
-    }
+  kept_before = @memory.kept_count()
+  if verdict is :unread(reason) {
+    verdict = @memory.combine(trace, sighting, found, reason, @required_margin)
   }
 
-  if verdict is :read(_) | :unread(:gave_up) {
-    @blend = Blend.new()
-    if @joins_pieces { @pieces = Pieces.new() }
-    if @scan_limit is not none { @tally = History.new() }
+  if verdict is :unread(_) and @scan_limit is some(limit) {
+    @memory.count(trace, was_kept: @memory.kept_count() > kept_before)
+    if @memory.tally.count == limit { verdict = :unread(:gave_up) }
   }
 
+  if verdict is :read(_) | :unread(:gave_up) { @memory = Memory {} }
   verdict
 }
 
@@ -246,25 +221,61 @@ pub fn Reader.add_scan(edit self, samples: [u8]) -> Verdict fails TraceTooLong {
 pub fn Reader.next_carton(edit self) {
   claim identical(self, Reader.new(old @required_margin, old @joins_pieces, old @scan_limit))
 
-  @blend = Blend.new()
-  if @joins_pieces { @pieces = Pieces.new() }
-  if @scan_limit is not none { @tally = History.new() }
+  @memory = Memory {}
+}
+
+// All that a reader knows of the carton that it's reading.
+data Memory {
+  blend: Blend = Blend.new(),
+  pieces: Pieces = Pieces.new(),
+  // The scans that count toward a limit.
+  tally: History = History.new(),
+}
+
+// Keeps what it can of a scan that's unread alone for `own_reason`, and returns the scan's verdict
+// together with the earlier ones. A reading from the average comes before one from the pieces.
+fn Memory.combine(
+  edit self,
+  trace: Upright,
+  sighting: Sighting?,
+  piece: Piece?,
+  own_reason: Reason,
+  required_margin: Margin,
+) -> Verdict {
+  proved require identical(sighting, decode_trace(trace))
+
+  if piece is some(found) { @pieces.add(found) }
+  if @pieces.are_mixed() { return :unread(:mixed_labels) }
+
+  var verdict = Verdict.unread(own_reason)
+  if sighting is some(seen) and can_combine(seen, trace) {
+    @blend.add(seen.decoded, looks_of(seen, trace))
+    verdict = verdict_on_blend(@blend, required_margin) else verdict
+  }
+
+  if piece is none or verdict is :read(_) { return verdict }
+  if verdict is :unread(:no_label) { verdict = :unread(:partial) }
+  verdict_on_pieces(@pieces, required_margin) else verdict
+}
+
+fn Memory.kept_count(self) -> Int { @blend.scan_count() + @pieces.count() }
+
+// A repeat isn't counted unless it was kept. The blend can forget a scan before the tally does, and
+// a reading may then rest on its repeat.
+fn Memory.count(edit self, trace: Upright, was_kept: Bool) {
+  proved require @tally.count < Int.max_value()
+
+  fingerprint = trace.fingerprint()
+  if was_kept or not @tally.has(fingerprint) { @tally.add(fingerprint) }
 }
 
 fn verdict_on(sighting: Sighting?, required_margin: Margin) -> Verdict {
   seen = sighting else return :unread(:no_label)
-  judge(seen.decoded.ranking, required_margin, scan_count: 1)
+  ranking = seen.decoded.ranking
+  judge(ranking, guards_in_view(ranking), required_margin, scan_count: 1)
 }
 
-// Whether the average gets a verdict. It needs two scans and a guard in view, and any number that
-// it would give has to be one that the scans allow.
-spec fn is_judged(blend: Blend, required_margin: Margin) -> Bool {
-  ranking = decode_line(blend.mean).ranking
-  blend.scan_count() > 1
-    and guards_in_view(ranking) > 0
-    and (blend.poll.allows(ranking.best.digits) or not is_enough(ranking, required_margin))
-}
-
+// Returns none if the average gets no verdict, and the scan is to keep its own.
 fn verdict_on_blend(blend: Blend, required_margin: Margin) -> Verdict? {
   claim (result is not none) == is_judged(blend, required_margin)
   claim if result is some(verdict) {
@@ -275,17 +286,29 @@ fn verdict_on_blend(blend: Blend, required_margin: Margin) -> Verdict? {
 
   if blend.scan_count() <= 1 { return none }
   ranking = decode_line(blend.mean).ranking
-  if guards_in_view(ranking) == 0 { return none }
-  verdict = judge(ranking, required_margin, blend.scan_count())
+  guard_count = guards_in_view(ranking)
+  if guard_count == 0 { return none }
+  verdict = judge(ranking, guard_count, required_margin, blend.scan_count())
   if verdict is :read(_) and not blend.poll.allows(ranking.best.digits) { none } else { verdict }
 }
 
-// Returns none if they can't be joined.
+// Returns none if they can't be joined. If they can, they've shown both guards.
 fn verdict_on_pieces(pieces: Pieces, required_margin: Margin) -> Verdict? {
-  ranking = try pieces.joined()
+  judge(try pieces.joined(), guard_count: 2, required_margin, pieces.count())
+}
+
+fn judge(
+  ranking: Ranking,
+  guard_count: GuardCount,
+  required_margin: Margin,
+  scan_count: Int,
+) -> Verdict {
+  claim follows_from(ranking, guard_count, result, required_margin, scan_count)
+
   margin = ranking.runner_up_cost - ranking.cost
   if margin < required_margin { return :unread(:too_close(margin)) }
-  :read(Reading { number: ranking.best, margin, scan_count: pieces.count() })
+  if guard_count < 2 { return :unread(:end_missing) }
+  :read(Reading { number: ranking.best, margin, scan_count })
 }
 
 // Of two labels, the next scan may choose the other, and their average could spell a third number.
@@ -293,6 +316,17 @@ fn can_combine(sighting: Sighting, trace: Upright) -> Bool {
   require sighting.candidate.span.end <= trace.size
 
   can_blend(sighting.decoded) and sighting.is_alone_in(trace)
+}
+
+// The rest of this file defines the terms that the claims use.
+
+// Whether the average gets a verdict. It needs two scans and a guard in view, and any number that
+// it would give has to be one that the scans allow.
+spec fn is_judged(blend: Blend, required_margin: Margin) -> Bool {
+  ranking = decode_line(blend.mean).ranking
+  blend.scan_count() > 1
+    and guards_in_view(ranking) > 0
+    and (blend.poll.allows(ranking.best.digits) or not is_enough(ranking, required_margin))
 }
 
 // A scan gets its own verdict, unless it's unread and can be combined with another. The verdict is
@@ -343,7 +377,7 @@ spec fn Reader.blend_with(self, samples: [u8]) -> Blend? {
     return none
   }
 
-  @blend.plus(decoded, looks_of(sighting, upright(samples)))
+  @memory.blend.plus(decoded, looks_of(sighting, upright(samples)))
 }
 
 // Whether an unread scan with a label or a piece counts toward a limit. Only a repeat that isn't
@@ -351,20 +385,25 @@ spec fn Reader.blend_with(self, samples: [u8]) -> Blend? {
 spec fn Reader.counts(self, samples: [u8]) -> Bool {
   require samples.size <= max_samples
 
-  pieces = if @piece_in(samples) is some(piece) { @pieces.plus(piece) } else { @pieces }
-  blend = if pieces.are_mixed() { @blend } else { @blend_with(samples) else @blend }
+  pieces = if @piece_in(samples) is some(piece) {
+    @memory.pieces.plus(piece)
+  } else {
+    @memory.pieces
+  }
+
+  blend = if pieces.are_mixed() { @memory.blend } else { @blend_with(samples) else @memory.blend }
   @scan_limit is not none
-    and (not @tally.has(upright(samples).fingerprint())
-      or pieces.count() > @pieces.count()
-      or blend.scan_count() > @blend.scan_count())
+    and (not @memory.tally.has(upright(samples).fingerprint())
+      or pieces.count() > @memory.pieces.count()
+      or blend.scan_count() > @memory.blend.scan_count())
 }
 
 // Whether the two differ in nothing but their limits and their counts.
 internal spec fn Reader.keeps_the_same_as(self, other: Reader) -> Bool {
   @required_margin == other.required_margin
     and @joins_pieces == other.joins_pieces
-    and identical(@blend, other.blend)
-    and identical(@pieces, other.pieces)
+    and identical(@memory.blend, other.memory.blend)
+    and identical(@memory.pieces, other.memory.pieces)
 }
 
 // Whether the scan is among those that are kept, or can't be combined anyway. If it's one that a
@@ -373,22 +412,22 @@ internal spec fn Reader.has_nothing_to_learn_from(self, samples: [u8]) -> Bool {
   require samples.size <= max_samples
 
   is_seen = decode_trace(upright(samples)) is not none or @piece_in(samples) is not none
-  if is_seen and @scan_limit is not none and not @tally.has(upright(samples).fingerprint()) {
+  if is_seen and @scan_limit is not none and not @memory.tally.has(upright(samples).fingerprint()) {
     return false
   }
 
-  if @piece_in(samples) is some(piece) and not @pieces.remembers(piece) { return false }
+  if @piece_in(samples) is some(piece) and not @memory.pieces.remembers(piece) { return false }
   sighting = decode_trace(upright(samples)) else return true
   decoded = sighting.decoded
   not is_enough(decoded.ranking, @required_margin)
-    and (@pieces.are_mixed()
+    and (@memory.pieces.are_mixed()
       or not can_combine(sighting, upright(samples))
-      or @blend.remembers(decoded))
+      or @memory.blend.remembers(decoded))
 }
 
 // How many scans are combined, kept as pieces or counted, whichever is most.
 internal spec fn Reader.scan_count(self) -> Int {
-  max(max(@blend.scan_count(), @pieces.count()), @tally.count)
+  max(max(@memory.blend.scan_count(), @memory.pieces.count()), @memory.tally.count)
 }
 
 // What it takes for a number to be given.
@@ -419,7 +458,7 @@ spec fn is_verdict_on(
 // The guards are counted apart from the ranking, since `is_ranking_of` says nothing of its steps.
 spec fn follows_from(
   ranking: Ranking,
-  guard_count: Size,
+  guard_count: GuardCount,
   verdict: Verdict,
   required_margin: Margin,
   scan_count: Int,
@@ -442,13 +481,4 @@ spec fn turned(samples: [u8]) -> [u8] {
   require samples.size <= max_samples
 
   upright(samples).samples[..samples.size]
-}
-
-fn judge(ranking: Ranking, required_margin: Margin, scan_count: Int) -> Verdict {
-  claim follows_from(ranking, guards_in_view(ranking), result, required_margin, scan_count)
-
-  margin = ranking.runner_up_cost - ranking.cost
-  if margin < required_margin { return :unread(:too_close(margin)) }
-  if guards_in_view(ranking) < 2 { return :unread(:end_missing) }
-  :read(Reading { number: ranking.best, margin, scan_count })
 }

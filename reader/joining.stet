@@ -106,11 +106,16 @@ fn rule_out(views: Views, edit may_be: [[Bool; 10]; digit_count]) {
   }
 
   for place in 0..digit_count {
-    view = views[place] else continue
-    for digit in 0..10 {
-      may_be[place][digit] = may_be[place][digit] and view.allows(digit)
-    }
+    if views[place] is some(view) { may_be[place] = allowed_by(view, may_be[place]) }
   }
+}
+
+fn allowed_by(view: View, digits: [Bool; 10]) -> [Bool; 10] {
+  claim every digit in 0..10 { result[digit] == (digits[digit] and view.allows(digit)) }
+
+  var allowed = digits
+  for digit in 0..10 { allowed[digit] = digits[digit] and view.allows(digit) }
+  allowed
 }
 
 fn mark_shown(views: Views, edit shown: [[Bool; 10]; digit_count]) {

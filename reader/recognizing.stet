@@ -19,9 +19,11 @@ import ./trellis { Boundary, Ranking, band_size }
 // own guards usually fit better than its digits.
 pub const hidden_guard_excess = 128
 
+pub type GuardCount = Int where 0 <= it <= 2
+
 // How many of the two guards fit about as well as the digits between them. A margin can't tell,
 // since both numbers that it compares pay the same for a guard that isn't there.
-pub fn guards_in_view(ranking: Ranking) -> Size {
+pub fn guards_in_view(ranking: Ranking) -> GuardCount {
   costs = ranking.step_costs
   digits_cost = costs[1..=digit_count].sum(cost => Int(cost))
   limit = digits_cost / digit_count + hidden_guard_excess
