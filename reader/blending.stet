@@ -66,6 +66,9 @@ fn twelve_digits_fit(ranking: Ranking) -> Bool {
   (digit_count * clear_drift - clear_count * drift).abs() < clear_count * max_misfit
 }
 
+// The rest of a trace adds nothing to an average, so only its label's line tells a repeat.
+fn line_fingerprint(line: Line) -> Fingerprint { fingerprint_of(line, level => u64(level.bits())) }
+
 pub spec fn Blend.remembers(self, scan: Decoded) -> Bool {
   @history.has(line_fingerprint(scan.line))
 }
@@ -81,42 +84,12 @@ pub fn Blend.add(edit self, scan: Decoded, looks: Looks) {
 
   fingerprint = line_fingerprint(scan.line)
   if not @history.admits(fingerprint) { return }
-  @poll.add(votes_in(looks))
-
-  offsets = scan.ranking.offsets
-  if @scan_count() == 0 { @offsets = offsets }
-
-  has_both_guards = guards_in_view(scan.ranking) == 2
-  for step, cost in scan.ranking.step_costs {
-    if may_be_misplaced(step, scan.ranking.step_costs) { continue }
-
-    // Along a digit, the shift changes evenly. A guard and what lies beyond it just move as a
-    // whole.
-    (from, to) = (max(step - 1, 0), min(step, digit_count))
-    (first_shift, last_shift) = (offsets[from] - @offsets[from], offsets[to] - @offsets[to])
-    start = if step == 0 { 0 } else { layer_start(from) + @offsets[from] }
-    end = if step > digit_count { line_size } else { layer_start(to) + @offsets[to] }
-    weight = if 1 <= step <= digit_count {
-      costs = looks[from].costs
-
-      // With a guard hidden, a digit that the checksum refuses has more likely slipped by a place.
-      usual =
-        weight_of(if has_both_guards { min(cost, costs[cheapest_digit(costs)]) } else { cost })
-      usual * lookalike_weight(looks[from])
-    } else {
-      weight_of(cost)
-    }
-
-    for point in start..end {
-      along = F32(point - start) / F32(end - start)
-      shift = F32(first_shift) + along * F32(last_shift - first_shift)
-      level = level_at(scan.line, F32(point) + shift)
-      @weights[point] += weight
-      @mean[point] += (level - @mean[point]) * (weight / @weights[point])
-    }
-  }
-
+  if @scan_count() == 0 { @offsets = scan.ranking.offsets }
   @history.add(fingerprint)
+  @poll.add(votes_in(looks))
+  for step, weight in step_weights(scan.ranking, looks) {
+    if weight is some(given) { @average_in(scan, step, given) }
+  }
 }
 
 // What `add` makes of a blend, for claims.
@@ -125,6 +98,52 @@ pub fn Blend.plus(self, scan: Decoded, looks: Looks) -> Blend {
   blend.add(scan, looks)
   blend
 }
+
+// Bends one of the scan's stretches to where the first scan has it, and takes it into the mean.
+fn Blend.average_in(edit self, scan: Decoded, step: Step, weight: F32) {
+  // Along a digit, the shift changes evenly. A guard and what lies beyond it just move as a whole.
+  offsets = scan.ranking.offsets
+  (from, to) = (max(step - 1, 0), min(step, digit_count))
+  (first_shift, last_shift) = (offsets[from] - @offsets[from], offsets[to] - @offsets[to])
+  start = if step == 0 { 0 } else { layer_start(from) + @offsets[from] }
+  end = if step > digit_count { line_size } else { layer_start(to) + @offsets[to] }
+  for point in start..end {
+    along = F32(point - start) / F32(end - start)
+    shift = F32(first_shift) + along * F32(last_shift - first_shift)
+    level = level_at(scan.line, F32(point) + shift)
+    @weights[point] += weight
+    @mean[point] += (level - @mean[point]) * (weight / @weights[point])
+  }
+}
+
+// How much each of a scan's stretches counts for, or none if it's to be left out.
+fn step_weights(ranking: Ranking, looks: Looks) -> [F32?; digit_count + 2] {
+  has_both_guards = guards_in_view(ranking) == 2
+  var weights: [F32?; digit_count + 2] = [none; digit_count + 2]
+  for step, cost in ranking.step_costs {
+    if may_be_misplaced(step, ranking.step_costs) { continue }
+    is_digit = 1 <= step <= digit_count
+    weights[step] = if is_digit {
+      digit_weight(cost, looks[step - 1], has_both_guards)
+    } else {
+      weight_of(cost)
+    }
+  }
+
+  weights
+}
+
+// A digit that the checksum refuses is weighed by how well it fits all the same. But with a guard
+// hidden, it has more likely slipped by a place, so it has the cost that the best path paid.
+fn digit_weight(path_cost: Cost, look: Look, has_both_guards: Bool) -> F32 {
+  own_cost = look.costs[cheapest_digit(look.costs)]
+  weight_of(if has_both_guards { min(path_cost, own_cost) } else { path_cost })
+    * lookalike_weight(look)
+}
+
+// A stretch counts for more the better it fits, so a scan that shows a digit well outweighs several
+// that have a glare there.
+fn weight_of(cost: Cost) -> F32 { (F32(cost) / -128.0).exp2() }
 
 // A lookalike fits just as well as the digit that's printed, so only the light can weigh them. A 0
 // or a 2 outweighs a 1 if it can't be glared, and gives way if it obviously is.
@@ -149,13 +168,6 @@ fn may_be_misplaced(step: Step, costs: [Cost; digit_count + 2]) -> Bool {
     and costs[..step].any(cost => cost >= limit)
     and costs[step..].any(cost => cost >= limit)
 }
-
-// The rest of a trace adds nothing to an average, so only its label's line tells a repeat.
-fn line_fingerprint(line: Line) -> Fingerprint { fingerprint_of(line, level => u64(level.bits())) }
-
-// A stretch counts for more the better it fits, so a scan that shows a digit well outweighs several
-// that have a glare there.
-fn weight_of(cost: Cost) -> F32 { (F32(cost) / -128.0).exp2() }
 
 // Beyond its ends, a line is taken to go on as it ended.
 fn level_at(line: Line, position: F32) -> F32 {
