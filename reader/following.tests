@@ -4,6 +4,7 @@ import ../label { End }
 import ../number { Number, Serial }
 import ../simulation { Scene }
 import ./fits { cheapest_digit, least_cost }
+import ./labels { digits_from, modules_from }
 import ./line { Span, resample }
 import ./matching { costs_of }
 import ./templates { templates_from }
@@ -11,8 +12,7 @@ import ./trellis { Costs }
 
 // The label's line, from the guard of this end. Only that many digits are left on it.
 fn line_from(end: End, number: Number, count: Boundary, scene: Scene) -> Line {
-  var rng = random.new(1), modules = label.modules_of(number)
-  if end is :stop { modules.reverse() }
+  var rng = random.new(1), modules = modules_from(end, number)
   modules[23 + 10 * count..].fill(false)
   resample(simulation.scan(modules, scene, edit rng), Span { start: 40, end: 624 })
 }
@@ -28,8 +28,7 @@ test "the digits are followed from either guard, as far as they go" (
     templates_from(end, 1),
     12,
   )
-  digits = if end is :start { copy number.digits[..] } else { number.digits.reversed() }
-  expect track.digits[..track.count].map(cheapest_digit) == digits[..count]
+  expect track.digits[..track.count].map(cheapest_digit) == digits_from(end, number, count)
 }
 
 test "each guard fits only its own end" {

@@ -3,6 +3,7 @@ import random
 import ../label
 import ../number { Number, Serial }
 import ../simulation { Glare, Lettering, Scene }
+import ./labels { modules_from }
 
 fn scan_of(serial: Serial, scene: Scene) -> List<u8> {
   var rng = random.new(serial)
@@ -99,8 +100,8 @@ test "a guard is found without the other, at any size" (
   end: End,
   is_reversed: Bool,
 ) {
-  var rng = random.new(serial), modules = label.modules_of(Number.from_serial(serial))
-  if end is :stop { modules.reverse() }
+  var rng = random.new(serial)
+  modules = modules_from(end, Number.from_serial(serial))
   size = F64(tenths) / 10.0
   var samples = simulation.scan(modules[..63], Scene { samples_per_module: size }, edit rng)
   if is_reversed { samples.reverse() }

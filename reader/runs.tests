@@ -2,6 +2,8 @@ import random
 
 import ../number { Digit, Number, Serial }
 import ../simulation { Glare, Lettering, Scene }
+import ../tests/scans { pi_number }
+import ./labels { digits_from, modules_from }
 import ./locating { each_lone_guard }
 
 // The digits of each run in the trace. One guard is usually found at several sizes.
@@ -13,15 +15,6 @@ fn runs_in(samples: [u8]) -> List<(End, List<Digit>)> {
   })
 
   runs
-}
-
-fn modules_from(end: End, number: Number) -> List<Bool> {
-  if end is :start { label.modules_of(number) } else { label.modules_of(number).reversed() }
-}
-
-fn digits_from(end: End, number: Number, count: Size) -> List<Digit> {
-  digits = if end is :start { copy number.digits[..] } else { number.digits.reversed() }
-  copy digits[..count]
 }
 
 type Tenths = Int where 20 <= it <= 100
@@ -42,8 +35,6 @@ test "a clean run has just its whole digits, if there are four or more" (
   if is_reversed { samples.reverse() }
   expect runs_in(samples) == if count < 4 { [] } else { [(end, digits_from(end, number, count))] }
 }
-
-const pi_number = Number.from_serial(31_415_926_535)
 
 test "a run is followed through blur, noise, drift and shadow" {
   var rng = random.new(each(0..5))

@@ -2,13 +2,13 @@
 
 import carton { Number, Reader, modules_of }
 import ./scans {
-  blurred, drawn, is_read_as, number_of, on_paper, pi_label, pi_number, scan, with_glare,
+  blurred, drawn_whole, is_read_as, number_of, on_paper, pi_number, scan, with_digit, with_glare,
   with_speck,
 }
 
 const low_number = number_of("000000943122")
 
-fn low_label() -> List<u8> { drawn(0, 165, modules_of(low_number)) }
+fn low_label() -> List<u8> { drawn_whole(modules_of(low_number)) }
 
 // A speck from module 30, 40 and so on up to 80 turns one of the six 0s into a perfect 1.
 fn blurred_with_speck(first: Int) -> List<u8> {
@@ -64,11 +64,9 @@ test "a sharp 0 settles a dispute with a 1 on dull paper, and not on bright pape
 
 // No speck or glare makes an 8 from a 3, so this is the dispute that isn't between lookalikes.
 test "a scan that clearly shows an 8 for a 3 holds back two glared ones" {
-  var misprinted = copy pi_label
-  misprinted[23..33].copy_from(modules_of(Number.from_serial(88_888_888_888))[23..33])
-  pair = glared_pair(drawn(0, 165), blur: 1)
+  pair = glared_pair(drawn_whole(), blur: 1)
   var reader = Reader.new(joins_pieces: each(false, true))
   expect_read_by_second(edit reader, pair, pi_number)
-  expect_too_close(edit reader, [drawn(0, 165, misprinted)])
+  expect_too_close(edit reader, [drawn_whole(with_digit(0, 8))])
   expect_too_close(edit reader, pair)
 }

@@ -1,25 +1,20 @@
-// Tests of a reader with a scan limit, beginning with the cases of the ticket that asked for it.
+// A reader with a scan limit gives up on a carton that's still unread, and starts over.
 
-import carton { Number, Reader, Reading, TraceTooLong, Verdict, modules_of }
-import ./scans { drawn, is_read_as, number_of, pi_label, pi_number, scan, with_glare }
-
-fn glared_start() -> List<u8> { with_glare(18, 19) }
-
-fn glared_stop() -> List<u8> { with_glare(143, 147) }
+import carton { Reader, Reading, TraceTooLong, Verdict, modules_of }
+import ./scans {
+  drawn, drawn_whole, glared_start, glared_stop, is_read_as, number_of, pi_number, scan, with_digit,
+  with_glare,
+}
 
 // It spells 374159265352, which isn't valid.
-fn misprinted() -> List<u8> {
-  var label = copy pi_label
-  label[33..43].copy_from(modules_of(Number.from_serial(77_777_777_777))[33..43])
-  drawn(0, 165, label)
-}
+fn misprinted() -> List<u8> { drawn_whole(with_digit(1, 7)) }
 
 fn misprinted_scans() -> List<List<u8>> {
   [misprinted(), with_glare(53, 57, misprinted()), with_glare(93, 97, misprinted())]
 }
 
 fn beside_another_label(first_glared: Int, last_glared: Int) -> List<u8> {
-  other = drawn(0, 165, modules_of(number_of("271828181846")))
+  other = drawn_whole(modules_of(number_of("271828181846")))
   with_glare(first_glared, last_glared) + with_glare(first_glared, last_glared, other)
 }
 
@@ -60,7 +55,7 @@ test "with a limit of 1, a scan is only read alone" {
     expect scan(edit reader, samples) == :unread(:gave_up)
   }
 
-  expect scan(edit reader, drawn(0, 165)) == read_from(1)
+  expect scan(edit reader, drawn_whole()) == read_from(1)
 }
 
 test "a change of carton starts the count again, and so does a read" {
@@ -68,7 +63,7 @@ test "a change of carton starts the count again, and so does a read" {
   expect scan(edit reader, glared_start()) == :unread(:end_missing)
   reader.next_carton()
   expect scan(edit reader, misprinted()) is :unread(:too_close(_))
-  expect scan(edit reader, drawn(0, 165)) == read_from(1)
+  expect scan(edit reader, drawn_whole()) == read_from(1)
   expect_read_from_both_ends(edit reader)
 }
 
@@ -190,7 +185,7 @@ type Step =
 // repeat of the one without it.
 fn trace_of(step: Step, flickers: Bool) -> List<u8>? {
   var samples = match step {
-    :clean => drawn(0, 165)
+    :clean => drawn_whole()
     :glared_start => glared_start()
     :glared_stop => glared_stop()
     :misprinted => misprinted()

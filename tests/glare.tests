@@ -1,12 +1,12 @@
 // A glare on a digit that another scan shows clean never gives a wrong number.
 
-import random { Rng }
+import random
 
-import carton { Number, Reader, modules_of }
+import carton { Reader, modules_of }
 import carton/simulation { Glare, Scene }
 import ./scans {
-  blurred, drawn, is_read_as, is_right_or_unread, label_of, number_from, number_of, on_paper,
-  pi_number, scan, with_glare,
+  blurred, drawn_whole, fragile_number, is_read_as, is_right_or_unread, label_of, number_of,
+  on_paper, pi_number, scan, with_glare,
 }
 
 test "two scans that each have a 1 glared give the right number or none" {
@@ -14,7 +14,7 @@ test "two scans that each have a 1 glared give the right number or none" {
     each(("116616611160", (30, 31), (99, 100)), ("930081322817", (130, 131), (80, 86)))
   var reader = Reader.new(joins_pieces: each(false, true))
   for (first, last) in each([one, other], [other, one]) {
-    verdict = scan(edit reader, with_glare(first, last, drawn(0, 165, label_of(text))))
+    verdict = scan(edit reader, with_glare(first, last, drawn_whole(label_of(text))))
     expect is_right_or_unread(verdict, number_of(text))
   }
 }
@@ -25,28 +25,11 @@ test "two scans that each have a small glare are read together" {
   expect is_read_as(scan(edit reader, with_glare(99, 100)), pi_number, 2)
 }
 
-// A number, and the first modules of two small glares that would together make it another valid
-// one.
-fn fragile_number(edit rng: Rng) -> (Number, Int, Int) {
-  loop {
-    number = number_from("111111110123456789", edit rng)
-    (a, b) = (rng.between(0, 3), rng.between(8, 11))
-    var digits = copy number.digits
-    if digits[a] != 1 or digits[b] != 1 { continue }
-    for place in [a, b] {
-      digits[place] = if rng.chance(0.5) { 0 } else { 2 }
-    }
-
-    if Number.from_digits(digits) is none { continue }
-    return (number, 30 + 10 * a - digits[a] / 2, 30 + 10 * b - digits[b] / 2)
-  }
-}
-
 test "a glare on a digit that another scan shows clean never gives a wrong number" (seed: u32) {
   var rng = random.new(seed)
-  (number, a, b) = fragile_number(edit rng)
-  one = (a, a + 1)
-  other = (b, b + 1)
+  (number, a, b) = fragile_number(only_glares: true, edit rng)
+  one = (a.first, a.first + 1)
+  other = (b.first, b.first + 1)
 
   // In the second of these, the clean view is outnumbered. Wide glares stop any read from one scan.
   var scans: List<List<(Int, Int)>> = if rng.chance(0.5) {
@@ -59,7 +42,7 @@ test "a glare on a digit that another scan shows clean never gives a wrong numbe
   (light, blur) = (u8(rng.between(150, 255)), 1 + 2 * rng.below(5))
   var reader = Reader.new()
   for glares in scans {
-    var samples = on_paper(light, drawn(0, 165, modules_of(number)))
+    var samples = on_paper(light, drawn_whole(modules_of(number)))
     for (first, last) in glares { samples = with_glare(first, last, samples) }
     expect is_right_or_unread(reader.add_scan(blurred(blur, samples)), number)
   }
@@ -67,7 +50,7 @@ test "a glare on a digit that another scan shows clean never gives a wrong numbe
 
 test "two glared 1s are restored if the glares stand out from the paper" {
   number = number_of("116616611160")
-  clean = on_paper(each(u8(150), 210), drawn(0, 165, modules_of(number)))
+  clean = on_paper(each(u8(150), 210), drawn_whole(modules_of(number)))
   var reader = Reader.new(joins_pieces: each(false, true))
   expect scan(edit reader, with_glare(30, 31, clean)) is :unread(:too_close(_))
   expect is_read_as(scan(edit reader, with_glare(99, 100, clean)), number, 2)
@@ -78,8 +61,9 @@ test "two glares with soft edges give no wrong number, although most of the scan
   seed: u32,
 ) {
   var rng = random.new(seed)
-  (number, a, b) = fragile_number(edit rng)
-  soft = [a, b].map(first => Glare { start: F64(first) - 0.5 * F64(first % 2), width: 2.5 })
+  (number, a, b) = fragile_number(only_glares: true, edit rng)
+  soft =
+    [a.first, b.first].map(first => Glare { start: F64(first) - 0.5 * F64(first % 2), width: 2.5 })
   var scans = List.filled(3, soft + [Glare { start: 66.0, width: 16.0 }])
   scans.insert(rng.below(2), [Glare { start: 85.0, width: 14.0 }])
   scene = Scene { blur: 0.1 + 0.6 * rng.float(), noise: 0.03 }
@@ -92,20 +76,9 @@ test "two glares with soft edges give no wrong number, although most of the scan
 
 test "on white paper, two glared 1s give the right number or none" {
   number = number_of("116616611160")
-  clean = on_paper(255, drawn(0, 165, modules_of(number)))
+  clean = on_paper(255, drawn_whole(modules_of(number)))
   var reader = Reader.new(joins_pieces: each(false, true))
   for first in [30, 99] {
     expect is_right_or_unread(scan(edit reader, with_glare(first, first + 1, clean)), number)
-  }
-}
-
-test "a dark speck that moves doesn't turn a 0 and a 2 into 1s" {
-  number = number_of("016616621160")
-  blur = each(1, 5, 9)
-  var reader = Reader.new()
-  for speck in [30, 99] {
-    var samples = drawn(0, 165, modules_of(number))
-    samples[4 * speck..][..8].fill(30)
-    expect is_right_or_unread(scan(edit reader, blurred(blur, samples)), number)
   }
 }

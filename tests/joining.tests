@@ -1,15 +1,14 @@
-// Tests of a reader that joins pieces, beginning with the cases of the ticket that asked for it.
+// A reader that joins pieces reads a label from scans that each show only one of its ends.
 
 import random { Rng }
 
-import carton { Number, Reader, Reading, Serial, Verdict, modules_of, read_scan }
+import carton { Number, Reader, Reading, Serial, modules_of, read_scan }
 import ./scans {
-  drawn, is_read_as, label_of, number_of, pi_label, pi_number, scan, swept, with_glare,
+  drawn, drawn_whole, glared_start, glared_stop, is_read_as, joiner, label_of, number_of, pi_label,
+  pi_number, scan, swept, with_digit, with_glare,
 }
 
-fn joiner(required_margin: Int = 500) -> Reader { Reader.new(required_margin, joins_pieces: true) }
-
-// Gives the first case's two pieces to the reader.
+// Gives a clean piece from each end to the reader.
 fn read_two_pieces(edit reader: Reader) -> Reading {
   expect scan(edit reader, drawn(0, 109)) == :unread(:partial)
   :read(reading) = scan(edit reader, drawn(56, 165)) else panic("they can be joined")
@@ -31,7 +30,7 @@ test "two pieces are read together, in any order and size, whatever is beyond th
   expect verdict is :read(reading) and 600 <= reading.margin <= 850
 }
 
-test "a piece has no label unless the option is on" {
+test "a piece has no label unless the reader joins pieces" {
   var reader = Reader.new()
   expect scan(edit reader, drawn(0, 109)) == :unread(:no_label)
   expect scan(edit reader, drawn(56, 165)) == :unread(:no_label)
@@ -70,7 +69,7 @@ test "pieces of two labels are mixed, until a scan is read alone" {
   expect scan(edit reader, other) == :unread(:mixed_labels)
   expect scan(edit reader, drawn(56, 165)) == :unread(:mixed_labels)
   expect scan(edit reader, drawn(30, 135)) == :unread(:no_label)
-  expect scan(edit reader, drawn(0, 165))
+  expect scan(edit reader, drawn_whole())
     == :read(Reading { number: pi_number, margin: 761, scan_count: 1 })
   expect read_two_pieces(edit reader) == first_reading()
 }
@@ -91,8 +90,7 @@ test "a 1 that's cut short and looks like a 0 is no disagreement" {
 }
 
 test "pieces of a label with a misprinted digit are too close" {
-  var label = copy pi_label
-  label[33..43].copy_from(modules_of(Number.from_serial(77_777_777_777))[33..43])
+  label = with_digit(1, 7)
   var reader = joiner()
   expect scan(edit reader, drawn(0, 109, label)) == :unread(:partial)
   expect scan(edit reader, drawn(56, 165, label)) is :unread(:too_close(_))
@@ -108,7 +106,7 @@ test "a whole label with a glare over one guard is a piece" {
 
 test "a scan with an end missing keeps that answer, and is a piece too" {
   var reader = joiner()
-  expect scan(edit reader, with_glare(18, 19)) == :unread(:end_missing)
+  expect scan(edit reader, glared_start()) == :unread(:end_missing)
   expect is_read_as(scan(edit reader, drawn(0, 109)), pi_number, 2)
 }
 
@@ -121,7 +119,7 @@ test "print that passes for a guard doesn't turn a row of 0s into another number
   second = copy label[33..133] + copy pi_label[143..] + copy lettering
   var reader = joiner()
   for modules in [first, second] {
-    expect scan(edit reader, drawn(0, modules.size, modules)) == :unread(:partial)
+    expect scan(edit reader, drawn_whole(modules)) == :unread(:partial)
   }
 }
 
@@ -184,8 +182,7 @@ test "any one shared digit that differs is a disagreement, even a piece's last" 
   if first > last { return }
   place = rng.between(first, last)
   digit = (number.digits[place] + rng.between(1, 9)) % 10
-  var other = modules_of(number)
-  other[23 + 10 * place..][..10].copy_from(modules_of(Number.from_serial(digit))[123..133])
+  other = with_digit(place, digit, modules_of(number))
 
   var reader = joiner([1, 500][rng.below(2)])
   _ = reader.add_scan(piece_of(modules_of(number), true, counts.0, :cardboard, edit rng))
@@ -232,9 +229,9 @@ test "a scan with pieces of two labels has no label" {
   expect reader == joiner()
 }
 
-test "scans with an end missing are combined just as they are without the option" {
+test "scans with an end missing are combined just as they are without joining" {
   var reader = joiner(), plain = Reader.new()
-  for samples in [with_glare(18, 19), with_glare(143, 147)] {
+  for samples in [glared_start(), glared_stop()] {
     expect scan(edit reader, samples) == plain.add_scan(samples)
   }
 

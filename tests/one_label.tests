@@ -2,14 +2,12 @@
 
 import random { Rng }
 
-import carton { Digit, Number, Reader, Reason, Verdict, modules_of }
+import carton { Digit, Number, Reason, Verdict, modules_of }
 import carton/simulation { Glare, Scene }
 import ./scans {
-  blurred, drawn, is_read_as, is_right_or_unread, label_of, number_from, number_of, on_paper, scan,
-  with_glare,
+  blurred, drawn, is_read_as, is_right_or_unread, joiner, label_of, number_from, number_of,
+  on_paper, scan, with_glare,
 }
-
-fn joiner() -> Reader { Reader.new(joins_pieces: true) }
 
 fn asks_for_more(verdict: Verdict) -> Bool { verdict is :unread(:partial | :too_close(_)) }
 
@@ -38,7 +36,7 @@ test "pieces of two labels are still mixed, on bright paper or blurred" {
   expect scan(edit reader, blurred(blur, on_paper(light, other))) == :unread(:mixed_labels)
 }
 
-fn glared_stop_end() -> List<u8> {
+fn stop_piece_with_glared_guard() -> List<u8> {
   with_glare(143, 144, drawn(68, 165, label_of("141762642262")))
 }
 
@@ -46,7 +44,10 @@ test "two sweeps of the stop end aren't joined, although a glare makes one look 
   label = label_of("141762642262")
   var reader = joiner()
   for is_glared in each([true, false], [false, true]) {
-    verdict = scan(edit reader, if is_glared { glared_stop_end() } else { drawn(68, 165, label) })
+    verdict = scan(
+      edit reader,
+      if is_glared { stop_piece_with_glared_guard() } else { drawn(68, 165, label) },
+    )
     expect verdict == :unread(:partial) or (is_glared and verdict == :unread(:no_label))
   }
 
@@ -57,7 +58,7 @@ test "two sweeps of the stop end aren't joined, although a glare makes one look 
 test "a glare on the stop guard doesn't make later pieces mixed" {
   label = label_of("141762642262")
   var reader = joiner()
-  expect scan(edit reader, glared_stop_end()) is :unread(:partial | :no_label)
+  expect scan(edit reader, stop_piece_with_glared_guard()) is :unread(:partial | :no_label)
   expect scan(edit reader, drawn(0, 109, label)) == :unread(:partial)
   expect scan(edit reader, drawn(56, 165, label)) is :read(reading)
     and reading.number == number_of("141762642262")
@@ -148,7 +149,7 @@ test "a glare on one piece is no disagreement, on any paper, with or without blu
   expect is_read or [1, 2, 3, 4].any(shift => digits[4 - shift..8] == digits[4..8 + shift])
 }
 
-test "nor is a glare with soft edges, which is no brighter than the paper" {
+test "a glare with soft edges is no disagreement, although it's no brighter than the paper" {
   var rng = random.new(1)
   label = label_of("286418558205")
   scene = Scene { blur: each(0.1, 0.3, 0.5), noise: 0.03 }

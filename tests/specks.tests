@@ -1,16 +1,16 @@
 // Dark specks that move never give a wrong number, if another scan shows their digits clean.
 // Where the scans can settle what's printed, the carton is read.
 
-import random { Rng }
+import random
 
 import carton { Number, Reader, Verdict, modules_of }
 import ./scans {
-  blurred, drawn, is_read_as, is_right_or_unread, label_of, number_from, number_of, on_paper, scan,
-  with_glare, with_speck,
+  Flaw, blurred, drawn, drawn_whole, fragile_number, is_read_as, is_right_or_unread, label_of,
+  number_of, on_paper, scan, with_flaws, with_glare, with_speck,
 }
 
 fn specked(text: Str, specks: [(Int, Int)]) -> List<u8> {
-  var samples = drawn(0, 165, label_of(text))
+  var samples = drawn_whole(label_of(text))
   for (first, last) in specks { samples = with_speck(first, last, samples) }
   samples
 }
@@ -29,22 +29,28 @@ test "three scans that each have a speck give the right number or none" {
   expect_no_misread(text, specks.map(at => blurred(5, specked(text, [(at, at + 1)]))))
 }
 
-test "so do two, in either order" {
+test "two scans that each have a speck give the right number or none, in either order" {
   (text, a, b) = each(("000004270783", 89, 110), ("000008067016", 120, 90))
   specks = each([a, b], [b, a])
   expect_no_misread(text, specks.map(at => blurred(9, specked(text, [(at, at + 1)]))))
 }
 
-test "so do four that each have two specks" {
+test "four scans that each have two specks give the right number or none" {
   text = "000009029127"
   scans = [[(78, 81), (89, 91)], [(38, 40), (94, 96)], [(53, 54), (76, 79)], [(32, 33), (99, 100)]]
   expect_no_misread(text, scans.map(specks => blurred(9, specked(text, specks))))
 }
 
-test "so do two that each have a speck and a glare" {
+test "two scans that each have a speck and a glare give the right number or none" {
   text = "000003296673"
   first = with_glare(54, 67, specked(text, [(40, 41)]))
   expect_no_misread(text, [first, with_glare(33, 42, specked(text, [(89, 90)]))])
+}
+
+test "a dark speck that moves doesn't turn a 0 and a 2 into 1s" {
+  text = "016616621160"
+  blur = each(1, 5, 9)
+  expect_no_misread(text, [30, 99].map(at => blurred(blur, specked(text, [(at, at + 1)]))))
 }
 
 test "three sharp scans that each have a speck are read by the third" {
@@ -60,31 +66,6 @@ test "three sharp scans that each have a speck are read by the third" {
   expect verdicts.all(verdict => is_right_or_unread(verdict, number_of(text)))
 }
 
-// Two modules from `first` on are turned to this level.
-data Flaw { first: Int, level: u8 }
-
-fn with_flaws(flaws: [Flaw], take samples: List<u8>) -> List<u8> {
-  for flaw in flaws { samples[4 * flaw.first..][..8].fill(flaw.level) }
-  samples
-}
-
-// A number, and a speck or a glare near each of its ends. Together they make another valid number.
-fn fragile_number(edit rng: Rng) -> (Number, Flaw, Flaw) {
-  loop {
-    number = number_from("000000120123456789", edit rng)
-    var digits = copy number.digits, flaws = List<Flaw>()
-    for place in [rng.between(0, 3), rng.between(8, 11)] {
-      printed = digits[place]
-      if printed > 2 { continue }
-      digits[place] = if printed == 1 { u8(2 * rng.below(2)) } else { 1 }
-      first = 10 * place + if printed == 2 or digits[place] == 2 { 29 } else { 30 }
-      flaws.push(Flaw { first, level: if printed == 1 { 255 } else { 30 } })
-    }
-
-    if flaws is [a, b] and Number.from_digits(digits) is not none { return (number, a, b) }
-  }
-}
-
 // Which scans have the two flaws. With `never_clean`, only one of the digits is ever shown clean.
 type Pattern = one_in_each | outnumbered | never_clean
 
@@ -93,7 +74,7 @@ test "a speck or a glare on a digit that another scan shows clean never gives a 
   pattern: Pattern,
 ) {
   var rng = random.new(seed)
-  (number, a, b) = fragile_number(edit rng)
+  (number, a, b) = fragile_number(only_glares: false, edit rng)
 
   // Each scan has its flaws, and perhaps a wide glare, which keeps it from being read alone.
   var scans: List<(List<Flaw>, (Int, Int)?)> = match pattern {
@@ -110,7 +91,7 @@ test "a speck or a glare on a digit that another scan shows clean never gives a 
   (light, blur) = (u8(rng.between(150, 255)), 1 + 2 * rng.below(5))
   var reader = Reader.new()
   for (flaws, wide_glare) in scans {
-    var samples = with_flaws(flaws, on_paper(light, drawn(0, 165, modules_of(number))))
+    var samples = with_flaws(flaws, on_paper(light, drawn_whole(modules_of(number))))
     if wide_glare is some((first, last)) { samples = with_glare(first, last, samples) }
     expect is_right_or_unread(reader.add_scan(blurred(blur, samples)), number)
   }
@@ -127,7 +108,7 @@ test "on dull paper, two sharp scans are read although each has a speck that mak
   }
 
   rng.shuffle(edit specks)
-  clean = on_paper(u8(rng.between(150, 235)), drawn(0, 165, modules_of(number)))
+  clean = on_paper(u8(rng.between(150, 235)), drawn_whole(modules_of(number)))
   var reader = Reader.new()
   expect reader.add_scan(with_speck(specks[0], specks[0] + 1, clean)) is :unread(:too_close(_))
   expect is_read_as(reader.add_scan(with_speck(specks[1], specks[1] + 1, clean)), number, 2)
@@ -153,14 +134,14 @@ test "pieces with specks in two places stay partial, but the whole label is stil
     expect scan(edit reader, blurred(9, samples)) == :unread(:partial)
   }
 
-  expect is_read_as(scan(edit reader, blurred(9, drawn(0, 165, modules_of(number)))), number, 1)
+  expect is_read_as(scan(edit reader, blurred(9, drawn_whole(modules_of(number)))), number, 1)
 }
 
 test "two flaws on pieces never give a wrong number, if other pieces show both digits clean" (
   seed: u32,
 ) {
   var rng = random.new(seed)
-  (number, a, b) = fragile_number(edit rng)
+  (number, a, b) = fragile_number(only_glares: false, edit rng)
   (light, blur) = (u8(rng.between(180, 255)), 1 + 2 * rng.below(5))
   start = on_paper(light, drawn(0, 109, modules_of(number)))
   stop = on_paper(light, drawn(56, 165, modules_of(number)))
