@@ -1,27 +1,11 @@
 import random { Rng }
 
 import ./simulation { Glare, Lettering, Scene }
-
-// A carton that's a little turned, under wrinkled wrap, with other print beside its label.
-const wrapped = Scene {
-  blur: 0.6,
-  noise: 0.05,
-  slant: 0.05,
-  wrinkle: 0.05,
-  shadow: 0.3,
-  before: 300,
-  after: 200,
+import ./tests/scans {
+  drawn_whole, glared_start, glared_stop, label_of, modules_in, number_in, pi_number, swept,
+  with_digit, with_glare,
 }
-
-fn scan_of(number: Number, scene: Scene, edit rng: Rng) -> List<u8> {
-  simulation.scan(modules_of(number), scene, edit rng)
-}
-
-fn any_number(edit rng: Rng) -> Number { Number.from_serial(rng.below(100_000_000_000)) }
-
-fn number_in(verdict: Verdict) -> Number? {
-  if verdict is :read(reading) { reading.number } else { none }
-}
+import ./tests/scenes { any_number, case_code, scan_hiding, scan_in_any_ink, scan_of, wrapped }
 
 // The longest trace has room for 49.3 samples in each module.
 type Tenths = Int where 20 <= it <= 493
@@ -34,9 +18,9 @@ test "a clean carton is read at any size, in either direction" (serial: Serial, 
   expect number_in(read_scan(samples.reversed())) == number
 }
 
-// A search for the clean scan with the lowest margin ended at this one. It missed the sharp labels
-// of only 2s, 4s and 6s, which README.md gives as a limit.
-test "the hardest known clean carton is read" {
+// A search for the clean scan with the lowest margin ended at this one. Some sharp labels of only
+// 2s, 4s and 6s have lower ones, which README.md gives as a limit.
+test "a clean carton with an unusually low margin is read at just over 2 samples to a module" {
   var rng = random.new(562)
   number = Number.from_serial(58_135_115_188)
   expect number_in(read_scan(scan_of(number, Scene { samples_per_module: 2.062 }, edit rng)))
@@ -46,8 +30,7 @@ test "the hardest known clean carton is read" {
 // Some digits look like others backward, so it's a run of those that could fool the direction.
 test "a black and white label of one repeated digit is read in either direction" {
   number = Number.from_serial(each(0..10) * 11_111_111_111)
-  samples =
-    modules_of(number).flat_map(is_dark => List.filled(2, if is_dark { u8(0) } else { 255 }))
+  samples = drawn_whole(modules_of(number), dark: 0, light: 255, size: 2)
   expect number_in(read_scan(samples)) == number
   expect number_in(read_scan(samples.reversed())) == number
 }
@@ -71,11 +54,7 @@ test "a label that was printed with a wrong digit is unread" {
   number = any_number(edit rng)
   at = each(0..12)
   wrong_digit = (Int(number.digits[at]) + each(1, 4, 7)) % 10
-  var modules = modules_of(number)
-  for k, module in label.digit_patterns[wrong_digit].bytes {
-    modules[23 + 10 * at + k] = module == '#'
-  }
-
+  modules = with_digit(at, wrong_digit, modules_of(number))
   expect read_scan(simulation.scan(modules, Scene {}, edit rng)) is :unread(:too_close(_))
 }
 
@@ -109,12 +88,6 @@ test "an empty or flat trace has no label" {
 
 test "a trace that doesn't fit the workspace is refused" {
   expect read_scan(List.filled(8193, u8(0))) fails TraceTooLong { size: 8193 }
-}
-
-// A scan with a glare over two digits, which is too many for the checksum to restore.
-fn scan_hiding(number: Number, first_digit: Int, edit rng: Rng) -> List<u8> {
-  glares = [Glare { start: 23.0 + 10.0 * F64(first_digit), width: 20.0 }]
-  scan_of(number, Scene { ..wrapped, glares }, edit rng)
 }
 
 test "two scans with glares in different places are read together" {
@@ -339,27 +312,8 @@ test "even a poor scan gets the same margin in either direction" (seed: u32) {
   expect read_scan(samples) == read_scan(samples.reversed())
 }
 
-// These traces are drawn exactly, with 4 samples to a module.
-fn drawn(pattern: Str, dark: u8 = 30, light: u8 = 210) -> List<u8> {
-  pattern.bytes.flat_map(module => List.filled(4, if module == '#' { dark } else { light }))
-}
-
-const pi_number = Number.from_serial(31_415_926_535)
-
-fn drawn_label(dark: u8 = 30, light: u8 = 210, number: Number = pi_number) -> List<u8> {
-  modules_of(number).flat_map(is_dark => List.filled(4, if is_dark { dark } else { light }))
-}
-
-fn drawn_label_with_glare(first_module: Int, module_count: Int = 20) -> List<u8> {
-  var samples = drawn_label()
-  samples[4 * first_module..][..4 * module_count].fill(255)
-  samples
-}
-
-fn drawn_rules() -> List<u8> { drawn("..........#####".repeat(30) + "..........") }
-
-fn swept(samples: [u8], is_backward: Bool) -> List<u8> {
-  if is_backward { samples.reversed() } else { copy samples }
+fn drawn_rules() -> List<u8> {
+  drawn_whole(modules_in("..........#####".repeat(30) + ".........."))
 }
 
 test "a row of rules has no label" {
@@ -369,8 +323,8 @@ test "a row of rules has no label" {
 
 test "a sweep over rules between two glared scans changes nothing" {
   is_backward = each(false, true)
-  first = swept(drawn_label_with_glare(33), is_backward)
-  last = swept(drawn_label_with_glare(103), is_backward)
+  first = swept(with_glare(33, 52), is_backward)
+  last = swept(with_glare(103, 122), is_backward)
   var reader = Reader.new()
   expect reader.add_scan(first) is :unread(:too_close(_))
 
@@ -389,26 +343,6 @@ const letterings = [
   Lettering { strokes: (1, 3), gaps: (1, 4) },
   Lettering { strokes: (1, 6), gaps: (1, 10) },
 ]
-
-// Which of five bars, or of five spaces, are wide in each digit of an ITF-14 code.
-const case_code_digits = [
-  "..ww.", "w...w", ".w..w", "ww...", "..w.w", "w.w..", ".ww..", "...ww", "w..w.", ".w.w.",
-]
-
-// An ITF-14 code with its quiet zones, in halves of its narrow bar.
-fn case_code(edit rng: Rng) -> List<Bool> {
-  var pattern = ".".repeat(20) + "##..##.."
-  for _ in 0..7 {
-    (bars, spaces) = (case_code_digits[rng.below(10)], case_code_digits[rng.below(10)])
-    for at in 0..5 {
-      pattern.add(if bars[at] == 'w' { "#####" } else { "##" })
-      pattern.add(if spaces[at] == 'w' { "....." } else { ".." })
-    }
-  }
-
-  pattern.add("#####..##" + ".".repeat(20))
-  pattern.bytes.map(module => module == '#')
-}
 
 type Print = lettering | case_code | cardboard
 
@@ -458,23 +392,27 @@ test "other print never gives a number, however often it's swept" (seed: u32, pr
 }
 
 fn between_rules(label: [u8]) -> List<u8> {
-  concat([drawn("..........#####".repeat(10)), label, drawn("#####..........".repeat(10))])
+  concat([
+    drawn_whole(modules_in("..........#####".repeat(10))),
+    label,
+    drawn_whole(modules_in("#####..........".repeat(10))),
+  ])
 }
 
 test "a clean label is read between rules" {
-  samples = between_rules(drawn_label())
+  samples = between_rules(drawn_whole())
   expect samples.size == 1864
   expect number_in(read_scan(swept(samples, each(false, true)))) == pi_number
 }
 
 test "a clean label is read beside bold print on one side" {
-  samples = drawn_label() + drawn("#####........###....".repeat(10))
+  samples = drawn_whole() + drawn_whole(modules_in("#####........###....".repeat(10)))
   expect samples.size == 1464
   expect number_in(read_scan(swept(samples, each(false, true)))) == pi_number
 }
 
 test "a pale label is read between dark rules" {
-  samples = between_rules(drawn_label(dark: 70, light: 180))
+  samples = between_rules(drawn_whole(dark: 70, light: 180))
   expect number_in(read_scan(swept(samples, each(false, true)))) == pi_number
 }
 
@@ -533,14 +471,6 @@ fn modules_beside(neighbor: Neighbor, edit rng: Rng) -> List<Bool> {
   modules
 }
 
-// A sharp scan, in an ink and on a paper of any two levels that are at least 20 apart.
-fn scan_in_any_ink(modules: [Bool], samples_per_module: F64, edit rng: Rng) -> List<u8> {
-  dark = rng.between(0, 235)
-  light = rng.between(dark + 20, 255)
-  simulation.scan(modules, Scene { samples_per_module }, edit rng)
-    .map(sample => u8(dark + (Int(sample) - 30) * (light - dark) / 180))
-}
-
 // The print may be from a third of the label's size to three times it.
 fn print_beside(neighbor: Neighbor, size: Size, label_size: F64, edit rng: Rng) -> List<u8> {
   scale = if rng.chance(0.5) { 1.0 } else { 3.0.pow(2.0 * rng.float() - 1.0) }
@@ -573,12 +503,10 @@ test "a clean label is read whatever is printed beside it" (
 }
 
 test "of two labels, only the one with the stronger marks is read, even if it has a glare" {
-  module_size = each(3, 4)
-  paler = modules_of(Number.from_serial(27_182_818_284))
-    .flat_map(is_dark => List.filled(module_size, if is_dark { u8(100) } else { 210 }))
+  paler = drawn_whole(modules_of(Number.from_serial(27_182_818_284)), dark: 100, size: each(3, 4))
   is_backward = each(false, true)
-  expect number_in(read_scan(swept(drawn_label() + paler, is_backward))) == pi_number
-  expect read_scan(swept(drawn_label_with_glare(33) + paler, is_backward)) is :unread(:too_close(_))
+  expect number_in(read_scan(swept(drawn_whole() + paler, is_backward))) == pi_number
+  expect read_scan(swept(with_glare(33, 52) + paler, is_backward)) is :unread(:too_close(_))
 }
 
 // The first scan shows how one number begins, and the second how the other ends. Together they
@@ -606,21 +534,21 @@ test "the longest trace, packed with guards, gives no number and doesn't hide a 
   var samples = List.filled_by(max_samples, at => period[at % period.size])
   expect read_scan(samples) == :unread(:no_label)
 
-  samples[7000..][..664].copy_from(drawn_label(dark: 170, light: 200))
+  samples[7000..][..664].copy_from(drawn_whole(dark: 170, light: 200))
   expect number_in(read_scan(samples)) == pi_number
 }
 
 // A strip of one repeated pattern, with blank paper at each end.
-fn strip_of(pattern: Str, count: Size) -> Text {
-  ".".repeat(12) + pattern.repeat(count) + ".".repeat(12)
+fn strip_of(pattern: Str, count: Size) -> List<Bool> {
+  modules_in(".".repeat(12) + pattern.repeat(count) + ".".repeat(12))
 }
 
 test "a dashed border gives no number" {
-  expect read_scan(drawn(strip_of("###..#.##.", 18))) == :unread(:no_label)
+  expect read_scan(drawn_whole(strip_of("###..#.##.", 18))) == :unread(:no_label)
 
   (pattern, seed) = each(("###.#..", 11), ("#..####.", 72), ("####..#.....", 62))
   var rng = random.new(seed)
-  modules = strip_of(pattern, 20).bytes.map(module => module == '#')
+  modules = strip_of(pattern, 20)
   expect read_scan(simulation.scan(modules, wrapped, edit rng)) == :unread(:no_label)
 }
 
@@ -628,7 +556,7 @@ test "a dashed border gives no number" {
 // guards.
 test "a row of fourteen digits without guards has no label" {
   bars = "06963936904904".bytes.map(digit => label.digit_patterns[digit - '0']).join("")
-  samples = drawn(strip_of(bars, 1))
+  samples = drawn_whole(strip_of(bars, 1))
   expect samples.size == 656
   expect read_scan(swept(samples, each(false, true))) == :unread(:no_label)
 }
@@ -636,7 +564,7 @@ test "a row of fourteen digits without guards has no label" {
 // Two of these sweeps pass for a noisy label, and their average is twelve clear 5s.
 test "sweeps over a dashed border don't add up to a number" {
   var rng = random.new(each(215, 343, 531))
-  modules = strip_of(".#..##.#..", 15).bytes.map(module => module == '#')
+  modules = strip_of(".#..##.#..", 15)
   var reader = Reader.new()
   for _ in 0..5 {
     expect reader.add_scan(simulation.scan(modules, wrapped, edit rng)) is :unread(_)
@@ -662,7 +590,7 @@ test "a label in which a wrinkle shows one digit twice isn't read one place out"
 // With the first digit taken for a guard, these spell 759996383650 and 930177677109.
 test "a sharp label with a digit's width doubled is unread, however often it's scanned" {
   (text, start) = each(("375996383650", 50), ("393017767109", 103))
-  label = drawn_label(number: Number.parse(text) else panic("it's valid"))
+  label = drawn_whole(label_of(text))
   samples = swept(concat([label[..4 * (start + 10)], label[4 * start..]]), each(false, true))
   expect samples.size == 704
   expect read_scan(samples) is :unread(_)
@@ -711,10 +639,6 @@ test "a scan that shows one guard is read together with one that shows the other
     and reading.scan_count == 2
 }
 
-fn glared_start() -> List<u8> { drawn_label_with_glare(18, module_count: 2) }
-
-fn glared_stop() -> List<u8> { drawn_label_with_glare(143, module_count: 5) }
-
 test "with one guard in view, an end is missing if the lead is enough, and otherwise it's too close" {
   (trace, lead) = each((glared_start(), 761), (glared_stop(), 741))
   samples = swept(trace, each(false, true))
@@ -753,7 +677,7 @@ test "one carton's guard doesn't stand in for the next one's" {
 }
 
 test "a scan with an end missing isn't combined if it shows two labels" {
-  paler = drawn_label(dark: 100, number: Number.from_serial(27_182_818_284))
+  paler = drawn_whole(modules_of(Number.from_serial(27_182_818_284)), dark: 100)
   var reader = Reader.new()
   expect reader.add_scan(glared_start() + paler) == :unread(:end_missing)
   expect reader.add_scan(glared_stop()) == :unread(:end_missing)
@@ -761,7 +685,7 @@ test "a scan with an end missing isn't combined if it shows two labels" {
 
 test "a label with both guards in view is read with its own margin" {
   is_backward = each(false, true)
-  var samples = drawn_label()
+  var samples = drawn_whole()
   expect read_scan(swept(samples, is_backward))
     == :read(Reading { number: pi_number, margin: 761, scan_count: 1 })
 
@@ -787,7 +711,7 @@ fn strip_modules(strip: Strip, edit rng: Rng) -> List<Bool> {
     }
   }
 
-  strip_of(unit, max(1, rng.between(130, 200) / unit.size)).bytes.map(module => module == '#')
+  strip_of(unit, max(1, rng.between(130, 200) / unit.size))
 }
 
 test "a strip without guards gives no number, and doesn't hide a label" (seed: u32) {

@@ -4,8 +4,8 @@ import random { Rng }
 
 import carton { Number, Reader, Reading, Serial, modules_of, read_scan }
 import ./scans {
-  drawn, drawn_whole, glared_start, glared_stop, is_read_as, joiner, label_of, number_of, pi_label,
-  pi_number, scan, swept, with_digit, with_glare,
+  drawn, drawn_whole, glared_start, glared_stop, is_read_as, joiner, label_of, modules_in,
+  number_of, pi_label, pi_number, scan, swept, with_digit, with_glare,
 }
 
 // Gives a clean piece from each end to the reader.
@@ -114,7 +114,7 @@ test "a scan with an end missing keeps that answer, and is a piece too" {
 test "print that passes for a guard doesn't turn a row of 0s into another number" {
   label = modules_of(number_of("000000000450"))
   expect Number.parse("000000000045") is not none
-  lettering = "...####......###....######.....####".repeat(2).bytes.map(module => module == '#')
+  lettering = modules_in("...####......###....######.....####".repeat(2))
   first = copy label[..103] + copy lettering
   second = copy label[33..133] + copy pi_label[143..] + copy lettering
   var reader = joiner()

@@ -13,6 +13,9 @@ pub fn label_of(text: Str) -> List<Bool> { modules_of(number_of(text)) }
 pub const pi_number = Number.from_serial(31_415_926_535)
 pub const pi_label = modules_of(pi_number)
 
+// A # is a dark module, and a . is a light one.
+pub fn modules_in(pattern: Str) -> List<Bool> { pattern.bytes.map(module => module == '#') }
+
 // The label with this digit printed in one of its places.
 pub fn with_digit(place: Int, digit: Int, take label: List<Bool> = pi_label) -> List<Bool> {
   label[23 + 10 * place..][..10].copy_from(modules_of(Number.from_serial(digit))[123..133])
@@ -129,6 +132,10 @@ pub fn scan(edit reader: Reader, samples: [u8]) -> Verdict {
   verdict = reader.add_scan(samples)
   expect other.add_scan(samples.reversed()) == verdict and other == reader
   verdict
+}
+
+pub fn number_in(verdict: Verdict) -> Number? {
+  if verdict is :read(reading) { reading.number } else { none }
 }
 
 pub fn is_read_as(verdict: Verdict, number: Number, scan_count: Int) -> Bool {
