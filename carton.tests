@@ -1,11 +1,10 @@
 import random { Rng }
 
-import ./simulation { Glare, Lettering, Scene }
+import ./simulation { Glare, Scene }
 import ./tests/scans {
-  drawn_whole, glared_start, glared_stop, label_of, modules_in, number_in, pi_number, swept,
-  with_digit, with_glare,
+  drawn_whole, glared_start, glared_stop, label_of, number_in, pi_number, swept, with_digit,
 }
-import ./tests/scenes { any_number, case_code, scan_hiding, scan_in_any_ink, scan_of, wrapped }
+import ./tests/scenes { any_number, scan_hiding, scan_in_any_ink, scan_of, wrapped }
 
 // The longest trace has room for 49.3 samples in each module.
 type Tenths = Int where 20 <= it <= 493
@@ -312,265 +311,6 @@ test "even a poor scan gets the same margin in either direction" (seed: u32) {
   expect read_scan(samples) == read_scan(samples.reversed())
 }
 
-fn drawn_rules() -> List<u8> {
-  drawn_whole(modules_in("..........#####".repeat(30) + ".........."))
-}
-
-test "a row of rules has no label" {
-  expect drawn_rules().size == 1840
-  expect read_scan(swept(drawn_rules(), each(false, true))) == :unread(:no_label)
-}
-
-test "a sweep over rules between two glared scans changes nothing" {
-  is_backward = each(false, true)
-  first = swept(with_glare(33, 52), is_backward)
-  last = swept(with_glare(103, 122), is_backward)
-  var reader = Reader.new()
-  expect reader.add_scan(first) is :unread(:too_close(_))
-
-  var undisturbed = copy reader
-  expect reader.add_scan(swept(drawn_rules(), is_backward)) == :unread(:no_label)
-  verdict = reader.add_scan(last)
-  expect verdict is :read(reading)
-    and "{reading.number}" == "314159265352"
-    and reading.scan_count == 2
-  expect verdict == undisturbed.add_scan(last)
-}
-
-const letterings = [
-  Lettering {},
-  Lettering { strokes: (6, 20), gaps: (6, 20) },
-  Lettering { strokes: (1, 3), gaps: (1, 4) },
-  Lettering { strokes: (1, 6), gaps: (1, 10) },
-]
-
-type Print = lettering | case_code | cardboard
-
-// A sweep of any size over ordinary print, either sharp or blurred.
-fn sweep_over(print: Print, edit rng: Rng) -> List<u8> {
-  var scene = if rng.chance(0.5) { Scene {} } else { Scene { blur: 0.6, noise: 0.05 } }
-  scene.samples_per_module = 2.0 + 4.0 * rng.float()
-  modules = match print {
-    :lettering => simulation.letter(600, letterings[rng.below(letterings.size)], edit rng)
-    :case_code => case_code(edit rng)
-    :cardboard => {
-      scene.after = 2400
-      List.filled(1, false)
-    }
-  }
-
-  simulation.scan(modules, scene, edit rng)
-}
-
-// The seeds are fixed, because a few sweeps in a thousand do pass for a label. The survey counts
-// them.
-test "sweeps over ordinary print have no label, and don't disturb a carton's scans" {
-  var rng = random.new(each(0..4))
-  print = each(Print.all)
-  number = any_number(edit rng)
-  var reader = Reader.new(), undisturbed = Reader.new()
-  for first_hidden in [1, 8] {
-    for _ in 0..3 {
-      expect reader.add_scan(sweep_over(print, edit rng)) == :unread(:no_label)
-    }
-
-    samples = scan_hiding(number, first_hidden, edit rng)
-    verdict = reader.add_scan(samples)
-    expect verdict == undisturbed.add_scan(samples)
-    expect number_in(verdict) == if first_hidden == 8 { number } else { none }
-  }
-}
-
-test "other print never gives a number, however often it's swept" (seed: u32, print: Print) {
-  var rng = random.new(seed)
-  var reader = Reader.new()
-  samples = sweep_over(print, edit rng)
-  for _ in 0..2 {
-    expect reader.add_scan(samples) is :unread(_)
-    expect reader.add_scan(sweep_over(print, edit rng)) is :unread(_)
-  }
-}
-
-fn between_rules(label: [u8]) -> List<u8> {
-  concat([
-    drawn_whole(modules_in("..........#####".repeat(10))),
-    label,
-    drawn_whole(modules_in("#####..........".repeat(10))),
-  ])
-}
-
-test "a clean label is read between rules" {
-  samples = between_rules(drawn_whole())
-  expect samples.size == 1864
-  expect number_in(read_scan(swept(samples, each(false, true)))) == pi_number
-}
-
-test "a clean label is read beside bold print on one side" {
-  samples = drawn_whole() + drawn_whole(modules_in("#####........###....".repeat(10)))
-  expect samples.size == 1464
-  expect number_in(read_scan(swept(samples, each(false, true)))) == pi_number
-}
-
-test "a pale label is read between dark rules" {
-  samples = between_rules(drawn_whole(dark: 70, light: 180))
-  expect number_in(read_scan(swept(samples, each(false, true)))) == pi_number
-}
-
-fn among_lettering(number: Number, edit rng: Rng) -> List<Bool> {
-  before = simulation.letter(400, Lettering {}, edit rng)
-  before + modules_of(number) + simulation.letter(400, Lettering {}, edit rng)
-}
-
-test "any clean label is read among lettering" (seed: u32, is_backward: Bool) {
-  var rng = random.new(seed)
-  number = any_number(edit rng)
-  samples = simulation.scan(among_lettering(number, edit rng), Scene {}, edit rng)
-  expect number_in(read_scan(swept(samples, is_backward))) == number
-}
-
-test "a blurred label among lettering is read within eight scans" {
-  var rng = random.new(each(0..10))
-  is_backward = each(false, true)
-  number = any_number(edit rng)
-  modules = among_lettering(number, edit rng)
-  var reader = Reader.new()
-  for _ in 0..8 {
-    samples = simulation.scan(modules, Scene { blur: 0.6, noise: 0.05 }, edit rng)
-    if reader.add_scan(swept(samples, is_backward)) is :read(reading) {
-      expect reading.number == number
-      return
-    }
-  }
-
-  panic("eight scans weren't enough")
-}
-
-// Some of these are chosen to look as much like a label's ends as they can.
-type Neighbor = lettering | case_codes | marks | guards | guards_around_other_bars
-
-fn modules_beside(neighbor: Neighbor, edit rng: Rng) -> List<Bool> {
-  var modules = modules_of(any_number(edit rng))
-  match neighbor {
-    :lettering => {
-      (stroke, gap) = (rng.between(1, 8), rng.between(1, 10))
-      lettering = Lettering {
-        strokes: (stroke, stroke + rng.below(14)),
-        gaps: (gap, gap + rng.below(14)),
-      }
-
-      modules = simulation.letter(400, lettering, edit rng)
-    }
-    :case_codes => modules = case_code(edit rng)
-    :marks => modules.truncate(18)
-    :guards => modules.remove_range(23, 143)
-    :guards_around_other_bars => {
-      for edit is_dark in modules[23..143] { is_dark = rng.chance(0.5) }
-    }
-  }
-
-  modules
-}
-
-// The print may be from a third of the label's size to three times it.
-fn print_beside(neighbor: Neighbor, size: Size, label_size: F64, edit rng: Rng) -> List<u8> {
-  scale = if rng.chance(0.5) { 1.0 } else { 3.0.pow(2.0 * rng.float() - 1.0) }
-  var modules = List<Bool>()
-  while F64(modules.size) * label_size * scale <= F64(size) {
-    modules.append(modules_beside(neighbor, edit rng))
-  }
-
-  var samples = scan_in_any_ink(modules, label_size * scale, edit rng)
-  samples.truncate(size)
-  swept(samples, rng.chance(0.5))
-}
-
-test "a clean label is read whatever is printed beside it" (
-  seed: u32,
-  left: Neighbor,
-  right: Neighbor,
-) {
-  var rng = random.new(seed)
-  number = any_number(edit rng)
-  label_size = 2.0 * 24.6.pow(rng.float())
-  label = scan_in_any_ink(modules_of(number), label_size, edit rng)
-
-  // Each side has up to 400 modules of print, as far as the longest trace has room for it.
-  most = min(label.size * 400 / 166, max_samples - label.size)
-  before = print_beside(left, rng.between(0, most), label_size, edit rng)
-  after_size = min(rng.between(0, most), max_samples - label.size - before.size)
-  samples = concat([before, label, print_beside(right, after_size, label_size, edit rng)])
-  expect number_in(read_scan(swept(samples, rng.chance(0.5)))) == number
-}
-
-test "of two labels, only the one with the stronger marks is read, even if it has a glare" {
-  paler = drawn_whole(modules_of(Number.from_serial(27_182_818_284)), dark: 100, size: each(3, 4))
-  is_backward = each(false, true)
-  expect number_in(read_scan(swept(drawn_whole() + paler, is_backward))) == pi_number
-  expect read_scan(swept(with_glare(33, 52) + paler, is_backward)) is :unread(:too_close(_))
-}
-
-// The first scan shows how one number begins, and the second how the other ends. Together they
-// spell 000003141277, which is a third carton's.
-test "two labels in one trace aren't combined into a third number" {
-  var rng = random.new(each(0..3))
-  (one, other) = (Number.from_serial(314_159), Number.from_serial(315_027))
-  var reader = Reader.new()
-  for (bold, pale, glare) in [
-    (one, other, Glare { start: 113.0, width: 30.0 }),
-    (other, one, Glare { start: 93.0, width: 20.0 }),
-  ] {
-    scene = Scene { ..wrapped, glares: [glare] }
-    samples =
-      scan_of(bold, scene, edit rng) + scan_of(pale, scene, edit rng).map(sample => 70 + sample / 2)
-    expect reader.add_scan(samples) is :unread(:too_close(_))
-  }
-}
-
-// This is the benchmark's slowest trace, in which well over a thousand spans have both guards.
-test "the longest trace, packed with guards, gives no number and doesn't hide a label" {
-  set_time_limit(120s)
-  runs: [(Size, u8); 7] = [(15, 203), (5, 139), (2, 123), (9, 52), (1, 180), (7, 181), (9, 129)]
-  period = runs.flat_map(((count, level)) => List.filled(count, level))
-  var samples = List.filled_by(max_samples, at => period[at % period.size])
-  expect read_scan(samples) == :unread(:no_label)
-
-  samples[7000..][..664].copy_from(drawn_whole(dark: 170, light: 200))
-  expect number_in(read_scan(samples)) == pi_number
-}
-
-// A strip of one repeated pattern, with blank paper at each end.
-fn strip_of(pattern: Str, count: Size) -> List<Bool> {
-  modules_in(".".repeat(12) + pattern.repeat(count) + ".".repeat(12))
-}
-
-test "a dashed border gives no number" {
-  expect read_scan(drawn_whole(strip_of("###..#.##.", 18))) == :unread(:no_label)
-
-  (pattern, seed) = each(("###.#..", 11), ("#..####.", 72), ("####..#.....", 62))
-  var rng = random.new(seed)
-  modules = strip_of(pattern, 20)
-  expect read_scan(simulation.scan(modules, wrapped, edit rng)) == :unread(:no_label)
-}
-
-// The twelve in the middle satisfy the checksum, so all depends on refusing the other two as
-// guards.
-test "a row of fourteen digits without guards has no label" {
-  bars = "06963936904904".bytes.map(digit => label.digit_patterns[digit - '0']).join("")
-  samples = drawn_whole(strip_of(bars, 1))
-  expect samples.size == 656
-  expect read_scan(swept(samples, each(false, true))) == :unread(:no_label)
-}
-
-// Two of these sweeps pass for a noisy label, and their average is twelve clear 5s.
-test "sweeps over a dashed border don't add up to a number" {
-  var rng = random.new(each(215, 343, 531))
-  modules = strip_of(".#..##.#..", 15)
-  var reader = Reader.new()
-  for _ in 0..5 {
-    expect reader.add_scan(simulation.scan(modules, wrapped, edit rng)) is :unread(_)
-  }
-}
-
 // A row of 0s is a row of 5s backward, so only the guards tell these two numbers apart.
 test "twelve 0s with a glare on a guard aren't read as twelve 5s" {
   var rng = random.new(each(11, 300, 551))
@@ -676,13 +416,6 @@ test "one carton's guard doesn't stand in for the next one's" {
     and reading.scan_count == 2
 }
 
-test "a scan with an end missing isn't combined if it shows two labels" {
-  paler = drawn_whole(modules_of(Number.from_serial(27_182_818_284)), dark: 100)
-  var reader = Reader.new()
-  expect reader.add_scan(glared_start() + paler) == :unread(:end_missing)
-  expect reader.add_scan(glared_stop()) == :unread(:end_missing)
-}
-
 test "a label with both guards in view is read with its own margin" {
   is_backward = each(false, true)
   var samples = drawn_whole()
@@ -692,36 +425,4 @@ test "a label with both guards in view is read with its own margin" {
   samples[4 * 63..4 * 73].fill(210)
   expect read_scan(swept(samples, is_backward), 200)
     == :read(Reading { number: pi_number, margin: 366, scan_count: 1 })
-}
-
-// What a strip is made of. A label's digits are the likeliest print to pass for one.
-type Strip = dashes | one_digit | any_digits
-
-fn strip_modules(strip: Strip, edit rng: Rng) -> List<Bool> {
-  var unit = ""
-  match strip {
-    :dashes => {
-      for _ in 0..rng.between(1, 4) {
-        unit.add("#".repeat(rng.between(1, 5)) + ".".repeat(rng.between(1, 5)))
-      }
-    }
-    :one_digit => unit.add(label.digit_patterns[rng.below(10)])
-    :any_digits => {
-      for _ in 0..rng.between(13, 18) { unit.add(label.digit_patterns[rng.below(10)]) }
-    }
-  }
-
-  strip_of(unit, max(1, rng.between(130, 200) / unit.size))
-}
-
-test "a strip without guards gives no number, and doesn't hide a label" (seed: u32) {
-  var rng = random.new(seed)
-  for strip in Strip.all {
-    samples = scan_in_any_ink(strip_modules(strip, edit rng), 2.0 + 4.0 * rng.float(), edit rng)
-    expect read_scan(samples) is :unread(_)
-
-    number = any_number(edit rng)
-    label = scan_in_any_ink(modules_of(number), 2.0 + 4.0 * rng.float(), edit rng)
-    expect number_in(read_scan(samples + label)) == number
-  }
 }

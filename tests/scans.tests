@@ -16,9 +16,14 @@ pub const pi_label = modules_of(pi_number)
 // A # is a dark module, and a . is a light one.
 pub fn modules_in(pattern: Str) -> List<Bool> { pattern.bytes.map(module => module == '#') }
 
+pub fn pattern_of(digit: Int) -> Text {
+  last_of_serial = modules_of(Number.from_serial(digit))[123..133]
+  last_of_serial.map(is_dark => if is_dark { "#" } else { "." }).join("")
+}
+
 // The label with this digit printed in one of its places.
 pub fn with_digit(place: Int, digit: Int, take label: List<Bool> = pi_label) -> List<Bool> {
-  label[23 + 10 * place..][..10].copy_from(modules_of(Number.from_serial(digit))[123..133])
+  label[23 + 10 * place..][..10].copy_from(modules_in(pattern_of(digit)))
   label
 }
 
