@@ -8,77 +8,31 @@ import random { Rng }
 
 import carton { Number, Reader }
 import carton/simulation { Lettering, Scene }
-import ./drawing {
-  any_glare, any_print, close_to, printed, scan_hiding_an_end, scan_lettered, scan_stretch,
-  second_number, sweep_over, with_specks,
-}
-import ./rows { PrintTrial, Trial, print_trials, scans_per_carton, slide_per_sweep, trials }
+import ./drawing { Carton, any_print, sweep_over }
+import ./rows { PrintTrial, Trial, print_trials, scans_per_carton, trials }
 
 type Outcome = read(Int) | unread | mixed | misread(Number)
 
+fn outcome_of(passing: Carton, given: Number, scan_count: Int) -> Outcome {
+  if passing.bears(given) { :read(scan_count) } else { :misread(given) }
+}
+
 fn pass_carton(trial: Trial, edit rng: Rng) -> Outcome {
-  number = Number.from_serial(rng.below(trial.serials_below))
-  modules = printed(number, trial.print, edit rng)
-  var scene = Scene { ..trial.scene, samples_per_module: 2.0 + 4.0 * rng.float() }
-  before = simulation.letter(trial.lettering_size, Lettering {}, edit rng)
-  after = simulation.letter(trial.lettering_size, Lettering {}, edit rng)
-  var neighbor = if trial.has_neighbor { close_to(number, edit rng) } else { number }
-  if trial.second_label is some(kind) { neighbor = second_number(number, kind, edit rng) }
-  slides_backward = trial.stretch is not none and rng.chance(0.5)
-  slide_start = if trial.stretch is none { 0 } else { -rng.below(slide_per_sweep) }
+  var passing = Carton.new(trial, edit rng)
   var reader = Reader.new(trial.required_margin, trial.joins_pieces)
   var was_mixed = false
   for scan_count in 1..=scans_per_carton {
-    if scan_count == 1 or trial.glares_move {
-      scene.glares =
-        List.filled_by(trial.glare_count, _ => any_glare(trial.glares_reach_ends, edit rng))
-    }
-
+    if scan_count == 1 or trial.glares_move { passing.place_glares(trial, edit rng) }
     for _ in 0..trial.stray_sweeps {
-      sweep = sweep_over(Lettering {}, trial.scene, edit rng)
-      if reader.add_scan(sweep) is :read(reading) {
-        // A sweep that passes for a label can tip the real scans before it over the margin.
-        return if reading.number == number {
-          :read(scan_count - 1)
-        } else {
-          :misread(reading.number)
-        }
+      // A sweep that passes for a label can tip the real scans before it over the margin.
+      if reader.add_scan(sweep_over(Lettering {}, trial.scene, edit rng)) is :read(reading) {
+        return outcome_of(passing, reading.number, scan_count - 1)
       }
     }
 
-    var samples = if trial.end_fault is some(fault) {
-      scan_hiding_an_end(modules, fault, scene, edit rng)
-    } else if trial.stretch is some(stretch) {
-      var label =
-        carton.modules_of(if 2 * scan_count > scans_per_carton { neighbor } else { number })
-      if slides_backward { label.reverse() }
-      first = slide_start + slide_per_sweep * (scan_count - 1)
-      scan_stretch(label, stretch, first, scene, edit rng)
-    } else if trial.lettering_size == 0 {
-      specked = with_specks(modules, trial.speck_count, edit rng)
-      simulation.scan(specked, scene, edit rng)
-    } else {
-      scan_lettered(before, modules, after, scene, edit rng)
-    }
-
-    if trial.has_neighbor {
-      glares = List.filled_by(trial.glare_count, _ => any_glare(trial.glares_reach_ends, edit rng))
-      samples.append(
-        simulation.scan(carton.modules_of(neighbor), Scene { ..scene, glares }, edit rng)
-      )
-    }
-
-    samples.truncate(carton.max_samples)
-    if rng.chance(0.5) { samples.reverse() }
-    verdict = reader.add_scan(samples)
+    verdict = reader.add_scan(passing.scan(trial, scan_count, edit rng))
+    if verdict is :read(reading) { return outcome_of(passing, reading.number, scan_count) }
     if verdict is :unread(:mixed_labels) { was_mixed = true }
-    if verdict is :read(reading) {
-      return if [number, neighbor].has(reading.number) {
-        :read(scan_count)
-      } else {
-        :misread(reading.number)
-      }
-    }
   }
 
   if was_mixed { :mixed } else { :unread }

@@ -28,21 +28,30 @@ pub type Print =
   | bare_digits
   | scratched
 
+// What else is wrong with a row's scans, besides their scene and their glares. A row has just one.
+pub type Hazard =
+  // This many, which each darken 1 to 4 modules among the digits, in a new place in every scan.
+  | specks(Size)
+  // This many modules of it, on each side of the label.
+  | lettering(Size)
+  | hidden_end(EndFault)
+  // It has a close number, and glares of its own. Either label may be read.
+  | label_beside
+  | turned(Stretch)
+
 // What hides one end of the label, or the other, in every scan.
 pub type EndFault = glare | leaves_for_paper | leaves_for_cardboard
 
 // On a turned carton, each sweep shows only `size` modules of the label, and the next is further
 // along. The rest of the label's length is something else.
-pub data Stretch { size: Size, beyond: Beyond }
+pub data Stretch { size: Size, beyond: Beyond, replacement: Replacement? = none }
 
 pub type Beyond = cardboard | paper | lettering
 
-pub const slide_per_sweep = 8
-
-// Another label, which the second half of a slide runs over. Pieces of 115 modules share some or
-// all of places 3 to 8, and `alike` has the first label's digits there. So has `nearly_alike`,
-// except for one of those in places 4 to 7, which they always share.
-pub type SecondLabel = unrelated | alike | nearly_alike
+// Another label, which the second half of a slide runs over, and which may be read instead. Pieces
+// of 115 modules share some or all of places 3 to 8, and `alike` has the first label's digits
+// there. So has `nearly_alike`, except for one of those in places 4 to 7, which they always share.
+pub type Replacement = unrelated | alike | nearly_alike
 
 pub data Trial {
   name: Text,
@@ -53,18 +62,10 @@ pub data Trial {
   glare_count: Size = 0,
   glares_move: Bool = true,
   glares_reach_ends: Bool = false,
-  // Each darkens 1 to 4 modules among the digits, in a new place in every scan.
-  speck_count: Size = 0,
-  end_fault: EndFault? = none,
-  stretch: Stretch? = none,
-  second_label: SecondLabel? = none,
-  joins_pieces: Bool = false,
-  // How many modules of lettering are on each side of the label.
-  lettering_size: Size = 0,
-  // Whether a label with a close number, and glares of its own, is beside it. Either may be read.
-  has_neighbor: Bool = false,
+  hazard: Hazard? = none,
   // How many sweeps over lettering alone come before each scan.
   stray_sweeps: Size = 0,
+  joins_pieces: Bool = false,
   required_margin: Margin = carton.default_margin,
   least_read_percent: Int = 0,
   most_misread_in_10_000: Int = 0,
@@ -89,13 +90,13 @@ fn with_low_serials(trial: Trial) -> Trial {
   Trial { ..trial, name: "{trial.name}, low", serials_below: 1_000_000 }
 }
 
-const one_speck = Trial { name: "1 moving speck", speck_count: 1, least_read_percent: 99 }
+const one_speck = Trial { name: "1 moving speck", hazard: :specks(1), least_read_percent: 99 }
 
 // Two specks can still spell another valid number, in a scan that's read alone, or on two digits
 // that no scan shows clean.
 const three_specks = Trial {
   name: "3 moving specks",
-  speck_count: 3,
+  hazard: :specks(3),
   least_read_percent: 94,
   most_misread_in_10_000: 5,
 }
@@ -103,7 +104,7 @@ const three_specks = Trial {
 fn turned(size: Size, beyond: Beyond, least_read_percent: Int) -> Trial {
   Trial {
     name: "turned, {size}, {beyond.name}",
-    stretch: Stretch { size, beyond },
+    hazard: :turned(Stretch { size, beyond }),
     joins_pieces: true,
     least_read_percent,
     is_long: size != 115,
@@ -120,11 +121,11 @@ fn blurred_pieces(beyond: Beyond) -> Trial {
   }
 }
 
-fn swapped(second_label: SecondLabel, beyond: Beyond, most_misread_in_10_000: Int) -> Trial {
+fn swapped(replacement: Replacement, beyond: Beyond, most_misread_in_10_000: Int) -> Trial {
   Trial {
     ..turned(115, beyond, 0),
-    name: "swapped, {second_label.name}, {beyond.name}",
-    second_label,
+    name: "swapped, {replacement.name}, {beyond.name}",
+    hazard: :turned(Stretch { size: 115, beyond, replacement }),
     most_misread_in_10_000,
     is_long: true,
   }
@@ -166,40 +167,50 @@ pub const trials: List<Trial> = [
   three_specks,
   Trial { ..with_low_serials(three_specks), least_read_percent: 84, most_misread_in_10_000: 20 },
   Trial { name: "1 glare, stray sweeps", glare_count: 1, stray_sweeps: 3, least_read_percent: 99 },
-  Trial { name: "lettered, clean", scene: Scene {}, lettering_size: 400, least_read_percent: 100 },
-  Trial { name: "lettered, wrapped", lettering_size: 400, least_read_percent: 99 },
+  Trial {
+    name: "lettered, clean",
+    scene: Scene {},
+    hazard: :lettering(400),
+    least_read_percent: 100,
+  },
+  Trial { name: "lettered, wrapped", hazard: :lettering(400), least_read_percent: 99 },
   Trial {
     name: "lettered, blur of 1",
     scene: Scene { ..wrapped, blur: 1.0 },
-    lettering_size: 400,
+    hazard: :lettering(400),
     least_read_percent: 95,
   },
   Trial {
     name: "lettered, noise of 25%",
     scene: Scene { ..wrapped, noise: 0.25 },
-    lettering_size: 400,
+    hazard: :lettering(400),
     least_read_percent: 85,
   },
-  Trial { name: "lettered, 3 glares", glare_count: 3, lettering_size: 400, least_read_percent: 90 },
+  Trial {
+    name: "lettered, 3 glares",
+    glare_count: 3,
+    hazard: :lettering(400),
+    least_read_percent: 90,
+  },
   Trial {
     name: "end under a glare",
-    end_fault: :glare,
+    hazard: :hidden_end(:glare),
     least_read_percent: 80,
     most_misread_in_10_000: 1,
   },
   Trial {
     name: "end missed, paper",
-    end_fault: :leaves_for_paper,
+    hazard: :hidden_end(:leaves_for_paper),
     least_read_percent: 50,
     most_misread_in_10_000: 1,
   },
   Trial {
     name: "end missed, cardboard",
-    end_fault: :leaves_for_cardboard,
+    hazard: :hidden_end(:leaves_for_cardboard),
     least_read_percent: 60,
     most_misread_in_10_000: 1,
   },
-  Trial { name: "two labels, 3 glares", glare_count: 3, has_neighbor: true, is_long: true },
+  Trial { name: "two labels, 3 glares", glare_count: 3, hazard: :label_beside, is_long: true },
   Trial { name: "1 fixed glare", glare_count: 1, glares_move: false },
   Trial { name: "a misprinted digit", print: :one_wrong_digit },
   // One check digit can't both restore a hidden digit and catch a wrong one.
