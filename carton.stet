@@ -213,7 +213,7 @@ pub fn Reader.add_scan(edit self, samples: [u8]) -> Verdict fails TraceTooLong {
     if @memory.tally.count == limit { verdict = :unread(:gave_up) }
   }
 
-  if verdict is :read(_) | :unread(:gave_up) { @memory = Memory {} }
+  if verdict is :read(_) | :unread(:gave_up) { @memory.clear(@joins_pieces, @scan_limit) }
   verdict
 }
 
@@ -221,7 +221,7 @@ pub fn Reader.add_scan(edit self, samples: [u8]) -> Verdict fails TraceTooLong {
 pub fn Reader.next_carton(edit self) {
   claim identical(self, Reader.new(old @required_margin, old @joins_pieces, old @scan_limit))
 
-  @memory = Memory {}
+  @memory.clear(@joins_pieces, @scan_limit)
 }
 
 // All that a reader knows of the carton that it's reading.
@@ -230,6 +230,13 @@ data Memory {
   pieces: Pieces = Pieces.new(),
   // The scans that count toward a limit.
   tally: History = History.new(),
+}
+
+// A part that the reader's settings leave unused is still new, so no time is spent on it.
+fn Memory.clear(edit self, joins_pieces: Bool, scan_limit: ScanLimit?) {
+  @blend = Blend.new()
+  if joins_pieces { @pieces = Pieces.new() }
+  if scan_limit is not none { @tally = History.new() }
 }
 
 // Keeps what it can of a scan that's unread alone for `own_reason`, and returns the scan's verdict
