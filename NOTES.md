@@ -2,7 +2,7 @@
 
 ## Rules that must always hold
 These hold with or without joining pieces, and with or without a scan limit. Where one rests on judging what
-a scan shows, README.md says how that can go wrong.
+a scan shows, README.md and its page DETAILS.md say how that can go wrong.
 
 1. Every number that I'm given satisfies the checksum.
 2. A clean label with its quiet zones is read, and reads the same in either direction, whatever else is
@@ -15,7 +15,7 @@ a scan shows, README.md says how that can go wrong.
 5. A number with both guards in view and enough of a lead is read, unless the scans combined dispute it. A scan
    that can be read alone gets that reading, and gets it as quickly, whatever earlier scans showed.
 6. When scans are averaged, a speck or a glare on a digit that another of them shows clean never gives me a
-   wrong number.
+   wrong number. Joined pieces are only that safe if other pieces show both of two flawed digits clean.
 7. Scanning a carton again helps only as far as the new scans show something new. An exact repeat adds
    nothing. A scan that differs from an earlier one only away from the label may be left out of the average
    too, but no other counts as a repeat.

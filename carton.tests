@@ -18,7 +18,7 @@ test "a clean carton is read at any size, in either direction" (serial: Serial, 
 }
 
 // A search for the clean scan with the lowest margin ended at this one. Some sharp labels of only
-// 2s, 4s and 6s have lower ones, which README.md gives as a limit.
+// 2s, 4s and 6s have lower ones, which DETAILS.md gives as a limit.
 test "a clean carton with an unusually low margin is read at just over 2 samples to a module" {
   var rng = random.new(562)
   number = Number.from_serial(58_135_115_188)
