@@ -76,10 +76,10 @@ pub spec fn Blend.remembers(self, scan: Decoded) -> Bool {
 // A repeat is left out. It shows nothing new, and yet it would shift the average, perhaps over the
 // margin.
 pub fn Blend.add(edit self, scan: Decoded, looks: Looks) {
-  claim if (old @history).admits(line_fingerprint(scan.line)) {
-    @history.has_added(line_fingerprint(scan.line), old @history)
-  } else {
+  claim if (old self).remembers(scan) or (old self).scan_count() == max_kept_count {
     identical(self, old self)
+  } else {
+    @history.has_added(line_fingerprint(scan.line), old @history)
   }
 
   fingerprint = line_fingerprint(scan.line)

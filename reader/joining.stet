@@ -44,10 +44,10 @@ pub fn Pieces.count(self) -> Int { @history.count }
 pub spec fn Pieces.remembers(self, piece: Piece) -> Bool { @history.has(piece.fingerprint) }
 
 pub fn Pieces.add(edit self, piece: Piece) {
-  claim if (old @history).admits(piece.fingerprint) {
-    @history.has_added(piece.fingerprint, old @history) and @have_added(piece, old self)
-  } else {
+  claim if (old self).remembers(piece) or (old self).count() == max_kept_count {
     identical(self, old self)
+  } else {
+    @history.has_added(piece.fingerprint, old @history) and @have_added(piece, old self)
   }
 
   claim if (old self).are_mixed() { @are_mixed() }
